@@ -1,0 +1,33 @@
+fn cells_where(is_in: fn(Int, Int) -> Bool) -> Cells {
+  var cells = Cells()
+  for column in 0..columns {
+    for row in 0..rows {
+      if is_in(column, row) { cells.add(column, row) }
+    }
+  }
+
+  cells
+}
+
+// Proposes a wind of 10 to the right, which takes no notice of the rock.
+fn stirred(rock: [(Int, Int)]) -> Flow {
+  var flow = Flow.still(cells_where((column, row) => rock.has((column, row))))
+  basin = Basin(cells_where((column, row) => not rock.has((column, row))))
+  flow.stir(basin, List.filled_by(corner_count, at => i32(at / (columns + 1) * 10)))
+  flow
+}
+
+test "levels that rise downward blow to the right" {
+  expect stirred([]).crossings(5, 5) == Crossings { left: 10, right: 10 }
+}
+
+test "the air that a rock stops has to go round it" {
+  flow = stirred([(5, 5)])
+  expect flow.is_still(5, 5)
+  expect flow.crossings(4, 5) == Crossings { left: 10, bottom: 10 }
+  expect flow.crossings(5, 6) == Crossings { left: 20, right: 20 }
+}
+
+test "rocks that touch at a corner are one wall" {
+  expect stirred([(5, 5), (6, 6)]).crossings(6, 7) == Crossings { left: 30, right: 30 }
+}
