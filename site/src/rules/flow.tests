@@ -1,13 +1,4 @@
-fn cells_where(is_in: fn(Int, Int) -> Bool) -> Cells {
-  var cells = Cells()
-  for column in 0..columns {
-    for row in 0..rows {
-      if is_in(column, row) { cells.add(column, row) }
-    }
-  }
-
-  cells
-}
+import ./helpers { cells_where }
 
 // Proposes a wind of 10 to the right, which takes no notice of the rock.
 fn stirred(rock: [(Int, Int)]) -> Flow {

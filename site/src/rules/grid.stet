@@ -12,6 +12,7 @@ pub const corner_count = (columns + 1) * (rows + 1)
 
 pub type Column = Int where 0 <= it < columns
 pub type Row = Int where 0 <= it < rows
+pub data Cell { column: Column, row: Row }
 
 // A number for the top left corner of a cell. There's one more column and row of these.
 pub fn corner(column: Int, row: Int) -> Size {
@@ -27,6 +28,7 @@ pub type Cells { flags: List<Bool> }
 pub fn Cells.new() -> Cells { Cells { flags: List.filled(cell_count, false) } }
 
 pub fn Cells.has(self, column: Column, row: Row) -> Bool { @flags[row * columns + column] }
+pub fn Cells.holds(self, cell: Cell) -> Bool { @has(cell.column, cell.row) }
 
 pub fn Cells.add(edit self, column: Column, row: Row) {
   claim every c in 0..columns {
