@@ -1,4 +1,7 @@
+import ./arrow { Arrow }
+import ./blend { Strength }
 import ./grid { Cells, columns, rows }
+import ./point { Point }
 
 pub fn cells_where(is_in: fn(Int, Int) -> Bool) -> Cells {
   var cells = Cells()
@@ -14,4 +17,12 @@ pub fn cells_where(is_in: fn(Int, Int) -> Bool) -> Cells {
 // The walls of a box, one cell thick, whose inside runs from (61, 31) to (99, 59).
 pub fn is_box_wall(column: Int, row: Int) -> Bool {
   60 <= column <= 100 and 30 <= row <= 60 and not (60 < column < 100 and 30 < row < 60)
+}
+
+// A straight arrow, with a point about every six pixels.
+pub fn arrow(from: (Int, Int), to: (Int, Int), strength: Strength = 3) -> Arrow {
+  (tail, tip) = (Point(from.0, from.1).vector(), Point(to.0, to.1).vector())
+  steps = ((tip - tail).length() / 6.0).to_int_clamped(1, 1000)
+  points = List.filled_by(steps + 1, i => Point.nearest(tail + (tip - tail) * F64(i) / F64(steps)))
+  Arrow { strength, points }
 }

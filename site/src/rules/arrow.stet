@@ -1,0 +1,56 @@
+// Arrows, and the wind that they wish for before any rock gets in its way.
+import json { Json }
+import ./blend { Blend, Nearness, Pull, Strength, max_nearness }
+import ./grid { Cell, Cells }
+import ./point { Point }
+import ./vector { Vector }
+
+// A leg spans several of a stroke's points, which evens out the shake of a hand.
+const points_per_leg = 4
+
+// At this distance a leg counts for a quarter of what it does close up.
+const influence_radius = 70.0
+
+pub data Arrow { strength: Strength, points: List<Point> }
+pub Arrow is Json
+
+// A short, straight piece of an arrow.
+pub data Leg { from: Vector, to: Vector, pull: Pull }
+
+// Where the arrow first touches air, or none if it's all on rock. It blows only in that air, so an
+// arrow that's drawn right across a sealed hollow doesn't stir it.
+pub fn Arrow.source(self, solid: Cells) -> Cell? {
+  claim if result is some(cell) { not solid.holds(cell) }
+  claim if @points.first() is some(tail) and not solid.holds(tail.cell()) { result == tail.cell() }
+
+  (try @points.first_where(point => not solid.holds(point.cell()))).cell()
+}
+
+pub fn Arrow.legs_in(self, air: Cells) -> List<Leg> {
+  var legs = List<Leg>()
+  for index in 0..@points.size - 1 by points_per_leg {
+    (from, to) = (@points[index], @points[min(index + points_per_leg, @points.size - 1)])
+    if from == to or not air.holds(from.cell()) { continue }
+    heading = (to.vector() - from.vector()).unit()
+    pull = Pull { x: hundredths(heading.x), y: hundredths(heading.y), strength: @strength }
+    legs.push(Leg { from: from.vector(), to: to.vector(), pull })
+  }
+
+  legs
+}
+
+fn hundredths(part: F64) -> Int { (part * 100.0).round().to_int_clamped(-100, 100) }
+
+// Every leg has a say everywhere, so a single arrow moves the whole sky.
+pub fn wish_at(place: Vector, legs: [Leg]) -> Vector {
+  var blend = Blend()
+  for leg in legs { blend = blend.plus(leg.pull, leg.nearness_to(place)) }
+  (x, y) = blend.wind()
+  Vector(F64(x), F64(y))
+}
+
+fn Leg.nearness_to(self, place: Vector) -> Nearness {
+  away = ((@from + @to) / 2.0 - place) / influence_radius
+  spread = 1.0 + away.x * away.x + away.y * away.y
+  (F64(max_nearness) / (spread * spread)).to_int_clamped(1, max_nearness)
+}
