@@ -5,8 +5,8 @@ import ./grid { Cell, Cells, columns, rows }
 pub spec fn is_sealed(hollow: Cells, solid: Cells) -> Bool {
   every a: Cell {
     every b: Cell {
-      if are_side_by_side(a, b) and hollow.holds(a) and not hollow.holds(b) {
-        solid.holds(a) or solid.holds(b)
+      if are_side_by_side(a, b) and hollow.has(a) and not hollow.has(b) {
+        solid.has(a) or solid.has(b)
       }
     }
   }
@@ -15,7 +15,7 @@ pub spec fn is_sealed(hollow: Cells, solid: Cells) -> Bool {
 // Whether some sealed hollow has `cell` inside it and `start` outside.
 pub spec fn is_sealed_off(cell: Cell, start: Cell, solid: Cells) -> Bool {
   any hollow: Cells {
-    is_sealed(hollow, solid) and hollow.holds(cell) and not hollow.holds(start)
+    is_sealed(hollow, solid) and hollow.has(cell) and not hollow.has(start)
   }
 }
 
@@ -25,31 +25,29 @@ pub spec fn are_side_by_side(a: Cell, b: Cell) -> Bool {
 
 // The cells that can be reached from `start` without passing through rock.
 pub fn air_around(start: Cell, solid: Cells) -> Cells {
-  require not solid.holds(start)
+  require not solid.has(start)
 
-  claim result.holds(start)
-  claim every cell: Cell { not (result.holds(cell) and solid.holds(cell)) }
-  claim every cell: Cell {
-    not (result.holds(cell) and is_sealed_off(cell, start, solid))
-  }
+  claim result.has(start)
+  claim every cell: Cell { not (result.has(cell) and solid.has(cell)) }
+  claim every cell: Cell { not (result.has(cell) and is_sealed_off(cell, start, solid)) }
 
   var air = Cells()
   var frontier: List<Cell> = [start]
-  air.add(start.column, start.row)
+  air.add(start)
   while frontier.pop() is some(cell) {
-    invariant every waiting in frontier { air.holds(waiting) }
+    invariant every waiting in frontier { air.has(waiting) }
     invariant every c: Cell {
-      if air.holds(c) { not solid.holds(c) and not is_sealed_off(c, start, solid) }
+      if air.has(c) { not solid.has(c) and not is_sealed_off(c, start, solid) }
     }
 
     for next in neighbors(cell) {
-      invariant every waiting in frontier { air.holds(waiting) }
+      invariant every waiting in frontier { air.has(waiting) }
       invariant every c: Cell {
-        if air.holds(c) { not solid.holds(c) and not is_sealed_off(c, start, solid) }
+        if air.has(c) { not solid.has(c) and not is_sealed_off(c, start, solid) }
       }
 
-      if solid.holds(next) or air.holds(next) { continue }
-      air.add(next.column, next.row)
+      if solid.has(next) or air.has(next) { continue }
+      air.add(next)
       frontier.push(next)
     }
   }
@@ -62,9 +60,9 @@ fn neighbors(cell: Cell) -> List<Cell> {
 
   (column, row) = (cell.column, cell.row)
   var found = List<Cell>()
-  if column > 0 { found.push(Cell { column: column - 1, row }) }
-  if column < columns - 1 { found.push(Cell { column: column + 1, row }) }
-  if row > 0 { found.push(Cell { column, row: row - 1 }) }
-  if row < rows - 1 { found.push(Cell { column, row: row + 1 }) }
+  if column > 0 { found.push(Cell(column - 1, row)) }
+  if column < columns - 1 { found.push(Cell(column + 1, row)) }
+  if row > 0 { found.push(Cell(column, row - 1)) }
+  if row < rows - 1 { found.push(Cell(column, row + 1)) }
   found
 }

@@ -20,17 +20,17 @@ pub data Leg { from: Vector, to: Vector, pull: Pull }
 // Where the arrow first touches air, or none if it's all on rock. It blows only in that air, so an
 // arrow that's drawn right across a sealed hollow doesn't stir it.
 pub fn Arrow.source(self, solid: Cells) -> Cell? {
-  claim if result is some(cell) { not solid.holds(cell) }
-  claim if @points.first() is some(tail) and not solid.holds(tail.cell()) { result == tail.cell() }
+  claim if result is some(cell) { not solid.has(cell) }
+  claim if @points.first() is some(tail) and not solid.has(tail.cell()) { result == tail.cell() }
 
-  (try @points.first_where(point => not solid.holds(point.cell()))).cell()
+  (try @points.first_where(point => not solid.has(point.cell()))).cell()
 }
 
 pub fn Arrow.legs_in(self, air: Cells) -> List<Leg> {
   var legs = List<Leg>()
   for index in 0..@points.size - 1 by points_per_leg {
     (from, to) = (@points[index], @points[min(index + points_per_leg, @points.size - 1)])
-    if from == to or not air.holds(from.cell()) { continue }
+    if from == to or not air.has(from.cell()) { continue }
     heading = (to.vector() - from.vector()).unit()
     pull = Pull { x: hundredths(heading.x), y: hundredths(heading.y), strength: @strength }
     legs.push(Leg { from: from.vector(), to: to.vector(), pull })
@@ -41,12 +41,20 @@ pub fn Arrow.legs_in(self, air: Cells) -> List<Leg> {
 
 fn hundredths(part: F64) -> Int { (part * 100.0).round().to_int_clamped(-100, 100) }
 
+// `insistence` is 1 on an arrow, and falls toward 0 away from them all.
+pub data Wish { wind: Vector, insistence: F64 }
+
 // Every leg has a say everywhere, so a single arrow moves the whole sky.
-pub fn wish_at(place: Vector, legs: [Leg]) -> Vector {
-  var blend = Blend()
-  for leg in legs { blend = blend.plus(leg.pull, leg.nearness_to(place)) }
+pub fn wish_at(place: Vector, legs: [Leg]) -> Wish {
+  var blend = Blend(), nearest = 0
+  for leg in legs {
+    nearness = leg.nearness_to(place)
+    blend = blend.plus(leg.pull, nearness)
+    nearest = max(nearest, nearness)
+  }
+
   (x, y) = blend.wind()
-  Vector(F64(x), F64(y))
+  Wish { wind: Vector(F64(x), F64(y)), insistence: F64(nearest) / F64(max_nearness) }
 }
 
 fn Leg.nearness_to(self, place: Vector) -> Nearness {

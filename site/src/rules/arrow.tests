@@ -2,7 +2,7 @@ import ./helpers { arrow, cells_where, is_box_wall }
 
 fn wish(arrows: [Arrow], x: F64, y: F64) -> Vector {
   sky = cells_where((_, _) => true)
-  wish_at(Vector(x, y), arrows.flat_map(it => it.legs_in(sky)))
+  wish_at(Vector(x, y), arrows.flat_map(it => it.legs_in(sky))).wind
 }
 
 test "a single arrow is wished for everywhere" {
@@ -28,6 +28,6 @@ test "a weak arrow still has its way close by" {
 
 test "an arrow that begins on rock belongs to the first air that it reaches" {
   solid = cells_where(is_box_wall)
-  expect arrow((482, 360), (602, 360)).source(solid) == Cell { column: 61, row: 45 }
+  expect arrow((482, 360), (602, 360)).source(solid) == Cell(61, 45)
   expect arrow((482, 300), (482, 420)).source(solid) is none
 }

@@ -4,7 +4,7 @@
 // side is the difference between the levels at that side's ends, so wind follows the contours, and
 // is fast where they're squeezed together. All of a piece of rock lies at one level.
 import graph { UnionFind }
-import ./grid { Cells, Column, Row, columns, corner, corner_count, rows }
+import ./grid { Cell, Cells, columns, corner, corner_count, rows }
 
 pub type Levels = List<i32> where it.size == corner_count
 
@@ -13,13 +13,12 @@ pub data Crossings { left: Int = 0, right: Int = 0, top: Int = 0, bottom: Int = 
 
 pub type Flow { pub readonly solid: Cells, levels: Levels }
   // No air crosses any side of a solid cell.
-  claim every column in 0..columns {
-    every row in 0..rows {
-      if @solid.has(column, row) { crossings_of(@levels, column, row) == Crossings {} }
-    }
+  claim every cell: Cell {
+    if @solid.has(cell) { crossings_of(@levels, cell) == Crossings {} }
   }
 
-fn crossings_of(levels: Levels, column: Column, row: Row) -> Crossings {
+fn crossings_of(levels: Levels, cell: Cell) -> Crossings {
+  (column, row) = (cell.column, cell.row)
   top_left = Int(levels[corner(column, row)])
   top_right = Int(levels[corner(column + 1, row)])
   bottom_left = Int(levels[corner(column, row + 1)])
@@ -32,22 +31,18 @@ fn crossings_of(levels: Levels, column: Column, row: Row) -> Crossings {
   }
 }
 
-pub fn Flow.crossings(self, column: Column, row: Row) -> Crossings {
+pub fn Flow.crossings(self, cell: Cell) -> Crossings {
   // What enters a cell leaves it.
   claim result.left + result.top == result.right + result.bottom
 
-  crossings_of(@levels, column, row)
+  crossings_of(@levels, cell)
 }
 
-pub fn Flow.is_still(self, column: Column, row: Row) -> Bool {
-  @crossings(column, row) == Crossings {}
-}
+pub fn Flow.is_still(self, cell: Cell) -> Bool { @crossings(cell) == Crossings {} }
 
 pub fn Flow.still(take solid: Cells) -> Flow {
   claim identical(result.solid, old solid)
-  claim every column in 0..columns {
-    every row in 0..rows { result.is_still(column, row) }
-  }
+  claim every cell: Cell { result.is_still(cell) }
 
   Flow { solid, levels: List.filled(corner_count, i32(0)) }
 }
@@ -56,19 +51,19 @@ pub fn Flow.still(take solid: Cells) -> Flow {
 // share a number, since they have to share a level.
 pub type Basin { pub readonly air: Cells, pub readonly groups: List<Size> }
   claim @groups.size == corner_count
-  claim every column in 0..columns {
-    every row in 0..rows { @air.has(column, row) or is_one_group(@groups, column, row) }
-  }
+  claim every cell: Cell { @air.has(cell) or is_one_group(@groups, cell) }
 
-spec fn is_one_group(groups: [Size], column: Column, row: Row) -> Bool {
+spec fn is_one_group(groups: [Size], cell: Cell) -> Bool {
   require groups.size == corner_count
 
+  (column, row) = (cell.column, cell.row)
   groups[corner(column, row)] == groups[corner(column + 1, row)]
     and groups[corner(column, row)] == groups[corner(column, row + 1)]
     and groups[corner(column, row)] == groups[corner(column + 1, row + 1)]
 }
 
-spec fn is_joined(joined: UnionFind, column: Column, row: Row) -> Bool {
+spec fn is_joined(joined: UnionFind, cell: Cell) -> Bool {
+  (column, row) = (cell.column, cell.row)
   first = joined.smallest_in_set(corner(column, row))
   first == joined.smallest_in_set(corner(column + 1, row))
     and first == joined.smallest_in_set(corner(column, row + 1))
@@ -80,18 +75,16 @@ pub fn Basin.new(take air: Cells) -> Basin {
 
   var joined = UnionFind()
   for column in 0..columns {
-    invariant every c in 0..column {
-      every r in 0..rows { air.has(c, r) or is_joined(joined, c, r) }
+    invariant every c: Cell {
+      if c.column < column { air.has(c) or is_joined(joined, c) }
     }
 
     for row in 0..rows {
-      invariant every c in 0..column {
-        every r in 0..rows { air.has(c, r) or is_joined(joined, c, r) }
+      invariant every c: Cell {
+        if (c.column, c.row) < (column, row) { air.has(c) or is_joined(joined, c) }
       }
 
-      invariant every r in 0..row { air.has(column, r) or is_joined(joined, column, r) }
-
-      if air.has(column, row) { continue }
+      if air.has(Cell(column, row)) { continue }
       _ = joined.union(corner(column, row), corner(column + 1, row))
       _ = joined.union(corner(column, row), corner(column, row + 1))
       _ = joined.union(corner(column, row), corner(column + 1, row + 1))
@@ -104,15 +97,11 @@ pub fn Basin.new(take air: Cells) -> Basin {
 // Adds a wind to one basin, given as a level for each of its groups. The claims hold for any
 // levels at all, so the solver that proposes them needs no proof.
 pub fn Flow.stir(edit self, basin: Basin, group_levels: Levels) {
-  proved require every column in 0..columns {
-    every row in 0..rows { not (basin.air.has(column, row) and @solid.has(column, row)) }
-  }
+  proved require every cell: Cell { not (basin.air.has(cell) and @solid.has(cell)) }
 
   claim identical(@solid, old @solid)
-  claim every column in 0..columns {
-    every row in 0..rows {
-      basin.air.has(column, row) or @crossings(column, row) == (old self).crossings(column, row)
-    }
+  claim every cell: Cell {
+    basin.air.has(cell) or @crossings(cell) == (old self).crossings(cell)
   }
 
   @levels = List.filled_by(corner_count, at => @levels[at] + group_levels[basin.groups[at]])

@@ -9,16 +9,16 @@ fn stirred(rock: [(Int, Int)]) -> Flow {
 }
 
 test "levels that rise downward blow to the right" {
-  expect stirred([]).crossings(5, 5) == Crossings { left: 10, right: 10 }
+  expect stirred([]).crossings(Cell(5, 5)) == Crossings { left: 10, right: 10 }
 }
 
 test "the air that a rock stops has to go round it" {
   flow = stirred([(5, 5)])
-  expect flow.is_still(5, 5)
-  expect flow.crossings(4, 5) == Crossings { left: 10, bottom: 10 }
-  expect flow.crossings(5, 6) == Crossings { left: 20, right: 20 }
+  expect flow.is_still(Cell(5, 5))
+  expect flow.crossings(Cell(4, 5)) == Crossings { left: 10, bottom: 10 }
+  expect flow.crossings(Cell(5, 6)) == Crossings { left: 20, right: 20 }
 }
 
 test "rocks that touch at a corner are one wall" {
-  expect stirred([(5, 5), (6, 6)]).crossings(6, 7) == Crossings { left: 30, right: 30 }
+  expect stirred([(5, 5), (6, 6)]).crossings(Cell(6, 7)) == Crossings { left: 30, right: 30 }
 }

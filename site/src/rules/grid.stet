@@ -10,9 +10,11 @@ pub const rows = height / cell_size
 pub const cell_count = columns * rows
 pub const corner_count = (columns + 1) * (rows + 1)
 
-pub type Column = Int where 0 <= it < columns
-pub type Row = Int where 0 <= it < rows
+type Column = Int where 0 <= it < columns
+type Row = Int where 0 <= it < rows
 pub data Cell { column: Column, row: Row }
+
+pub fn Cell.new(column: Column, row: Row) -> Cell { Cell { column, row } }
 
 // A number for the top left corner of a cell. There's one more column and row of these.
 pub fn corner(column: Int, row: Int) -> Size {
@@ -27,15 +29,10 @@ pub type Cells { flags: List<Bool> }
 
 pub fn Cells.new() -> Cells { Cells { flags: List.filled(cell_count, false) } }
 
-pub fn Cells.has(self, column: Column, row: Row) -> Bool { @flags[row * columns + column] }
-pub fn Cells.holds(self, cell: Cell) -> Bool { @has(cell.column, cell.row) }
+pub fn Cells.has(self, cell: Cell) -> Bool { @flags[cell.row * columns + cell.column] }
 
-pub fn Cells.add(edit self, column: Column, row: Row) {
-  claim every c in 0..columns {
-    every r in 0..rows {
-      @has(c, r) == ((old self).has(c, r) or (c == column and r == row))
-    }
-  }
+pub fn Cells.add(edit self, cell: Cell) {
+  claim every other: Cell { @has(other) == ((old self).has(other) or other == cell) }
 
-  @flags[row * columns + column] = true
+  @flags[cell.row * columns + cell.column] = true
 }

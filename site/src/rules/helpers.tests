@@ -1,13 +1,13 @@
 import ./arrow { Arrow }
 import ./blend { Strength }
-import ./grid { Cells, columns, rows }
+import ./grid { Cell, Cells, columns, rows }
 import ./point { Point }
 
 pub fn cells_where(is_in: fn(Int, Int) -> Bool) -> Cells {
   var cells = Cells()
   for column in 0..columns {
     for row in 0..rows {
-      if is_in(column, row) { cells.add(column, row) }
+      if is_in(column, row) { cells.add(Cell(column, row)) }
     }
   }
 

@@ -17,5 +17,5 @@ pub fn Point.nearest(place: Vector) -> Point {
 }
 
 pub fn Point.vector(self) -> Vector { Vector(F64(@x), F64(@y)) }
-pub fn Point.cell(self) -> Cell { Cell { column: @x / cell_size, row: @y / cell_size } }
+pub fn Point.cell(self) -> Cell { Cell(@x / cell_size, @y / cell_size) }
 pub fn Point.distance_to(self, other: Point) -> F64 { (other.vector() - @vector()).length() }

@@ -1,5 +1,5 @@
 // Turns painted outlines into the cells that stop the wind.
-import ./grid { Cells, cell_size, height, width }
+import ./grid { Cell, Cells, cell_size, height, width }
 
 // The distance between two ribs of a shape.
 pub const rib_spacing = 4
@@ -46,14 +46,14 @@ fn pixel_row(y: F64) -> Int { y.round().to_int_clamped(0, height) }
 fn cells_holding(pixels: Pixels) -> Cells {
   claim every x in 0..width {
     every y in 0..height {
-      if pixels[x * height + y] { result.has(x / cell_size, y / cell_size) }
+      if pixels[x * height + y] { result.has(Cell(x / cell_size, y / cell_size)) }
     }
   }
 
   var cells = Cells()
   for x in 0..width {
     for y in 0..height {
-      if pixels[x * height + y] { cells.add(x / cell_size, y / cell_size) }
+      if pixels[x * height + y] { cells.add(Cell(x / cell_size, y / cell_size)) }
     }
   }
 

@@ -8,7 +8,7 @@ fn listed(cells: Cells) -> List<(Int, Int)> {
   var found = List<(Int, Int)>()
   for row in 0..rows {
     for column in 0..columns {
-      if cells.has(column, row) { found.push((column, row)) }
+      if cells.has(Cell(column, row)) { found.push((column, row)) }
     }
   }
 

@@ -1,0 +1,74 @@
+// Finds the levels that come closest to a set of wished-for differences, by weighted least squares.
+
+// A wish that the level at `to` be `rise` above the level at `from`.
+pub data Link { from: Size, to: Size, rise: F64, weight: F64 = 1.0 }
+
+// The search ends when the squared error has shrunk to this share of what it began as.
+const tolerance = 1e-8
+const max_rounds = 2000
+
+// This is the method of conjugate gradients, with each level scaled by the weight that's on it.
+pub fn best_levels(links: [Link], count: Size) -> List<F64> {
+  var levels = List.filled(count, 0.0), direction = List.filled(count, 0.0)
+  var strain = List.filled(count, 0.0), response = List.filled(count, 0.0)
+  for link in links { spread(edit strain, link, link.rise) }
+  give = give_of(links, count)
+  first_error = error_of(strain, give)
+  var error = first_error, momentum = 0.0
+
+  for _ in 0..max_rounds {
+    if error <= first_error * tolerance { break }
+    for at in 0..count {
+      direction[at] = strain[at] * give[at] + direction[at] * momentum
+    }
+
+    stiffness = respond(edit response, links, direction)
+    if stiffness <= 0.0 { break }
+    stride = error / stiffness
+    for at in 0..count {
+      levels[at] += stride * direction[at]
+      strain[at] -= stride * response[at]
+    }
+
+    next_error = error_of(strain, give)
+    momentum = next_error / error
+    error = next_error
+  }
+
+  levels
+}
+
+fn spread(edit forces: [F64], link: Link, stretch: F64) {
+  forces[link.to] += link.weight * stretch
+  forces[link.from] -= link.weight * stretch
+}
+
+// Works out how the links push back on a move along `direction`, and returns the energy that takes.
+fn respond(edit response: [F64], links: [Link], direction: [F64]) -> F64 {
+  response.fill(0.0)
+  var energy = 0.0
+  for link in links {
+    stretch = direction[link.to] - direction[link.from]
+    spread(edit response, link, stretch)
+    energy += link.weight * stretch * stretch
+  }
+
+  energy
+}
+
+// How easily each level moves. One that has no links stays at 0.
+fn give_of(links: [Link], count: Size) -> List<F64> {
+  var weights = List.filled(count, 0.0)
+  for link in links {
+    weights[link.from] += link.weight
+    weights[link.to] += link.weight
+  }
+
+  weights.map(weight => if weight > 0.0 { 1.0 / weight } else { 0.0 })
+}
+
+fn error_of(strain: [F64], give: [F64]) -> F64 {
+  var total = 0.0
+  for at, force in strain { total += force * force * give[at] }
+  total
+}

@@ -1,0 +1,37 @@
+test "wishes that can't all be met share the miss, by their weights" {
+  levels = best_levels(
+    [
+      Link { from: 0, to: 1, rise: 10.0 },
+      Link { from: 1, to: 2, rise: 10.0 },
+      Link { from: 0, to: 2, rise: 30.0, weight: 2.0 },
+    ],
+    4,
+  )
+  expect (levels[1] - levels[0] - 14.0).abs() < 0.01
+  expect (levels[2] - levels[0] - 28.0).abs() < 0.01
+  expect levels[3] == 0.0
+}
+
+type Node = Int where 0 <= it < 6
+
+fn miss(links: [Link], levels: [F64]) -> F64 {
+  links.sum(link => link.weight * (levels[link.to] - levels[link.from] - link.rise).pow(2.0))
+}
+
+test "no nudge to one level fits better" (
+  wishes: List<(Node, Node, i8, Bool)>,
+  nudged: Node,
+  is_up: Bool,
+) {
+  links = wishes.map(((from, to, rise, is_heavy)) => Link {
+    from,
+    to,
+    rise: F64(rise),
+    weight: if is_heavy { 40.0 } else { 1.0 },
+  })
+
+  var levels = best_levels(links, 6)
+  best = miss(links, levels)
+  levels[nudged] += if is_up { 0.5 } else { -0.5 }
+  expect best <= miss(links, levels)
+}

@@ -1,0 +1,85 @@
+import ./helpers { arrow, cells_where, is_box_wall }
+import ./point { Point }
+
+// An arrow of strength 3 asks for a wind of 300.
+fn wind(flow: Flow, column: Int, row: Int) -> Vector {
+  sides = flow.crossings(Cell(column, row))
+  Vector(F64(sides.left + sides.right), F64(sides.top + sides.bottom)) / 2.0
+}
+
+fn is_box_still(flow: Flow) -> Bool {
+  cells_where((c, r) => 60 < c < 100 and 30 < r < 60 and not flow.is_still(Cell(c, r))) == Cells()
+}
+
+test "with no rock, one arrow moves the whole sky at its own speed" {
+  flow = solve(Cells(), [arrow((100, 600), (340, 420))])
+  for (column, row) in [(0, 0), (80, 45), (159, 89)] {
+    expect (wind(flow, column, row) - Vector(240.0, -180.0)).length() < 4.0
+  }
+}
+
+test "arrows that cross blow in the ratio of their strengths" {
+  arrows = [arrow((520, 360), (760, 360), strength: 6), arrow((640, 240), (640, 480), strength: 2)]
+  expect (wind(solve(Cells(), arrows), 80, 45).unit() - Vector(3.0, 1.0).unit()).length() < 0.08
+}
+
+test "the wind follows an arrow round a bend" {
+  bend = List.filled_by(105, i => Vector((F64(i) * 0.03).sin(), -(F64(i) * 0.03).cos()))
+  points = bend.map(it => Point.nearest(Vector(640.0, 360.0) + it * 200.0))
+  flow = solve(Cells(), [Arrow { strength: 3, points }])
+  for i in 10..100 by 10 {
+    here = wind(flow, points[i].cell().column, points[i].cell().row)
+    expect (here.unit() - Vector(-bend[i].y, bend[i].x)).length() < 0.15
+    expect 240.0 < here.length() < 360.0
+  }
+}
+
+test "the wind parts before a rock, and closes behind it" {
+  flow = solve(cells_where(is_box_wall), [arrow((50, 364), (290, 364))])
+  expect wind(flow, 58, 33).y < -150.0 and wind(flow, 58, 57).y > 150.0
+  expect wind(flow, 102, 33).y > 150.0 and wind(flow, 102, 57).y < -150.0
+}
+
+test "the wind speeds up through a gap, and more through a narrower one" {
+  // An arrow that runs on through the gap asks for just 300 there, and holds the wind back a
+  // little.
+  (tip, least) = each((290, 550.0), (1250, 420.0))
+  arrows = [arrow((50, 360), (tip, 360))]
+  wide = solve(cells_where((c, r) => 76 <= c < 84 and not 33 <= r < 57), arrows)
+  narrow = solve(cells_where((c, r) => 76 <= c < 84 and not 41 <= r < 49), arrows)
+  expect wind(wide, 80, 45).x > least
+  expect wind(narrow, 80, 45).x > wind(wide, 80, 45).x * 1.5
+}
+
+test "an arrow that's drawn right across a hollow doesn't stir it" {
+  expect is_box_still(solve(cells_where(is_box_wall), [
+    arrow((50, 300), (1250, 300), strength: 10),
+  ]))
+}
+
+test "an arrow in a hollow stirs it alone, whatever blows outside" {
+  solid = cells_where(is_box_wall)
+  inner = [arrow((520, 280), (760, 280)), arrow((760, 440), (520, 440))]
+  alone = solve(solid, inner)
+  in_storm = solve(solid, [arrow((640, 20), (640, 700), strength: 10)] + inner)
+  expect wind(alone, 80, 35).x > 150.0 and alone.is_still(Cell(20, 35))
+  expect cells_where(
+    (c, r) => 60 < c < 100
+      and 30 < r < 60
+      and alone.crossings(Cell(c, r)) != in_storm.crossings(Cell(c, r))
+  ) == Cells()
+}
+
+test "a single arrow in a hollow is followed, and the air comes back round it" {
+  flow = solve(cells_where(is_box_wall), [arrow((540, 300), (740, 300))])
+  expect wind(flow, 80, 37).x > 100.0
+  expect wind(flow, 80, 56).x < -50.0
+}
+
+test "nothing blows with no arrows, no air, or an arrow that has no length" {
+  expect solve(Cells(), []) == Flow.still(Cells())
+  expect solve(Cells(), [arrow((9, 9), (9, 9)), Arrow { strength: 1, points: [] }])
+    == Flow.still(Cells())
+  all = cells_where((_, _) => true)
+  expect solve(all, [arrow((9, 9), (99, 9))]) == Flow.still(all)
+}
