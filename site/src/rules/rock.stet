@@ -1,4 +1,5 @@
 // Turns painted outlines into the cells that stop the wind.
+import json { Json }
 import ./grid { Cell, Cells, cell_size, height, width }
 
 // The distance between two ribs of a shape.
@@ -7,9 +8,13 @@ pub const rib_spacing = 4
 pub data Rib { top: F64, bottom: F64 }
 Rib is vector
 
+// A cut takes rock away.
+pub type RockKind = mountain | crag | cut
+pub RockKind is Json
+
 // An outline, as a row of upright ribs that starts at `left`. The page draws these same outlines,
-// so what's seen as rock is what the wind treats as rock. A cut takes rock away.
-pub data Shape { left: Int, ribs: List<Rib>, is_cut: Bool = false }
+// so what's seen as rock is what the wind treats as rock.
+pub data Shape { kind: RockKind, left: Int, ribs: List<Rib> }
 
 pub fn Shape.rib_x(self, index: Int) -> Int { @left + index * rib_spacing }
 pub fn Shape.right(self) -> Int { @rib_x(@ribs.size - 1) }
@@ -35,7 +40,9 @@ pub fn solid_cells(shapes: [Shape]) -> Cells {
 fn paint(edit pixels: [Bool], shape: Shape) {
   for x in max(shape.left, 0)..min(shape.right(), width) {
     rib = shape.rib_at(x) else continue
-    for y in pixel_row(rib.top)..pixel_row(rib.bottom) { pixels[x * height + y] = not shape.is_cut }
+    for y in pixel_row(rib.top)..pixel_row(rib.bottom) {
+      pixels[x * height + y] = shape.kind != :cut
+    }
   }
 }
 

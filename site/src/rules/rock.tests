@@ -1,7 +1,7 @@
 import ./grid { columns, rows }
 
-fn slab(left: Int, ribs: Size, top: F64, bottom: F64, is_cut: Bool = false) -> Shape {
-  Shape { left, ribs: List.filled(ribs, Rib { top, bottom }), is_cut }
+fn slab(left: Int, ribs: Size, top: F64, bottom: F64, kind: RockKind = :crag) -> Shape {
+  Shape { left, ribs: List.filled(ribs, Rib { top, bottom }), kind }
 }
 
 fn listed(cells: Cells) -> List<(Int, Int)> {
@@ -21,15 +21,15 @@ test "a cell is solid if any of it is painted" {
 }
 
 test "a cut clears only the rock that was there before it" {
-  (block, cut) = (slab(16, 3, 8.0, 16.0), slab(0, 20, 0.0, 40.0, is_cut: true))
+  (block, cut) = (slab(16, 3, 8.0, 16.0), slab(0, 20, 0.0, 40.0, kind: :cut))
   expect listed(solid_cells([block, cut])).is_empty()
   expect listed(solid_cells([cut, block])) == [(2, 1)]
 }
 
 test "a sliver between two cuts is still solid, until they meet" {
-  (block, upper) = (slab(16, 3, 8.0, 16.0), slab(16, 3, 0.0, 11.0, is_cut: true))
-  expect listed(solid_cells([block, upper, slab(16, 3, 12.0, 20.0, is_cut: true)])) == [(2, 1)]
-  expect listed(solid_cells([block, upper, slab(16, 3, 11.0, 20.0, is_cut: true)])).is_empty()
+  (block, upper) = (slab(16, 3, 8.0, 16.0), slab(16, 3, 0.0, 11.0, kind: :cut))
+  expect listed(solid_cells([block, upper, slab(16, 3, 12.0, 20.0, kind: :cut)])) == [(2, 1)]
+  expect listed(solid_cells([block, upper, slab(16, 3, 11.0, 20.0, kind: :cut)])).is_empty()
 }
 
 test "a shape may hang over the picture's edges" {

@@ -1,0 +1,80 @@
+// Grows the outlines of mountains, crags and cuts from the strokes that paint them.
+import json { Json }
+import ./grain { roughness, scatter }
+import ./point { Point }
+import ./rock { Rib, RockKind, Shape, rib_spacing }
+import ./stroke { BrushSize, Stroke, dabs }
+
+// How far a mountain's flank falls for each pixel that it goes sideways.
+const flank_slope = 1.15
+
+pub data RockStroke { kind: RockKind, size: BrushSize, points: Stroke }
+pub RockStroke is Json
+
+pub fn RockStroke.shapes(self) -> List<Shape> {
+  match @kind {
+    :mountain => [mountain(@points, @size * 2)]
+    // Lower crags are nearer, so they're painted last.
+    :crag =>
+      dabs(@points, @size * 2 / 3).sorted_by(point => point.y).map(point => crag(point, @size))
+    :cut => dabs(@points, @size / 2).map(point => cut(point, @size))
+  }
+}
+
+// The stroke is the skyline, and the mountain's foot is `depth` below its lowest point.
+fn mountain(ridge: Stroke, depth: Int) -> Shape {
+  var lowest = 0, leftmost = ridge[0].x, rightmost = ridge[0].x
+  for point in ridge { lowest = max(lowest, point.y) }
+  foot = lowest + depth
+  for point in ridge {
+    spread = (F64(foot - point.y) / flank_slope).to_int_clamped(0, foot)
+    leftmost = min(leftmost, point.x - spread)
+    rightmost = max(rightmost, point.x + spread)
+  }
+
+  shape_across(:mountain, leftmost, rightmost, x => {
+    top = skyline(ridge, x) + 13.0 * roughness(F64(x) / 34.0, F64(ridge[0].y))
+    Rib { top: min(top, F64(foot)), bottom: F64(foot) }
+  })
+}
+
+fn skyline(ridge: Stroke, x: Int) -> F64 {
+  var top = flank(ridge[0], x)
+  for point in ridge { top = min(top, flank(point, x)) }
+  top
+}
+
+fn flank(from: Point, x: Int) -> F64 { F64(from.y) + F64((x - from.x).abs()) * flank_slope }
+
+// A small pointed rock, which is wide enough to overlap the next one in any direction.
+fn crag(center: Point, size: BrushSize) -> Shape {
+  seed = center.x * 1000 + center.y
+  rise = F64(size) * scatter(seed, 0, 1.1, 1.9)
+  shape_across(:crag, center.x - size, center.x + size, x => {
+    out = min(F64((x - center.x).abs()) / F64(size), 1.0)
+    jag = 1.0 + 0.3 * roughness(F64(x) / 11.0, F64(center.y))
+    base = F64(center.y) + F64(size) * 0.3
+    Rib {
+      top: base - rise * (1.0 - out) * jag,
+      bottom: base + F64(size) * 0.4 * (1.0 - out * out) * jag,
+    }
+  })
+}
+
+// A round hole with a rough edge.
+fn cut(center: Point, size: BrushSize) -> Shape {
+  shape_across(:cut, center.x - size, center.x + size, x => {
+    half = F64(max(size * size - (x - center.x) * (x - center.x), 0)).sqrt()
+    Rib {
+      top: F64(center.y) - half * (1.0 + 0.2 * roughness(F64(x) / 23.0, 3.0)),
+      bottom: F64(center.y) + half * (1.0 + 0.2 * roughness(F64(x) / 23.0, 9.0)),
+    }
+  })
+}
+
+// Ribs stand at the same places however wide a shape is, so it doesn't shimmer as it grows.
+fn shape_across(kind: RockKind, from: Int, to: Int, rib_at: fn(Int) -> Rib) -> Shape {
+  left = from.floor_div(rib_spacing) * rib_spacing
+  count = (to - left).ceil_div(rib_spacing) + 1
+  Shape { kind, left, ribs: List.filled_by(count, index => rib_at(left + index * rib_spacing)) }
+}
