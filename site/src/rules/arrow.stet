@@ -2,7 +2,7 @@
 import json { Json }
 import ./blend { Blend, Nearness, Pull, Strength, max_nearness }
 import ./grid { Cell, Cells }
-import ./point { Point }
+import ./stroke { Stroke }
 import ./vector { Vector }
 
 // A leg spans several of a stroke's points, which evens out the shake of a hand.
@@ -11,7 +11,7 @@ const points_per_leg = 4
 // At this distance a leg counts for a quarter of what it does close up.
 const influence_radius = 70.0
 
-pub data Arrow { strength: Strength, points: List<Point> }
+pub data Arrow { strength: Strength, points: Stroke }
 pub Arrow is Json
 
 // A short, straight piece of an arrow.
@@ -21,7 +21,7 @@ pub data Leg { from: Vector, to: Vector, pull: Pull }
 // arrow that's drawn right across a sealed hollow doesn't stir it.
 pub fn Arrow.source(self, solid: Cells) -> Cell? {
   claim if result is some(cell) { not solid.has(cell) }
-  claim if @points.first() is some(tail) and not solid.has(tail.cell()) { result == tail.cell() }
+  claim if not solid.has(@points[0].cell()) { result == @points[0].cell() }
 
   (try @points.first_where(point => not solid.has(point.cell()))).cell()
 }

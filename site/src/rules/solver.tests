@@ -78,7 +78,7 @@ test "a single arrow in a hollow is followed, and the air comes back round it" {
 
 test "nothing blows with no arrows, no air, or an arrow that has no length" {
   expect solve(Cells(), []) == Flow.still(Cells())
-  expect solve(Cells(), [arrow((9, 9), (9, 9)), Arrow { strength: 1, points: [] }])
+  expect solve(Cells(), [arrow((9, 9), (9, 9)), Arrow { strength: 1, points: [Point(9, 9)] }])
     == Flow.still(Cells())
   all = cells_where((_, _) => true)
   expect solve(all, [arrow((9, 9), (99, 9))]) == Flow.still(all)

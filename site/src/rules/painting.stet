@@ -1,0 +1,61 @@
+// All that a person has painted, and what each tool does to it.
+import json { Json }
+import ./arrow { Arrow }
+import ./blend { Strength }
+import ./cover { Cover, coat, wipe }
+import ./rock { RockKind }
+import ./stroke { BrushSize, Stroke, dabs }
+import ./terrain { RockStroke }
+
+// These keep the wind quick to solve, and a painting small enough for a browser to keep.
+pub const max_rock_strokes = 300
+pub const max_arrows = 40
+
+// A shorter stroke is a slip of the hand, and has no clear direction.
+const fewest_arrow_points = 4
+
+type RockStrokes = List<RockStroke> where it.size <= max_rock_strokes
+type Arrows = List<Arrow> where it.size <= max_arrows
+
+pub type Light = dawn | noon | dusk | moonlight | ink
+pub Light is Json
+
+pub data Painting { rock: RockStrokes, cover: Cover, arrows: Arrows, light: Light }
+pub Painting is Json
+
+pub type Tool = mountain | crags | carve | cloud | erase_cloud | wind | erase_wind
+pub data Brush { tool: Tool, size: BrushSize = 40, strength: Strength = 3 }
+pub type Refusal = too_much_rock | too_many_arrows | arrow_too_short
+
+pub fn Painting.blank(light: Light) -> Painting {
+  Painting { rock: [], cover: Cover(), arrows: [], light }
+}
+
+pub fn Painting.apply(edit self, brush: Brush, stroke: Stroke) fails Refusal {
+  claim if fails { identical(self, old self) }
+
+  match brush.tool {
+    :mountain => @add_rock(:mountain, brush.size, stroke)
+    :crags => @add_rock(:crag, brush.size, stroke)
+    :carve => if not @rock.is_empty() { @add_rock(:cut, brush.size, stroke) }
+    :cloud => @cover.brush(stroke, brush.size, coat)
+    :erase_cloud => @cover.brush(stroke, brush.size, wipe)
+    :wind => @add_arrow(brush.strength, stroke)
+    :erase_wind => @arrows.retain(arrow => not is_touched(arrow, stroke, brush.size))
+  }
+}
+
+fn Painting.add_rock(edit self, kind: RockKind, size: BrushSize, points: Stroke) {
+  if @rock.size == max_rock_strokes { fail Refusal.too_much_rock }
+  @rock.push(RockStroke { kind, size, points })
+}
+
+fn Painting.add_arrow(edit self, strength: Strength, points: Stroke) {
+  if points.size < fewest_arrow_points { fail Refusal.arrow_too_short }
+  if @arrows.size == max_arrows { fail Refusal.too_many_arrows }
+  @arrows.push(Arrow { strength, points })
+}
+
+fn is_touched(arrow: Arrow, stroke: Stroke, size: BrushSize) -> Bool {
+  dabs(stroke, size / 2).any(dab => arrow.points.any(point => point.distance_to(dab) <= F64(size)))
+}

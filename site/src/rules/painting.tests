@@ -1,0 +1,48 @@
+import json
+import ./stroke { stroke_through }
+
+fn Painting.drag(edit self, tool: Tool, corners: [(Int, Int)]) {
+  @apply(Brush { tool, size: 30, strength: 7 }, stroke_through(corners))
+}
+
+test "cloud is thickest under the brush, builds up, and is wiped away" {
+  var painting = Painting.blank(:noon)
+  painting.drag(:cloud, [(110, 50)])
+  expect [3, 4, 5, 6, 7].map(column => painting.cover.at(column, 2)) == [0, 45, 60, 45, 0]
+  painting.drag(:cloud, [(110, 50)])
+  expect [3, 4, 5].map(column => painting.cover.at(column, 2)) == [0, 90, 100]
+  painting.drag(:erase_cloud, [(110, 50)])
+  expect painting.cover.is_clear()
+}
+
+test "erasing wind removes the arrows that it touches, and nothing else" {
+  var painting = Painting.blank(:noon)
+  for tool in [Tool.mountain, Tool.cloud] { painting.drag(tool, [(200, 130)]) }
+  painting.drag(:wind, [(100, 170), (300, 170)])
+  before = copy painting
+  painting.drag(:wind, [(100, 100), (300, 100)])
+  painting.drag(:erase_wind, [(200, 125)])
+  expect painting == before and painting.arrows[0].strength == 7
+}
+
+test "a dot isn't an arrow" {
+  var painting = Painting.blank(:noon)
+  expect painting.drag(:wind, [(100, 100), (110, 100)]) fails Refusal.arrow_too_short
+}
+
+test "a full painting refuses more rock and more arrows" {
+  var painting = Painting.blank(:noon)
+  for x in 0..300 { painting.drag(:crags, [(x, 100)]) }
+  for y in 0..40 { painting.drag(:wind, [(0, y), (50, y)]) }
+  expect painting.drag(:mountain, [(5, 5)]) fails Refusal.too_much_rock
+  expect painting.drag(:wind, [(5, 5), (99, 5)]) fails Refusal.too_many_arrows
+}
+
+test "a painting reads back as it was written" (light: Light, strokes: List<(Brush, Stroke)>) {
+  var painting = Painting.blank(light)
+  for (brush, stroke) in strokes {
+    painting.apply(brush, stroke) catch _ {}
+  }
+
+  expect json.try_decode<Painting>(json.encode(painting)) == painting
+}
