@@ -1,0 +1,101 @@
+// Everything that moves: a mark for each patch of open air, with its path through the whole loop.
+// The sky doesn't depend on where the clouds are. They only say how thickly each mark is drawn.
+import ./air { is_sealed }
+import ./arrow { Arrow }
+import ./cover { Cover, Thickness, patch_columns, patch_rows, patch_size }
+import ./cycle { Cycle, Frame, advance, phase_at, there_is_no_seam }
+import ./grain { scatter }
+import ./grid { Cell, Cells, cell_count, columns }
+import ./room { most_room, room_at }
+import ./solver { solve, starts_in }
+import ./spot { Spot, is_clear_between }
+import ./track { Track, avoids_rock }
+
+// Marks are also kept this many patches beyond each edge, so that cloud blows in from outside.
+const margin = 4
+const lattice_columns = patch_columns + 2 * margin
+const lattice_size = lattice_columns * (patch_rows + 2 * margin)
+
+type MarkId = Int where 0 <= it < lattice_size
+
+// `room` is the largest radius at which the mark never shows through a wall.
+pub data Mark { id: MarkId, track: Track, room: Int }
+
+pub fn Mark.cycle(self) -> Cycle {
+  Cycle { life: @track.life, phase: phase_at(u8(@id % lattice_columns), u8(@id / lattice_columns)) }
+}
+
+pub fn Mark.spot(self, frame: Frame) -> Spot { @track.spots[@cycle().age(frame)] }
+pub fn Mark.home(self) -> Spot { @track.spots[@track.life / 2] }
+
+pub fn Mark.thickness(self, cover: Cover) -> Thickness {
+  cover.at(@id % lattice_columns - margin, @id / lattice_columns - margin)
+}
+
+pub type Sky { pub readonly solid: Cells, pub readonly marks: List<Mark> }
+  claim every mark in @marks { avoids_rock(mark.track.spots, @solid) }
+
+pub fn Sky.empty() -> Sky { Sky { solid: Cells(), marks: [] } }
+
+pub fn Sky.new(solid: Cells, arrows: [Arrow]) -> Sky {
+  claim identical(result.solid, solid)
+  claim every mark in result.marks { rests_if_sheltered(mark, solid, arrows) }
+
+  flow = solve(solid, arrows)
+  rooms = List.filled_by(cell_count, at => room_at(Cell(at % columns, at / columns), solid))
+  var marks = List<Mark>()
+  for id in 0..lattice_size {
+    invariant every mark in marks {
+      avoids_rock(mark.track.spots, solid) and rests_if_sheltered(mark, solid, arrows)
+    }
+
+    home = home_of(id)
+    if solid.has(home.cell()) { continue }
+    track = Track.through(home, flow)
+    marks.push(Mark { id, room: least_room(track, rooms), track })
+  }
+
+  Sky { solid, marks }
+}
+
+// A mark never moves if its home is in a sealed hollow in which no arrow starts.
+pub spec fn rests_if_sheltered(mark: Mark, solid: Cells, arrows: [Arrow]) -> Bool {
+  every hollow: Cells {
+    if is_sealed(hollow, solid)
+        and not starts_in(hollow, arrows, solid)
+        and hollow.has(mark.home().cell()) {
+      every spot in mark.track.spots { spot == mark.home() }
+    }
+  }
+}
+
+// Somewhere in the mark's patch, so that the lattice doesn't show.
+fn home_of(id: MarkId) -> Spot {
+  across = scatter(id, 0, 0.0, F64(patch_size)).to_int_clamped(0, patch_size - 1)
+  down = scatter(id, 1, 0.0, F64(patch_size)).to_int_clamped(0, patch_size - 1)
+  left = (id % lattice_columns - margin) * patch_size
+  top = (id / lattice_columns - margin) * patch_size
+  Spot.at_pixel(left + across, top + down)
+}
+
+fn least_room(track: Track, rooms: [Int]) -> Int {
+  var least = most_room
+  for spot in track.spots {
+    cell = spot.cell()
+    least = min(least, rooms[cell.row * columns + cell.column])
+  }
+
+  least
+}
+
+// From any frame to the next, a mark either moves through open air or is renewed unseen.
+pub proof fn no_mark_travels_through_rock(sky: Sky, index: Size, frame: Frame) {
+  require index < sky.marks.size
+
+  spec mark = sky.marks[index]
+  spec next = advance(frame, 1)
+  claim is_clear_between(mark.spot(frame), mark.spot(next), sky.solid)
+    or (mark.cycle().presence(frame) == 0 and mark.cycle().presence(next) == 0)
+
+  there_is_no_seam(mark.cycle(), frame)
+}
