@@ -33,7 +33,7 @@ fn mountain(ridge: Stroke, depth: Int) -> Shape {
   }
 
   shape_across(:mountain, leftmost, rightmost, x => {
-    top = skyline(ridge, x) + 13.0 * roughness(F64(x) / 34.0, F64(ridge[0].y))
+    top = skyline(ridge, x) + 16.0 * roughness(F64(x) / 26.0, F64(ridge[0].y))
     Rib { top: min(top, F64(foot)), bottom: F64(foot) }
   })
 }

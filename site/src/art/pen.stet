@@ -1,0 +1,41 @@
+// Helpers for drawing on a canvas in the picture's own pixels, whatever size the canvas is.
+import browser
+import ../rules/grid { height, width }
+import ../rules/vector { Vector }
+
+pub type Pen = CanvasRenderingContext2D
+
+// A canvas that isn't on the page.
+pub fn sheet(across: Int, down: Int) -> Pen {
+  canvas = document.create_element("canvas")
+  canvas.width = across
+  canvas.height = down
+  canvas.get_context("2d") else panic("a new canvas has a 2D context")
+}
+
+// A sheet for the whole picture, which is this many pixels wide.
+pub fn layer(resolution: Int) -> Pen {
+  pen = sheet(resolution, resolution * height / width)
+  pen.scale(F64(pen.canvas.width) / F64(width), F64(pen.canvas.height) / F64(height))
+  pen
+}
+
+pub fn follow(pen: Pen, line: [Vector]) {
+  pen.begin_path()
+  for place in line { pen.line_to(place.x, place.y) }
+}
+
+pub fn fill_outline(pen: Pen, outline: [Vector]) {
+  follow(pen, outline)
+  pen.fill()
+}
+
+// A gradient from `top` down to `bottom`, through evenly spaced colors.
+pub fn wash(pen: Pen, top: F64, bottom: F64, stops: [Text]) -> CanvasGradient {
+  gradient = pen.create_linear_gradient(0, top, 0, bottom)
+  for index, color in stops {
+    gradient.add_color_stop(F64(index) / F64(stops.size - 1), color)
+  }
+
+  gradient
+}
