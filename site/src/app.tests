@@ -1,7 +1,11 @@
-import test_tabs { css, open_tab }
+import test_tabs { css, open_tab, wait }
 
-test "the page opens on dark mountains against a bright sky" with test_tabs {
+test "the clouds move, and the mountains don't" with test_tabs {
   tab = open_tab("/")
-  expect tab.color_at(css("canvas"), 190.0, 165.0).r == 255
-  expect tab.color_at(css("canvas"), 900.0, 190.0).r < 120
+  wait(100ms)
+  (cloud, rock) =
+    (tab.color_at(css("canvas"), 200.0, 420.0), tab.color_at(css("canvas"), 580.0, 560.0))
+  wait(1s)
+  expect tab.color_at(css("canvas"), 200.0, 420.0) != cloud
+  expect tab.color_at(css("canvas"), 580.0, 560.0) == rock
 }

@@ -16,8 +16,8 @@ pub fn draw_backdrop(pen: Pen, colors: Colors) {
   pen.fill_rect(0, 0, width, height)
   if colors.has_stars { draw_stars(pen, colors.sun) }
   draw_sun(pen, colors)
-  for range in 0..4 {
-    draw_far_hills(pen, colors.sky[3], 440.0 + F64(range) * 62.0)
+  for range in 0..3 {
+    draw_far_hills(pen, colors.sky[3], 268.0 + F64(range) * 40.0)
   }
 }
 

@@ -25,7 +25,7 @@ pub fn colors_of(light: Light) -> Colors {
       sun: 0xfff1d0,
       rock: Tones { lit: 0x86688a, shaded: 0x2f3560 },
       snow: Tones { lit: 0xffe2cc, shaded: 0x8d93c4 },
-      cloud: Tones { lit: 0xfff0e0, shaded: 0xb9a0c0 },
+      cloud: Tones { lit: 0xffeedc, shaded: 0xa08cb8 },
     }
     :noon => Colors {
       sky: [0x2268b8, 0x62a6dd, 0xbcdcee, 0x6ba1c4, 0x41789b, 0x27546f],

@@ -28,8 +28,15 @@ pub fn Mark.cycle(self) -> Cycle {
 pub fn Mark.spot(self, frame: Frame) -> Spot { @track.spots[@cycle().age(frame)] }
 pub fn Mark.home(self) -> Spot { @track.spots[@track.life / 2] }
 
+pub fn Mark.patch(self) -> (Int, Int) { patch_of(@id) }
+
 pub fn Mark.thickness(self, cover: Cover) -> Thickness {
-  cover.at(@id % lattice_columns - margin, @id / lattice_columns - margin)
+  (column, row) = @patch()
+  cover.at(column, row)
+}
+
+fn patch_of(id: MarkId) -> (Int, Int) {
+  (id % lattice_columns - margin, id / lattice_columns - margin)
 }
 
 pub type Sky { pub readonly solid: Cells, pub readonly marks: List<Mark> }
@@ -73,9 +80,8 @@ pub spec fn rests_if_sheltered(mark: Mark, solid: Cells, arrows: [Arrow]) -> Boo
 fn home_of(id: MarkId) -> Spot {
   across = scatter(id, 0, 0.0, F64(patch_size)).to_int_clamped(0, patch_size - 1)
   down = scatter(id, 1, 0.0, F64(patch_size)).to_int_clamped(0, patch_size - 1)
-  left = (id % lattice_columns - margin) * patch_size
-  top = (id / lattice_columns - margin) * patch_size
-  Spot.at_pixel(left + across, top + down)
+  (column, row) = patch_of(id)
+  Spot.at_pixel(column * patch_size + across, row * patch_size + down)
 }
 
 fn least_room(track: Track, rooms: [Int]) -> Int {

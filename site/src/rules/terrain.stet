@@ -33,8 +33,9 @@ fn mountain(ridge: Stroke, depth: Int) -> Shape {
   }
 
   shape_across(:mountain, leftmost, rightmost, x => {
-    top = skyline(ridge, x) + 16.0 * roughness(F64(x) / 26.0, F64(ridge[0].y))
-    Rib { top: min(top, F64(foot)), bottom: F64(foot) }
+    rise = max(F64(foot) - skyline(ridge, x), 0.0)
+    jag = min(rise, 16.0) * roughness(F64(x) / 26.0, F64(ridge[0].y))
+    Rib { top: F64(foot) - rise + jag, bottom: F64(foot) }
   })
 }
 

@@ -1,0 +1,22 @@
+// Keeps the sky in step with the painting's rock and arrows.
+import worker
+import ./rules/arrow { Arrow }
+import ./rules/rock { solid_cells }
+import ./rules/sky { Sky }
+import ./rules/terrain { RockStroke }
+import ./studio
+
+pub var sky = Sky.empty()
+
+live causes = (studio.painting.rock, studio.painting.arrows)
+
+task follow_the_painting {
+  restart on @causes
+
+  (rock, arrows) = @causes
+  @sky = await worker.run(() => sky_over(rock, arrows)) else sky_over(rock, arrows)
+}
+
+fn sky_over(rock: [RockStroke], arrows: [Arrow]) -> Sky {
+  Sky(solid_cells(rock.flat_map(stroke => stroke.shapes())), arrows)
+}
