@@ -8,7 +8,7 @@ pub type Nearness = Int where 1 <= it <= max_nearness
 
 // What an arrow asks for. `x` and `y` are its direction, in hundredths.
 pub data Pull { x: Hundredths, y: Hundredths, strength: Strength }
-type Hundredths = Int where -100 <= it <= 100
+pub type Hundredths = Int where -100 <= it <= 100
 
 // The sum of the pulls on one place.
 pub type Blend { x: Int, y: Int, nearness: Size }

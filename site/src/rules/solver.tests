@@ -1,5 +1,6 @@
 import ./helpers { arrow, cells_where, is_box_wall }
 import ./point { Point }
+import ./vector { Vector }
 
 // An arrow of strength 3 asks for a wind of 300.
 fn wind(flow: Flow, column: Int, row: Int) -> Vector {
