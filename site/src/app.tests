@@ -1,11 +1,87 @@
-import test_tabs { css, open_tab, wait }
+import test_tabs { css }
+import ./helpers { color, hold, is_moving, open_studio, paint, patch, settle, strengths }
 
-test "the clouds move, and the mountains don't" with test_tabs {
-  tab = open_tab("/")
-  wait(100ms)
-  (cloud, rock) =
-    (tab.color_at(css("canvas"), 200.0, 420.0), tab.color_at(css("canvas"), 580.0, 560.0))
-  wait(1s)
-  expect tab.color_at(css("canvas"), 200.0, 420.0) != cloud
-  expect tab.color_at(css("canvas"), 580.0, 560.0) == rock
+with test_tabs
+
+test "the clouds move, and the mountains don't" {
+  tab = open_studio()
+  expect is_moving(tab, 200, 420)
+  expect not is_moving(tab, 545, 490)
+}
+
+test "a mountain grows under the pointer, and can be carved, undone and redone" {
+  tab = open_studio()
+  sky = color(tab, 500, 80)
+  expect tab.is_disabled("Undo")
+  hold(tab, [(460, 60), (500, 20), (540, 60)])
+  rock = color(tab, 500, 80)
+  tab.pointer_up()
+  expect rock != sky and color(tab, 500, 80) == rock
+  paint(tab, "Carve", [(500, 80)])
+  expect color(tab, 500, 80) == sky
+  tab.click("Undo")
+  expect color(tab, 500, 80) == rock
+  tab.click("Undo")
+  expect color(tab, 500, 80) == sky and tab.is_disabled("Undo")
+  tab.click("Redo")
+  expect color(tab, 500, 80) == rock
+}
+
+test "the clouds wait while rock is being painted in their way" {
+  tab = open_studio()
+  hold(tab, [(900, 440), (940, 480)])
+  expect not is_moving(tab, 200, 420)
+  tab.pointer_up()
+  settle()
+  expect is_moving(tab, 200, 420)
+}
+
+test "an arrow is shown as it was drawn, and can be erased" {
+  tab = open_studio()
+  tab.click("Wind")
+  tab.type("Strength", "8")
+  paint(tab, "Wind", [(1200, 20), (1200, 47)])
+  expect strengths(tab) == ["3", "4", "2", "8"]
+  expect tab.attribute(css(".arrow:last-child polyline"), "points") == "1200,20 1200,32 1200,44"
+  expect tab.attribute(css(".arrow:last-child path"), "transform")
+    == "translate(1200 44) rotate(90)"
+  paint(tab, "Erase wind", [(900, 500)])
+  expect strengths(tab) == ["3", "2", "8"]
+}
+
+test "a click with the wind tool is explained, and leaves nothing to undo" {
+  tab = open_studio()
+  paint(tab, "Wind", [(600, 40)])
+  expect tab.is_visible("Drag a little farther to draw an arrow.")
+  paint(tab, "Erase wind", [(1200, 40)])
+  expect tab.is_disabled("Undo")
+}
+
+test "a stroke that leaves the picture ends at its edge" {
+  tab = open_studio()
+  paint(tab, "Wind", [(24, 40), (-40, 40)])
+  expect tab.attribute(css(".arrow:last-child polyline"), "points") == "24,40 12,40 0,40"
+}
+
+test "an interrupted touch paints nothing" {
+  tab = open_studio()
+  sky = patch(tab, 500, 70)
+  tab.finger_down(css(".surface"), 500.0, 20.0)
+  expect patch(tab, 500, 70) != sky
+  tab.cancel_touch()
+  expect patch(tab, 500, 70) == sky and tab.is_disabled("Undo")
+  expect is_moving(tab, 200, 420)
+}
+
+test "a second finger doesn't disturb a stroke" {
+  tab = open_studio()
+  tab.click("Wind")
+  tab.finger_down(css(".surface"), 100.0, 40.0)
+  tab.finger_down(css(".surface"), 700.0, 300.0, finger: 2)
+  tab.finger_move(css(".surface"), 800.0, 300.0, finger: 2)
+  tab.finger_up(finger: 2)
+  tab.finger_move(css(".surface"), 127.0, 40.0)
+  tab.finger_up()
+  expect strengths(tab).size == 4
+  expect tab.attribute(css(".arrow:last-child polyline"), "points") == "100,40 112,40 124,40"
 }

@@ -1,25 +1,46 @@
 // The canvas that shows the painting.
 import browser
 import ./art/easel { Easel }
+import ./art/pen { resize }
 import ./playback
 import ./studio
 import ./weather
 
+// The canvas has the least of these widths that's sharp on the screen.
+const resolutions = [640, 1280, 1920]
+const finest_resolution = 2560
+
 pub view Picture() {
+  var canvas: HTMLCanvasElement? = none
+  var resolution = 0
+  var easel: Easel? = none
+
+  fn measure(element: HTMLCanvasElement) {
+    needed = F64(element.client_width) * window.device_pixel_ratio
+    @resolution = resolutions.first_where(it => F64(it) >= needed) else finest_resolution
+    @canvas = element
+  }
+
+  task draw {
+    restart on @resolution, studio.shown, weather.sky, playback.frame
+
+    pen = @canvas?.get_context("2d") else return
+    if @easel?.resolution != @resolution or @easel?.light != studio.shown.light {
+      resize(pen, @resolution)
+      @easel = Easel(@resolution, studio.shown.light)
+    }
+
+    if edit @easel is some(easel) {
+      easel.draw(pen, studio.shown, weather.sky.marks, playback.frame)
+    }
+  }
+
   <canvas
-    width="1280"
-    height="720"
     role="img"
     aria-label="The painting"
-    on.mount={await keep_drawn(element)}
+    on.mount={
+      measure(element)
+      ResizeObserver(_ => measure(element)).observe(element)
+    }
   ></canvas>
-}
-
-fn keep_drawn(canvas: HTMLCanvasElement) {
-  pen = canvas.get_context("2d") else return
-  var easel = Easel(canvas.width, studio.painting.light)
-  loop {
-    easel.draw(pen, studio.painting, weather.sky.marks, playback.frame)
-    _ = await Window.next_frame()
-  }
 }

@@ -1,5 +1,6 @@
 // Which frame of the loop is showing.
 import ./rules/cycle { Frame, advance, frames_per_second }
+import ./weather
 
 const frame_ms = 1000.0 / F64(frames_per_second)
 
@@ -9,6 +10,8 @@ const longest_gap_ms = 250.0
 pub var frame: Frame = 0
 
 task play {
+  run while weather.fits_the_rock
+
   var last_time = await Window.next_frame()
 
   // Starting a little way in keeps the loop's frames from falling on the edges of the screen's.

@@ -1,4 +1,74 @@
-// The painting that's being worked on.
+// The painting that's being worked on, its history, and the stroke that's under way.
+import extra/undo
+import widgets/toasts
+import ./rules/painting { Brush, Painting, Refusal, max_arrows, max_rock_strokes }
+import ./rules/point { Point }
 import ./rules/scenes
+import ./rules/stroke { Stroke, extend }
+
+// A stroke keeps the brush that it began with, and listens only to the pointer that began it.
+data Gesture { pointer: Int, brush: Brush, stroke: Stroke }
 
 pub var painting = scenes.the_pass()
+pub var history = undo.History<Painting>.new(max_steps: 100)
+var gesture: Gesture? = none
+
+// The painting as it would be if the stroke ended now.
+pub live shown = preview(@painting, @gesture)
+
+fn preview(take base: Painting, held: Gesture?) -> Painting {
+  // A refusal is explained when the stroke ends.
+  if held is some(it) {
+    base.apply(it.brush, it.stroke) catch _ {}
+  }
+
+  base
+}
+
+pub fn press(pointer: Int, brush: Brush, at: Point) {
+  if @gesture is some(other) and other.pointer != pointer { return }
+  @gesture = Gesture { pointer, brush, stroke: [at] }
+}
+
+pub fn drag(pointer: Int, to: Point) {
+  if edit @gesture is some(held) and held.pointer == pointer { extend(edit held.stroke, to) }
+}
+
+pub fn release(pointer: Int) {
+  held = @gesture else return
+  if held.pointer != pointer { return }
+  @gesture = none
+  var next = @painting
+  next.apply(held.brush, held.stroke) catch refusal { toasts.show(explain(refusal)) }
+  change_to(next)
+}
+
+pub fn cancel(pointer: Int) {
+  if @gesture?.pointer == pointer { abandon_stroke() }
+}
+
+pub fn abandon_stroke() { @gesture = none }
+
+fn change_to(take next: Painting) {
+  if next == @painting { return }
+  @history.record(@painting)
+  @painting = next
+}
+
+// In the middle of a stroke, this takes back just that stroke.
+pub fn step_back() {
+  if @gesture.take() is none { @history.undo(edit @painting) }
+}
+
+pub fn step_forward() {
+  abandon_stroke()
+  @history.redo(edit @painting)
+}
+
+fn explain(refusal: Refusal) -> Text {
+  match refusal {
+    :arrow_too_short => "Drag a little farther to draw an arrow."
+    :too_many_arrows => "A painting holds {max_arrows} arrows. Erase one to draw another."
+    :too_much_rock => "A painting holds {max_rock_strokes} strokes of rock, and this one is full."
+  }
+}

@@ -7,6 +7,10 @@ import ./rules/terrain { RockStroke }
 import ./studio
 
 pub var sky = Sky.empty()
+var solved_rock: List<RockStroke> = []
+
+// Until this is true, the marks' tracks may run through rock that has just been painted.
+pub live fits_the_rock = @solved_rock == studio.shown.rock
 
 live causes = (studio.painting.rock, studio.painting.arrows)
 
@@ -15,6 +19,7 @@ task follow_the_painting {
 
   (rock, arrows) = @causes
   @sky = await worker.run(() => sky_over(rock, arrows)) else sky_over(rock, arrows)
+  @solved_rock = rock
 }
 
 fn sky_over(rock: [RockStroke], arrows: [Arrow]) -> Sky {

@@ -21,6 +21,8 @@ pub type Easel {
   backdrop: Pen,
   clouds: Pen,
   rock: Pen,
+  // All of the rock but its last stroke, which may still be growing under the pointer.
+  older_rock: Pen,
   puffs: Puffs,
   drawn_rock: List<RockStroke> = [],
 }
@@ -29,8 +31,8 @@ pub fn Easel.new(resolution: Int, light: Light) -> Easel {
   colors = colors_of(light)
   backdrop = layer(resolution)
   draw_backdrop(backdrop, colors)
-  (clouds, rock) = (layer(cloud_resolution), layer(resolution))
-  Easel { resolution, light, backdrop, clouds, rock, puffs: Puffs(colors.cloud) }
+  (clouds, rock, older_rock) = (layer(cloud_resolution), layer(resolution), layer(resolution))
+  Easel { resolution, light, backdrop, clouds, rock, older_rock, puffs: Puffs(colors.cloud) }
 }
 
 pub fn Easel.draw(edit self, pen: Pen, painting: Painting, marks: [Mark], frame: Frame) {
@@ -44,15 +46,26 @@ pub fn Easel.draw(edit self, pen: Pen, painting: Painting, marks: [Mark], frame:
   pen.draw_image(@rock.canvas, 0, 0, width, height)
 }
 
-// Usually strokes have only been added, and then just those are drawn.
+// Usually a stroke has only been added or has grown, and then the others aren't drawn again.
 fn Easel.update_rock(edit self, strokes: [RockStroke]) {
-  if strokes[..min(@drawn_rock.size, strokes.size)] != @drawn_rock {
-    @rock.clear_rect(0, 0, width, height)
-    @drawn_rock.clear()
+  if strokes == @drawn_rock { return }
+  (older, kept) = (all_but_last(strokes), all_but_last(@drawn_rock))
+  if kept.size <= older.size and older[..kept.size] == kept {
+    @draw_rock(@older_rock, older[kept.size..])
+  } else {
+    @older_rock.clear_rect(0, 0, width, height)
+    @draw_rock(@older_rock, older)
   }
 
-  for stroke in strokes[@drawn_rock.size..] {
-    for shape in stroke.shapes() { draw_shape(@rock, shape, colors_of(@light)) }
-    @drawn_rock.push(stroke)
-  }
+  @rock.clear_rect(0, 0, width, height)
+  @rock.draw_image(@older_rock.canvas, 0, 0, width, height)
+  @draw_rock(@rock, strokes[older.size..])
+  @drawn_rock = strokes
 }
+
+fn Easel.draw_rock(self, pen: Pen, strokes: [RockStroke]) {
+  colors = colors_of(@light)
+  for shape in strokes.flat_map(stroke => stroke.shapes()) { draw_shape(pen, shape, colors) }
+}
+
+fn all_but_last(strokes: [RockStroke]) -> [RockStroke] { strokes[..max(strokes.size - 1, 0)] }

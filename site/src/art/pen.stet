@@ -15,9 +15,15 @@ pub fn sheet(across: Int, down: Int) -> Pen {
 
 // A sheet for the whole picture, which is this many pixels wide.
 pub fn layer(resolution: Int) -> Pen {
-  pen = sheet(resolution, resolution * height / width)
-  pen.scale(F64(pen.canvas.width) / F64(width), F64(pen.canvas.height) / F64(height))
+  pen = sheet(1, 1)
+  resize(pen, resolution)
   pen
+}
+
+pub fn resize(pen: Pen, resolution: Int) {
+  pen.canvas.width = resolution
+  pen.canvas.height = resolution * height / width
+  pen.scale(F64(resolution) / F64(width), F64(resolution) / F64(width))
 }
 
 pub fn follow(pen: Pen, line: [Vector]) {

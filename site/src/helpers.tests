@@ -1,0 +1,46 @@
+import test_tabs { BrowserTab, TestColor, css, open_blank_tab, wait }
+
+// Drawing is slow without a GPU, so the tests' screen shows five frames a second.
+pub fn open_studio() -> BrowserTab {
+  tab = open_blank_tab()
+  tab.set_frame_rate(5)
+  tab.visit("/")
+  settle()
+  tab
+}
+
+// Waits for the wind to be solved.
+pub fn settle() { wait(20ms) }
+
+// Presses at the first of these pixels of the picture, and drags through the rest.
+pub fn hold(tab: BrowserTab, corners: [(Int, Int)]) {
+  for index, (x, y) in corners {
+    tab.point_at(css(".surface"), F64(x), F64(y))
+    if index == 0 { tab.pointer_down() }
+  }
+}
+
+pub fn paint(tab: BrowserTab, tool: Str, corners: [(Int, Int)]) {
+  tab.click(tool)
+  hold(tab, corners)
+  tab.pointer_up()
+  settle()
+}
+
+pub fn color(tab: BrowserTab, x: Int, y: Int) -> TestColor {
+  scale = tab.bounding_box(css("canvas")).width / 1280.0
+  tab.color_at(css("canvas"), F64(x) * scale, F64(y) * scale)
+}
+
+// The colors at and around a pixel, which won't all stay the same if cloud is moving there.
+pub fn patch(tab: BrowserTab, x: Int, y: Int) -> List<TestColor> {
+  [(0, 0), (-14, -9), (14, -9), (-14, 9), (14, 9)].map(((dx, dy)) => color(tab, x + dx, y + dy))
+}
+
+pub fn is_moving(tab: BrowserTab, x: Int, y: Int) -> Bool {
+  before = patch(tab, x, y)
+  wait(1s)
+  patch(tab, x, y) != before
+}
+
+pub fn strengths(tab: BrowserTab) -> List<Text> { tab.texts(css(".arrow text")) }

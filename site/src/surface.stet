@@ -1,0 +1,53 @@
+// A clear sheet over the picture, which takes the strokes and shows the arrows and the brush.
+import math { pi }
+import ./rules/arrow { Arrow }
+import ./rules/grid { height, width }
+import ./rules/point { Point }
+import ./rules/stroke { dabs }
+import ./rules/vector { Vector }
+import ./studio
+import ./toolbox
+
+pub view Surface() {
+  var cursor: Point? = none
+
+  <svg
+    class="surface"
+    viewBox="0 0 {width} {height}"
+    on.pointerdown={if event.button == 0 { studio.press(event.id, toolbox.brush, point_of(event)) }}
+    on.pointermove={
+      @cursor = point_of(event)
+      studio.drag(event.id, point_of(event))
+    }
+    on.pointerup={studio.release(event.id)}
+    on.pointercancel={studio.cancel(event.id)}
+    on.pointerleave={@cursor = none}
+  >
+    <g class="arrows" class.faint={toolbox.brush.tool is not (:wind | :erase_wind)}>
+      for index, arrow in studio.shown.arrows key index { <WindArrow arrow={arrow}/> }
+    </g>
+    if @cursor is some(at) {
+      // The tools that draw a line have a fine tip.
+      radius = if toolbox.brush.tool is :mountain | :wind { 5 } else { toolbox.brush.size }
+      <circle class="cursor" cx={at.x} cy={at.y} r={radius}/>
+    }
+  </svg>
+}
+
+fn point_of(event: PointerEvent) -> Point {
+  Point.nearest(Vector(event.x, event.y) * F64(width) / event.width)
+}
+
+// A stronger arrow is thicker, and each has its strength written at its tail.
+view WindArrow(arrow: Arrow) {
+  (tail, tip) = (arrow.points[0], arrow.points[arrow.points.size - 1])
+  heading = tip.vector() - arrow.points[max(arrow.points.size - 5, 0)].vector()
+  degrees = heading.y.atan2(heading.x) * 180.0 / pi
+
+  <g class="arrow" stroke-width={1.5 + F64(arrow.strength) / 2.0}>
+    <polyline points={dabs(arrow.points, 12).map(it => "{it.x},{it.y}").join(" ")}/>
+    <path d="M-15 -10L0 0L-15 10" transform="translate({tip.x} {tip.y}) rotate({degrees.round()})"/>
+    <circle cx={tail.x} cy={tail.y} r="10"/>
+    <text x={tail.x} y={tail.y}>{arrow.strength}</text>
+  </g>
+}
