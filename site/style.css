@@ -43,6 +43,10 @@ main {
   border-radius: inherit;
 }
 
+.stage:fullscreen { border-radius: 0; cursor: none }
+.stage:fullscreen canvas { object-fit: cover }
+.stage:fullscreen .surface { display: none }
+
 .surface { cursor: crosshair; touch-action: none; -webkit-user-select: none; user-select: none }
 .surface * { pointer-events: none }
 .cursor { fill: #13152a22; stroke: white; stroke-width: 1.5 }
@@ -69,6 +73,20 @@ main {
   dominant-baseline: central;
 }
 
+.transport { display: flex; flex-wrap: wrap; align-items: center; gap: 0.25rem 1rem }
+.timeline { display: flex; flex: 999 1 18rem; align-items: center; gap: 0.5rem }
+.timeline input { flex: 1; min-width: 0 }
+.counter { min-width: 15ch; font-size: 0.8125rem; text-align: start; white-space: nowrap }
+
+.lights { display: flex; flex-grow: 1; gap: 0.5rem; padding-inline: 0.25rem }
+.lights button { width: 1.5rem; height: 1.5rem; min-height: 0; border-radius: 50%; box-shadow: 0 0 0 1px #fff4 }
+.lights button[aria-pressed="true"] { box-shadow: 0 0 0 2px var(--night), 0 0 0 4px white }
+.swatch-dawn { background: linear-gradient(#41609b, #c79cb4, #f7bf9c) }
+.swatch-noon { background: linear-gradient(#2268b8, #bcdcee) }
+.swatch-dusk { background: linear-gradient(#2a1d54, #a3436d, #f58a50) }
+.swatch-moonlight { background: linear-gradient(#050a1e, #2f5085) }
+.swatch-ink { background: linear-gradient(#e2d8c2 40%, #565b5a) }
+
 .toolbox { display: flex; flex-wrap: wrap; align-items: center; gap: 0.5rem }
 .tools { display: flex; flex-grow: 1; gap: 0.125rem; padding: 0.25rem; border-radius: 0.75rem; background: var(--shelf) }
 
@@ -86,8 +104,10 @@ main {
 .tools button[aria-pressed="true"] { background: var(--peach); color: var(--night) }
 
 .setting { flex: 999 1 17rem; padding-inline-start: 0.5rem }
-.setting label { display: grid; grid-template-columns: 4rem 1fr 1.5rem; align-items: center }
-.hint { min-height: 2lh; margin: 0.125rem 0 0; font-size: 0.8125rem; line-height: 1.3 }
+.setting label { display: flex; align-items: center; gap: 0.75rem }
+.setting input { flex: 1; min-width: 0 }
+.setting .number { min-width: 2ch }
+.hint { min-height: 2lh; margin: 0; font-size: 0.8125rem; line-height: 1.25 }
 
 @media (max-width: 40rem) {
   main { align-content: start }

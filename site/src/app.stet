@@ -6,13 +6,15 @@ import ./picture { Picture }
 import ./studio
 import ./surface { Surface }
 import ./toolbox { Toolbox }
+import ./transport { Transport }
 
 const config = site.Config { base: "./", wasm: ["site/src/rules/contours"] }
 
 view Page() {
   <main class="dark">
     <Masthead/>
-    <div class="stage"><Picture/><Surface/></div>
+    <div id="stage" class="stage"><Picture/><Surface/></div>
+    <Transport/>
     <Toolbox/>
     <toasts.ToastList/>
     <tooltips.Tooltips/>

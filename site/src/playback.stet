@@ -8,9 +8,17 @@ const frame_ms = 1000.0 / F64(frames_per_second)
 const longest_gap_ms = 250.0
 
 pub var frame: Frame = 0
+pub var is_playing = not Window.matches_media("(prefers-reduced-motion: reduce)")
+
+pub fn toggle() { @is_playing = not @is_playing }
+
+pub fn stop_at(chosen: Frame) {
+  @is_playing = false
+  @frame = chosen
+}
 
 task play {
-  run while weather.fits_the_rock
+  run while @is_playing and weather.fits_the_rock
 
   var last_time = await Window.next_frame()
 

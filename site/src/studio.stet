@@ -1,7 +1,7 @@
 // The painting that's being worked on, its history, and the stroke that's under way.
 import extra/undo
 import widgets/toasts
-import ./rules/painting { Brush, Painting, Refusal, max_arrows, max_rock_strokes }
+import ./rules/painting { Brush, Light, Painting, Refusal, max_arrows, max_rock_strokes }
 import ./rules/point { Point }
 import ./rules/scenes
 import ./rules/stroke { Stroke, extend }
@@ -48,6 +48,8 @@ pub fn cancel(pointer: Int) {
 }
 
 pub fn abandon_stroke() { @gesture = none }
+
+pub fn set_light(light: Light) { change_to(Painting { ..@painting, light }) }
 
 fn change_to(take next: Painting) {
   if next == @painting { return }

@@ -7,9 +7,11 @@ import ./rules/stroke { dabs }
 import ./rules/vector { Vector }
 import ./studio
 import ./toolbox
+import ./transport
 
 pub view Surface() {
   var cursor: Point? = none
+  live has_wind_tool = toolbox.brush.tool is :wind | :erase_wind
 
   <svg
     class="surface"
@@ -23,9 +25,11 @@ pub view Surface() {
     on.pointercancel={studio.cancel(event.id)}
     on.pointerleave={@cursor = none}
   >
-    <g class="arrows" class.faint={toolbox.brush.tool is not (:wind | :erase_wind)}>
-      for index, arrow in studio.shown.arrows key index { <WindArrow arrow={arrow}/> }
-    </g>
+    if transport.shows_arrows or @has_wind_tool {
+      <g class="arrows" class.faint={not @has_wind_tool}>
+        for index, arrow in studio.shown.arrows key index { <WindArrow arrow={arrow}/> }
+      </g>
+    }
     if @cursor is some(at) {
       // The tools that draw a line have a fine tip.
       radius = if toolbox.brush.tool is :mountain | :wind { 5 } else { toolbox.brush.size }

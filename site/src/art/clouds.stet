@@ -17,7 +17,8 @@ pub fn draw_puffs(pen: Pen, marks: [Mark], cover: Cover, frame: Frame, puffs: Pu
     if thickness == 0.0 { continue }
     radius = min(scatter(mark.id, 2, 30.0, 46.0) + 10.0 * thickness, F64(mark.room))
     pen.global_alpha = min(thickness * 1.5, 1.0) * visibility(mark, frame)
-    puffs.stamp(pen, mark.id, shade_on(mark, cover), mark.spot(frame).vector(), radius)
+    look = mark.id + mark.cycle().generation(frame) * 3
+    puffs.stamp(pen, look, shade_on(mark, cover), mark.spot(frame).vector(), radius)
   }
 
   pen.global_alpha = 1

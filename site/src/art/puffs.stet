@@ -27,8 +27,8 @@ pub fn Puffs.new(tones: Tones) -> Puffs {
 }
 
 // `shade` is 0 in full sun, and 1 deep under a cloud.
-pub fn Puffs.stamp(self, pen: Pen, id: Size, shade: F64, middle: Vector, radius: F64) {
-  left = id % puff_kinds * side
+pub fn Puffs.stamp(self, pen: Pen, look: Size, shade: F64, middle: Vector, radius: F64) {
+  left = look % puff_kinds * side
   top = (shade * F64(shades)).to_int_clamped(0, shades - 1) * side
   size = Vector(2.0, 2.0 * flatness) * radius
   corner = middle - size / 2.0

@@ -23,7 +23,14 @@ pub fn phase_at(column: u8, row: u8) -> Frame { (Int(column) * 181 + Int(row) * 
 pub fn Cycle.age(self, frame: Frame) -> Size {
   claim result < @life
 
-  (frame + @phase * @life / frame_count) % @life
+  @own_time(frame) % @life
+}
+
+// Which of its lives a mark is in. It looks different in each, so nothing repeats within the loop.
+pub fn Cycle.generation(self, frame: Frame) -> Size { @own_time(frame) / @life }
+
+fn Cycle.own_time(self, frame: Frame) -> Frame {
+  (frame + @phase * @life / frame_count) % frame_count
 }
 
 // How much of a mark shows, in thousandths. It fades in from nothing, and out to nothing.
@@ -42,7 +49,8 @@ pub proof fn the_loop_comes_round(frame: Frame, count: u32) {
 // older and fades a little, or is renewed while it can't be seen.
 pub proof fn there_is_no_seam(cycle: Cycle, frame: Frame) {
   spec next = advance(frame, 1)
-  claim cycle.age(next) == cycle.age(frame) + 1
+  claim (cycle.age(next) == cycle.age(frame) + 1
+      and cycle.generation(next) == cycle.generation(frame))
     or (cycle.age(next) == 0 and cycle.presence(frame) == 0 and cycle.presence(next) == 0)
   claim (cycle.presence(next) - cycle.presence(frame)).abs() <= 75
 }
