@@ -45,7 +45,7 @@ main {
 
 .stage:fullscreen { border-radius: 0; cursor: none }
 .stage:fullscreen canvas { object-fit: cover }
-.stage:fullscreen .surface { display: none }
+.stage:fullscreen :is(.surface, .advice) { display: none }
 
 .surface { cursor: crosshair; touch-action: none; -webkit-user-select: none; user-select: none }
 .surface * { pointer-events: none }
@@ -72,6 +72,9 @@ main {
   text-anchor: middle;
   dominant-baseline: central;
 }
+
+.advice { position: absolute; inset: 0.75rem 0.75rem auto; display: grid; justify-content: center; pointer-events: none }
+.advice p { margin: 0; padding: 0.375rem 1rem; border-radius: 1rem; background: #13152abb; font-size: 0.8125rem }
 
 .transport { display: flex; flex-wrap: wrap; align-items: center; gap: 0.25rem 1rem }
 .timeline { display: flex; flex: 999 1 18rem; align-items: center; gap: 0.5rem }

@@ -1,9 +1,9 @@
-import icons { Icon }
 import site
 import widgets/toasts
 import widgets/tooltips
+import ./advice { Advice }
+import ./masthead { Masthead }
 import ./picture { Picture }
-import ./studio
 import ./surface { Surface }
 import ./toolbox { Toolbox }
 import ./transport { Transport }
@@ -13,34 +13,10 @@ const config = site.Config { base: "./", wasm: ["site/src/rules/contours"] }
 view Page() {
   <main class="dark">
     <Masthead/>
-    <div id="stage" class="stage"><Picture/><Surface/></div>
+    <div id="stage" class="stage"><Picture/><Surface/><Advice/></div>
     <Transport/>
     <Toolbox/>
     <toasts.ToastList/>
     <tooltips.Tooltips/>
   </main>
-}
-
-view Masthead() {
-  <header class="masthead">
-    <h1>"Wind Through the Pass"</h1>
-    <button
-      class="ghost icon"
-      aria-label="Undo"
-      data-tip="Undo"
-      disabled={not studio.history.can_undo()}
-      on.click={studio.step_back()}
-    >
-      <Icon name={icons.undo_2}/>
-    </button>
-    <button
-      class="ghost icon"
-      aria-label="Redo"
-      data-tip="Redo"
-      disabled={not studio.history.can_redo()}
-      on.click={studio.step_forward()}
-    >
-      <Icon name={icons.redo_2}/>
-    </button>
-  </header>
 }

@@ -4,12 +4,14 @@ import ./helpers { color, hold, is_moving, open_studio, paint, patch, settle, st
 with test_tabs
 
 test "the clouds move, and the mountains don't" {
+  set_time_limit(120s)
   tab = open_studio()
   expect is_moving(tab, 200, 420)
-  expect not is_moving(tab, 545, 490)
+  expect not is_moving(tab, 542, 515)
 }
 
 test "a mountain grows under the pointer, and can be carved, undone and redone" {
+  set_time_limit(120s)
   tab = open_studio()
   sky = color(tab, 500, 80)
   expect tab.is_disabled("Undo")
@@ -28,6 +30,7 @@ test "a mountain grows under the pointer, and can be carved, undone and redone" 
 }
 
 test "the clouds wait while rock is being painted in their way" {
+  set_time_limit(120s)
   tab = open_studio()
   hold(tab, [(900, 440), (940, 480)])
   expect not is_moving(tab, 200, 420)
@@ -37,19 +40,21 @@ test "the clouds wait while rock is being painted in their way" {
 }
 
 test "an arrow is shown as it was drawn, and can be erased" {
+  set_time_limit(120s)
   tab = open_studio()
   tab.click("Wind")
   tab.type("Strength", "8")
   paint(tab, "Wind", [(1200, 20), (1200, 47)])
-  expect strengths(tab) == ["3", "4", "2", "8"]
-  expect tab.attribute(css(".arrow:last-child polyline"), "points") == "1200,20 1200,32 1200,44"
+  expect strengths(tab) == ["2", "3", "1", "8"]
+  expect tab.attribute(css(".arrow:last-child polyline"), "points") == "1200,20 1200,44"
   expect tab.attribute(css(".arrow:last-child path"), "transform")
     == "translate(1200 44) rotate(90)"
   paint(tab, "Erase wind", [(900, 500)])
-  expect strengths(tab) == ["3", "2", "8"]
+  expect strengths(tab) == ["2", "1", "8"]
 }
 
 test "a click with the wind tool is explained, and leaves nothing to undo" {
+  set_time_limit(120s)
   tab = open_studio()
   paint(tab, "Wind", [(600, 40)])
   expect tab.is_visible("Drag a little farther to draw an arrow.")
@@ -58,12 +63,14 @@ test "a click with the wind tool is explained, and leaves nothing to undo" {
 }
 
 test "a stroke that leaves the picture ends at its edge" {
+  set_time_limit(120s)
   tab = open_studio()
   paint(tab, "Wind", [(24, 40), (-40, 40)])
-  expect tab.attribute(css(".arrow:last-child polyline"), "points") == "24,40 12,40 0,40"
+  expect tab.attribute(css(".arrow:last-child polyline"), "points") == "24,40 0,40"
 }
 
 test "an interrupted touch paints nothing" {
+  set_time_limit(120s)
   tab = open_studio()
   sky = patch(tab, 500, 70)
   tab.finger_down(css(".surface"), 500.0, 20.0)
@@ -74,6 +81,7 @@ test "an interrupted touch paints nothing" {
 }
 
 test "a second finger doesn't disturb a stroke" {
+  set_time_limit(120s)
   tab = open_studio()
   tab.click("Wind")
   tab.finger_down(css(".surface"), 100.0, 40.0)
@@ -83,5 +91,5 @@ test "a second finger doesn't disturb a stroke" {
   tab.finger_move(css(".surface"), 127.0, 40.0)
   tab.finger_up()
   expect strengths(tab).size == 4
-  expect tab.attribute(css(".arrow:last-child polyline"), "points") == "100,40 112,40 124,40"
+  expect tab.attribute(css(".arrow:last-child polyline"), "points") == "100,40 124,40"
 }

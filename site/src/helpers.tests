@@ -44,3 +44,9 @@ pub fn is_moving(tab: BrowserTab, x: Int, y: Int) -> Bool {
 }
 
 pub fn strengths(tab: BrowserTab) -> List<Text> { tab.texts(css(".arrow text")) }
+
+pub fn choose_scene(tab: BrowserTab, scene: Str) {
+  tab.click("New")
+  tab.click(scene)
+  settle()
+}

@@ -21,9 +21,7 @@ pub view Picture() {
     @canvas = element
   }
 
-  task draw {
-    restart on @resolution, studio.shown, weather.sky, playback.frame
-
+  fn draw() {
     pen = @canvas?.get_context("2d") else return
     if @easel?.resolution != @resolution or @easel?.light != studio.shown.light {
       resize(pen, @resolution)
@@ -33,6 +31,19 @@ pub view Picture() {
     if edit @easel is some(easel) {
       easel.draw(pen, studio.shown, weather.sky.marks, playback.frame)
     }
+  }
+
+  task draw_each_change {
+    restart on @resolution, studio.shown, weather.times_solved
+
+    draw()
+  }
+
+  // This is a task of its own so that the painting isn't compared with itself at every frame.
+  task draw_each_frame {
+    restart on playback.frame
+
+    draw()
   }
 
   <canvas

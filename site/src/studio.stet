@@ -3,13 +3,13 @@ import extra/undo
 import widgets/toasts
 import ./rules/painting { Brush, Light, Painting, Refusal, max_arrows, max_rock_strokes }
 import ./rules/point { Point }
-import ./rules/scenes
+import ./rules/scenes { Scene }
 import ./rules/stroke { Stroke, extend }
 
 // A stroke keeps the brush that it began with, and listens only to the pointer that began it.
 data Gesture { pointer: Int, brush: Brush, stroke: Stroke }
 
-pub var painting = scenes.the_pass()
+pub var painting = Scene.pass.painting()
 pub var history = undo.History<Painting>.new(max_steps: 100)
 var gesture: Gesture? = none
 
@@ -50,6 +50,11 @@ pub fn cancel(pointer: Int) {
 pub fn abandon_stroke() { @gesture = none }
 
 pub fn set_light(light: Light) { change_to(Painting { ..@painting, light }) }
+
+pub fn start_from(take other: Painting) {
+  abandon_stroke()
+  change_to(other)
+}
 
 fn change_to(take next: Painting) {
   if next == @painting { return }

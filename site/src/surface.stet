@@ -4,7 +4,7 @@ import ./rules/arrow { Arrow }
 import ./rules/grid { height, width }
 import ./rules/point { Point }
 import ./rules/stroke { dabs }
-import ./rules/vector { Vector }
+import ./rules/vector { Vector, rounded }
 import ./studio
 import ./toolbox
 import ./transport
@@ -45,11 +45,12 @@ fn point_of(event: PointerEvent) -> Point {
 // A stronger arrow is thicker, and each has its strength written at its tail.
 view WindArrow(arrow: Arrow) {
   (tail, tip) = (arrow.points[0], arrow.points[arrow.points.size - 1])
+  shaft = rounded(dabs(arrow.points, 24).map(point => point.vector()), 2)
   heading = tip.vector() - arrow.points[max(arrow.points.size - 5, 0)].vector()
   degrees = heading.y.atan2(heading.x) * 180.0 / pi
 
   <g class="arrow" stroke-width={1.5 + F64(arrow.strength) / 2.0}>
-    <polyline points={dabs(arrow.points, 12).map(it => "{it.x},{it.y}").join(" ")}/>
+    <polyline points={shaft.map(it => "{it.x},{it.y}").join(" ")}/>
     <path d="M-15 -10L0 0L-15 10" transform="translate({tip.x} {tip.y}) rotate({degrees.round()})"/>
     <circle cx={tail.x} cy={tail.y} r="10"/>
     <text x={tail.x} y={tail.y}>{arrow.strength}</text>

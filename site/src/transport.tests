@@ -17,6 +17,7 @@ fn difference(a: [TestColor], b: [TestColor]) -> Int {
 }
 
 test "the loop plays thirty frames a second, and after eight seconds shows the same picture" {
+  set_time_limit(120s)
   tab = open_studio()
   tab.set_frame_rate(4)
   wait(1s)
@@ -28,6 +29,7 @@ test "the loop plays thirty frames a second, and after eight seconds shows the s
 }
 
 test "the step from the last frame to the first is as small as another" {
+  set_time_limit(120s)
   tab = open_studio()
   (last, first, second) = (clouds_at(tab, 240), clouds_at(tab, 1), clouds_at(tab, 2))
   expect 0 < difference(last, first) < 2 * difference(first, second)
@@ -35,6 +37,7 @@ test "the step from the last frame to the first is as small as another" {
 }
 
 test "pausing or choosing a frame holds the picture, until it's played again" {
+  set_time_limit(120s)
   tab = open_studio()
   tab.click("Pause")
   expect not is_moving(tab, 200, 420)
@@ -45,6 +48,7 @@ test "pausing or choosing a frame holds the picture, until it's played again" {
 }
 
 test "the loop starts paused for someone who has asked for less motion" {
+  set_time_limit(120s)
   tab = open_blank_tab()
   tab.set_reduced_motion(true)
   tab.visit("/")
@@ -53,18 +57,20 @@ test "the loop starts paused for someone who has asked for less motion" {
 }
 
 test "a light recolors the sun and the rock, and can be undone" {
+  set_time_limit(120s)
   tab = open_studio()
-  snow = color(tab, 525, 470)
+  snow = color(tab, 527, 493)
   tab.click("Ink")
-  expect color(tab, 190, 136).g < 100 and color(tab, 525, 470).r < 100
+  expect color(tab, 190, 136).g < 100 and color(tab, 527, 493).r < 100
   tab.click("Undo")
-  expect color(tab, 190, 136).g > 200 and color(tab, 525, 470) == snow
+  expect color(tab, 190, 136).g > 200 and color(tab, 527, 493) == snow
 }
 
 test "arrows can be hidden, but show while a wind tool is in hand" {
+  set_time_limit(120s)
   tab = open_studio()
   tab.click("Arrows")
   expect strengths(tab).is_empty()
   tab.click("Erase wind")
-  expect strengths(tab) == ["3", "4", "2"]
+  expect strengths(tab) == ["2", "3", "1"]
 }

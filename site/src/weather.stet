@@ -7,6 +7,9 @@ import ./rules/terrain { RockStroke }
 import ./studio
 
 pub var sky = Sky.empty()
+
+// Watching this is far cheaper than comparing one sky with another.
+pub var times_solved = 0
 var solved_rock: List<RockStroke> = []
 
 // Until this is true, the marks' tracks may run through rock that has just been painted.
@@ -20,6 +23,7 @@ task follow_the_painting {
   (rock, arrows) = @causes
   @sky = await worker.run(() => sky_over(rock, arrows)) else sky_over(rock, arrows)
   @solved_rock = rock
+  @times_solved += 1
 }
 
 fn sky_over(rock: [RockStroke], arrows: [Arrow]) -> Sky {

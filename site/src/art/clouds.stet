@@ -17,8 +17,7 @@ pub fn draw_puffs(pen: Pen, marks: [Mark], cover: Cover, frame: Frame, puffs: Pu
     if thickness == 0.0 { continue }
     radius = min(scatter(mark.id, 2, 30.0, 46.0) + 10.0 * thickness, F64(mark.room))
     pen.global_alpha = min(thickness * 1.5, 1.0) * visibility(mark, frame)
-    look = mark.id + mark.cycle().generation(frame) * 3
-    puffs.stamp(pen, look, shade_on(mark, cover), mark.spot(frame).vector(), radius)
+    puffs.stamp(pen, look_of(mark, frame), shade_on(mark, cover), mark.spot(frame).vector(), radius)
   }
 
   pen.global_alpha = 1
@@ -66,4 +65,11 @@ fn draw_streak(pen: Pen, mark: Mark, frame: Frame) {
   pen.fill()
 }
 
-fn visibility(mark: Mark, frame: Frame) -> F64 { eased(F64(mark.cycle().presence(frame)) / 800.0) }
+// A mark that has no wind isn't renewed, so that a sheltered cloud is perfectly still.
+fn visibility(mark: Mark, frame: Frame) -> F64 {
+  if mark.is_at_rest() { 0.6 } else { eased(F64(mark.cycle().presence(frame)) / 800.0) }
+}
+
+fn look_of(mark: Mark, frame: Frame) -> Size {
+  if mark.is_at_rest() { mark.id } else { mark.id + mark.cycle().generation(frame) * 3 }
+}

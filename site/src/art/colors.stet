@@ -37,7 +37,7 @@ pub fn colors_of(light: Light) -> Colors {
     :dusk => Colors {
       sky: [0x2a1d54, 0xa3436d, 0xf58a50, 0x813a64, 0x452551, 0x231638],
       sun: 0xffd98c,
-      rock: Tones { lit: 0x6b2f50, shaded: 0x201538 },
+      rock: Tones { lit: 0x85405a, shaded: 0x201538 },
       snow: Tones { lit: 0xffa984, shaded: 0x6f4784 },
       cloud: Tones { lit: 0xffc48e, shaded: 0xa24c78 },
     }

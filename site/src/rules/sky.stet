@@ -28,6 +28,10 @@ pub fn Mark.cycle(self) -> Cycle {
 pub fn Mark.spot(self, frame: Frame) -> Spot { @track.spots[@cycle().age(frame)] }
 pub fn Mark.home(self) -> Spot { @track.spots[@track.life / 2] }
 
+pub fn Mark.is_at_rest(self) -> Bool {
+  @track.spots[0] == @home() and @track.spots[@track.life - 1] == @home()
+}
+
 pub fn Mark.patch(self) -> (Int, Int) { patch_of(@id) }
 
 pub fn Mark.thickness(self, cover: Cover) -> Thickness {

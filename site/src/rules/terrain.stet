@@ -50,9 +50,11 @@ fn flank(from: Point, x: Int) -> F64 { F64(from.y) + F64((x - from.x).abs()) * f
 // A small pointed rock, which is wide enough to overlap the next one in any direction.
 fn crag(center: Point, size: BrushSize) -> Shape {
   seed = center.x * 1000 + center.y
-  rise = F64(size) * scatter(seed, 0, 1.1, 1.9)
-  shape_across(:crag, center.x - size, center.x + size, x => {
-    out = min(F64((x - center.x).abs()) / F64(size), 1.0)
+  bulk = F64(size) * (1.0 + 0.6 * scatter(seed, 0, 0.0, 1.0).pow(3.0))
+  rise = bulk * scatter(seed, 1, 1.1, 1.5)
+  spread = bulk.to_int_clamped(size, 2 * size)
+  shape_across(:crag, center.x - spread, center.x + spread, x => {
+    out = min(F64((x - center.x).abs()) / F64(spread), 1.0)
     jag = 1.0 + 0.3 * roughness(F64(x) / 11.0, F64(center.y))
     base = F64(center.y) + F64(size) * 0.3
     Rib {

@@ -10,3 +10,16 @@ pub fn Vector.length(self) -> F64 { (@x * @x + @y * @y).sqrt() }
 pub fn Vector.unit(self) -> Vector {
   if @length() == 0.0 { self } else { self / @length() }
 }
+
+// The line with its corners cut off, this many times over. Its ends stay where they are.
+pub fn rounded(line: [Vector], times: Size) -> List<Vector> {
+  if times == 0 or line.size < 3 { return line }
+  var cut: List<Vector> = [line[0]]
+  for at in 1..line.size - 1 {
+    cut.push(line[at] * 0.75 + line[at - 1] * 0.25)
+    cut.push(line[at] * 0.75 + line[at + 1] * 0.25)
+  }
+
+  cut.push(line[line.size - 1])
+  rounded(cut, times - 1)
+}

@@ -1,0 +1,35 @@
+// The page's title, and what can be done to the painting as a whole.
+import icons { Icon }
+import widgets/menus { Menu, MenuItem }
+import ./rules/scenes { Scene }
+import ./studio
+
+pub view Masthead() {
+  <header class="masthead">
+    <h1>"Wind Through the Pass"</h1>
+    <button
+      class="ghost icon"
+      aria-label="Undo"
+      data-tip="Undo"
+      disabled={not studio.history.can_undo()}
+      on.click={studio.step_back()}
+    >
+      <Icon name={icons.undo_2}/>
+    </button>
+    <button
+      class="ghost icon"
+      aria-label="Redo"
+      data-tip="Redo"
+      disabled={not studio.history.can_redo()}
+      on.click={studio.step_forward()}
+    >
+      <Icon name={icons.redo_2}/>
+    </button>
+    <Menu class="ghost">
+      view label() { "New" <Icon name={icons.chevron_down}/> }
+      for scene in Scene.all {
+        <MenuItem on.click={studio.start_from(scene.painting())}>{scene.label}</MenuItem>
+      }
+    </Menu>
+  </header>
+}
