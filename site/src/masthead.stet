@@ -1,6 +1,8 @@
 // The page's title, and what can be done to the painting as a whole.
 import icons { Icon }
+import uploads
 import widgets/menus { Menu, MenuItem }
+import ./files
 import ./rules/scenes { Scene }
 import ./studio
 
@@ -30,6 +32,18 @@ pub view Masthead() {
       for scene in Scene.all {
         <MenuItem on.click={studio.start_from(scene.painting())}>{scene.label}</MenuItem>
       }
+    </Menu>
+    <uploads.FileButton
+      class="ghost"
+      accept=".json"
+      multiple={false}
+      on.files={for file in value { files.open_painting(file) }}
+    >
+      "Open"
+    </uploads.FileButton>
+    <Menu class="primary">
+      view label() { <Icon name={icons.download}/>"Save" }
+      <MenuItem on.click={files.save_painting()}>"Painting, to open again"</MenuItem>
     </Menu>
   </header>
 }

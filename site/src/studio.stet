@@ -1,4 +1,5 @@
 // The painting that's being worked on, its history, and the stroke that's under way.
+import storage
 import extra/undo
 import widgets/toasts
 import ./rules/painting { Brush, Light, Painting, Refusal, max_arrows, max_rock_strokes }
@@ -9,7 +10,9 @@ import ./rules/stroke { Stroke, extend }
 // A stroke keeps the brush that it began with, and listens only to the pointer that began it.
 data Gesture { pointer: Int, brush: Brush, stroke: Stroke }
 
-pub var painting = Scene.pass.painting()
+live saved = storage.slot("painting", Scene.pass.painting(), on.outside_change: adopt_saved())
+
+pub var painting = @saved.value
 pub var history = undo.History<Painting>.new(max_steps: 100)
 var gesture: Gesture? = none
 
@@ -60,16 +63,23 @@ fn change_to(take next: Painting) {
   if next == @painting { return }
   @history.record(@painting)
   @painting = next
+  @saved.set(@painting)
+}
+
+// Another tab has changed the painting. An undo here would erase its work, so the history goes.
+fn adopt_saved() {
+  @painting = @saved.value
+  @history.clear()
 }
 
 // In the middle of a stroke, this takes back just that stroke.
 pub fn step_back() {
-  if @gesture.take() is none { @history.undo(edit @painting) }
+  if @gesture.take() is none and @history.undo(edit @painting) { @saved.set(@painting) }
 }
 
 pub fn step_forward() {
   abandon_stroke()
-  @history.redo(edit @painting)
+  if @history.redo(edit @painting) { @saved.set(@painting) }
 }
 
 fn explain(refusal: Refusal) -> Text {

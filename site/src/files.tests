@@ -1,0 +1,56 @@
+import test_tabs { BrowserTab, css, wait }
+import ./helpers { choose_scene, open_studio, paint, settle, strengths }
+
+with test_tabs
+
+fn open_file(tab: BrowserTab, contents: [u8]) {
+  tab.add_file("mine.json", "application/json", contents)
+  tab.type(css("input[type=file]"), "mine.json")
+  settle()
+}
+
+test "a painting is still there after a reload" {
+  set_time_limit(120s)
+  tab = open_studio()
+  paint(tab, "Wind", [(100, 60), (300, 60)])
+  for button in ["Dusk", "Ink", "Undo"] { tab.click(button) }
+  tab.reload()
+  expect strengths(tab) == ["2", "3", "1", "3"] and tab.attribute("Dusk", "aria-pressed") == "true"
+}
+
+test "painting goes on when the browser's storage is full" {
+  set_time_limit(120s)
+  tab = open_studio()
+  tab.set_storage_full(true)
+  paint(tab, "Wind", [(100, 60), (300, 60)])
+  expect strengths(tab) == ["2", "3", "1", "3"]
+}
+
+test "another tab's work is shown, and can't be lost by an undo here" {
+  set_time_limit(120s)
+  tab = open_studio()
+  tab.click("Dusk")
+  expect tab.is_enabled("Undo")
+  tab.store(:local, "painting", json.encode(Painting.blank(:ink)))
+  expect strengths(tab).is_empty() and tab.is_disabled("Undo")
+}
+
+test "a saved file opens as the same painting" {
+  set_time_limit(120s)
+  tab = open_studio()
+  choose_scene(tab, "Whirlwind")
+  kept = tab.stored(:local, "painting")
+  tab.click("Save")
+  tab.click("Painting, to open again")
+  choose_scene(tab, "Empty sky")
+  open_file(tab, tab.downloads()[0].body)
+  expect strengths(tab) == ["5", "4", "2"] and tab.stored(:local, "painting") == kept
+}
+
+test "a file that breaks a painting's rules is refused, and changes nothing" {
+  set_time_limit(120s)
+  tab = open_studio()
+  open_file(tab, `{"rock":[],"cover":{"patches":[1]},"arrows":[],"light":"ink"}`)
+  expect tab.is_visible("That file isn't a painting from this page.")
+  expect strengths(tab) == ["2", "3", "1"] and tab.is_disabled("Undo")
+}
