@@ -13,7 +13,7 @@ body { background: var(--night) }
 
 /* The page is as wide as it can be while the picture and its controls still fit the window. */
 main {
-  --controls-height: 12.75rem;
+  --controls-height: 11.5rem;
   display: grid;
   grid-template-columns: minmax(0, 1fr);
   gap: 0.5rem;
@@ -111,6 +111,9 @@ main {
 .setting input { flex: 1; min-width: 0 }
 .setting .number { min-width: 2ch }
 .hint { min-height: 2lh; margin: 0; font-size: 0.8125rem; line-height: 1.25 }
+
+.recording { width: 20rem }
+.recording progress { width: 100% }
 
 @media (max-width: 40rem) {
   main { align-content: start }

@@ -4,6 +4,7 @@ import widgets/tooltips
 import ./advice { Advice }
 import ./masthead { Masthead }
 import ./picture { Picture }
+import ./recorder
 import ./surface { Surface }
 import ./toolbox { Toolbox }
 import ./transport { Transport }
@@ -16,6 +17,7 @@ view Page() {
     <div id="stage" class="stage"><Picture/><Surface/><Advice/></div>
     <Transport/>
     <Toolbox/>
+    <recorder.Progress/>
     <toasts.ToastList/>
     <tooltips.Tooltips/>
   </main>

@@ -1,14 +1,44 @@
-// Saves a painting as a file, and opens one.
+// Saves a painting or one of its frames as a file, and opens a painting.
 import browser
 import json
 import widgets/toasts
+import ./art/easel { Easel }
+import ./art/pen { layer }
+import ./rules/cycle { Frame }
 import ./rules/painting { Painting }
 import ./studio
+import ./weather
 
-const name = "wind-through-the-pass"
+const still_resolution = 2560
 
-pub fn save_painting() {
-  Files.download(File([json.encode(studio.painting)], "{name}.json"))
+pub fn offer(contents: Blob, extension: Str) {
+  Files.download(File([contents], "wind-through-the-pass.{extension}"))
+}
+
+pub fn save_painting() { offer(Blob([json.encode(studio.painting)]), "json") }
+
+pub action save_still(frame: Frame) {
+  skip if running
+
+  painting = studio.painting
+  sky = await weather.solved(painting.rock, painting.arrows)
+  pen = layer(still_resolution)
+  var easel = Easel(still_resolution, painting.light)
+  easel.draw(pen, painting, sky.marks, frame)
+  picture = await png_of(pen.canvas) catch _ {
+    toasts.show("This browser couldn't make the picture.", kind: :error)
+    return
+  }
+
+  offer(picture, "png")
+}
+
+// This goes by way of an offscreen canvas, whose answer is a promise that a page test can wait for.
+fn png_of(canvas: HTMLCanvasElement) -> Blob {
+  offscreen = OffscreenCanvas(canvas.width, canvas.height)
+  pen = offscreen.get_context("2d") else panic("a new canvas has a 2D context")
+  pen.draw_image(canvas, 0, 0)
+  await offscreen.convert_to_blob()
 }
 
 pub action open_painting(file: File) {

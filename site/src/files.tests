@@ -1,4 +1,4 @@
-import test_tabs { BrowserTab, css, wait }
+import test_tabs { BrowserTab, becomes_true, css }
 import ./helpers { choose_scene, open_studio, paint, settle, strengths }
 
 with test_tabs
@@ -53,4 +53,13 @@ test "a file that breaks a painting's rules is refused, and changes nothing" {
   open_file(tab, `{"rock":[],"cover":{"patches":[1]},"arrows":[],"light":"ink"}`)
   expect tab.is_visible("That file isn't a painting from this page.")
   expect strengths(tab) == ["2", "3", "1"] and tab.is_disabled("Undo")
+}
+
+test "a frame is saved as a picture of the size that the menu says" {
+  set_time_limit(120s)
+  tab = open_studio()
+  for button in ["Pause", "Save", "This frame, 2560 × 1440"] { tab.click(button) }
+  expect becomes_true(30s, () => tab.downloads().size == 1)
+  png = tab.downloads()[0].body
+  expect png[1..4] == "PNG".bytes and png.be32(16) == 2560 and png.be32(20) == 1440
 }

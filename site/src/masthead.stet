@@ -3,6 +3,8 @@ import icons { Icon }
 import uploads
 import widgets/menus { Menu, MenuItem }
 import ./files
+import ./playback
+import ./recorder
 import ./rules/scenes { Scene }
 import ./studio
 
@@ -43,6 +45,9 @@ pub view Masthead() {
     </uploads.FileButton>
     <Menu class="primary">
       view label() { <Icon name={icons.download}/>"Save" }
+      <MenuItem on.click={recorder.record(1920)}>"Looping video, 1920 × 1080"</MenuItem>
+      <MenuItem on.click={recorder.record(640)}>"Looping video, 640 × 360"</MenuItem>
+      <MenuItem on.click={files.save_still(playback.frame)}>"This frame, 2560 × 1440"</MenuItem>
       <MenuItem on.click={files.save_painting()}>"Painting, to open again"</MenuItem>
     </Menu>
   </header>

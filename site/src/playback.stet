@@ -1,4 +1,5 @@
 // Which frame of the loop is showing.
+import ./recorder
 import ./rules/cycle { Frame, advance, frames_per_second }
 import ./weather
 
@@ -18,7 +19,7 @@ pub fn stop_at(chosen: Frame) {
 }
 
 task play {
-  run while @is_playing and weather.fits_the_rock
+  run while @is_playing and weather.fits_the_rock and not recorder.is_recording
 
   var last_time = await Window.next_frame()
 

@@ -21,9 +21,14 @@ task follow_the_painting {
   restart on @causes
 
   (rock, arrows) = @causes
-  @sky = await worker.run(() => sky_over(rock, arrows)) else sky_over(rock, arrows)
+  @sky = await solved(rock, arrows)
   @solved_rock = rock
   @times_solved += 1
+}
+
+// This uses another core if it can, so that painting stays smooth.
+pub fn solved(rock: List<RockStroke>, arrows: List<Arrow>) -> Sky {
+  await worker.run(() => sky_over(rock, arrows)) else sky_over(rock, arrows)
 }
 
 fn sky_over(rock: [RockStroke], arrows: [Arrow]) -> Sky {

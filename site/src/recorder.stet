@@ -1,0 +1,100 @@
+// Saves one lap of the loop as a video, a frame at a time.
+import browser
+import widgets/dialog
+import widgets/toasts
+import ./art/easel { Easel }
+import ./art/pen { layer }
+import ./files
+import ./rules/cycle { frame_count, frames_per_second }
+import ./rules/painting { Painting }
+import ./rules/webm { EncodedFrame, webm }
+import ./studio
+import ./weather
+
+// This is generous, so that the last frame is as sharp as the first and the join doesn't show.
+const bits_per_pixel_second = 8
+const microseconds_per_frame = 1e6 / F64(frames_per_second)
+
+var wanted_resolution: Size? = none
+var encoded = List<EncodedFrame>()
+var open_encoder: VideoEncoder? = none
+
+pub live is_recording = @wanted_resolution is not none
+
+pub fn record(resolution: Size) { @wanted_resolution = resolution }
+
+task make_video {
+  run while @is_recording
+
+  resolution = @wanted_resolution else return
+  await save_video(studio.painting, resolution) catch _ {
+    toasts.show("This browser couldn't make the video.", kind: :error)
+  }
+
+  stop()
+}
+
+fn stop() {
+  @wanted_resolution = none
+  if @open_encoder.take() is some(encoder) and encoder.state != :closed { encoder.close() }
+  @encoded.clear()
+}
+
+type Unsupported {}
+
+fn save_video(take painting: Painting, resolution: Size) {
+  if not window.supports("VideoEncoder") { fail Unsupported {} }
+  sky = await weather.solved(painting.rock, painting.arrows)
+  pen = layer(resolution)
+  (across, down) = (pen.canvas.width, pen.canvas.height)
+  var easel = Easel(resolution, painting.light)
+  encoder = start_encoder(across, down)
+  @open_encoder = encoder
+
+  for frame in 0..frame_count {
+    easel.draw(pen, painting, sky.marks, frame)
+    picture = VideoFrame(
+      pen.canvas,
+      timestamp: F64(frame) * microseconds_per_frame,
+      duration: microseconds_per_frame,
+    )
+    encoder.encode(picture, key_frame: frame == 0)
+    picture.close()
+    await encoder.flush()
+  }
+
+  if @encoded.size != frame_count { fail Unsupported {} }
+  files.offer(Blob([Uint8Array(webm(@encoded, across, down))]), "webm")
+}
+
+fn start_encoder(across: Int, down: Int) -> VideoEncoder {
+  listeners = VideoEncoderInit()
+  listeners.on_output(chunk => {
+    bytes = Uint8Array(chunk.byte_length)
+    chunk.copy_to(bytes)
+    @encoded.push(EncodedFrame { bytes: bytes.list(), is_key: chunk.type == :key })
+  })
+
+  // An error also fails the next flush, and is reported from there.
+  listeners.on_error(_ => {})
+  encoder = VideoEncoder(listeners)
+  encoder.configure(
+    codec: "vp09.00.40.08",
+    width: across,
+    height: down,
+    framerate: frames_per_second,
+    bitrate: across * down * bits_per_pixel_second,
+  )
+  encoder
+}
+
+pub view Progress() {
+  if @is_recording {
+    <dialog.AlertDialog class="recording" aria-label="Making the video" on.close={stop()}>
+      <h2>"Making the video"</h2>
+      <progress aria-label="Frames done" max={frame_count} value={@encoded.size}></progress>
+      <p class="muted">"{@encoded.size} of {frame_count} frames"</p>
+      <button on.click={stop()}>"Cancel"</button>
+    </dialog.AlertDialog>
+  }
+}
