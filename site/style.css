@@ -13,6 +13,8 @@ body { background: var(--night) }
 
 /* The page is as wide as it can be while the picture and its controls still fit the window. */
 main {
+  --card: var(--shelf);
+  --popover: var(--shelf);
   --controls-height: 11.5rem;
   display: grid;
   grid-template-columns: minmax(0, 1fr);
@@ -112,6 +114,7 @@ main {
 .setting .number { min-width: 2ch }
 .hint { min-height: 2lh; margin: 0; font-size: 0.8125rem; line-height: 1.25 }
 
+.help { width: 44rem; max-width: calc(100vw - 2rem); --column-width: 15rem }
 .recording { width: 20rem }
 .recording progress { width: 100% }
 

@@ -2,6 +2,7 @@ import site
 import widgets/toasts
 import widgets/tooltips
 import ./advice { Advice }
+import ./keys
 import ./masthead { Masthead }
 import ./picture { Picture }
 import ./recorder
@@ -12,11 +13,12 @@ import ./transport { Transport }
 const config = site.Config { base: "./", wasm: ["site/src/rules/contours"] }
 
 view Page() {
-  <main class="dark">
+  <main class="dark" on.keydown={keys.press(event)}>
     <Masthead/>
     <div id="stage" class="stage"><Picture/><Surface/><Advice/></div>
     <Transport/>
     <Toolbox/>
+    <keys.Help/>
     <recorder.Progress/>
     <toasts.ToastList/>
     <tooltips.Tooltips/>

@@ -3,6 +3,7 @@ import icons { Icon }
 import uploads
 import widgets/menus { Menu, MenuItem }
 import ./files
+import ./keys
 import ./playback
 import ./recorder
 import ./rules/scenes { Scene }
@@ -28,6 +29,9 @@ pub view Masthead() {
       on.click={studio.step_forward()}
     >
       <Icon name={icons.redo_2}/>
+    </button>
+    <button class="ghost icon" aria-label="Help" data-tip="Help" on.click={keys.show_help()}>
+      <Icon name={icons.circle_question_mark}/>
     </button>
     <Menu class="ghost">
       view label() { "New" <Icon name={icons.chevron_down}/> }

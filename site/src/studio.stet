@@ -28,6 +28,8 @@ fn preview(take base: Painting, held: Gesture?) -> Painting {
   base
 }
 
+pub fn is_pressing(pointer: Int) -> Bool { @gesture?.pointer == pointer }
+
 pub fn press(pointer: Int, brush: Brush, at: Point) {
   if @gesture is some(other) and other.pointer != pointer { return }
   @gesture = Gesture { pointer, brush, stroke: [at] }
@@ -47,7 +49,7 @@ pub fn release(pointer: Int) {
 }
 
 pub fn cancel(pointer: Int) {
-  if @gesture?.pointer == pointer { abandon_stroke() }
+  if is_pressing(pointer) { abandon_stroke() }
 }
 
 pub fn abandon_stroke() { @gesture = none }

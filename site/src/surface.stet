@@ -9,20 +9,34 @@ import ./studio
 import ./toolbox
 import ./transport
 
+// The keyboard paints as one more pointer, with an id that no browser gives out.
+const keyboard = -2
+const key_step = 24.0
+
+var cursor: Point? = none
+
 pub view Surface() {
-  var cursor: Point? = none
   live has_wind_tool = toolbox.brush.tool is :wind | :erase_wind
 
   <svg
     class="surface"
     viewBox="0 0 {width} {height}"
-    on.pointerdown={if event.button == 0 { studio.press(event.id, toolbox.brush, point_of(event)) }}
+    tabindex="0"
+    role="application"
+    aria-label="Paint here. The arrow keys move the brush, and Enter puts it down and lifts it."
+    on.keydown={steer(event)}
+    on.blur={studio.cancel(keyboard)}
+    on.pointerdown={
+      studio.cancel(keyboard)
+      if event.button == 0 { studio.press(event.id, toolbox.brush, point_of(event)) }
+    }
     on.pointermove={
       @cursor = point_of(event)
       studio.drag(event.id, point_of(event))
     }
     on.pointerup={studio.release(event.id)}
     on.pointercancel={studio.cancel(event.id)}
+    on.lostpointercapture={studio.cancel(event.id)}
     on.pointerleave={@cursor = none}
   >
     if transport.shows_arrows or @has_wind_tool {
@@ -36,6 +50,27 @@ pub view Surface() {
       <circle class="cursor" cx={at.x} cy={at.y} r={radius}/>
     }
   </svg>
+}
+
+fn steer(event: KeyEvent) {
+  here = @cursor else Point(width / 2, height / 2)
+  match event.key {
+    "ArrowLeft" => nudge(here, -1.0, 0.0)
+    "ArrowRight" => nudge(here, 1.0, 0.0)
+    "ArrowUp" => nudge(here, 0.0, -1.0)
+    "ArrowDown" => nudge(here, 0.0, 1.0)
+    "Enter" if studio.is_pressing(keyboard) => studio.release(keyboard)
+    "Enter" => studio.press(keyboard, toolbox.brush, here)
+    else => return
+  }
+
+  event.prevent_default()
+}
+
+fn nudge(from: Point, across: F64, down: F64) {
+  to = Point.nearest(from.vector() + Vector(across, down) * key_step)
+  @cursor = to
+  studio.drag(keyboard, to)
 }
 
 fn point_of(event: PointerEvent) -> Point {

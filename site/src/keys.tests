@@ -1,0 +1,58 @@
+import test_tabs { css }
+import ./helpers { hold, is_moving, open_studio, paint, strengths }
+
+with test_tabs
+
+test "an arrow can be drawn, undone and redone with the keyboard alone" {
+  set_time_limit(120s)
+  tab = open_studio()
+  tab.press("6")
+  for key in ["up", "enter", "right", "enter"] { tab.press_in(css(".surface"), key) }
+  expect tab.attribute(css(".arrow:last-child polyline"), "points") == "640,336 664,336"
+  tab.press("ctrl+z")
+  expect strengths(tab).size == 3
+  tab.press("ctrl+shift+z")
+  expect strengths(tab).size == 4
+}
+
+test "tabbing away from a keyboard stroke gives it up" {
+  set_time_limit(120s)
+  tab = open_studio()
+  tab.press_in(css(".surface"), "enter")
+  expect not is_moving(tab, 200, 420)
+  tab.press("tab")
+  expect is_moving(tab, 200, 420) and tab.is_disabled("Undo")
+}
+
+test "Escape or Undo in the middle of a stroke takes back just that stroke" {
+  set_time_limit(120s)
+  tab = open_studio()
+  paint(tab, "Wind", [(100, 60), (300, 60)])
+  for key in ["escape", "ctrl+z"] {
+    hold(tab, [(100, 160), (300, 160)])
+    expect strengths(tab).size == 5
+    tab.press(key)
+    tab.pointer_up()
+    expect strengths(tab).size == 4
+  }
+}
+
+test "a stroke keeps its tool when another is picked halfway" {
+  set_time_limit(120s)
+  tab = open_studio()
+  tab.press("6")
+  hold(tab, [(100, 60), (300, 60)])
+  tab.press("4")
+  tab.pointer_up()
+  expect strengths(tab).size == 4 and tab.attribute("Cloud", "aria-pressed") == "true"
+}
+
+test "the help opens and closes, and P pauses" {
+  set_time_limit(120s)
+  tab = open_studio()
+  tab.click("Help")
+  expect tab.is_visible("Play or pause")
+  tab.click("Close")
+  tab.press("p")
+  expect tab.is_visible("Play") and not tab.is_visible("Play or pause")
+}
