@@ -15,6 +15,10 @@ body { background: var(--night) }
 main {
   --card: var(--shelf);
   --popover: var(--shelf);
+  --secondary: #32365e;
+  --accent: #32365e;
+  --muted: #32365e;
+  --border: #32365e;
   --controls-height: 11.5rem;
   display: grid;
   grid-template-columns: minmax(0, 1fr);
@@ -119,5 +123,10 @@ main {
 .recording progress { width: 100% }
 
 @media (max-width: 40rem) {
-  main { align-content: start }
+  main { align-content: start; gap: 0.75rem }
+  .masthead { justify-content: space-between }
+  .masthead h1 { flex-basis: 100%; margin-block: 0.375rem }
+  .arrow :is(polyline, path), .cursor { vector-effect: non-scaling-stroke }
+  .arrow circle { r: 24px }
+  .arrow text { font-size: 34px }
 }

@@ -93,3 +93,20 @@ test "a second finger doesn't disturb a stroke" {
   expect strengths(tab).size == 4
   expect tab.attribute(css(".arrow:last-child polyline"), "points") == "100,40 124,40"
 }
+
+test "the page fits a phone, and a stroke there lands under the finger" {
+  set_time_limit(120s)
+  tab = open_studio()
+  tab.resize(360, 740)
+  expect not tab.overflows_horizontally(css("html"))
+  (under, beside) = (color(tab, 500, 80), color(tab, 150, 40))
+  paint(tab, "Crags", [(500, 80)])
+  expect color(tab, 500, 80) != under and color(tab, 150, 40) == beside
+}
+
+test "clicking about at random breaks nothing" {
+  set_time_limit(5m)
+  tab = open_studio()
+  tab.run_random_steps(30)
+  expect tab.is_visible("Wind Through the Pass")
+}

@@ -1,5 +1,8 @@
 import ./cycle { frame_count }
 import ./helpers { arrow, cells_where, is_box_wall }
+import ./painting { Brush, Painting }
+import ./point { Point }
+import ./rock { Shape, solid_cells }
 import ./stroke { stroke_through }
 import ./vector { Vector }
 
@@ -47,4 +50,26 @@ test "a cloud stays where it was painted, however hard the wind blows" {
 
     expect (sum / total - Vector(400.0, 300.0)).length() < 5.0
   }
+}
+
+// This goes by the outlines that are drawn, and not by the cells that the claims speak of.
+test "no mark is ever inside a painted outline" (drags: [(Brush, Point, Point); 6]) {
+  set_time_limit(120s)
+  var painting = Painting { ..Painting.blank(:noon), arrows: [arrow((0, 100), (1279, 600))] }
+  for (brush, from, to) in drags {
+    painting.apply(brush, stroke_through([(from.x, from.y), (to.x, to.y)])) catch _ {}
+  }
+
+  shapes = painting.rock.flat_map(it => it.shapes())
+  for mark in Sky(solid_cells(shapes), painting.arrows).marks {
+    expect not mark.track.spots.any(
+      spot => is_painted(Point.nearest(spot.vector() - 0.499), shapes)
+    )
+  }
+}
+
+fn is_painted(pixel: Point, shapes: [Shape]) -> Bool {
+  y = F64(pixel.y) + 0.5
+  topmost = shapes.last_where(it => it.rib_at(pixel.x) is some(rib) and rib.top < y < rib.bottom)
+  topmost is some(shape) and shape.kind != :cut
 }
