@@ -23,15 +23,15 @@ pub fn phase_at(column: u8, row: u8) -> Frame { (Int(column) * 181 + Int(row) * 
 pub fn Cycle.age(self, frame: Frame) -> Size {
   claim result < @life
 
-  @own_time(frame) % @life
+  (frame + @head_start()) % @life
 }
 
 // Which of its lives a mark is in. It looks different in each, so nothing repeats within the loop.
-pub fn Cycle.generation(self, frame: Frame) -> Size { @own_time(frame) / @life }
-
-fn Cycle.own_time(self, frame: Frame) -> Frame {
-  (frame + @phase * @life / frame_count) % frame_count
+pub fn Cycle.generation(self, frame: Frame) -> Size {
+  (frame + @head_start()) % frame_count / @life
 }
+
+fn Cycle.head_start(self) -> Size { @phase * @life / frame_count }
 
 // How much of a mark shows, in thousandths. It fades in from nothing, and out to nothing.
 pub fn Cycle.presence(self, frame: Frame) -> Int {

@@ -3,7 +3,7 @@
 import ./air { is_sealed }
 import ./arrow { Arrow }
 import ./cover { Cover, Thickness, patch_columns, patch_rows, patch_size }
-import ./cycle { Cycle, Frame, advance, phase_at, there_is_no_seam }
+import ./cycle { Cycle, Frame, advance, neighbors_are_out_of_step, phase_at, there_is_no_seam }
 import ./grain { scatter }
 import ./grid { Cell, Cells, cell_count, columns }
 import ./room { most_room, room_at }
@@ -108,4 +108,19 @@ pub proof fn no_mark_travels_through_rock(sky: Sky, index: Size, frame: Frame) {
     or (mark.cycle().presence(frame) == 0 and mark.cycle().presence(next) == 0)
 
   there_is_no_seam(mark.cycle(), frame)
+}
+
+// Here `b` is the mark to the right of `a`, or the one below it.
+pub proof fn neighbors_are_never_the_same_age(a: Mark, b: Mark, frame: Frame) {
+  require a.track.life == b.track.life
+  require b.patch() == (a.patch().0 + 1, a.patch().1) or b.patch() == (a.patch().0, a.patch().1 + 1)
+
+  claim a.cycle().age(frame) != b.cycle().age(frame)
+
+  neighbors_are_out_of_step(
+    a.track.life,
+    u8(a.id % lattice_columns),
+    u8(a.id / lattice_columns),
+    frame,
+  )
 }
