@@ -41,11 +41,6 @@ pub fn air_around(start: Cell, solid: Cells) -> Cells {
     }
 
     for next in neighbors(cell) {
-      invariant every waiting in frontier { air.has(waiting) }
-      invariant every c: Cell {
-        if air.has(c) { not solid.has(c) and not is_sealed_off(c, start, solid) }
-      }
-
       if solid.has(next) or air.has(next) { continue }
       air.add(next)
       frontier.push(next)

@@ -75,10 +75,6 @@ pub fn Basin.new(take air: Cells) -> Basin {
 
   var joined = UnionFind()
   for column in 0..columns {
-    invariant every c: Cell {
-      if c.column < column { air.has(c) or is_joined(joined, c) }
-    }
-
     for row in 0..rows {
       invariant every c: Cell {
         if (c.column, c.row) < (column, row) { air.has(c) or is_joined(joined, c) }

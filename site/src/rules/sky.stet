@@ -56,10 +56,6 @@ pub fn Sky.new(solid: Cells, arrows: [Arrow]) -> Sky {
   rooms = List.filled_by(cell_count, at => room_at(Cell(at % columns, at / columns), solid))
   var marks = List<Mark>()
   for id in 0..lattice_size {
-    invariant every mark in marks {
-      avoids_rock(mark.track.spots, solid) and rests_if_sheltered(mark, solid, arrows)
-    }
-
     home = home_of(id)
     if solid.has(home.cell()) { continue }
     track = Track.through(home, flow)

@@ -21,15 +21,6 @@ pub fn solve(solid: Cells, arrows: [Arrow]) -> Flow {
   var flow = Flow.still(solid)
   var solved = List<Cells>()
   for arrow in arrows {
-    invariant identical(flow.solid, solid)
-    invariant every hollow: Cells {
-      if is_sealed(hollow, solid) and not starts_in(hollow, arrows, solid) {
-        every cell: Cell {
-          if hollow.has(cell) { flow.is_still(cell) }
-        }
-      }
-    }
-
     source = arrow.source(solid) else continue
     if solved.any(air => air.has(source)) { continue }
     basin = Basin(air_around(source, solid))

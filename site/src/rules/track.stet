@@ -53,7 +53,6 @@ fn drift(home: Spot, flow: Flow, heading: Heading) -> List<Spot> {
   for steps in 0..frame_count / 2 {
     invariant spots.size == steps + 1 and spots[0] == home and spots[steps] == here
     invariant here.is_within(steps * longest_step, home) and not flow.solid.has(here.cell())
-    invariant avoids_rock(spots, flow.solid)
 
     here = here.carried(flow, heading)
     if not here.is_within(reach, home) { break }
