@@ -1,4 +1,4 @@
-import test_tabs
+import test_tabs { BrowserTab, TestColor }
 import ./helpers { choose_scene, color, is_moving, open_studio, paint, patch, strengths }
 
 with test_tabs
@@ -49,4 +49,20 @@ test "starting a new painting can be undone" {
   expect strengths(tab) == ["5", "4", "2"]
   tab.click("Undo")
   expect strengths(tab) == ["2", "3", "1", "3"]
+}
+
+// Points just inside the ring's top and left walls, where a puff would first show through.
+fn inner_rim(tab: BrowserTab) -> List<TestColor> {
+  List.filled_by(8, i => color(tab, 870 + i * 8, 467))
+    + List.filled_by(8, i => color(tab, 868, 470 + i * 8))
+}
+
+test "no moving cloud shows through the thinnest wall" {
+  set_time_limit(120s)
+  tab = open_studio()
+  tab.click("Crags")
+  tab.type("Size", "15")
+  paint(tab, "Crags", [(850, 450), (940, 450), (940, 550), (850, 550), (850, 450)])
+  before = inner_rim(tab)
+  expect is_moving(tab, 800, 490) and inner_rim(tab) == before
 }

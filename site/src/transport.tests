@@ -1,5 +1,5 @@
 import test_tabs { BrowserTab, TestColor, css, open_blank_tab, wait }
-import ./helpers { color, is_moving, open_studio, patch, settle, strengths }
+import ./helpers { choose_scene, color, is_moving, open_studio, paint, patch, settle, strengths }
 
 with test_tabs
 
@@ -73,4 +73,24 @@ test "arrows can be hidden, but show while a wind tool is in hand" {
   expect strengths(tab).is_empty()
   tab.click("Erase wind")
   expect strengths(tab) == ["2", "3", "1"]
+}
+
+fn row_of_cloud(tab: BrowserTab, frame: Int, shift: Int) -> List<TestColor> {
+  tab.type("Frame", "{frame}")
+  List.filled_by(16, index => color(tab, 450 + index * 23 + shift, 560))
+}
+
+test "at full strength, a cloud's texture moves eight pixels downwind in two frames" {
+  set_time_limit(120s)
+  tab = open_studio()
+  choose_scene(tab, "Empty sky")
+  paint(tab, "Cloud", [(300, 560), (1000, 560)])
+  tab.click("Wind")
+  tab.type("Strength", "10")
+  paint(tab, "Wind", [(900, 100), (700, 100)])
+  first = row_of_cloud(tab, 1, 0)
+  downwind = difference(first, row_of_cloud(tab, 3, -8))
+  for shift in [-16, 0, 8] {
+    expect difference(first, row_of_cloud(tab, 3, shift)) > 2 * downwind
+  }
 }
