@@ -11,7 +11,7 @@ import ./rules/webm { EncodedFrame, webm }
 import ./studio
 import ./weather
 
-// This is generous, so that the last frame is as sharp as the first and the join doesn't show.
+// This is generous, so that compression hardly shows where the last frame meets the first.
 const bits_per_pixel_second = 8
 const microseconds_per_frame = 1e6 / F64(frames_per_second)
 

@@ -10,6 +10,8 @@ import ./puffs { Puffs, eased }
 
 // One mark in this many also trails a fine streak, which shows the wind's line and speed.
 const streak_rarity = 5
+const streak_segments = 8
+const streak_breadth = 1.3
 
 pub fn draw_puffs(pen: Pen, marks: [Mark], cover: Cover, frame: Frame, puffs: Puffs) {
   for mark in marks {
@@ -47,18 +49,21 @@ pub fn draw_streaks(pen: Pen, marks: [Mark], cover: Cover, frame: Frame, color: 
   pen.global_alpha = 1
 }
 
-// A hair that lies along the mark's own track, and is pointed at both ends.
+// A hair that lies along half of the mark's own track, and is pointed at both ends.
 fn draw_streak(pen: Pen, mark: Mark, frame: Frame) {
-  (age, life) = (mark.cycle().age(frame), mark.track.life)
-  line = List.filled_by(
-    9,
-    step => mark.track.spots[(age + (step - 4) * life / 16).clamp(0, life - 1)].vector(),
-  )
-  along = (line[8] - line[0]).unit()
+  life = mark.track.life
+  tail_age = mark.cycle().age(frame) - life / 4
+  line = List.filled_by(streak_segments + 1, step => {
+    age = tail_age + step * life / (2 * streak_segments)
+    mark.track.spots[age.clamp(0, life - 1)].vector()
+  })
+
+  along = (line[streak_segments] - line[0]).unit()
   pen.begin_path()
   for place in line { pen.line_to(place.x, place.y) }
   for step, place in reverse line {
-    breadth = F64(step * (8 - step)) / 12.0
+    share = F64(step) / F64(streak_segments)
+    breadth = streak_breadth * 4.0 * share * (1.0 - share)
     pen.line_to(place.x - along.y * breadth, place.y + along.x * breadth)
   }
 
