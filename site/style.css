@@ -38,7 +38,6 @@ main {
   position: relative;
   aspect-ratio: 16 / 9;
   border-radius: 0.75rem;
-  box-shadow: 0 1rem 3rem #0006;
 }
 
 .stage canvas, .surface {
