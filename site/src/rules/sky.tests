@@ -1,8 +1,10 @@
+import ./blend { Strength }
 import ./cycle { frame_count }
 import ./helpers { arrow, cells_where, is_box_wall }
 import ./painting { Brush, Painting }
 import ./point { Point }
 import ./rock { Shape, solid_cells }
+import ./scenes { Scene }
 import ./stroke { stroke_through }
 import ./vector { Vector }
 
@@ -72,4 +74,82 @@ fn is_painted(pixel: Point, shapes: [Shape]) -> Bool {
   y = F64(pixel.y) + 0.5
   topmost = shapes.last_where(it => it.rib_at(pixel.x) is some(rib) and rib.top < y < rib.bottom)
   topmost is some(shape) and shape.kind != :cut
+}
+
+data Drag { brush: Brush, from: (Int, Int), to: (Int, Int) }
+
+fn wind(strength: Strength, from: (Int, Int), to: (Int, Int)) -> Drag {
+  Drag { brush: Brush { tool: :wind, strength }, from, to }
+}
+
+fn long_wind(strength: Strength) -> Drag { wind(strength, (1100, 360), (200, 360)) }
+
+fn crag(from: (Int, Int), to: (Int, Int)) -> Drag {
+  Drag { brush: Brush { tool: :crags, size: 30 }, from, to }
+}
+
+fn sky_after(drags: [Drag], scene: Scene = :blank) -> Sky {
+  var painting = scene.painting()
+  for drag in drags {
+    painting.apply(drag.brush, stroke_through([drag.from, drag.to]))
+  }
+
+  Sky(solid_cells(painting.rock.flat_map(it => it.shapes())), painting.arrows)
+}
+
+data Speeds { least: F64, most: F64 }
+
+// How fast the marks that pass a pixel go to the right, in pixels a frame.
+fn speeds_at(sky: Sky, x: F64, y: F64) -> Speeds {
+  var steps = List<F64>()
+  for mark in sky.marks {
+    for age in 1..mark.track.life {
+      (from, to) = (mark.track.spots[age - 1].vector(), mark.track.spots[age].vector())
+      if (from - Vector(x, y)).length() < 20.0 { steps.push(to.x - from.x) }
+    }
+  }
+
+  steps.sort()
+  Speeds { least: steps[0], most: steps[steps.size - 1] }
+}
+
+test "a short strong arrow turns part of a long weak one round, whichever was drawn first" {
+  drags = [long_wind(5), wind(10, (560, 360), (720, 360))]
+  sky = sky_after(if each(false, true) { drags.reversed() } else { drags })
+  expect speeds_at(sky, 640.0, 360.0).least >= 0.25
+  expect speeds_at(sky, 300.0, 360.0).most < 0.0
+}
+
+test "a short strong arrow has its way beside a long weak one" {
+  sky = sky_after([long_wind(5), wind(10, (560, 320), (720, 320))])
+  expect speeds_at(sky, 640.0, 320.0).least >= 0.25
+}
+
+test "a short arrow of strength 5 has its way on a long one of strength 3" {
+  sky = sky_after([long_wind(3), wind(5, (540, 360), (740, 360))])
+  expect speeds_at(sky, 640.0, 360.0).least >= 0.1
+}
+
+test "a stronger arrow turns part of the wind in the pass round" {
+  sky = sky_after([wind(5, (1020, 515), (860, 515))], scene: :pass)
+  expect speeds_at(sky, 940.0, 515.0).most < 0.0
+}
+
+test "arrows of one length that meet head on move the cloud by half their difference" {
+  (east, west, speed) = each((8, 2, 1.17), (5, 5, 0.0))
+  sky = sky_after([wind(east, (300, 360), (900, 360)), wind(west, (900, 360), (300, 360))])
+  speeds = speeds_at(sky, 600.0, 360.0)
+  expect speed - 0.01 < speeds.least and speeds.most < speed + 0.01
+}
+
+test "a short arrow by itself moves the cloud at its full speed" {
+  speeds = speeds_at(sky_after([wind(10, (560, 360), (720, 360))]), 640.0, 360.0)
+  expect 3.85 < speeds.least and speeds.most < 3.95
+}
+
+test "the cloud goes three times as fast between two crags as it does before them" {
+  sky = sky_after([
+    crag((640, 0), (640, 290)), crag((640, 430), (640, 719)), wind(3, (100, 360), (400, 360)),
+  ])
+  expect speeds_at(sky, 640.0, 355.0).least >= 3.0 * speeds_at(sky, 250.0, 360.0).most > 0.0
 }
