@@ -31,3 +31,28 @@ test "an arrow that begins on rock belongs to the first air that it reaches" {
   expect arrow((482, 360), (602, 360)).source(solid) == Cell(61, 45)
   expect arrow((482, 300), (482, 420)).source(solid) is none
 }
+
+type Reach = Int where 20 <= it <= 350
+type Compass = Int where 0 <= it < 4
+
+// An arrow that runs through the middle of the picture, this far before it and after it.
+data Crossing { strength: Strength, compass: Compass, before: Reach, after: Reach }
+
+fn Crossing.heading(self) -> (Int, Int) { [(1, 0), (0, 1), (-1, 0), (0, -1)][@compass] }
+
+fn Crossing.arrow(self) -> Arrow {
+  (x, y) = @heading()
+  arrow(
+    (640 - x * @before, 360 - y * @before),
+    (640 + x * @after, 360 + y * @after),
+    strength: @strength,
+  )
+}
+
+test "where arrows meet, each counts by its strength and not by its length" (
+  crossings: [Crossing; 3],
+) {
+  x = crossings.sum(it => 100 * it.strength * it.heading().0) / 3
+  y = crossings.sum(it => 100 * it.strength * it.heading().1) / 3
+  expect wish(crossings.map(it => it.arrow()), 640.0, 360.0) == Vector(F64(x), F64(y))
+}

@@ -1,5 +1,7 @@
+import ./blend { Strength }
 import ./helpers { arrow, cells_where, is_box_wall }
 import ./point { Point }
+import ./spot { Spot }
 import ./vector { Vector }
 
 // An arrow of strength 3 asks for a wind of 300.
@@ -83,4 +85,73 @@ test "nothing blows with no arrows, no air, or an arrow that has no length" {
     == Flow.still(Cells())
   all = cells_where((_, _) => true)
   expect solve(all, [arrow((9, 9), (99, 9))]) == Flow.still(all)
+}
+
+// Two straight arrows that oppose each other, on one line or side by side, in pixels.
+data Duel {
+  strengths: Strengths,
+  middle: Point,
+  degrees: Degrees,
+  half_length: HalfLength,
+  aside: Aside,
+  overhangs: (Overhang, Overhang),
+  is_weak_first: Bool,
+}
+
+data Strengths { strong: Strength, weak: Strength } where 2 * strong >= 3 * weak
+type Degrees = Int where 0 <= it < 360
+type HalfLength = Int where 20 <= it <= 400
+type Aside = Int where -400 <= it <= 400
+
+// How far the weak arrow runs on past an end of the strong one.
+type Overhang = Int where -400 <= it <= 1400
+
+// The pixels of a line that are in the picture, about six apart.
+fn line(origin: Vector, heading: Vector, from: Int, to: Int) -> List<Point> {
+  var points = List<Point>()
+  for distance in from..=to by 6 {
+    place = origin + heading * F64(distance)
+    if is_in_picture(place) { points.push(Point.nearest(place)) }
+  }
+
+  points
+}
+
+fn is_in_picture(place: Vector) -> Bool { (Point.nearest(place).vector() - place).length() < 1.0 }
+
+// How far a cloud at this pixel moves in one frame, in some direction.
+fn speed_along(heading: Vector, point: Point, flow: Flow) -> F64 {
+  if flow.solid.has(Spot.at_pixel(point.x, point.y).cell()) { panic("there's no rock") }
+  step = Spot.at_pixel(point.x, point.y).carried(flow, :downwind).vector() - point.vector()
+  step.x * heading.x + step.y * heading.y
+}
+
+test "a clearly stronger arrow has its way, and the weaker keeps its own well clear of it" (
+  duel: Duel,
+) {
+  set_time_limit(120s)
+  angle = F64(duel.degrees) * 3.14159265 / 180.0
+  (heading, middle) = (Vector(angle.cos(), angle.sin()), duel.middle.vector())
+  strong = line(middle, heading, -duel.half_length, duel.half_length)
+  weak = line(
+    middle + Vector(-heading.y, heading.x) * F64(duel.aside),
+    heading * -1.0,
+    -duel.half_length - duel.overhangs.0,
+    duel.half_length + duel.overhangs.1,
+  )
+
+  // The picture's edge may have left too little of either.
+  if weak.size < 4 or strong.size < 7 { return }
+  var arrows = [
+    Arrow { strength: duel.strengths.strong, points: strong },
+    Arrow { strength: duel.strengths.weak, points: weak },
+  ]
+
+  if duel.is_weak_first { arrows.reverse() }
+  flow = solve(Cells(), arrows)
+  blended = 0.39 * F64(duel.strengths.strong - duel.strengths.weak) / 2.0
+  expect speed_along(heading, strong[strong.size / 2], flow) >= blended / 4.0
+  for point in weak.filter(it => strong.all(other => other.distance_to(it) >= 200.0)) {
+    expect speed_along(heading, point, flow) < 0.0
+  }
 }
