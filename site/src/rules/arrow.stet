@@ -8,14 +8,19 @@ import ./vector { Vector }
 // A leg spans several of a stroke's points, which evens out the shake of a hand.
 const points_per_leg = 4
 
-// At this distance a leg counts for a quarter of what it does close up.
+// At this distance an arrow counts for a quarter of what it does close up.
 const influence_radius = 70.0
 
 pub data Arrow { strength: Strength, points: Stroke }
 pub Arrow is Json
 
 // A short, straight piece of an arrow.
-pub data Leg { from: Vector, to: Vector, pull: Pull }
+pub data Leg { from: Vector, heading: Vector, length: F64 }
+
+pub fn Leg.to(self) -> Vector { @from + @heading * @length }
+
+// The part of an arrow that lies in one stretch of air.
+pub data Course { strength: Strength, legs: List<Leg> } where not legs.is_empty()
 
 // Where the arrow first touches air, or none if it's all on rock. It blows only in that air, so an
 // arrow that's drawn right across a sealed hollow doesn't stir it.
@@ -26,39 +31,59 @@ pub fn Arrow.source(self, solid: Cells) -> Cell? {
   (try @points.first_where(point => not solid.has(point.cell()))).cell()
 }
 
-pub fn Arrow.legs_in(self, air: Cells) -> List<Leg> {
+pub fn Arrow.course_in(self, air: Cells) -> Course? {
   var legs = List<Leg>()
   for index in 0..@points.size - 1 by points_per_leg {
     (from, to) = (@points[index], @points[min(index + points_per_leg, @points.size - 1)])
     if from == to or not air.has(from.cell()) { continue }
-    heading = (to.vector() - from.vector()).unit()
-    pull = Pull { x: hundredths(heading.x), y: hundredths(heading.y), strength: @strength }
-    legs.push(Leg { from: from.vector(), to: to.vector(), pull })
+    span = to.vector() - from.vector()
+    legs.push(Leg { from: from.vector(), heading: span.unit(), length: span.length() })
   }
 
-  legs
+  if legs.is_empty() { none } else { Course { strength: @strength, legs } }
+}
+
+// What one arrow asks for at some place, and how much that counts there.
+data Say { pull: Pull, nearness: Nearness }
+
+// The legs only settle which way the arrow pulls. It counts as much as the nearest of them does, so
+// it gains nothing by having more.
+fn Course.say_at(self, place: Vector) -> Say {
+  var headings = Vector {}, total = 0.0, nearest = 0.0
+  for leg in @legs {
+    nearness = leg.nearness_to(place)
+    headings += leg.heading * nearness
+    total += nearness
+    nearest = max(nearest, nearness)
+  }
+
+  heading = headings / total
+  Say {
+    pull: Pull { x: hundredths(heading.x), y: hundredths(heading.y), strength: @strength },
+    nearness: (nearest * F64(max_nearness)).to_int_clamped(1, max_nearness),
+  }
 }
 
 fn hundredths(part: F64) -> Int { (part * 100.0).round().to_int_clamped(-100, 100) }
 
-// `insistence` is 1 on an arrow, and falls toward 0 away from them all.
-pub data Wish { wind: Vector, insistence: F64 }
-
-// Every leg has a say everywhere, so a single arrow moves the whole sky.
-pub fn wish_at(place: Vector, legs: [Leg]) -> Wish {
-  var blend = Blend(), nearest = 0
-  for leg in legs {
-    nearness = leg.nearness_to(place)
-    blend = blend.plus(leg.pull, nearness)
-    nearest = max(nearest, nearness)
-  }
-
-  (x, y) = blend.wind()
-  Wish { wind: Vector(F64(x), F64(y)), insistence: F64(nearest) / F64(max_nearness) }
+// This is 1 anywhere on the leg, and falls toward 0 away from it.
+fn Leg.nearness_to(self, place: Vector) -> F64 {
+  offset = place - @from
+  away = offset - @heading * offset.dot(@heading).clamp(0.0, @length)
+  near = influence_radius * influence_radius
+  share = near / (near + away.dot(away))
+  share * share
 }
 
-fn Leg.nearness_to(self, place: Vector) -> Nearness {
-  away = ((@from + @to) / 2.0 - place) / influence_radius
-  spread = 1.0 + away.x * away.x + away.y * away.y
-  (F64(max_nearness) / (spread * spread)).to_int_clamped(1, max_nearness)
+// `insistence` is 1 on an arrow, and falls toward 0 away from them all.
+pub data Wish { wind: Vector = Vector {}, insistence: F64 = 0.0 }
+
+// Every arrow has one say everywhere, so a single arrow moves the whole sky.
+pub fn wish_at(place: Vector, courses: [Course]) -> Wish {
+  says = courses.map(course => course.say_at(place))
+  nearest = says.max_by(say => say.nearness) else return Wish {}
+  var blend = Blend()
+  for say in says { blend = blend.plus(say.pull, say.nearness) }
+  (x, y) = blend.wind()
+  Wish { wind: Vector(F64(x), F64(y)), insistence: F64(nearest.nearness) / F64(max_nearness) }
 }

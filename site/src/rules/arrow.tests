@@ -2,7 +2,7 @@ import ./helpers { arrow, cells_where, is_box_wall }
 
 fn wish(arrows: [Arrow], x: F64, y: F64) -> Vector {
   sky = cells_where((_, _) => true)
-  wish_at(Vector(x, y), arrows.flat_map(it => it.legs_in(sky))).wind
+  wish_at(Vector(x, y), arrows.filter_map(it => it.course_in(sky))).wind
 }
 
 test "a single arrow is wished for everywhere" {

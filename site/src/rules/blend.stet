@@ -6,7 +6,7 @@ pub type Strength = Int where 1 <= it <= 10
 pub const max_nearness = 100_000_000
 pub type Nearness = Int where 1 <= it <= max_nearness
 
-// What an arrow asks for. `x` and `y` are its direction, in hundredths.
+// What a whole arrow asks for at one place. `x` and `y` are its direction, in hundredths.
 pub data Pull { x: Hundredths, y: Hundredths, strength: Strength }
 pub type Hundredths = Int where -100 <= it <= 100
 

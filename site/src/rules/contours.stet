@@ -1,6 +1,6 @@
 // Proposes the levels whose contours best follow the arrows. This is the page's heavy arithmetic,
 // so it's built as Wasm.
-import ./arrow { Leg, Wish, wish_at }
+import ./arrow { Course, Wish, wish_at }
 import ./fit { Link, best_levels }
 import ./grid { cell_size, columns, corner, corner_count, rows }
 import ./vector { Vector }
@@ -20,18 +20,20 @@ const open_sky_weight = 0.4
 data Post { group: Size, place: Vector, wish: Wish }
 
 // Gives a level for each group of corners, where `groups` says which one each corner is in.
-export fn levels_for(groups: [Size], legs: [Leg]) -> List<i32> {
+export fn levels_for(groups: [Size], courses: [Course]) -> List<i32> {
   var posts = List<Post>()
   for row in 0..=rows {
     for column in 0..=columns {
       place = Vector(F64(column * cell_size), F64(row * cell_size))
-      posts.push(Post { group: groups[corner(column, row)], place, wish: wish_at(place, legs) })
+      posts.push(Post { group: groups[corner(column, row)], place, wish: wish_at(place, courses) })
     }
   }
 
   var links = grid_links(posts)
-  for leg in legs {
-    links.push(link(posts[nearest_corner(leg.from)], posts[nearest_corner(leg.to)], arrow_emphasis))
+  for leg in courses.flat_map(course => course.legs) {
+    links.push(
+      link(posts[nearest_corner(leg.from)], posts[nearest_corner(leg.to())], arrow_emphasis)
+    )
   }
 
   links.retain(it => it.from != it.to)

@@ -1,7 +1,7 @@
 // Solves for the flow that follows the arrows as closely as the rock allows. Each stretch of air is
 // solved by itself, with just its own arrows.
 import ./air { air_around, is_sealed }
-import ./arrow { Arrow, Leg }
+import ./arrow { Arrow, Course }
 import ./contours { levels_for }
 import ./flow { Basin, Flow }
 import ./grid { Cell, Cells }
@@ -24,7 +24,7 @@ pub fn solve(solid: Cells, arrows: [Arrow]) -> Flow {
     source = arrow.source(solid) else continue
     if solved.any(air => air.has(source)) { continue }
     basin = Basin(air_around(source, solid))
-    flow.stir(basin, levels_for(basin.groups, legs_in(basin.air, arrows, solid)))
+    flow.stir(basin, levels_for(basin.groups, courses_in(basin.air, arrows, solid)))
     solved.push(basin.air)
   }
 
@@ -35,7 +35,7 @@ pub spec fn starts_in(hollow: Cells, arrows: [Arrow], solid: Cells) -> Bool {
   any arrow in arrows { arrow.source(solid) is some(source) and hollow.has(source) }
 }
 
-fn legs_in(air: Cells, arrows: [Arrow], solid: Cells) -> List<Leg> {
+fn courses_in(air: Cells, arrows: [Arrow], solid: Cells) -> List<Course> {
   own = arrows.filter(arrow => arrow.source(solid) is some(source) and air.has(source))
-  own.flat_map(arrow => arrow.legs_in(air))
+  own.filter_map(arrow => arrow.course_in(air))
 }

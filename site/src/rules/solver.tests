@@ -123,7 +123,7 @@ fn is_in_picture(place: Vector) -> Bool { (Point.nearest(place).vector() - place
 fn speed_along(heading: Vector, point: Point, flow: Flow) -> F64 {
   if flow.solid.has(Spot.at_pixel(point.x, point.y).cell()) { panic("there's no rock") }
   step = Spot.at_pixel(point.x, point.y).carried(flow, :downwind).vector() - point.vector()
-  step.x * heading.x + step.y * heading.y
+  step.dot(heading)
 }
 
 test "a clearly stronger arrow has its way, and the weaker keeps its own well clear of it" (

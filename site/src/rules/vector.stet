@@ -4,6 +4,7 @@ pub Vector is vector
 
 pub fn Vector.new(x: F64, y: F64) -> Vector { Vector { x, y } }
 
+pub fn Vector.dot(self, other: Vector) -> F64 { @x * other.x + @y * other.y }
 pub fn Vector.length(self) -> F64 { (@x * @x + @y * @y).sqrt() }
 
 // The same direction at a length of 1. A vector of zero has no direction, and stays zero.
