@@ -46,6 +46,8 @@ pub fn Arrow.course_in(self, air: Cells) -> Course? {
 // What one arrow asks for at some place, and how much that counts there.
 data Say { pull: Pull, nearness: Nearness }
 
+fn Say.heading(self) -> Vector { Vector(F64(@pull.x), F64(@pull.y)).unit() }
+
 // The legs only settle which way the arrow pulls. It counts as much as the nearest of them does, so
 // it gains nothing by having more.
 fn Course.say_at(self, place: Vector) -> Say {
@@ -75,15 +77,30 @@ fn Leg.nearness_to(self, place: Vector) -> F64 {
   share * share
 }
 
-// `insistence` is 1 on an arrow, and falls toward 0 away from them all.
-pub data Wish { wind: Vector = Vector {}, insistence: F64 = 0.0 }
+pub data Wish {
+  wind: Vector = Vector {},
+  // This is 1 on an arrow, and falls toward 0 away from them all.
+  insistence: F64 = 0.0,
+  // This is 1 where an arrow that's just as near meets the nearest one head on. It's less for one
+  // that's farther off or aslant, and 0 if none points against it.
+  opposition: F64 = 0.0,
+}
 
 // Every arrow has one say everywhere, so a single arrow moves the whole sky.
 pub fn wish_at(place: Vector, courses: [Course]) -> Wish {
   says = courses.map(course => course.say_at(place))
   nearest = says.max_by(say => say.nearness) else return Wish {}
-  var blend = Blend()
-  for say in says { blend = blend.plus(say.pull, say.nearness) }
+  var blend = Blend(), opposition = 0.0
+  for say in says {
+    blend = blend.plus(say.pull, say.nearness)
+    against = -say.heading().dot(nearest.heading())
+    opposition = max(opposition, against * F64(say.nearness) / F64(nearest.nearness))
+  }
+
   (x, y) = blend.wind()
-  Wish { wind: Vector(F64(x), F64(y)), insistence: F64(nearest.nearness) / F64(max_nearness) }
+  Wish {
+    wind: Vector(F64(x), F64(y)),
+    insistence: F64(nearest.nearness) / F64(max_nearness),
+    opposition,
+  }
 }

@@ -16,6 +16,18 @@ const edge_emphasis = 60.0
 // Far from every arrow the wish is only a guess, so the flow gives way there first.
 const open_sky_weight = 0.4
 
+// Air that blows against the wind around it has to find a way back, and the fit would sooner let
+// it be swept along. So a second fit holds the wind this firmly along an arrow that's opposed. It
+// goes by the first fit's speed where that's enough, so that the wind still quickens in gaps.
+const hold_emphasis = 16.0
+
+// The hold fades out at this insistence, which is 45 pixels from the arrow.
+const hold_rim = 0.5
+
+// An arrow gets at least this share of its wish if its opponent is far off. Where they meet head
+// on, the wish already allows for both, and it's held in full.
+const least_share = 0.5
+
 // A corner of the grid, and the wind that's wished for there.
 data Post { group: Size, place: Vector, wish: Wish }
 
@@ -37,26 +49,65 @@ export fn levels_for(groups: [Size], courses: [Course]) -> List<i32> {
   }
 
   links.retain(it => it.from != it.to)
-  best_levels(links, corner_count)
+  first_fit = best_levels(links, List.filled(corner_count, 0.0))
+  best_levels(links + holds(posts, first_fit), first_fit)
     .map(level => i32(level.round().to_int() else panic("the fit diverged")))
+}
+
+// Heavy links for the cells along every opposed arrow. They ask for the wished-for direction, at
+// the speed that `levels` give or at the cell's share of the wish, whichever is more.
+fn holds(posts: [Post], levels: [F64]) -> List<Link> {
+  var links = List<Link>()
+  for row in 0..rows {
+    for column in 0..columns {
+      wish = posts[corner(column, row)].wish
+      if wish.opposition == 0.0 or wish.insistence <= hold_rim { continue }
+      sides = open_sides(posts, column, row)
+      share = max(share_granted(sides, levels), least_share + (1.0 - least_share) * wish.opposition)
+      firmness = hold_emphasis * (wish.insistence - hold_rim) / (1.0 - hold_rim)
+      for side in sides {
+        links.push(Link { ..side, rise: side.rise * share, weight: side.weight * firmness })
+      }
+    }
+  }
+
+  links
+}
+
+// How much of what these links ask for they get. It's negative if the wind blows the other way.
+fn share_granted(links: [Link], levels: [F64]) -> F64 {
+  asked = links.sum(it => it.rise * it.rise)
+  if asked == 0.0 { 0.0 } else { links.sum(it => it.rise * it.stretch(levels)) / asked }
+}
+
+// The sides of a cell that air can cross.
+fn open_sides(posts: [Post], column: Int, row: Int) -> List<Link> {
+  [
+    link_across(posts, column, row),
+    link_across(posts, column, row + 1),
+    link_down(posts, column, row),
+    link_down(posts, column + 1, row),
+  ].filter(side => side.from != side.to)
 }
 
 fn grid_links(posts: [Post]) -> List<Link> {
   var links = List<Link>()
   for row in 0..=rows {
     for column in 0..=columns {
-      post = posts[corner(column, row)]
-      if column < columns {
-        links.push(link(post, posts[corner(column + 1, row)], emphasis_of(row, rows)))
-      }
-
-      if row < rows {
-        links.push(link(post, posts[corner(column, row + 1)], emphasis_of(column, columns)))
-      }
+      if column < columns { links.push(link_across(posts, column, row)) }
+      if row < rows { links.push(link_down(posts, column, row)) }
     }
   }
 
   links
+}
+
+fn link_across(posts: [Post], column: Int, row: Int) -> Link {
+  link(posts[corner(column, row)], posts[corner(column + 1, row)], emphasis_of(row, rows))
+}
+
+fn link_down(posts: [Post], column: Int, row: Int) -> Link {
+  link(posts[corner(column, row)], posts[corner(column, row + 1)], emphasis_of(column, columns))
 }
 
 fn emphasis_of(grid_line: Int, last_line: Int) -> F64 {

@@ -3,21 +3,26 @@
 // A wish that the level at `to` be `rise` above the level at `from`.
 pub data Link { from: Size, to: Size, rise: F64, weight: F64 = 1.0 }
 
-// The search ends when the squared error has shrunk to this share of what it began as.
+pub fn Link.stretch(self, levels: [F64]) -> F64 { levels[@to] - levels[@from] }
+
+// The search ends when the squared error has shrunk to this share of what it is for level ground.
 const tolerance = 1e-8
 const max_rounds = 2000
 
 // This is the method of conjugate gradients, with each level scaled by the weight that's on it.
-pub fn best_levels(links: [Link], count: Size) -> List<F64> {
-  var levels = List.filled(count, 0.0), direction = List.filled(count, 0.0)
+// It starts from `levels`, and ends sooner if they're nearly right.
+pub fn best_levels(links: [Link], take levels: List<F64>) -> List<F64> {
+  count = levels.size
+  var direction = List.filled(count, 0.0)
   var strain = List.filled(count, 0.0), response = List.filled(count, 0.0)
   for link in links { spread(edit strain, link, link.rise) }
   give = give_of(links, count)
-  first_error = error_of(strain, give)
-  var error = first_error, momentum = 0.0
+  good_enough = error_of(strain, give) * tolerance
+  for link in links { spread(edit strain, link, -link.stretch(levels)) }
+  var error = error_of(strain, give), momentum = 0.0
 
   for _ in 0..max_rounds {
-    if error <= first_error * tolerance { break }
+    if error <= good_enough { break }
     for at in 0..count {
       direction[at] = strain[at] * give[at] + direction[at] * momentum
     }
@@ -48,7 +53,7 @@ fn respond(edit response: [F64], links: [Link], direction: [F64]) -> F64 {
   response.fill(0.0)
   var energy = 0.0
   for link in links {
-    stretch = direction[link.to] - direction[link.from]
+    stretch = link.stretch(direction)
     spread(edit response, link, stretch)
     energy += link.weight * stretch * stretch
   }

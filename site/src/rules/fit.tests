@@ -5,7 +5,7 @@ test "wishes that can't all be met share the miss, by their weights" {
       Link { from: 1, to: 2, rise: 10.0 },
       Link { from: 0, to: 2, rise: 30.0, weight: 2.0 },
     ],
-    4,
+    List.filled(4, 0.0),
   )
   expect (levels[1] - levels[0] - 14.0).abs() < 0.01
   expect (levels[2] - levels[0] - 28.0).abs() < 0.01
@@ -18,8 +18,9 @@ fn miss(links: [Link], levels: [F64]) -> F64 {
   links.sum(link => link.weight * (levels[link.to] - levels[link.from] - link.rise).pow(2.0))
 }
 
-test "no nudge to one level fits better" (
+test "no nudge to one level fits better, wherever the search starts" (
   wishes: List<(Node, Node, i8, Bool)>,
+  start: [i8; 6],
   nudged: Node,
   is_up: Bool,
 ) {
@@ -30,7 +31,7 @@ test "no nudge to one level fits better" (
     weight: if is_heavy { 40.0 } else { 1.0 },
   })
 
-  var levels = best_levels(links, 6)
+  var levels = best_levels(links, start.map(level => F64(level)))
   best = miss(links, levels)
   levels[nudged] += if is_up { 0.5 } else { -0.5 }
   expect best <= miss(links, levels)

@@ -2,6 +2,7 @@ import ./blend { Strength }
 import ./helpers { arrow, cells_where, is_box_wall }
 import ./point { Point }
 import ./spot { Spot }
+import ./stroke { stroke_through }
 import ./vector { Vector }
 
 // An arrow of strength 3 asks for a wind of 300.
@@ -119,6 +120,10 @@ fn line(origin: Vector, heading: Vector, from: Int, to: Int) -> List<Point> {
 
 fn is_in_picture(place: Vector) -> Bool { (Point.nearest(place).vector() - place).length() < 1.0 }
 
+fn well_clear(points: [Point], others: [Point]) -> List<Point> {
+  points.filter(point => others.all(other => other.distance_to(point) >= 200.0))
+}
+
 // How far a cloud at this pixel moves in one frame, in some direction.
 fn speed_along(heading: Vector, point: Point, flow: Flow) -> F64 {
   if flow.solid.has(Spot.at_pixel(point.x, point.y).cell()) { panic("there's no rock") }
@@ -151,7 +156,46 @@ test "a clearly stronger arrow has its way, and the weaker keeps its own well cl
   flow = solve(Cells(), arrows)
   blended = 0.39 * F64(duel.strengths.strong - duel.strengths.weak) / 2.0
   expect speed_along(heading, strong[strong.size / 2], flow) >= blended / 4.0
-  for point in weak.filter(it => strong.all(other => other.distance_to(it) >= 200.0)) {
-    expect speed_along(heading, point, flow) < 0.0
+  for point in well_clear(weak, strong) { expect speed_along(heading, point, flow) < 0.0 }
+}
+
+test "a faint arrow keeps its way in a gale, even by the picture's edge" {
+  (tail, tip, gale) = each(
+    ((1064, 395), (851, 717), arrow((979, 348), (1068, 214), strength: 10)),
+    ((130, 424), (130, 2), arrow((422, 546), (422, 586), strength: 10)),
+    ((1271, 585), (1279, 567), arrow((1210, 254), (1130, 433), strength: 10)),
+    ((1027, 1), (0, 640), arrow((911, 319), (1125, 185), strength: 10)),
+  )
+  faint = arrow(tail, tip, strength: 1)
+  heading = Vector(F64(tip.0 - tail.0), F64(tip.1 - tail.1)).unit()
+  flow = solve(Cells(), [faint, gale])
+  for point in well_clear(faint.points, gale.points) {
+    expect speed_along(heading, point, flow) > 0.0
   }
+}
+
+test "on one line, a short arrow that's a little stronger wins slowly, and an equal one makes a calm" {
+  (long, short, least, most) = each((9, 10, 25.0, 50.0), (5, 5, -15.0, 15.0))
+  arrows = [
+    arrow((1100, 360), (200, 360), strength: long),
+    arrow((560, 360), (720, 360), strength: short),
+  ]
+  expect least < wind(solve(Cells(), arrows), 80, 45).x < most
+}
+
+test "a weak arrow doesn't win by being scribbled round and round" {
+  lap: List<(Int, Int)> = [(1100, 360), (200, 360), (200, 100), (1100, 100)]
+  scribble = Arrow { strength: 4, points: stroke_through(lap + lap + lap) }
+  flow = solve(Cells(), [scribble, arrow((560, 360), (720, 360), strength: 6)])
+  expect wind(flow, 80, 45).x > 25.0
+}
+
+test "the wind still quickens in a gap when the arrow that runs through it is opposed" {
+  opponent =
+    each(arrow((1250, 360), (50, 360), strength: 2), arrow((1250, 60), (950, 60), strength: 2))
+  flow = solve(cells_where((c, r) => 76 <= c < 84 and not 41 <= r < 49), [
+    arrow((50, 360), (1250, 360), strength: 8),
+    opponent,
+  ])
+  expect wind(flow, 80, 45).x > 2.0 * wind(flow, 30, 45).x > 0.0
 }
