@@ -46,6 +46,36 @@ pub proof fn the_weaker_never_wins(a: Pull, b: Pull, a_nearness: Nearness, b_nea
   claim wind.0 * a.x >= 0 and wind.1 * a.y >= 0
 }
 
+// Head on, a pull that's no weaker and no farther gets at least half the difference in strength.
+pub proof fn the_stronger_gets_its_lead(
+  a: Pull,
+  b: Pull,
+  a_nearness: Nearness,
+  b_nearness: Nearness,
+) {
+  require b.x == -a.x, b.y == -a.y, a.strength >= b.strength, a_nearness >= b_nearness
+
+  spec wind = Blend().plus(a, a_nearness).plus(b, b_nearness).wind()
+  claim wind.0.abs() >= (a.strength - b.strength) * a.x.abs() / 2
+  claim wind.1.abs() >= (a.strength - b.strength) * a.y.abs() / 2
+
+  lead_on_one_axis(a.strength, b.strength, a.x, b.x, a_nearness, b_nearness)
+  lead_on_one_axis(a.strength, b.strength, a.y, b.y, a_nearness, b_nearness)
+}
+
+proof fn lead_on_one_axis(strong: Int, weak: Int, way: Int, back: Int, near: Int, far: Int) {
+  require strong >= weak >= 0, back == -way, near >= far >= 1
+
+  spec sum = near * strong * way + far * weak * back
+  spec lead = (strong - weak) * way.abs() / 2
+  claim (sum / (near + far)).abs() >= lead
+
+  prove near * strong >= far * weak
+  prove sum.abs() == (near * strong - far * weak) * way.abs()
+  prove (near - far) * (strong + weak) * way.abs() >= 0
+  prove sum.abs() >= (near + far) * lead
+}
+
 pub proof fn order_does_not_matter(a: Pull, b: Pull, m: Nearness, n: Nearness) {
   claim Blend().plus(a, m).plus(b, n) == Blend().plus(b, n).plus(a, m)
 }
