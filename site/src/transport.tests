@@ -94,3 +94,27 @@ test "at full strength, a cloud's texture moves eight pixels downwind in two fra
     expect difference(first, row_of_cloud(tab, 3, shift)) > 2 * downwind
   }
 }
+
+fn cloud_under_arrow(tab: BrowserTab, frame: Int, shift: Int) -> List<TestColor> {
+  tab.type("Frame", "{frame}")
+  List.filled_by(18, index => color(tab, 600 + index % 6 * 15 + shift, 345 + index / 6 * 15))
+}
+
+test "under a short strong arrow, the cloud's texture moves against a long weak one" {
+  set_time_limit(120s)
+  tab = open_studio()
+  choose_scene(tab, "Empty sky")
+  paint(tab, "Cloud", [(300, 360), (1000, 360)])
+  tab.click("Wind")
+  tab.type("Strength", "5")
+  paint(tab, "Wind", [(1100, 360), (200, 360)])
+  tab.type("Strength", "10")
+  paint(tab, "Wind", [(560, 360), (720, 360)])
+
+  // That's about a pixel a frame.
+  first = cloud_under_arrow(tab, 1, 0)
+  rightward = difference(first, cloud_under_arrow(tab, 9, 8))
+  for shift in [-8, 0] {
+    expect difference(first, cloud_under_arrow(tab, 9, shift)) > 2 * rightward
+  }
+}

@@ -126,7 +126,6 @@ fn well_clear(points: [Point], others: [Point]) -> List<Point> {
 
 // How far a cloud at this pixel moves in one frame, in some direction.
 fn speed_along(heading: Vector, point: Point, flow: Flow) -> F64 {
-  if flow.solid.has(Spot.at_pixel(point.x, point.y).cell()) { panic("there's no rock") }
   step = Spot.at_pixel(point.x, point.y).carried(flow, :downwind).vector() - point.vector()
   step.dot(heading)
 }
