@@ -70,9 +70,6 @@ proof fn lead_on_one_axis(strong: Int, weak: Int, way: Int, back: Int, near: Int
   spec lead = (strong - weak) * way.abs() / 2
   claim (sum / (near + far)).abs() >= lead
 
-  prove near * strong >= far * weak
-  prove sum.abs() == (near * strong - far * weak) * way.abs()
-  prove (near - far) * (strong + weak) * way.abs() >= 0
   prove sum.abs() >= (near + far) * lead
 }
 
