@@ -1,5 +1,8 @@
+import ./grid { Cell, cell_count, columns }
 import ./rock { solid_cells }
 import ./solver { solve }
+import ./spot { parts_per_pixel }
+import ./vector { Vector }
 
 test "the scene that's called a sealed hollow is one" {
   painting = Scene.hollow.painting()
@@ -15,4 +18,23 @@ test "the wind in the pass is at least twice as fast as it is before it" {
   expect flow.crossings(Point(560, 420).cell()).left
     > 2 * flow.crossings(Point(200, 440).cell()).left
     > 0
+}
+
+test "each scene keeps its calm pace, in pixels a frame" {
+  (scene, average, fastest) = each(
+    (Scene.pass, 0.57, 3.3),
+    (Scene.hollow, 1.18, 9.9),
+    (Scene.whirl, 1.2, 4.3),
+    (Scene.gorge, 0.58, 4.5),
+  )
+  painting = scene.painting()
+  flow = solve(solid_cells(painting.rock.flat_map(stroke => stroke.shapes())), painting.arrows)
+  speeds = List.filled_by(cell_count, at => {
+    sides = flow.crossings(Cell(at % columns, at / columns))
+    Vector(F64(sides.left + sides.right), F64(sides.top + sides.bottom)).length()
+      / F64(2 * parts_per_pixel)
+  })
+
+  expect (speeds.sum() / F64(cell_count) - average).abs() < 0.03
+  expect speeds.all(speed => speed < fastest * 1.1)
 }
