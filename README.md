@@ -45,11 +45,24 @@ drawn as many soft *marks*, each of which fades in, travels along the wind, fade
 - Only tested: that a hollow with an arrow of its own is unaffected by the arrows outside, and that a
   ring of crags is airtight.
 
-**Arrows that disagree are blended by strength.** Each short piece of an arrow pulls on the air.
-- Proved, for one or two pulls: one alone gets its way, two that are equally near give the average of
-  each one's direction times its strength, and head on, a pull is never turned back by one that's no
-  stronger and no nearer.
-- Only tested: the blend of whole arrows, and that the solved wind goes by it.
+**Arrows that disagree are blended by strength, and a clearly weaker one doesn't win by being
+longer.** Each arrow pulls once on each place, by its strength and by how near its nearest part is.
+Where two straight arrows oppose each other in open air, on one line or side by side:
+- If one is at least one and a half times as strong, and **at least 80 pixels long**, the cloud at its
+  middle goes its way, however long the other is and whichever was drawn first. It moves at no less
+  than a quarter of the *blended speed*, and usually at about all of it. That's the speed of a lone
+  arrow whose strength is half the difference between the two. A shorter arrow may count for less.
+- The weaker keeps its own way wherever it's 200 pixels or more from the stronger.
+- Of two that are closer in strength, the stronger usually still has its way, but slowly, and a very
+  short one may not. Equal arrows on one line bring the cloud between their ends almost to rest.
+- A short weak arrow slows a long strong one, though not always down to the blended speed.
+
+Air that's turned round has to come back, so expect an eddy on either side of the stronger arrow.
+- Proved, for one or two pulls: one alone gets its way, and two that are equally near give the average
+  of each one's direction times its strength. Head on, a pull is never turned back by one that's no
+  stronger and no nearer, and gets at least half the difference between them.
+- Only tested: turning an arrow into a pull, and that the solved wind and the moving cloud go by the
+  blend. That includes the lengths, distances and speeds above.
 
 **The loop has 240 frames, and returns exactly to its first.**
 - Proved: the frame's number comes round every 240 frames and no sooner. At every step, including
@@ -85,8 +98,9 @@ and the frame counter.
 
 - site/src/rules/ has no vars or views, and holds all the claims. Strokes become outlines (terrain)
   and solid cells (rock). The solver finds each stretch of air (air), fits a stream function to its
-  arrows by least squares (contours, fit), and puts that in a type that can't cross rock whatever was
-  fitted (flow). The sky then has a track for each mark (sky, track, spot, cycle).
+  arrows by least squares, and again to hold up those that are opposed (contours, fit). It puts that
+  in a type that can't cross rock whatever was fitted (flow). The sky then has a track for each
+  mark (sky, track, spot, cycle).
 - site/src/art/ draws a frame on a canvas.
 - site/src/ has the page's state (studio, weather, playback) and its views.
 
