@@ -1,0 +1,143 @@
+// Opens the built page in Chromium. A Stet page test reads one pixel at a time and can't decode a
+// video, so the scripts that need whole pictures use this instead.
+import { spawn } from "node:child_process";
+import { once } from "node:events";
+import { mkdtempSync, readFileSync, rmSync } from "node:fs";
+import { createServer } from "node:http";
+import { tmpdir } from "node:os";
+import { extname, join } from "node:path";
+
+const timeLimitMs = 5 * 60_000;
+const contentTypes = {
+  ".html": "text/html",
+  ".js": "text/javascript",
+  ".css": "text/css",
+  ".svg": "image/svg+xml",
+  ".wasm": "application/wasm",
+};
+
+// Calls `test` with a page, and closes everything however that ends.
+export async function withPage(test) {
+  const server = createServer(serveSite).listen(0, "127.0.0.1");
+  await once(server, "listening");
+  const profile = mkdtempSync(join(tmpdir(), "wind-"));
+  const chromium = spawn(
+    process.env.CHROME_PATH ?? "chromium",
+    ["--headless", "--remote-debugging-pipe", "--disable-gpu", `--user-data-dir=${profile}`]
+      .concat(process.env.STET_NO_BROWSER_SANDBOX ? ["--no-sandbox"] : []),
+    { stdio: ["ignore", "ignore", "ignore", "pipe", "pipe"], timeout: timeLimitMs },
+  );
+  const closed = once(chromium, "close");
+  const gone = closed.then(() => Promise.reject(new Error("Chromium ended, or ran out of time")));
+  const send = connect(chromium);
+  try {
+    const page = openPage(send, `http://127.0.0.1:${server.address().port}/`);
+    await Promise.race([gone, page.then(test)]);
+  } finally {
+    send("Browser.close");
+    await closed;
+    server.close();
+    rmSync(profile, { recursive: true, force: true, maxRetries: 5 });
+  }
+}
+
+function serveSite(request, response) {
+  const path = new URL(request.url, "http://site").pathname.replace(/\/$/, "/index.html");
+  try {
+    const body = readFileSync(join(process.env.SITE, path));
+    response.writeHead(200, { "content-type": contentTypes[extname(path)] }).end(body);
+  } catch {
+    response.writeHead(404).end();
+  }
+}
+
+// Speaks the DevTools protocol, whose messages are JSON with a zero byte after each.
+function connect(chromium) {
+  const [, , , requests, replies] = chromium.stdio;
+  const waiting = [];
+  let unread = "";
+  requests.on("error", () => {});
+  replies.setEncoding("utf8").on("data", text => {
+    const messages = (unread + text).split("\0");
+    unread = messages.pop();
+    for (const { id, result, error } of messages.map(it => JSON.parse(it))) {
+      if (error) waiting[id].reject(new Error(error.message));
+      else waiting[id]?.resolve(result);
+    }
+  });
+
+  return (method, params, sessionId) => new Promise((resolve, reject) => {
+    const id = waiting.push({ resolve, reject }) - 1;
+    requests.write(JSON.stringify({ id, method, params, sessionId }) + "\0");
+  });
+}
+
+async function openPage(send, address) {
+  const { targetId } = await send("Target.createTarget", { url: "about:blank" });
+  const { sessionId } = await send("Target.attachToTarget", { targetId, flatten: true });
+  const call = (method, params) => send(method, params, sessionId);
+  await call("Page.enable");
+  await call("Page.addScriptToEvaluateOnNewDocument", { source: `(${addHelpers})()` });
+
+  // Runs a function in the page, where it can use the helpers below.
+  async function run(code, ...values) {
+    const expression = `(${code})(...${JSON.stringify(values)})`;
+    const reply = await call("Runtime.evaluate", { expression, awaitPromise: true, returnByValue: true });
+    if (reply.exceptionDetails) throw new Error(reply.exceptionDetails.exception.description);
+    return reply.result.value;
+  }
+
+  // Shows a painting, or else the first scene, on a canvas that's `resolution` pixels wide. It's
+  // left paused, once its clouds have been seen to move.
+  async function open(resolution, painting) {
+    await call("Emulation.setDeviceMetricsOverride", {
+      width: 640, height: 900, deviceScaleFactor: resolution / 640, mobile: false,
+    });
+    await call("Page.navigate", { url: `${address}icon.svg` });
+    await run(text => text ? localStorage.setItem("painting", text) : localStorage.clear(),
+      JSON.stringify(painting));
+    await call("Page.navigate", { url: address });
+    await run(async resolution => {
+      await until(() => document.querySelector("canvas")?.width === resolution);
+      await until(async () => distance(await showFrame(1), await showFrame(20)) > 0);
+    }, resolution);
+  }
+
+  return { run, open };
+}
+
+// This runs in the page.
+function addHelpers() {
+  window.nextDraw = () => new Promise(requestAnimationFrame);
+  window.until = async condition => { while (!await condition()) await nextDraw(); };
+
+  // The red, green, blue and opacity of every pixel of a canvas, an image or a video's frame.
+  window.pixelsOf = (source, width = source.width, height = source.height) => {
+    const pen = new OffscreenCanvas(width, height).getContext("2d");
+    pen.drawImage(source, 0, 0);
+    return pen.getImageData(0, 0, width, height).data;
+  };
+
+  // Moves the slider to a frame, from 1 to 240, and gives the picture.
+  window.showFrame = async number => {
+    const slider = document.querySelector("input[aria-label=Frame]");
+    slider.value = number;
+    for (const kind of ["input", "change"]) slider.dispatchEvent(new Event(kind, { bubbles: true }));
+    await nextDraw();
+    return pixelsOf(document.querySelector("canvas"));
+  };
+
+  // The sum of the squares of the differences, which is 0 only for the very same picture.
+  window.distance = (a, b) => {
+    let total = 0;
+    for (let at = 0; at < a.length; at++) total += (a[at] - b[at]) ** 2;
+    return total;
+  };
+
+  window.fingerprint = async picture =>
+    new Uint8Array(await crypto.subtle.digest("SHA-256", picture)).join();
+
+  window.click = label => [...document.querySelectorAll("button, [role=menuitem]")]
+    .find(it => (it.ariaLabel ?? it.textContent.trim()) === label)
+    .click();
+}
