@@ -2,10 +2,11 @@
 // video, so the scripts that need whole pictures use this instead.
 import { spawn } from "node:child_process";
 import { once } from "node:events";
-import { mkdtempSync, readFileSync, rmSync } from "node:fs";
+import { existsSync, mkdtempSync, readFileSync, rmSync } from "node:fs";
 import { createServer } from "node:http";
 import { tmpdir } from "node:os";
 import { extname, join } from "node:path";
+import { setTimeout as sleep } from "node:timers/promises";
 
 const timeLimitMs = 5 * 60_000;
 const contentTypes = {
@@ -31,7 +32,7 @@ export async function withPage(test) {
   const gone = closed.then(() => Promise.reject(new Error("Chromium ended, or ran out of time")));
   const send = connect(chromium);
   try {
-    const page = openPage(send, `http://127.0.0.1:${server.address().port}/`);
+    const page = openPage(send, `http://127.0.0.1:${server.address().port}/`, profile);
     await Promise.race([gone, page.then(test)]);
   } finally {
     send("Browser.close");
@@ -72,7 +73,8 @@ function connect(chromium) {
   });
 }
 
-async function openPage(send, address) {
+async function openPage(send, address, folder) {
+  await send("Browser.setDownloadBehavior", { behavior: "allow", downloadPath: folder });
   const { targetId } = await send("Target.createTarget", { url: "about:blank" });
   const { sessionId } = await send("Target.attachToTarget", { targetId, flatten: true });
   const call = (method, params) => send(method, params, sessionId);
@@ -103,7 +105,13 @@ async function openPage(send, address) {
     }, resolution);
   }
 
-  return { run, open };
+  // Waits for the page to save a file, and gives its contents.
+  async function download(name) {
+    while (!existsSync(join(folder, name))) await sleep(100, null, { ref: false });
+    return readFileSync(join(folder, name));
+  }
+
+  return { run, open, download };
 }
 
 // This runs in the page.
