@@ -1,7 +1,6 @@
 // Keeps the sky in step with the painting's rock and arrows.
 import worker
 import ./rules/arrow { Arrow }
-import ./rules/rock { solid_cells }
 import ./rules/sky { Sky }
 import ./rules/terrain { RockStroke }
 import ./studio
@@ -28,9 +27,5 @@ task follow_the_painting {
 
 // This uses another core if it can, so that painting stays smooth.
 pub fn solved(rock: List<RockStroke>, arrows: List<Arrow>) -> Sky {
-  await worker.run(() => sky_over(rock, arrows)) else sky_over(rock, arrows)
-}
-
-fn sky_over(rock: [RockStroke], arrows: [Arrow]) -> Sky {
-  Sky(solid_cells(rock.flat_map(stroke => stroke.shapes())), arrows)
+  await worker.run(() => Sky.over(rock, arrows)) else Sky.over(rock, arrows)
 }

@@ -4,7 +4,7 @@ import ../rules/cycle { Frame }
 import ../rules/grid { height, width }
 import ../rules/painting { Light, Painting }
 import ../rules/sky { Mark }
-import ../rules/terrain { RockStroke }
+import ../rules/terrain { RockStroke, shapes_of }
 import ./backdrop { draw_backdrop }
 import ./clouds { draw_puffs, draw_streaks }
 import ./colors { colors_of }
@@ -65,7 +65,7 @@ fn Easel.update_rock(edit self, strokes: [RockStroke]) {
 
 fn Easel.draw_rock(self, pen: Pen, strokes: [RockStroke]) {
   colors = colors_of(@light)
-  for shape in strokes.flat_map(stroke => stroke.shapes()) { draw_shape(pen, shape, colors) }
+  for shape in shapes_of(strokes) { draw_shape(pen, shape, colors) }
 }
 
 fn all_but_last(strokes: [RockStroke]) -> [RockStroke] { strokes[..max(strokes.size - 1, 0)] }

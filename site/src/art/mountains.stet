@@ -30,7 +30,7 @@ fn draw_mountain(pen: Pen, shape: Shape, colors: Colors) {
   (top, foot) = extent(shape)
   relief = faces(ridge, foot)
   pen.save()
-  draw_faces(pen, outline_of(shape), relief, colors.rock)
+  draw_faces(pen, shape.outline(), relief, colors.rock)
   if foot - top >= least_snowy_height {
     draw_faces(pen, snowcap(ridge, top, (foot - top) * snowy_share), relief, colors.snow)
   }
@@ -45,7 +45,7 @@ fn draw_haze_over(pen: Pen, shape: Shape, haze: Color) {
   thickening = [0.0, 0.02, 0.07, 0.16, 0.3, 0.52, 0.8, 1.0]
   veil = wash(pen, top, foot, thickening.map(it => css(haze, opacity: it)))
   pen.fill_style = veil
-  fill_outline(pen, outline_of(shape))
+  fill_outline(pen, shape.outline())
 
   // Without this, a dark fringe would show along the outline.
   pen.stroke_style = veil
@@ -73,18 +73,18 @@ fn snowcap(ridge: [Vector], top: F64, depth: F64) -> List<Vector> {
 
 fn draw_crag(pen: Pen, shape: Shape, colors: Colors) {
   (top, foot) = extent(shape)
-  draw_faces(pen, outline_of(shape), faces(skyline(shape), foot), colors.rock)
+  draw_faces(pen, shape.outline(), faces(skyline(shape), foot), colors.rock)
   pen.fill_style = wash(pen, top, foot, [
     css(colors.snow.lit, opacity: 0.22),
     css(colors.rock.lit, opacity: 0.0),
     css(colors.rock.shaded, opacity: 0.7),
   ])
-  fill_outline(pen, outline_of(shape))
+  fill_outline(pen, shape.outline())
 }
 
 // The rock that's left beside a cut is darkened, so that it seems to have some depth.
 fn draw_cut(pen: Pen, shape: Shape, colors: Colors) {
-  follow(pen, outline_of(shape))
+  follow(pen, shape.outline())
   pen.global_composite_operation = :source_atop
   pen.stroke_style = css(colors.rock.shaded, opacity: 0.3)
   pen.line_width = 9
@@ -104,12 +104,6 @@ fn draw_faces(pen: Pen, outline: [Vector], relief: [Face], tones: Tones) {
     pen.fill_style = css(if face.is_lit { tones.lit } else { tones.shaded }, opacity: face.opacity)
     fill_outline(pen, face.outline)
   }
-}
-
-fn outline_of(shape: Shape) -> List<Vector> {
-  var outline = skyline(shape)
-  for index, rib in reverse shape.ribs { outline.push(Vector(F64(shape.rib_x(index)), rib.bottom)) }
-  outline
 }
 
 // The levels of the shape's highest and lowest points.

@@ -6,9 +6,12 @@ import ./cover { Cover, Thickness, patch_columns, patch_rows, patch_size }
 import ./cycle { Cycle, Frame, advance, neighbors_are_out_of_step, phase_at, there_is_no_seam }
 import ./grain { scatter }
 import ./grid { Cell, Cells, cell_count, columns }
+import ./point { Point }
+import ./rock { is_rock, solid_cells }
 import ./room { most_room, room_at }
 import ./solver { solve, starts_in }
-import ./spot { Spot, is_clear_between }
+import ./spot { Spot, is_between, is_clear_between }
+import ./terrain { RockStroke, shapes_of }
 import ./track { Track, avoids_rock }
 
 // Marks are also kept this many patches beyond each edge, so that cloud blows in from outside.
@@ -47,6 +50,15 @@ pub type Sky { pub readonly solid: Cells, pub readonly marks: List<Mark> }
   claim every mark in @marks { avoids_rock(mark.track.spots, @solid) }
 
 pub fn Sky.empty() -> Sky { Sky { solid: Cells(), marks: [] } }
+
+// The sky of a painting. This is how the page makes every sky that it draws.
+pub fn Sky.over(rock: [RockStroke], arrows: [Arrow]) -> Sky {
+  claim every pixel: Point {
+    if is_rock(shapes_of(rock), pixel) { result.solid.has(pixel.cell()) }
+  }
+
+  Sky(solid_cells(shapes_of(rock)), arrows)
+}
 
 pub fn Sky.new(solid: Cells, arrows: [Arrow]) -> Sky {
   claim identical(result.solid, solid)
@@ -104,6 +116,27 @@ pub proof fn no_mark_travels_through_rock(sky: Sky, index: Size, frame: Frame) {
     or (mark.cycle().presence(frame) == 0 and mark.cycle().presence(next) == 0)
 
   there_is_no_seam(mark.cycle(), frame)
+}
+
+// The same of the rock that's painted: a mark that shows never touches a pixel of it.
+pub proof fn no_mark_touches_painted_rock(
+  rock: [RockStroke],
+  arrows: [Arrow],
+  index: Size,
+  frame: Frame,
+  pixel: Point,
+  spot: Spot,
+) {
+  require index < Sky.over(rock, arrows).marks.size,
+    is_rock(shapes_of(rock), pixel),
+    spot.is_in(pixel)
+
+  spec mark = Sky.over(rock, arrows).marks[index]
+  spec next = advance(frame, 1)
+  claim not is_between(spot, mark.spot(frame), mark.spot(next))
+    or (mark.cycle().presence(frame) == 0 and mark.cycle().presence(next) == 0)
+
+  no_mark_travels_through_rock(Sky.over(rock, arrows), index, frame)
 }
 
 // Here `b` is the mark to the right of `a`, or the one below it.

@@ -2,8 +2,7 @@ import ./blend { Strength }
 import ./cycle { frame_count }
 import ./helpers { arrow, cells_where, is_box_wall }
 import ./painting { Brush, Painting }
-import ./point { Point }
-import ./rock { Shape, solid_cells }
+import ./rock { Shape }
 import ./scenes { Scene }
 import ./stroke { stroke_through }
 import ./vector { Vector }
@@ -62,8 +61,8 @@ test "no mark is ever inside a painted outline" (drags: [(Brush, Point, Point); 
     painting.apply(brush, stroke_through([(from.x, from.y), (to.x, to.y)])) catch _ {}
   }
 
-  shapes = painting.rock.flat_map(it => it.shapes())
-  for mark in Sky(solid_cells(shapes), painting.arrows).marks {
+  shapes = shapes_of(painting.rock)
+  for mark in Sky.over(painting.rock, painting.arrows).marks {
     expect not mark.track.spots.any(
       spot => is_painted(Point.nearest(spot.vector() - 0.499), shapes)
     )
@@ -94,7 +93,7 @@ fn sky_after(drags: [Drag], scene: Scene = :blank) -> Sky {
     painting.apply(drag.brush, stroke_through([drag.from, drag.to]))
   }
 
-  Sky(solid_cells(painting.rock.flat_map(it => it.shapes())), painting.arrows)
+  Sky.over(painting.rock, painting.arrows)
 }
 
 data Speeds { least: F64, most: F64 }

@@ -1,6 +1,7 @@
 // Where a mark is, and how the wind moves it from one frame to the next.
 import ./flow { Flow }
 import ./grid { Cell, Cells, cell_size, columns, rows }
+import ./point { Point }
 import ./vector { Vector }
 
 // Spots are in whole numbers of these parts, and so are a flow's speeds.
@@ -30,10 +31,16 @@ pub fn Spot.is_within(self, distance: Int, other: Spot) -> Bool {
 // There's no rock anywhere in the box between two spots, and so none on the line that joins them.
 pub spec fn is_clear_between(a: Spot, b: Spot, solid: Cells) -> Bool {
   every spot: Spot {
-    if min(a.x, b.x) <= spot.x <= max(a.x, b.x) and min(a.y, b.y) <= spot.y <= max(a.y, b.y) {
-      not solid.has(spot.cell())
-    }
+    if is_between(spot, a, b) { not solid.has(spot.cell()) }
   }
+}
+
+pub spec fn is_between(spot: Spot, a: Spot, b: Spot) -> Bool {
+  min(a.x, b.x) <= spot.x <= max(a.x, b.x) and min(a.y, b.y) <= spot.y <= max(a.y, b.y)
+}
+
+pub spec fn Spot.is_in(self, pixel: Point) -> Bool {
+  @x.floor_div(parts_per_pixel) == pixel.x and @y.floor_div(parts_per_pixel) == pixel.y
 }
 
 pub table Heading | sign: Int {

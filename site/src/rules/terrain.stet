@@ -11,7 +11,12 @@ const flank_slope = 1.15
 pub data RockStroke { kind: RockKind, size: BrushSize, points: Stroke }
 pub RockStroke is Json
 
-pub fn RockStroke.shapes(self) -> List<Shape> {
+// Both the picture and the wind get their rock from here.
+pub fn shapes_of(strokes: [RockStroke]) -> List<Shape> {
+  strokes.flat_map(stroke => stroke.shapes())
+}
+
+fn RockStroke.shapes(self) -> List<Shape> {
   match @kind {
     :mountain => [mountain(@points, @size * 2)]
     // Lower crags are nearer, so they're painted last.
