@@ -35,3 +35,15 @@ test "a ring of crags is airtight, until it's cut" (size: BrushSize, lean: u8) {
   opened = ring + painted(:cut, 15, [(100, 330), (600, 330)])
   expect air_around(outside, solid_cells(opened)).has(inside)
 }
+
+// A canvas would fill such a part of an outline, though it covers no pixel.
+test "no outline is ever turned inside out" (
+  kind: RockKind,
+  size: BrushSize,
+  from: Point,
+  to: Point,
+) {
+  for shape in painted(kind, size, [(from.x, from.y), (to.x, to.y)]) {
+    expect shape.ribs.all(rib => rib.top <= rib.bottom)
+  }
+}

@@ -1,0 +1,69 @@
+import json
+import test_tabs { BrowserTab, TestColor }
+import ./helpers { choose_scene, color, open_studio, paint }
+import ./rules/painting { Painting }
+import ./rules/point { Point }
+import ./rules/rock { Pixels }
+import ./rules/terrain { shapes_of }
+
+with test_tabs
+
+fn rock_in(tab: BrowserTab) -> Pixels {
+  text = tab.stored(:local, "painting") else panic("nothing has been painted")
+  Pixels(shapes_of(json.decode<Painting>(text).rock))
+}
+
+// How many of the pixels within `distance` of this one are rock.
+fn rock_near(rock: Pixels, x: Int, y: Int, distance: Int) -> Int {
+  var count = 0
+  for across in x - distance..=x + distance {
+    for down in y - distance..=y + distance {
+      if rock.has(Point(across, down)) { count += 1 }
+    }
+  }
+
+  count
+}
+
+// Pixels on both sides of the rock's edge, but clear of the blur at the edge itself.
+fn along_the_edge(rock: Pixels) -> List<Point> {
+  var found = List<Point>()
+  for x in 8..1272 by 5 {
+    for y in 8..712 by 5 {
+      if rock_near(rock, x, y, 2) is 0 | 25 and rock_near(rock, x, y, 4) is not 0 | 81 {
+        found.push(Point(x, y))
+      }
+    }
+  }
+
+  found
+}
+
+fn colors_at(tab: BrowserTab, pixels: [Point]) -> List<TestColor> {
+  pixels.map(pixel => color(tab, pixel.x, pixel.y))
+}
+
+// The mountain's foot is below the picture, so that there's no haze, which isn't rock.
+test "the rock on the canvas is the rock that stops the clouds, after cuts and an undo" {
+  set_time_limit(5m)
+  tab = open_studio()
+  choose_scene(tab, "Empty sky")
+  paint(tab, "Mountain", [(300, 660), (380, 500), (450, 600)])
+  paint(tab, "Crags", [(600, 200), (800, 260)])
+  paint(tab, "Carve", [(700, 150), (700, 320)])
+  paint(tab, "Carve", [(380, 620)])
+  paint(tab, "Crags", [(1000, 100)])
+  undone = along_the_edge(rock_in(tab)).filter(pixel => pixel.x > 900)
+  tab.click("Undo")
+  paint(tab, "Crags", [(400, 640)])
+
+  rock = rock_in(tab)
+  pixels = along_the_edge(rock) + undone
+  expect pixels.count(pixel => rock.has(pixel)) > 100
+  expect pixels.count(pixel => not rock.has(pixel)) > 100
+  painted = colors_at(tab, pixels)
+  choose_scene(tab, "Empty sky")
+  for index, sky in colors_at(tab, pixels) {
+    expect (painted[index] != sky) == rock.has(pixels[index])
+  }
+}
