@@ -9,6 +9,12 @@ export function line(fromX, fromY, toX, toY) {
     pixel(fromX + (toX - fromX) * step / steps, fromY + (toY - fromY) * step / steps));
 }
 
+export function circle(x, y, radius) {
+  const turn = spacing / radius;
+  return Array.from({ length: Math.ceil(2 * Math.PI / turn) + 1 }, (_, step) =>
+    pixel(x + radius * Math.cos(step * turn), y + radius * Math.sin(step * turn)));
+}
+
 // The thickest cloud, right across the picture. Its patches are 20 pixels square.
 export function bandOfCloud(top, bottom) {
   const rows = Array.from({ length: 36 }, (_, row) => top <= row * 20 && row * 20 < bottom ? 100 : 0);

@@ -50,7 +50,7 @@ pub fn air_around(start: Cell, solid: Cells) -> Cells {
   air
 }
 
-fn neighbors(cell: Cell) -> List<Cell> {
+pub fn neighbors(cell: Cell) -> List<Cell> {
   claim every other in result { are_side_by_side(other, cell) }
 
   (column, row) = (cell.column, cell.row)

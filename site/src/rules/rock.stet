@@ -105,6 +105,8 @@ pub fn Pixels.new(shapes: [Shape]) -> Pixels {
 
 pub fn Pixels.has(self, pixel: Point) -> Bool { @flags[pixel.x * height + pixel.y] }
 
+pub fn Pixels.add(edit self, pixel: Point) { @flags[pixel.x * height + pixel.y] = true }
+
 fn Pixels.paint(edit self, shape: Shape) {
   claim every pixel: Point {
     @has(pixel) == if shape.covers(pixel) { shape.kind != :cut } else { (old self).has(pixel) }

@@ -6,8 +6,9 @@ import ./cover { Cover, Thickness, patch_columns, patch_rows, patch_size }
 import ./cycle { Cycle, Frame, advance, neighbors_are_out_of_step, phase_at, there_is_no_seam }
 import ./grain { scatter }
 import ./grid { Cell, Cells, cell_count, columns }
+import ./nook { Nooks }
 import ./point { Point }
-import ./rock { is_rock, solid_cells }
+import ./rock { Pixels, is_rock }
 import ./room { most_room, room_at }
 import ./solver { solve, starts_in }
 import ./spot { Spot, is_between, is_clear_between }
@@ -57,15 +58,17 @@ pub fn Sky.over(rock: [RockStroke], arrows: [Arrow]) -> Sky {
     if is_rock(shapes_of(rock), pixel) { result.solid.has(pixel.cell()) }
   }
 
-  Sky(solid_cells(shapes_of(rock)), arrows)
+  pixels = Pixels(shapes_of(rock))
+  solid = pixels.cells()
+  Sky(solid, Nooks(pixels, solid), arrows)
 }
 
-pub fn Sky.new(solid: Cells, arrows: [Arrow]) -> Sky {
+pub fn Sky.new(solid: Cells, nooks: Nooks, arrows: [Arrow]) -> Sky {
   claim identical(result.solid, solid)
   claim every mark in result.marks { rests_if_sheltered(mark, solid, arrows) }
 
   flow = solve(solid, arrows)
-  rooms = List.filled_by(cell_count, at => room_at(Cell(at % columns, at / columns), solid))
+  rooms = List.filled_by(cell_count, at => room_at(Cell(at % columns, at / columns), solid, nooks))
   var marks = List<Mark>()
   for id in 0..lattice_size {
     home = home_of(id)

@@ -1,0 +1,78 @@
+// One pixel of rock makes its whole cell solid, so the sky still shows in parts of many solid
+// cells. No mark goes into these nooks, but a puff's edge can reach them.
+import ./air { neighbors }
+import ./grid { Cell, Cells, cell_count, cell_size, columns, height, width }
+import ./point { Point }
+import ./rock { Pixels }
+
+// A box round some bare pixels of one solid cell, and the nearest open cell that they lead to.
+// That's none in a pocket that's too small to hold a whole cell.
+pub data Nook { top_left: Point, bottom_right: Point, air: Cell? }
+
+pub type Nooks { by_cell: List<List<Nook>> }
+  claim @by_cell.size == cell_count
+
+pub fn Nooks.empty() -> Nooks { Nooks { by_cell: List.filled(cell_count, List<Nook>()) } }
+
+pub fn Nooks.new(rock: Pixels, solid: Cells) -> Nooks {
+  var nooks = Nooks.empty(), settled = copy rock
+  var frontier = Deque<(Point, Cell)>()
+  for cell in every_cell().filter(it => not solid.has(it) and is_beside_rock(it, solid)) {
+    for pixel in pixels_of(cell) { frontier.push_back((pixel, cell)) }
+  }
+
+  while frontier.pop_front() is some((pixel, air)) {
+    for next in beside(pixel) {
+      if settled.has(next) or not solid.has(next.cell()) { continue }
+      settled.add(next)
+      nooks.add(next, air)
+      frontier.push_back((next, air))
+    }
+  }
+
+  for cell in every_cell().filter(it => solid.has(it)) {
+    for pixel in pixels_of(cell) {
+      if not settled.has(pixel) { nooks.add(pixel, none) }
+    }
+  }
+
+  nooks
+}
+
+pub fn Nooks.at(self, cell: Cell) -> [Nook] { @by_cell[cell.row * columns + cell.column] }
+
+fn Nooks.add(edit self, pixel: Point, air: Cell?) {
+  edit here = @by_cell[pixel.cell().row * columns + pixel.cell().column]
+  for edit nook in here {
+    if nook.air != air { continue }
+    nook.top_left = Point(min(nook.top_left.x, pixel.x), min(nook.top_left.y, pixel.y))
+    nook.bottom_right = Point(max(nook.bottom_right.x, pixel.x), max(nook.bottom_right.y, pixel.y))
+    return
+  }
+
+  here.push(Nook { top_left: pixel, bottom_right: pixel, air })
+}
+
+fn every_cell() -> List<Cell> {
+  List.filled_by(cell_count, at => Cell(at % columns, at / columns))
+}
+
+fn is_beside_rock(cell: Cell, solid: Cells) -> Bool { neighbors(cell).any(it => solid.has(it)) }
+
+fn pixels_of(cell: Cell) -> List<Point> {
+  List.filled_by(
+    cell_size * cell_size,
+    at => Point(cell.column * cell_size + at % cell_size, cell.row * cell_size + at / cell_size),
+  )
+}
+
+// At the picture's edge, a pixel is its own neighbor.
+fn beside(pixel: Point) -> [Point; 4] {
+  (x, y) = (pixel.x, pixel.y)
+  [
+    Point(max(x - 1, 0), y),
+    Point(min(x + 1, width - 1), y),
+    Point(x, max(y - 1, 0)),
+    Point(x, min(y + 1, height - 1)),
+  ]
+}
