@@ -24,7 +24,7 @@ pub action save_still(frame: Frame) {
   sky = await weather.solved(painting.rock, painting.arrows)
   pen = layer(still_resolution)
   var easel = Easel(still_resolution, painting.light)
-  easel.draw(pen, painting, sky.marks, frame)
+  easel.draw(pen, painting, sky, frame)
   picture = await png_of(pen.canvas) catch _ {
     toasts.show("This browser couldn't make the picture.", kind: :error)
     return

@@ -28,9 +28,7 @@ pub view Picture() {
       @easel = Easel(@resolution, studio.shown.light)
     }
 
-    if edit @easel is some(easel) {
-      easel.draw(pen, studio.shown, weather.sky.marks, playback.frame)
-    }
+    if edit @easel is some(easel) { easel.draw(pen, studio.shown, weather.sky, playback.frame) }
   }
 
   task draw_each_change {

@@ -52,7 +52,7 @@ fn save_video(take painting: Painting, resolution: Size) {
   @open_encoder = encoder
 
   for frame in 0..frame_count {
-    easel.draw(pen, painting, sky.marks, frame)
+    easel.draw(pen, painting, sky, frame)
     picture = VideoFrame(
       pen.canvas,
       timestamp: F64(frame) * microseconds_per_frame,

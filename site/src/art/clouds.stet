@@ -3,14 +3,14 @@ import browser
 import ../rules/cover { Cover }
 import ../rules/cycle { Frame }
 import ../rules/grain { scatter, wander }
-import ../rules/sky { Mark }
+import ../rules/sky { Mark, Sky }
+import ../rules/streak { Knot, streak_along }
 import ./colors { Color, css }
 import ./pen { Pen }
 import ./puffs { Puffs, eased }
 
 // One mark in this many also trails a fine streak, which shows the wind's line and speed.
 const streak_rarity = 5
-const streak_segments = 8
 const streak_breadth = 1.3
 
 pub fn draw_puffs(pen: Pen, marks: [Mark], cover: Cover, frame: Frame, puffs: Puffs) {
@@ -36,34 +36,31 @@ fn shade_on(mark: Mark, cover: Cover) -> F64 {
   0.32 + F64(overhang) / 380.0 + 0.36 * wander(F64(column) / 6.0, F64(row) / 1.7)
 }
 
-pub fn draw_streaks(pen: Pen, marks: [Mark], cover: Cover, frame: Frame, color: Color) {
+pub fn draw_streaks(pen: Pen, sky: Sky, cover: Cover, frame: Frame, color: Color) {
   pen.fill_style = css(color)
-  for mark in marks {
+  for mark in sky.marks {
     if mark.id % streak_rarity != 0 { continue }
     thickness = F64(mark.thickness(cover)) / 100.0
     if thickness == 0.0 { continue }
     pen.global_alpha = min(0.3 + thickness, 0.7) * visibility(mark, frame)
-    draw_streak(pen, mark, frame)
+    draw_streak(pen, streak_along(mark.track, mark.cycle().age(frame), sky.solid))
   }
 
   pen.global_alpha = 1
 }
 
-// A hair that lies along half of the mark's own track, and is pointed at both ends.
-fn draw_streak(pen: Pen, mark: Mark, frame: Frame) {
-  life = mark.track.life
-  tail_age = mark.cycle().age(frame) - life / 4
-  line = List.filled_by(streak_segments + 1, step => {
-    age = tail_age + step * life / (2 * streak_segments)
-    mark.track.spots[age.clamp(0, life - 1)].vector()
-  })
-
-  along = (line[streak_segments] - line[0]).unit()
+// A hair that's pointed at both ends.
+fn draw_streak(pen: Pen, knots: [Knot]) {
+  along = (knots[knots.size - 1].spot.vector() - knots[0].spot.vector()).unit()
   pen.begin_path()
-  for place in line { pen.line_to(place.x, place.y) }
-  for step, place in reverse line {
-    share = F64(step) / F64(streak_segments)
-    breadth = streak_breadth * 4.0 * share * (1.0 - share)
+  for knot in knots {
+    place = knot.spot.vector()
+    pen.line_to(place.x, place.y)
+  }
+
+  for knot in reverse knots {
+    place = knot.spot.vector()
+    breadth = streak_breadth * 4.0 * knot.share * (1.0 - knot.share)
     pen.line_to(place.x - along.y * breadth, place.y + along.x * breadth)
   }
 

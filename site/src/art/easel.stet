@@ -3,7 +3,7 @@ import browser
 import ../rules/cycle { Frame }
 import ../rules/grid { height, width }
 import ../rules/painting { Light, Painting }
-import ../rules/sky { Mark }
+import ../rules/sky { Sky }
 import ../rules/terrain { RockStroke, shapes_of }
 import ./backdrop { draw_backdrop }
 import ./clouds { draw_puffs, draw_streaks }
@@ -35,14 +35,14 @@ pub fn Easel.new(resolution: Int, light: Light) -> Easel {
   Easel { resolution, light, backdrop, clouds, rock, older_rock, puffs: Puffs(colors.cloud) }
 }
 
-pub fn Easel.draw(edit self, pen: Pen, painting: Painting, marks: [Mark], frame: Frame) {
+pub fn Easel.draw(edit self, pen: Pen, painting: Painting, sky: Sky, frame: Frame) {
   @update_rock(painting.rock)
   @clouds.clear_rect(0, 0, width, height)
-  draw_puffs(@clouds, marks, painting.cover, frame, @puffs)
+  draw_puffs(@clouds, sky.marks, painting.cover, frame, @puffs)
 
   pen.draw_image(@backdrop.canvas, 0, 0, width, height)
   pen.draw_image(@clouds.canvas, 0, 0, width, height)
-  draw_streaks(pen, marks, painting.cover, frame, colors_of(@light).cloud.lit)
+  draw_streaks(pen, sky, painting.cover, frame, colors_of(@light).cloud.lit)
   pen.draw_image(@rock.canvas, 0, 0, width, height)
 }
 
