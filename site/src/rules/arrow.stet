@@ -1,6 +1,6 @@
 // Arrows, and the wind that they wish for before any rock gets in its way.
 import json { Json }
-import ./blend { Blend, Nearness, Pull, Strength, max_nearness }
+import ./blend { Pull, Strength, blended, max_nearness }
 import ./grid { Cell, Cells }
 import ./stroke { Stroke }
 import ./vector { Vector }
@@ -43,14 +43,13 @@ pub fn Arrow.course_in(self, air: Cells) -> Course? {
   if legs.is_empty() { none } else { Course { strength: @strength, legs } }
 }
 
-// What one arrow asks for at some place, and how much that counts there.
-data Say { pull: Pull, nearness: Nearness }
-
-fn Say.heading(self) -> Vector { Vector(F64(@pull.x), F64(@pull.y)).unit() }
+fn heading_of(pull: Pull) -> Vector { Vector(F64(pull.x), F64(pull.y)).unit() }
 
 // The legs only settle which way the arrow pulls. It counts as much as the nearest of them does, so
 // it gains nothing by having more.
-fn Course.say_at(self, place: Vector) -> Say {
+fn Course.pull_at(self, place: Vector) -> Pull {
+  claim result.strength == @strength
+
   var headings = Vector {}, total = 0.0, nearest = 0.0
   for leg in @legs {
     nearness = leg.nearness_to(place)
@@ -60,8 +59,10 @@ fn Course.say_at(self, place: Vector) -> Say {
   }
 
   heading = headings / total
-  Say {
-    pull: Pull { x: hundredths(heading.x), y: hundredths(heading.y), strength: @strength },
+  Pull {
+    x: hundredths(heading.x),
+    y: hundredths(heading.y),
+    strength: @strength,
     nearness: (nearest * F64(max_nearness)).to_int_clamped(1, max_nearness),
   }
 }
@@ -88,18 +89,21 @@ pub data Wish {
 
 // Every arrow has one say everywhere, so a single arrow moves the whole sky.
 pub fn wish_at(place: Vector, courses: [Course]) -> Wish {
-  says = courses.map(course => course.say_at(place))
-  nearest = says.max_by(say => say.nearness) else return Wish {}
-  var blend = Blend(), opposition = 0.0
-  for say in says {
-    blend = blend.plus(say.pull, say.nearness)
-    against = -say.heading().dot(nearest.heading())
-    opposition = max(opposition, against * F64(say.nearness) / F64(nearest.nearness))
+  claim if not courses.is_empty() {
+    all = courses.map(course => course.pull_at(place))
+    identical(result.wind, Vector(F64(blended(all, :across)), F64(blended(all, :down))))
   }
 
-  (x, y) = blend.wind()
+  pulls = courses.map(course => course.pull_at(place))
+  nearest = pulls.max_by(pull => pull.nearness) else return Wish {}
+  var opposition = 0.0
+  for pull in pulls {
+    against = -heading_of(pull).dot(heading_of(nearest))
+    opposition = max(opposition, against * F64(pull.nearness) / F64(nearest.nearness))
+  }
+
   Wish {
-    wind: Vector(F64(x), F64(y)),
+    wind: Vector(F64(blended(pulls, :across)), F64(blended(pulls, :down))),
     insistence: F64(nearest.nearness) / F64(max_nearness),
     opposition,
   }

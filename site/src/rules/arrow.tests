@@ -1,4 +1,5 @@
 import ./helpers { arrow, cells_where, is_box_wall }
+import ./point { Point }
 
 fn wish(arrows: [Arrow], x: F64, y: F64) -> Vector {
   sky = cells_where((_, _) => true)
@@ -55,4 +56,39 @@ test "where arrows meet, each counts by its strength and not by its length" (
   x = crossings.sum(it => 100 * it.strength * it.heading().0) / 3
   y = crossings.sum(it => 100 * it.strength * it.heading().1) / 3
   expect wish(crossings.map(it => it.arrow()), 640.0, 360.0) == Vector(F64(x), F64(y))
+}
+
+// A level or an upright arrow, anywhere in the picture.
+data Dart { strength: Strength, compass: Compass, middle: Point, reach: Reach }
+
+fn Dart.heading(self) -> Vector {
+  [Vector(1.0, 0.0), Vector(0.0, 1.0), Vector(-1.0, 0.0), Vector(0.0, -1.0)][@compass]
+}
+
+fn Dart.end(self, sign: Int) -> Point {
+  Point.nearest(@middle.vector() + @heading() * F64(sign * @reach))
+}
+
+// An arrow counts for a quarter at 70 pixels from its nearest part.
+fn Dart.weight_at(self, place: Point) -> F64 {
+  (a, b) = (@end(-1), @end(1))
+  nearest =
+    Point(place.x.clamp(min(a.x, b.x), max(a.x, b.x)), place.y.clamp(min(a.y, b.y), max(a.y, b.y)))
+  1.0 / (1.0 + (nearest.distance_to(place) / 70.0).pow(2.0)).pow(2.0)
+}
+
+test "a painting's 40 arrows each count by their strength and their nearness" (
+  darts: [Dart; 40],
+  place: Point,
+) {
+  var sum = Vector {}, arrows = List<Arrow>()
+  for dart in darts {
+    sum += dart.heading() * F64(100 * dart.strength) * dart.weight_at(place)
+    (tail, tip) = (dart.end(-1), dart.end(1))
+    arrows.push(arrow((tail.x, tail.y), (tip.x, tip.y), strength: dart.strength))
+  }
+
+  // The blend rounds each of its two parts toward zero.
+  miss = wish(arrows, F64(place.x), F64(place.y)) - sum / darts.sum(it => it.weight_at(place))
+  expect miss.length() < 2.0
 }

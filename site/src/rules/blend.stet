@@ -7,60 +7,116 @@ pub const max_nearness = 100_000_000
 pub type Nearness = Int where 1 <= it <= max_nearness
 
 // What a whole arrow asks for at one place. `x` and `y` are its direction, in hundredths.
-pub data Pull { x: Hundredths, y: Hundredths, strength: Strength }
+pub data Pull { x: Hundredths, y: Hundredths, strength: Strength, nearness: Nearness }
 pub type Hundredths = Int where -100 <= it <= 100
 
-// The sum of the pulls on one place.
-pub type Blend { x: Int, y: Int, nearness: Size }
+pub type Axis = across | down
 
-pub fn Blend.new() -> Blend { Blend { x: 0, y: 0, nearness: 0 } }
+fn Pull.way(self, axis: Axis) -> Hundredths {
+  if axis == :across { @x } else { @y }
+}
 
-pub fn Blend.plus(self, pull: Pull, nearness: Nearness) -> Blend {
-  Blend {
-    x: @x + nearness * pull.strength * pull.x,
-    y: @y + nearness * pull.strength * pull.y,
-    nearness: @nearness + nearness,
+// The wind that this pull asks for, in hundredths of a unit of strength.
+spec fn Pull.asks(self, axis: Axis) -> Int { @strength * @way(axis) }
+
+spec fn total_pull(pulls: [Pull], axis: Axis) -> Int {
+  pulls.sum(pull => pull.nearness * pull.asks(axis))
+}
+
+spec fn total_nearness(pulls: [Pull]) -> Int {
+  claim result >= pulls.size
+
+  pulls.sum(pull => pull.nearness)
+}
+
+// The wind that the pulls ask for between them: the average of what each asks, by its nearness.
+pub fn blended(pulls: [Pull], axis: Axis) -> Int {
+  require not pulls.is_empty()
+
+  claim result == total_pull(pulls, axis) / total_nearness(pulls)
+
+  var total = 0, nearness = 0
+  for pull in pulls {
+    total += pull.nearness * pull.strength * pull.way(axis)
+    nearness += pull.nearness
+  }
+
+  total / nearness
+}
+
+// No crowd of arrows makes a wind that's faster than any asks for, or a calm when they all agree.
+pub proof fn the_blend_stays_between_the_pulls(pulls: [Pull], axis: Axis, least: Int, most: Int) {
+  require not pulls.is_empty()
+  require every pull in pulls { least <= pull.asks(axis) <= most }
+
+  claim least <= blended(pulls, axis) <= most
+
+  totals_stay_between(pulls, axis, least, most)
+}
+
+proof fn totals_stay_between(pulls: [Pull], axis: Axis, least: Int, most: Int) {
+  require every pull in pulls { least <= pull.asks(axis) <= most }
+
+  claim least * total_nearness(pulls) <= total_pull(pulls, axis) <= most * total_nearness(pulls)
+
+  if pulls.size > 0 {
+    totals_stay_between(pulls[..pulls.size - 1], axis, least, most)
   }
 }
 
-// The wind that the pulls ask for between them, in hundredths of a unit of strength.
-pub fn Blend.wind(self) -> (Int, Int) {
-  if @nearness == 0 { (0, 0) } else { (@x / @nearness, @y / @nearness) }
+pub proof fn one_pull_gets_its_way(pull: Pull, axis: Axis) {
+  claim blended([pull], axis) == pull.asks(axis)
 }
 
-pub proof fn one_pull_gets_its_way(pull: Pull, nearness: Nearness) {
-  claim Blend().plus(pull, nearness).wind() == (pull.strength * pull.x, pull.strength * pull.y)
+pub proof fn equally_near_pulls_count_by_strength(pulls: [Pull], axis: Axis) {
+  require not pulls.is_empty()
+  require every pull in pulls { pull.nearness == pulls[0].nearness }
+
+  claim blended(pulls, axis) == pulls.sum(pull => pull.asks(axis)) / pulls.size
+
+  equal_nearness_factors_out(pulls, axis, pulls[0].nearness)
 }
 
-pub proof fn equally_near_pulls_count_by_strength(a: Pull, b: Pull, nearness: Nearness) {
-  spec wind = Blend().plus(a, nearness).plus(b, nearness).wind()
-  claim wind.0 == (a.strength * a.x + b.strength * b.x) / 2
-  claim wind.1 == (a.strength * a.y + b.strength * b.y) / 2
+proof fn equal_nearness_factors_out(pulls: [Pull], axis: Axis, nearness: Nearness) {
+  require every pull in pulls { pull.nearness == nearness }
+
+  claim total_pull(pulls, axis) == nearness * pulls.sum(pull => pull.asks(axis))
+  claim total_nearness(pulls) == nearness * pulls.size
+
+  if pulls.size > 0 {
+    equal_nearness_factors_out(pulls[..pulls.size - 1], axis, nearness)
+  }
+}
+
+// Whatever else is pulling, making one pull stronger never moves the wind against it.
+pub proof fn more_strength_never_backfires(pulls: [Pull], at: Size, strength: Strength, axis: Axis) {
+  require at < pulls.size, strength >= pulls[at].strength
+
+  spec before = blended(pulls, axis)
+  spec after = blended(pulls.with_item_at(at, Pull { ..pulls[at], strength }), axis)
+  claim if pulls[at].way(axis) >= 0 { after >= before } else { after <= before }
+}
+
+pub proof fn order_does_not_matter(pulls: [Pull], shuffled: [Pull], axis: Axis) {
+  require not pulls.is_empty(), is_permutation(pulls, shuffled)
+
+  claim blended(pulls, axis) == blended(shuffled, axis)
 }
 
 // Head on, a pull is never turned back by one that's no stronger and no nearer.
-pub proof fn the_weaker_never_wins(a: Pull, b: Pull, a_nearness: Nearness, b_nearness: Nearness) {
-  require b.x == -a.x, b.y == -a.y, a.strength >= b.strength, a_nearness >= b_nearness
+pub proof fn the_weaker_never_wins(a: Pull, b: Pull, axis: Axis) {
+  require b.way(axis) == -a.way(axis), a.strength >= b.strength, a.nearness >= b.nearness
 
-  spec wind = Blend().plus(a, a_nearness).plus(b, b_nearness).wind()
-  claim wind.0 * a.x >= 0 and wind.1 * a.y >= 0
+  claim blended([a, b], axis) * a.way(axis) >= 0
 }
 
 // Head on, a pull that's no weaker and no farther gets at least half the difference in strength.
-pub proof fn the_stronger_gets_its_lead(
-  a: Pull,
-  b: Pull,
-  a_nearness: Nearness,
-  b_nearness: Nearness,
-) {
-  require b.x == -a.x, b.y == -a.y, a.strength >= b.strength, a_nearness >= b_nearness
+pub proof fn the_stronger_gets_its_lead(a: Pull, b: Pull, axis: Axis) {
+  require b.way(axis) == -a.way(axis), a.strength >= b.strength, a.nearness >= b.nearness
 
-  spec wind = Blend().plus(a, a_nearness).plus(b, b_nearness).wind()
-  claim wind.0.abs() >= (a.strength - b.strength) * a.x.abs() / 2
-  claim wind.1.abs() >= (a.strength - b.strength) * a.y.abs() / 2
+  claim blended([a, b], axis).abs() >= (a.strength - b.strength) * a.way(axis).abs() / 2
 
-  lead_on_one_axis(a.strength, b.strength, a.x, b.x, a_nearness, b_nearness)
-  lead_on_one_axis(a.strength, b.strength, a.y, b.y, a_nearness, b_nearness)
+  lead_on_one_axis(a.strength, b.strength, a.way(axis), b.way(axis), a.nearness, b.nearness)
 }
 
 proof fn lead_on_one_axis(strong: Int, weak: Int, way: Int, back: Int, near: Int, far: Int) {
@@ -71,8 +127,4 @@ proof fn lead_on_one_axis(strong: Int, weak: Int, way: Int, back: Int, near: Int
   claim (sum / (near + far)).abs() >= lead
 
   prove sum.abs() >= (near + far) * lead
-}
-
-pub proof fn order_does_not_matter(a: Pull, b: Pull, m: Nearness, n: Nearness) {
-  claim Blend().plus(a, m).plus(b, n) == Blend().plus(b, n).plus(a, m)
 }
