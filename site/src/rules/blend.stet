@@ -89,7 +89,12 @@ proof fn equal_nearness_factors_out(pulls: [Pull], axis: Axis, nearness: Nearnes
 }
 
 // Whatever else is pulling, making one pull stronger never moves the wind against it.
-pub proof fn more_strength_never_backfires(pulls: [Pull], at: Size, strength: Strength, axis: Axis) {
+pub proof fn more_strength_never_backfires(
+  pulls: [Pull],
+  at: Size,
+  strength: Strength,
+  axis: Axis,
+) {
   require at < pulls.size, strength >= pulls[at].strength
 
   spec before = blended(pulls, axis)

@@ -51,6 +51,7 @@ pub fn Flow.still(take solid: Cells) -> Flow {
 // share a number, since they have to share a level.
 pub type Basin { pub readonly air: Cells, pub readonly groups: List<Size> }
   claim @groups.size == corner_count
+  claim every group in @groups { group < corner_count }
   claim every cell: Cell { @air.has(cell) or is_one_group(@groups, cell) }
 
 spec fn is_one_group(groups: [Size], cell: Cell) -> Bool {
@@ -90,6 +91,11 @@ pub fn Basin.new(take air: Cells) -> Basin {
   Basin { air, groups: joined.labels(corner_count) }
 }
 
+// What crosses a cell's sides, if the basin's groups are at these levels.
+pub spec fn Basin.crossings(self, group_levels: Levels, cell: Cell) -> Crossings {
+  crossings_of(List.filled_by(corner_count, at => group_levels[@groups[at]]), cell)
+}
+
 // Adds a wind to one basin, given as a level for each of its groups. The claims hold for any
 // levels at all, so the solver that proposes them needs no proof.
 pub fn Flow.stir(edit self, basin: Basin, group_levels: Levels) {
@@ -98,6 +104,10 @@ pub fn Flow.stir(edit self, basin: Basin, group_levels: Levels) {
   claim identical(@solid, old @solid)
   claim every cell: Cell {
     basin.air.has(cell) or @crossings(cell) == (old self).crossings(cell)
+  }
+
+  claim every cell: Cell {
+    if (old self).is_still(cell) { @crossings(cell) == basin.crossings(group_levels, cell) }
   }
 
   @levels = List.filled_by(corner_count, at => @levels[at] + group_levels[basin.groups[at]])

@@ -36,3 +36,16 @@ pub fn Cells.add(edit self, cell: Cell) {
 
   @flags[cell.row * columns + cell.column] = true
 }
+
+pub proof fn same_cells(a: Cells, b: Cells) {
+  require every cell: Cell { a.has(cell) == b.has(cell) }
+
+  claim identical(a, b)
+
+  prove every at in 0..cell_count { a.flags[at] == b.flags[at] } by {
+    spec cell = Cell(at % columns, at / columns)
+    prove cell.row * columns + cell.column == at
+    prove a.has(cell) == b.has(cell)
+    prove a.has(cell) == a.flags[at] and b.has(cell) == b.flags[at]
+  }
+}
