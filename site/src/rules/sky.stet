@@ -4,16 +4,17 @@ import ./air { is_sealed }
 import ./arrow { Arrow }
 import ./cover { Cover, Thickness, patch_columns, patch_rows, patch_size }
 import ./cycle { Cycle, Frame, advance, neighbors_are_out_of_step, phase_at, there_is_no_seam }
+import ./flow { Flow }
 import ./grain { scatter }
 import ./grid { Cell, Cells, cell_count, columns }
 import ./nook { Nooks }
 import ./point { Point }
 import ./rock { Pixels, is_rock }
 import ./room { most_room, room_at }
-import ./solver { solve, starts_in }
-import ./spot { Spot, is_between, is_clear_between }
+import ./solver { a_hollow_feels_only_its_own_arrows, arrows_in, is_solution, solve, starts_in }
+import ./spot { Spot, agree_in, is_between, is_clear_between }
 import ./terrain { RockStroke, shapes_of }
-import ./track { Track, avoids_rock }
+import ./track { Track, a_track_feels_only_its_hollow, avoids_rock }
 
 // Marks are also kept this many patches beyond each edge, so that cloud blows in from outside.
 const margin = 4
@@ -58,6 +59,14 @@ pub fn Sky.over(rock: [RockStroke], arrows: [Arrow]) -> Sky {
     if is_rock(shapes_of(rock), pixel) { result.solid.has(pixel.cell()) }
   }
 
+  claim every cell: Cell {
+    if result.solid.has(cell) {
+      any pixel: Point { is_rock(shapes_of(rock), pixel) and pixel.cell() == cell }
+    }
+  }
+
+  claim result.is_blown_by(arrows)
+
   pixels = Pixels(shapes_of(rock))
   solid = pixels.cells()
   Sky(solid, Nooks(pixels, solid), arrows)
@@ -66,11 +75,20 @@ pub fn Sky.over(rock: [RockStroke], arrows: [Arrow]) -> Sky {
 pub fn Sky.new(solid: Cells, nooks: Nooks, arrows: [Arrow]) -> Sky {
   claim identical(result.solid, solid)
   claim every mark in result.marks { rests_if_sheltered(mark, solid, arrows) }
+  claim result.is_blown_by(arrows)
+
+  // No patch of open air is left without its mark.
+  claim every id in 0..lattice_size {
+    solid.has(home_of(id).cell())
+      or any mark in result.marks { mark.id == id and mark.home() == home_of(id) }
+  }
 
   flow = solve(solid, arrows)
   rooms = List.filled_by(cell_count, at => room_at(Cell(at % columns, at / columns), solid, nooks))
   var marks = List<Mark>()
   for id in 0..lattice_size {
+    invariant every mark in marks { rides(mark, flow) }
+
     home = home_of(id)
     if solid.has(home.cell()) { continue }
     track = Track.through(home, flow)
@@ -78,6 +96,22 @@ pub fn Sky.new(solid: Cells, nooks: Nooks, arrows: [Arrow]) -> Sky {
   }
 
   Sky { solid, marks }
+}
+
+// Whether every mark is carried by the wind that's solved for these arrows.
+pub spec fn Sky.is_blown_by(self, arrows: [Arrow]) -> Bool {
+  any flow: Flow {
+    is_solution(flow, @solid, arrows) and every mark in @marks { rides(mark, flow) }
+  }
+}
+
+spec fn rides(mark: Mark, flow: Flow) -> Bool {
+  home = mark.home()
+  not flow.solid.has(home.cell())
+    and home.x.abs() < 1 << 30
+    and home.y.abs() < 1 << 30
+    and Track.through(home, flow) returns _
+    and identical(mark.track, Track.through(home, flow))
 }
 
 // A mark never moves if its home is in a sealed hollow in which no arrow starts.
@@ -140,6 +174,55 @@ pub proof fn no_mark_touches_painted_rock(
     or (mark.cycle().presence(frame) == 0 and mark.cycle().presence(next) == 0)
 
   no_mark_travels_through_rock(Sky.over(rock, arrows), index, frame)
+}
+
+// Whatever is drawn or erased outside a sealed hollow, each mark inside it keeps its very track.
+pub proof fn marks_in_a_hollow_feel_only_its_arrows(
+  hollow: Cells,
+  sky: Sky,
+  arrows: [Arrow],
+  other_sky: Sky,
+  other_arrows: [Arrow],
+) {
+  require sky.is_blown_by(arrows), other_sky.is_blown_by(other_arrows)
+  require identical(sky.solid, other_sky.solid), is_sealed(hollow, sky.solid)
+  require arrows_in(hollow, arrows, sky.solid) == arrows_in(hollow, other_arrows, sky.solid)
+
+  claim every mark in sky.marks {
+    every other in other_sky.marks {
+      if mark.home() == other.home() and hollow.has(mark.home().cell()) {
+        identical(mark.track, other.track)
+      }
+    }
+  }
+
+  prove every a: Flow {
+    every b: Flow {
+      if is_solution(a, sky.solid, arrows) and is_solution(b, sky.solid, other_arrows) {
+        agree_in(hollow, a, b)
+      }
+    }
+  } by {
+    a_hollow_feels_only_its_own_arrows(hollow, sky.solid, arrows, a, other_arrows, b)
+  }
+
+  prove every a: Flow {
+    every b: Flow {
+      every mark in sky.marks {
+        every other in other_sky.marks {
+          if agree_in(hollow, a, b)
+              and rides(mark, a)
+              and rides(other, b)
+              and mark.home() == other.home()
+              and hollow.has(mark.home().cell()) {
+            identical(mark.track, other.track)
+          }
+        }
+      }
+    }
+  } by {
+    a_track_feels_only_its_hollow(mark.home(), hollow, a, b)
+  }
 }
 
 // Here `b` is the mark to the right of `a`, or the one below it.

@@ -1,5 +1,6 @@
 // Where a mark is, and how the wind moves it from one frame to the next.
-import ./flow { Flow }
+import ./air { are_side_by_side, is_sealed }
+import ./flow { Crossings, Flow }
 import ./grid { Cell, Cells, cell_size, columns, rows }
 import ./point { Point }
 import ./vector { Vector }
@@ -56,18 +57,55 @@ pub fn Spot.carried(self, flow: Flow, heading: Heading) -> Spot {
   claim result.is_within(longest_step, self)
   claim if flow.is_still(@cell()) { result == self }
 
-  // Going by the wind halfway along the step keeps a mark from spiraling out of a whirl.
-  (first_x, first_y) = @wind(flow, heading)
-  (x, y) = Spot { x: @x + first_x / 2, y: @y + first_y / 2 }.wind(flow, heading)
+  // In an even wind, it moves by just that much.
+  spec here = flow.crossings(@cell())
+  claim if is_even_around(@cell(), flow, here.left, here.top)
+      and max(here.left.abs(), here.top.abs()) <= longest_step {
+    result.x == @x + here.left * heading.sign and result.y == @y + here.top * heading.sign
+  }
+
+  (x, y) = @halfway(flow, heading).wind(flow, heading)
   @slid(x, y, flow.solid)
+}
+
+// Going by the wind halfway along the step keeps a mark from spiraling out of a whirl.
+fn Spot.halfway(self, flow: Flow, heading: Heading) -> Spot {
+  (x, y) = @wind(flow, heading)
+  Spot { x: @x + x / 2, y: @y + y / 2 }
+}
+
+// Whether this cell and the eight round it are all open, and all have the same wind.
+pub spec fn is_even_around(middle: Cell, flow: Flow, x: Int, y: Int) -> Bool {
+  every cell: Cell {
+    if (cell.column - middle.column).abs() <= 1 and (cell.row - middle.row).abs() <= 1 {
+      not flow.solid.has(cell)
+        and flow.crossings(cell) == Crossings { left: x, right: x, top: y, bottom: y }
+    }
+  }
 }
 
 // The wind changes evenly across a cell, from what crosses one side to what crosses the other.
 fn Spot.wind(self, flow: Flow, heading: Heading) -> (Int, Int) {
   cell = @cell()
-  sides = flow.crossings(cell)
   across = (@x - cell.column * parts_per_cell).clamp(0, parts_per_cell)
   down = (@y - cell.row * parts_per_cell).clamp(0, parts_per_cell)
+  wind_within(flow.crossings(cell), across, down, heading)
+}
+
+fn wind_within(sides: Crossings, across: Int, down: Int, heading: Heading) -> (Int, Int) {
+  require 0 <= across <= parts_per_cell, 0 <= down <= parts_per_cell
+  proved require sides.left + sides.top == sides.right + sides.bottom
+
+  // Air that enters by one side and leaves by the next turns away from the corner between the
+  // others.
+  claim if (sides.left == 0 and sides.top == 0) or (sides.right == 0 and sides.bottom == 0) {
+    not (result.0 < 0 and result.1 < 0) and not (result.0 > 0 and result.1 > 0)
+  }
+
+  claim if (sides.left == 0 and sides.bottom == 0) or (sides.right == 0 and sides.top == 0) {
+    not (result.0 < 0 and result.1 > 0) and not (result.0 > 0 and result.1 < 0)
+  }
+
   x = sides.left + (sides.right - sides.left) * across / parts_per_cell
   y = sides.top + (sides.bottom - sides.top) * down / parts_per_cell
   limited(x * heading.sign, y * heading.sign)
@@ -96,4 +134,81 @@ fn Spot.slid(self, x: Int, y: Int, solid: Cells) -> Spot {
   }
 
   if solid.has(down.cell()) or solid.has(both.cell()) { across } else { both }
+}
+
+// Whether two flows have the same rock, and the same wind all over a hollow that it seals.
+pub spec fn agree_in(hollow: Cells, a: Flow, b: Flow) -> Bool {
+  identical(a.solid, b.solid) and is_sealed(hollow, a.solid) and every cell: Cell {
+    if hollow.has(cell) { a.crossings(cell) == b.crossings(cell) }
+  }
+}
+
+// A step never leaves a sealed hollow, or feels the wind outside it.
+pub proof fn a_step_feels_only_its_hollow(
+  spot: Spot,
+  heading: Heading,
+  hollow: Cells,
+  a: Flow,
+  b: Flow,
+) {
+  require agree_in(hollow, a, b), hollow.has(spot.cell()), not a.solid.has(spot.cell())
+  require spot.x.abs() < 1 << 40, spot.y.abs() < 1 << 40
+
+  claim spot.carried(a, heading) == spot.carried(b, heading)
+  claim hollow.has(spot.carried(a, heading).cell())
+
+  spec middle = spot.halfway(a, heading)
+  prove middle == spot.halfway(b, heading)
+  halfway_is_not_outside(spot, heading, hollow, a)
+  prove a.crossings(middle.cell()) == b.crossings(middle.cell())
+  prove middle.wind(a, heading) == middle.wind(b, heading)
+  a_clear_step_stays_inside(spot, spot.carried(a, heading), hollow, a.solid)
+}
+
+proof fn a_clear_step_stays_inside(from: Spot, to: Spot, hollow: Cells, solid: Cells) {
+  require is_sealed(hollow, solid), hollow.has(from.cell())
+  require is_clear_between(from, to, solid), to.is_within(longest_step, from)
+
+  claim hollow.has(to.cell())
+
+  spec corner = Spot { x: to.x, y: from.y }
+  prove not solid.has(from.cell()) and not solid.has(corner.cell()) and not solid.has(to.cell())
+  prove corner.cell() == from.cell() or are_side_by_side(from.cell(), corner.cell())
+  prove corner.cell() == to.cell() or are_side_by_side(corner.cell(), to.cell())
+  prove hollow.has(corner.cell())
+}
+
+// The only way out would be between two rocks that touch at a corner, and no wind blows that way.
+proof fn halfway_is_not_outside(spot: Spot, heading: Heading, hollow: Cells, flow: Flow) {
+  require is_sealed(hollow, flow.solid), hollow.has(spot.cell()), not flow.solid.has(spot.cell())
+  require spot.x.abs() < 1 << 40, spot.y.abs() < 1 << 40
+
+  spec (from, to) = (spot.cell(), spot.halfway(flow, heading).cell())
+  claim hollow.has(to) or flow.solid.has(to)
+
+  spec (x, y) = spot.wind(flow, heading)
+  spec (beside, above) = (Cell(to.column, from.row), Cell(from.column, to.row))
+  spec sides = flow.crossings(from)
+  prove (to.column - from.column).abs() <= 1 and (to.row - from.row).abs() <= 1
+  prove if to.column < from.column {
+    x < 0 and (if flow.solid.has(beside) { sides.left == 0 })
+  }
+
+  prove if to.column > from.column {
+    x > 0 and (if flow.solid.has(beside) { sides.right == 0 })
+  }
+
+  prove if to.row < from.row {
+    y < 0 and (if flow.solid.has(above) { sides.top == 0 })
+  }
+
+  prove if to.row > from.row {
+    y > 0 and (if flow.solid.has(above) { sides.bottom == 0 })
+  }
+
+  prove not (flow.solid.has(beside) and flow.solid.has(above))
+  prove beside == from or (are_side_by_side(from, beside))
+  prove above == from or (are_side_by_side(from, above))
+  prove beside == to or are_side_by_side(beside, to)
+  prove above == to or are_side_by_side(above, to)
 }

@@ -3,7 +3,10 @@
 import ./cycle { Life, frame_count, lives, shortest_life }
 import ./flow { Flow }
 import ./grid { Cells }
-import ./spot { Heading, Spot, is_clear_between, longest_step, parts_per_pixel }
+import ./spot {
+  Heading, Spot, a_step_feels_only_its_hollow, agree_in, is_clear_between, longest_step,
+  parts_per_pixel,
+}
 
 // How far a mark may stray from its home, across or down.
 const reach = 120 * parts_per_pixel
@@ -27,8 +30,25 @@ pub fn Track.through(home: Spot, flow: Flow) -> Track {
     every spot in result.spots { spot == home }
   }
 
-  behind = drift(home, flow, :upwind)
-  ahead = drift(home, flow, :downwind)
+  // It's carried from home by the wind at every frame, and is traced back against it.
+  claim every age in result.life / 2 + 1..result.life {
+    is_step(result.spots[age - 1], result.spots[age], flow, :downwind)
+  }
+
+  claim every age in 0..result.life / 2 {
+    is_step(result.spots[age + 1], result.spots[age], flow, :upwind)
+  }
+
+  joined(drift(home, flow, :upwind), drift(home, flow, :downwind))
+}
+
+pub spec fn is_step(from: Spot, to: Spot, flow: Flow, heading: Heading) -> Bool {
+  not flow.solid.has(from.cell())
+    and from.carried(flow, heading) returns _
+    and to == from.carried(flow, heading)
+}
+
+fn joined(behind: [Spot], ahead: [Spot]) -> Track {
   life = lives.first_where(it => it / 2 < min(behind.size, ahead.size))
     else panic("even the fastest mark takes half of the shortest life to get out of reach")
   half = life / 2
@@ -42,6 +62,12 @@ fn drift(home: Spot, flow: Flow, heading: Heading) -> List<Spot> {
   proved require not flow.solid.has(home.cell())
 
   claim result.size > shortest_life / 2 and result[0] == home
+  claim every i in 1..result.size { is_step(result[i - 1], result[i], flow, heading) }
+  claim result.size <= frame_count / 2 + 1
+  claim result.size > frame_count / 2 or any next: Spot {
+    is_step(result[result.size - 1], next, flow, heading) and not next.is_within(reach, home)
+  }
+
   claim avoids_rock(result, flow.solid)
   claim every spot in result { spot.is_within(reach, home) }
   claim if flow.is_still(home.cell()) {
@@ -60,4 +86,44 @@ fn drift(home: Spot, flow: Flow, heading: Heading) -> List<Spot> {
   }
 
   spots
+}
+
+// A mark in a sealed hollow takes the same track, whatever the wind is outside.
+pub proof fn a_track_feels_only_its_hollow(home: Spot, hollow: Cells, a: Flow, b: Flow) {
+  require agree_in(hollow, a, b), hollow.has(home.cell()), not a.solid.has(home.cell())
+  require home.x.abs() < 1 << 30, home.y.abs() < 1 << 30
+  require Track.through(home, a) returns _, Track.through(home, b) returns _
+
+  claim identical(Track.through(home, a), Track.through(home, b))
+
+  a_drift_feels_only_its_hollow(home, :upwind, hollow, a, b)
+  a_drift_feels_only_its_hollow(home, :downwind, hollow, a, b)
+}
+
+proof fn a_drift_feels_only_its_hollow(
+  home: Spot,
+  heading: Heading,
+  hollow: Cells,
+  a: Flow,
+  b: Flow,
+) {
+  require agree_in(hollow, a, b), hollow.has(home.cell()), not a.solid.has(home.cell())
+  require home.x.abs() < 1 << 30, home.y.abs() < 1 << 30
+  require drift(home, a, heading) returns _, drift(home, b, heading) returns _
+
+  spec (first, second) = (drift(home, a, heading), drift(home, b, heading))
+  claim identical(first, second)
+
+  spec shared = min(first.size, second.size)
+  prove every i in 0..shared { first[i] == second[i] and hollow.has(first[i].cell()) } by {
+    if i > 0 {
+      a_step_feels_only_its_hollow(first[i - 1], heading, hollow, a, b)
+    }
+  }
+
+  if first.size != second.size {
+    a_step_feels_only_its_hollow(first[shared - 1], heading, hollow, a, b)
+  }
+
+  prove first.size == second.size
 }
