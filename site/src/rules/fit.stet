@@ -12,6 +12,13 @@ const max_rounds = 2000
 // This is the method of conjugate gradients, with each level scaled by the weight that's on it.
 // It starts from `levels`, and ends sooner if they're nearly right.
 pub fn best_levels(links: [Link], take levels: List<F64>) -> List<F64> {
+  require every link in links { max(link.from, link.to) < levels.size }
+
+  // The search never runs out of rounds: next to none of the strain on level ground is left.
+  tested claim if links.all(link => is_ordinary(link, old levels)) {
+    imbalance(links, result) <= 1e-5 * imbalance(links, List.filled(result.size, 0.0)) + 1e-6
+  }
+
   count = levels.size
   var direction = List.filled(count, 0.0)
   var strain = List.filled(count, 0.0), response = List.filled(count, 0.0)
@@ -41,6 +48,26 @@ pub fn best_levels(links: [Link], take levels: List<F64>) -> List<F64> {
   }
 
   levels
+}
+
+spec fn is_ordinary(link: Link, levels: [F64]) -> Bool {
+  require max(link.from, link.to) < levels.size
+
+  0.0 <= link.weight <= 1e3
+    and link.rise.abs() <= 1e6
+    and max(levels[link.from].abs(), levels[link.to].abs()) <= 1e6
+}
+
+// How hard the links still pull on the levels, squared and summed. It's 0 only at the best fit.
+fn imbalance(links: [Link], levels: [F64]) -> F64 {
+  var forces = List.filled(levels.size, 0.0)
+  for link in links {
+    force = link.weight * (link.rise - levels[link.to] + levels[link.from])
+    forces[link.to] += force
+    forces[link.from] -= force
+  }
+
+  forces.sum(force => force * force)
 }
 
 fn spread(edit forces: [F64], link: Link, stretch: F64) {

@@ -1,3 +1,4 @@
+import random
 import ./blend { Strength }
 import ./helpers { arrow, cells_where, is_box_wall }
 import ./point { Point }
@@ -205,4 +206,52 @@ test "the wind still quickens in a gap when the arrow that runs through it is op
     opponent,
   ])
   expect wind(flow, 80, 45).x > 2.0 * wind(flow, 30, 45).x > 0.0
+}
+
+// The fit may overshoot a little where a strong arrow lies beside a weak one.
+test "40 arrows that agree blow the whole sky their way, however they're strewn" {
+  set_time_limit(120s)
+  (weakest, strongest) = each((1, 1), (1, 10), (3, 5), (9, 10))
+  var rng = random.new(each(1, 2))
+  arrows = List.filled_by(40, _ => {
+    (x, y) = (rng.below(900), rng.below(720))
+    arrow(
+      (x, y),
+      (x + 20 + rng.below(360), y),
+      strength: weakest + rng.below(strongest - weakest + 1),
+    )
+  })
+
+  flow = solve(Cells(), arrows)
+  for row in 0..90 {
+    for column in 0..160 {
+      expect 85.0 * F64(weakest) < wind(flow, column, row).x < 115.0 * F64(strongest)
+    }
+  }
+}
+
+test "the wind winds all the way through a maze" {
+  // Each wall is open at the top or the bottom, by turns.
+  solid = cells_where(
+    (column, row) => (column % 8 == 4 and (if column % 16 == 4 { row < 80 } else { row >= 10 }))
+      or row is 0 | 89
+  )
+  flow = solve(solid, [arrow((0, 680), (1279, 680), strength: 10)])
+  for column in 8..160 by 8 {
+    expect wind(flow, column, 45).y * (if column % 16 == 0 { 1.0 } else { -1.0 }) > 10.0
+  }
+}
+
+test "each of 40 hollows is stirred by its own arrow" {
+  solid = cells_where((column, row) => column % 20 == 0 or row % 18 == 0)
+  arrows = List.filled_by(40, at => {
+    (x, y, way) = (at % 8 * 160 + 84, at / 8 * 144 + 44, if at % 3 == 0 { -48 } else { 48 })
+    arrow((x - way, y), (x + way, y), strength: at % 10 + 1)
+  })
+
+  flow = solve(solid, arrows)
+  for at, it in arrows {
+    speed = wind(flow, at % 8 * 20 + 10, at / 8 * 18 + 5).x * (if at % 3 == 0 { -1.0 } else { 1.0 })
+    expect speed > 20.0 * F64(it.strength)
+  }
 }
