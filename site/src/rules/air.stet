@@ -47,10 +47,6 @@ pub fn air_around(start: Cell, solid: Cells) -> Cells {
   while frontier.pop() is some(cell) {
     invariant every waiting in frontier { air.has(waiting) }
     invariant every c: Cell {
-      if air.has(c) { not solid.has(c) and share_their_air(c, start, solid) }
-    }
-
-    invariant every c: Cell {
       if air.has(c) { frontier.has(c) or is_explored(c, air, solid) }
     }
 

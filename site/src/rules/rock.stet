@@ -94,12 +94,7 @@ pub fn Pixels.new(shapes: [Shape]) -> Pixels {
   claim every pixel: Point { result.has(pixel) == is_rock(shapes, pixel) }
 
   var pixels = Pixels { flags: List.filled(width * height, false) }
-  for done, shape in shapes {
-    invariant every pixel: Point { pixels.has(pixel) == is_rock(shapes[..done], pixel) }
-
-    pixels.paint(shape)
-  }
-
+  for shape in shapes { pixels.paint(shape) }
   pixels
 }
 

@@ -172,10 +172,8 @@ proof fn a_clear_step_stays_inside(from: Spot, to: Spot, hollow: Cells, solid: C
   claim hollow.has(to.cell())
 
   spec corner = Spot { x: to.x, y: from.y }
-  prove not solid.has(from.cell()) and not solid.has(corner.cell()) and not solid.has(to.cell())
   prove corner.cell() == from.cell() or are_side_by_side(from.cell(), corner.cell())
   prove corner.cell() == to.cell() or are_side_by_side(corner.cell(), to.cell())
-  prove hollow.has(corner.cell())
 }
 
 // The only way out would be between two rocks that touch at a corner, and no wind blows that way.
@@ -190,25 +188,22 @@ proof fn halfway_is_not_outside(spot: Spot, heading: Heading, hollow: Cells, flo
   spec (beside, above) = (Cell(to.column, from.row), Cell(from.column, to.row))
   spec sides = flow.crossings(from)
   prove (to.column - from.column).abs() <= 1 and (to.row - from.row).abs() <= 1
-  prove if to.column < from.column {
+
+  // To reach another cell, the wind blows toward that side, and no air crosses a side that's rock.
+  prove (if to.column < from.column {
     x < 0 and (if flow.solid.has(beside) { sides.left == 0 })
-  }
+  })
+    and (if to.column > from.column {
+      x > 0 and (if flow.solid.has(beside) { sides.right == 0 })
+    })
+    and (if to.row < from.row {
+      y < 0 and (if flow.solid.has(above) { sides.top == 0 })
+    })
+    and (if to.row > from.row {
+      y > 0 and (if flow.solid.has(above) { sides.bottom == 0 })
+    })
 
-  prove if to.column > from.column {
-    x > 0 and (if flow.solid.has(beside) { sides.right == 0 })
-  }
-
-  prove if to.row < from.row {
-    y < 0 and (if flow.solid.has(above) { sides.top == 0 })
-  }
-
-  prove if to.row > from.row {
-    y > 0 and (if flow.solid.has(above) { sides.bottom == 0 })
-  }
-
+  // So by wind_within's claims, there's a way to it through open air.
   prove not (flow.solid.has(beside) and flow.solid.has(above))
-  prove beside == from or (are_side_by_side(from, beside))
-  prove above == from or (are_side_by_side(from, above))
-  prove beside == to or are_side_by_side(beside, to)
-  prove above == to or are_side_by_side(above, to)
+  prove above == from or are_side_by_side(from, above)
 }

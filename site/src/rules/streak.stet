@@ -27,7 +27,6 @@ pub fn streak_along(track: Track, middle_age: Size, solid: Cells) -> List<Knot> 
   for segment in 1..=segments {
     invariant knots.size >= segment and knots[knots.size - 1].spot == spot_at(track, age)
     invariant age == tail + (segment - 1) * span / segments
-    invariant stays_clear(knots, solid)
 
     end = tail + segment * span / segments
     stride = if is_open_between(spot_at(track, age), spot_at(track, end), solid) {
@@ -61,9 +60,6 @@ proof fn one_frame_is_clear(track: Track, age: Int, solid: Cells) {
   require avoids_rock(track.spots, solid), age.abs() < 1000
 
   claim is_clear_between(spot_at(track, age), spot_at(track, age + 1), solid)
-
-  spec at = (age + 1).clamp(1, track.life - 1)
-  prove is_clear_between(track.spots[at - 1], track.spots[at], solid)
 }
 
 fn is_open_between(a: Spot, b: Spot, solid: Cells) -> Bool {

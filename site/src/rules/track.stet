@@ -96,7 +96,10 @@ pub proof fn a_track_feels_only_its_hollow(home: Spot, hollow: Cells, a: Flow, b
 
   claim identical(Track.through(home, a), Track.through(home, b))
 
+  // The first half of a track is traced upwind.
   a_drift_feels_only_its_hollow(home, :upwind, hollow, a, b)
+
+  // The second half is carried downwind.
   a_drift_feels_only_its_hollow(home, :downwind, hollow, a, b)
 }
 
