@@ -2,6 +2,7 @@ import ./arrow { Arrow }
 import ./blend { Strength }
 import ./grid { Cell, Cells, columns, rows }
 import ./point { Point }
+import ./rock { Pixels, Shape }
 
 pub fn cells_where(is_in: fn(Int, Int) -> Bool) -> Cells {
   var cells = Cells()
@@ -26,3 +27,5 @@ pub fn arrow(from: (Int, Int), to: (Int, Int), strength: Strength = 3) -> Arrow 
   points = List.filled_by(steps + 1, i => Point.nearest(tail + (tip - tail) * F64(i) / F64(steps)))
   Arrow { strength, points }
 }
+
+pub fn solid_cells(shapes: [Shape]) -> Cells { Pixels(shapes).cells() }

@@ -168,18 +168,3 @@ pub fn Pixels.cells(self) -> Cells {
 
   cells
 }
-
-// A cell is solid just if the shapes leave some rock in it.
-pub fn solid_cells(shapes: [Shape]) -> Cells {
-  claim every pixel: Point {
-    if is_rock(shapes, pixel) { result.has(pixel.cell()) }
-  }
-
-  claim every cell: Cell {
-    if result.has(cell) {
-      any pixel: Point { is_rock(shapes, pixel) and pixel.cell() == cell }
-    }
-  }
-
-  Pixels(shapes).cells()
-}

@@ -1,4 +1,5 @@
 import ./grid { columns, rows }
+import ./helpers { solid_cells }
 
 fn slab(left: Int, ribs: Size, top: F64, bottom: F64, kind: RockKind = :crag) -> Shape {
   Shape { left, ribs: List.filled(ribs, Rib { top, bottom }), kind }

@@ -1,5 +1,5 @@
 import ./grid { Cell, cell_count, columns }
-import ./rock { solid_cells }
+import ./helpers { solid_cells }
 import ./solver { solve }
 import ./spot { parts_per_pixel }
 import ./terrain { shapes_of }

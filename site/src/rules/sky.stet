@@ -55,6 +55,7 @@ pub fn Sky.empty() -> Sky { Sky { solid: Cells(), marks: [] } }
 
 // The sky of a painting. This is how the page makes every sky that it draws.
 pub fn Sky.over(rock: [RockStroke], arrows: [Arrow]) -> Sky {
+  // A cell is solid just if the strokes leave some rock in it.
   claim every pixel: Point {
     if is_rock(shapes_of(rock), pixel) { result.solid.has(pixel.cell()) }
   }
@@ -65,7 +66,8 @@ pub fn Sky.over(rock: [RockStroke], arrows: [Arrow]) -> Sky {
     }
   }
 
-  claim result.is_blown_by(arrows)
+  claim every mark in result.marks { rests_if_sheltered(mark, result.solid, arrows) }
+  claim result.is_blown_by(arrows) and result.has_every_mark()
 
   pixels = Pixels(shapes_of(rock))
   solid = pixels.cells()
@@ -75,13 +77,7 @@ pub fn Sky.over(rock: [RockStroke], arrows: [Arrow]) -> Sky {
 pub fn Sky.new(solid: Cells, nooks: Nooks, arrows: [Arrow]) -> Sky {
   claim identical(result.solid, solid)
   claim every mark in result.marks { rests_if_sheltered(mark, solid, arrows) }
-  claim result.is_blown_by(arrows)
-
-  // No patch of open air is left without its mark.
-  claim every id in 0..lattice_size {
-    solid.has(home_of(id).cell())
-      or any mark in result.marks { mark.id == id and mark.home() == home_of(id) }
-  }
+  claim result.is_blown_by(arrows) and result.has_every_mark()
 
   flow = solve(solid, arrows)
   rooms = List.filled_by(cell_count, at => room_at(Cell(at % columns, at / columns), solid, nooks))
@@ -98,6 +94,14 @@ pub fn Sky.new(solid: Cells, nooks: Nooks, arrows: [Arrow]) -> Sky {
   Sky { solid, marks }
 }
 
+// No patch is left without its mark, unless that mark's home is in rock.
+pub spec fn Sky.has_every_mark(self) -> Bool {
+  every id in 0..lattice_size {
+    @solid.has(home_of(id).cell())
+      or any mark in @marks { mark.id == id and mark.home() == home_of(id) }
+  }
+}
+
 // Whether every mark is carried by the wind that's solved for these arrows.
 pub spec fn Sky.is_blown_by(self, arrows: [Arrow]) -> Bool {
   any flow: Flow {
@@ -106,6 +110,7 @@ pub spec fn Sky.is_blown_by(self, arrows: [Arrow]) -> Bool {
 }
 
 spec fn rides(mark: Mark, flow: Flow) -> Bool {
+  // The bounds are far beyond the picture, and only show that a step can't overflow.
   home = mark.home()
   not flow.solid.has(home.cell())
     and home.x.abs() < 1 << 30

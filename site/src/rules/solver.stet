@@ -48,6 +48,7 @@ pub fn solve(solid: Cells, arrows: [Arrow]) -> Flow {
     solved.push(basin.air)
   }
 
+  // Every stretch in which an arrow starts has been solved.
   prove every air: Cells {
     if is_blown(air, arrows, solid) {
       any other in solved { identical(air, other) }

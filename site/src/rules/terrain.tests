@@ -1,6 +1,6 @@
 import ./air { air_around }
 import ./grid { Cells }
-import ./rock { solid_cells }
+import ./helpers { solid_cells }
 import ./stroke { stroke_through }
 
 fn painted(kind: RockKind, size: BrushSize, corners: [(Int, Int)]) -> List<Shape> {
