@@ -6,10 +6,11 @@ eight-second loop. Watch it on the full screen, or save it as a video to use as 
 It's a web page written in Stet. Stet's pages are experimental, and this one has been tried only in
 Chromium.
 
-    stet run --watch    # serves it at http://127.0.0.1:8080, and needs Node 22.15 or later
-    stet test           # runs the tests, many of them in Chromium
-    stet prove          # proves the claims
-    stet release        # writes the site to site/dist
+    stet run --watch      # serves it at http://127.0.0.1:8080, and needs Node 22.15 or later
+    stet test             # runs the tests, many of them in Chromium
+    stet test --scripts   # also runs test/, which reads whole frames and a video from the built page
+    stet prove            # proves the claims
+    stet release          # writes the site to site/dist
 
 ## Using it
 
@@ -33,17 +34,21 @@ The picture is 1280 by 720, and the wind is solved on cells of 8 by 8 of those p
 drawn as many soft *marks*, each of which fades in, travels along the wind, fades out and is renewed.
 
 **Clouds never travel through painted rock.**
-- Proved: a cell with any pixel of rock is solid, and no wind crosses a solid cell's sides. From
-  each frame to the next, a mark's center either moves without touching a solid cell, or is renewed
-  while it's faded out.
-- Only tested: turning strokes into pixels of rock; that a mark's soft edge doesn't show through a
-  wall; and that the clouds wait while new rock is painted and the wind is solved again.
+- Proved: a pixel is rock if its middle is inside one of the outlines that the page is given to fill,
+  and no later cut covers it. A cell is solid just if it holds such a pixel, and no wind crosses a
+  solid cell's sides. From each frame to the next, a mark's center either moves without touching a
+  solid cell or a pixel of rock, or is renewed while it's faded out. The line of the streak that a
+  mark trails never touches a solid cell.
+- Only tested: growing outlines from strokes; that the canvas shows rock just where those outlines
+  are, to within 2 pixels; that a mark's soft edge doesn't show through a wall; and that the clouds
+  wait while new rock is painted and the wind is solved again.
 
 **A sealed hollow gets no wind from outside.**
 - Proved: in any region that solid cells wall in, there's no wind at all and no mark moves, unless an
-  arrow starts inside it.
-- Only tested: that a hollow with an arrow of its own is unaffected by the arrows outside, and that a
-  ring of crags is airtight.
+  arrow starts inside it. If some do, its wind and the track of each of its marks stay exactly the
+  same, whatever arrows are drawn or erased outside.
+- Only tested: that a ring of crags is airtight, and that not one pixel of a calm hollow changes on
+  the canvas in a gale, for rings of six sizes and for caves with roofs as thin as 3 pixels.
 
 **Arrows that disagree are blended by strength, and a clearly weaker one doesn't win by being
 longer.** Each arrow pulls once on each place, by its strength and by how near its nearest part is.
@@ -58,27 +63,39 @@ Where two straight arrows oppose each other in open air, on one line or side by 
 - A short weak arrow slows a long strong one, though not always down to the blended speed.
 
 Air that's turned round has to come back, so expect an eddy on either side of the stronger arrow.
-- Proved, for one or two pulls: one alone gets its way, and two that are equally near give the average
-  of each one's direction times its strength. Head on, a pull is never turned back by one that's no
-  stronger and no nearer, and gets at least half the difference between them.
-- Only tested: turning an arrow into a pull, and that the solved wind and the moving cloud go by the
-  blend. That includes the lengths, distances and speeds above.
+- Proved, for any number of pulls: the wind that's wished for at a place is the average of every
+  pull's direction times its strength, weighted by nearness. Across and down, it's between the least
+  and the most that any pull asks for, so pulls that agree never make a calm. Their order makes no
+  difference, and making one stronger never moves the wish against it.
+- Proved, for two pulls head on: one is never turned back by another that's no stronger and no
+  nearer, and gets at least half the difference between them.
+- Only tested: an arrow's direction and nearness at a place, and that the solved wind and the moving
+  cloud go by the blend. That includes the lengths, distances and speeds above.
 
 **The loop has 240 frames, and returns exactly to its first.**
 - Proved: the frame's number comes round every 240 frames and no sooner. At every step, including
   the last to the first, a mark either ages by one frame or is renewed while it's faded out. Two
   neighboring marks that last equally long are never renewed together.
-- Only tested: that the canvas shows the same colors a lap later, at sample points; that few marks
-  are renewed in any one frame; and the times of the video's frames. No test plays the video.
+- Only tested, on the first scene: that every pixel of a frame is the same on every lap, that no two
+  frames of a lap are the same, and that the step from the last to the first is as large as the others.
+- Only tested: that few marks are renewed in any one frame; and that the saved video plays 240 frames
+  in eight seconds, each nearer to the page's own than to the one before or after, across the join
+  too. That test saves the 640 by 360 video, and none saves the larger one.
 
 **The wind follows the arrows, and the painting keeps its composition.**
-- Proved: the air that enters a cell leaves it. A mark passes through its home in the middle of its
+- Proved: each stretch of air gets exactly the wind that the fit gives for the arrows that start in
+  it, and the air that enters a cell leaves it. Every 20-pixel patch has a mark, unless that mark's
+  home is in a solid cell. A mark is carried by that wind at every frame, and in an even wind of up to
+  8 pixels a frame, a step is exactly that wind. It passes through its home in the middle of its
   life, and never strays more than 120 pixels from there, across or down.
-- Only tested: that the wind blows at all, follows a curved arrow, parts around rock and speeds up
-  in a gap; that marks move with it; and that a cloud stays centered where it was painted.
+- Only tested: the fit itself, which is in floating point. A fit that gave no wind would keep every
+  proved claim, so it's the tests that show that it converges and that the wind blows, with up to 40
+  arrows and through a maze. They also show that it follows a curved arrow, parts around rock and
+  speeds up in a gap, and that a cloud stays centered where it was painted.
 
-Nothing about the drawing or the controls is proved. Page tests read back the canvas, the arrows
-and the frame counter.
+The proofs end at the outlines, spots and lines that are handed to the drawing code, and say nothing
+of a call that panics. Nothing about the drawing or the controls is proved. Page tests read back the
+canvas, the arrows and the frame counter.
 
 ## Where the brief was silent
 
@@ -88,7 +105,8 @@ and the frame counter.
 - The picture's edges are open, and cloud that touches one keeps blowing in.
 - A mark with no wind rests, and isn't renewed.
 - The far hills, and the haze below a mountain's foot, are scenery and stop nothing.
-- A gap narrower than about two cells may count as closed.
+- A gap narrower than about two cells may count as closed, though cloud may still show in its mouth.
+- A puff that passes a thin wall is drawn small enough not to show behind it, so cloud is thinner there.
 - A painting holds 300 strokes of rock, counting cuts, and 40 arrows. One stroke stops growing at
   about a dozen widths of the picture. Undo goes back 100 steps, and is cleared if another tab paints.
 - The video is compressed, so its join is very slightly less smooth than the page's. Making it needs
@@ -97,12 +115,15 @@ and the frame counter.
 ## The code
 
 - site/src/rules/ has no vars or views, and holds all the claims. Strokes become outlines (terrain)
-  and solid cells (rock). The solver finds each stretch of air (air), fits a stream function to its
-  arrows by least squares, and again to hold up those that are opposed (contours, fit). It puts that
-  in a type that can't cross rock whatever was fitted (flow). The sky then has a track for each
-  mark (sky, track, spot, cycle).
+  and then pixels and solid cells (rock). The solver finds each stretch of air (air), fits a stream
+  function to its arrows by least squares, and again to hold up those that are opposed (contours,
+  fit). It puts that in a type that can't cross rock whatever was fitted (flow). The sky then has a
+  track for each mark (sky, track, spot, cycle), and keeps its puff and its streak clear of rock
+  (room, nook, streak).
 - site/src/art/ draws a frame on a canvas.
 - site/src/ has the page's state (studio, weather, playback) and its views.
+- test/ has the scripts, which drive Chromium from Node, since a Stet page test reads one pixel at a
+  time and can't play a video. They look for `chromium` on the PATH, or at CHROME_PATH.
 
 It uses Stet's look, icons, menus, dialog, toasts, tooltips, shortcuts, extra/undo, and the file button
 from uploads. It leaves out extra/zoomable, since a drag has to paint and the backdrop is always seen
