@@ -9,10 +9,17 @@ pub fn Link.stretch(self, levels: [F64]) -> F64 { levels[@to] - levels[@from] }
 const tolerance = 1e-8
 const max_rounds = 2000
 
+// An error this small is only rounding, and chasing it would send the levels off without limit.
+const rounding_error = 1e-12
+
+// The search divides by weights. The lightest that contours gives, at the rim of a hold, is 1e-7.
+const least_weight = 1e-9
+
 // This is the method of conjugate gradients, with each level scaled by the weight that's on it.
 // It starts from `levels`, and ends sooner if they're nearly right.
 pub fn best_levels(links: [Link], take levels: List<F64>) -> List<F64> {
   require every link in links { max(link.from, link.to) < levels.size }
+  require every link in links { link.weight >= least_weight }
 
   // The search never runs out of rounds: next to none of the strain on level ground is left.
   tested claim if links.all(link => is_ordinary(link, old levels)) {
@@ -24,7 +31,7 @@ pub fn best_levels(links: [Link], take levels: List<F64>) -> List<F64> {
   var strain = List.filled(count, 0.0), response = List.filled(count, 0.0)
   for link in links { spread(edit strain, link, link.rise) }
   give = give_of(links, count)
-  good_enough = error_of(strain, give) * tolerance
+  good_enough = max(error_of(strain, give) * tolerance, rounding_error)
   for link in links { spread(edit strain, link, -link.stretch(levels)) }
   var error = error_of(strain, give), momentum = 0.0
 
@@ -53,7 +60,7 @@ pub fn best_levels(links: [Link], take levels: List<F64>) -> List<F64> {
 spec fn is_ordinary(link: Link, levels: [F64]) -> Bool {
   require max(link.from, link.to) < levels.size
 
-  0.0 <= link.weight <= 1e3
+  link.weight <= 1e3
     and link.rise.abs() <= 1e6
     and max(levels[link.from].abs(), levels[link.to].abs()) <= 1e6
 }
@@ -92,6 +99,7 @@ fn respond(edit response: [F64], links: [Link], direction: [F64]) -> F64 {
 fn give_of(links: [Link], count: Size) -> List<F64> {
   var weights = List.filled(count, 0.0)
   for link in links {
+    if link.from == link.to { continue }
     weights[link.from] += link.weight
     weights[link.to] += link.weight
   }

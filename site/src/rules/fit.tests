@@ -36,3 +36,21 @@ test "no nudge to one level fits better, wherever the search starts" (
   levels[nudged] += if is_up { 0.5 } else { -0.5 }
   expect best <= miss(links, levels)
 }
+
+test "the search stops at level ground, if that's what is wished for" {
+  links = [Link { from: 0, to: 1, rise: 0.0 }, Link { from: 2, to: 1, rise: 0.0, weight: 40.0 }]
+  expect miss(links, best_levels(links, [1.0, 0.0, 0.0])) < 1e-9
+}
+
+test "a link from a level to itself doesn't weigh that level down" {
+  heavy = [(1, 2, -28), (2, 2, 0), (2, 2, 0), (2, 1, 116), (0, 0, 0), (1, 2, -30), (2, 1, 54)]
+  links = heavy.map(((from, to, rise)) => Link {
+    from: Size(from),
+    to: Size(to),
+    rise: F64(rise),
+    weight: 40.0,
+  })
+
+  levels = best_levels(links + [Link { from: 1, to: 0, rise: -39.0 }], List.filled(3, 0.0))
+  expect (levels[0] - levels[1] + 39.0).abs() < 0.1
+}
