@@ -17,8 +17,11 @@ pub fn Nooks.empty() -> Nooks { Nooks { by_cell: List.filled(cell_count, List<No
 pub fn Nooks.new(rock: Pixels, solid: Cells) -> Nooks {
   var nooks = Nooks.empty(), settled = copy rock
   var frontier = Deque<(Point, Cell)>()
-  for cell in every_cell().filter(it => not solid.has(it) and is_beside_rock(it, solid)) {
-    for pixel in pixels_of(cell) { frontier.push_back((pixel, cell)) }
+  for cell in every_cell().filter(it => not solid.has(it)) {
+    for wall in neighbors(cell) {
+      if not solid.has(wall) { continue }
+      for along in 0..cell_size { frontier.push_back((facing(wall, cell, along), cell)) }
+    }
   }
 
   while frontier.pop_front() is some((pixel, air)) {
@@ -31,7 +34,8 @@ pub fn Nooks.new(rock: Pixels, solid: Cells) -> Nooks {
   }
 
   for cell in every_cell().filter(it => solid.has(it)) {
-    for pixel in pixels_of(cell) {
+    for at in 0..cell_size * cell_size {
+      pixel = Point(cell.column * cell_size + at % cell_size, cell.row * cell_size + at / cell_size)
       if not settled.has(pixel) { nooks.add(pixel, none) }
     }
   }
@@ -57,12 +61,12 @@ fn every_cell() -> List<Cell> {
   List.filled_by(cell_count, at => Cell(at % columns, at / columns))
 }
 
-fn is_beside_rock(cell: Cell, solid: Cells) -> Bool { neighbors(cell).any(it => solid.has(it)) }
-
-fn pixels_of(cell: Cell) -> List<Point> {
-  List.filled_by(
-    cell_size * cell_size,
-    at => Point(cell.column * cell_size + at % cell_size, cell.row * cell_size + at / cell_size),
+// One of the pixels along the side of `cell` that faces `wall`.
+fn facing(wall: Cell, cell: Cell, along: Int) -> Point {
+  (left, top) = (cell.column * cell_size, cell.row * cell_size)
+  Point(
+    (wall.column * cell_size + along).clamp(left, left + cell_size - 1),
+    (wall.row * cell_size + along).clamp(top, top + cell_size - 1),
   )
 }
 

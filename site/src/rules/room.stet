@@ -58,13 +58,19 @@ fn seen_from(middle: Cell, at: Size) -> Cell {
 
 fn reveal_from_middle(edit is_hidden: [Bool]) {
   var frontier: List<Int> = [sight * window + sight]
-  while frontier.pop() is some(at) {
-    if not 0 <= at < is_hidden.size or not is_hidden[at] { continue }
-    is_hidden[at] = false
-    frontier.push(at - window)
-    frontier.push(at + window)
-    if at % window > 0 { frontier.push(at - 1) }
-    if at % window < window - 1 { frontier.push(at + 1) }
+  while frontier.pop() is some(start) {
+    if not is_hidden[start] { continue }
+
+    // Going along a whole run of a row at once is much quicker than going a cell at a time.
+    row_start = start - start % window
+    var at = start
+    while at > row_start and is_hidden[at - 1] { at -= 1 }
+    while at < row_start + window and is_hidden[at] {
+      is_hidden[at] = false
+      if at >= window and is_hidden[at - window] { frontier.push(at - window) }
+      if at + window < is_hidden.size and is_hidden[at + window] { frontier.push(at + window) }
+      at += 1
+    }
   }
 }
 
