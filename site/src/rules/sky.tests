@@ -134,6 +134,17 @@ test "a stronger arrow turns part of the wind in the pass round" {
   expect speeds_at(sky, 940.0, 515.0).most < 0.0
 }
 
+test "a short strong arrow has its way against a long weak one in a narrow pass" {
+  sky = sky_after([
+    crag((150, 310), (1150, 310)),
+    crag((150, 410), (1150, 410)),
+    long_wind(5),
+    wind(10, (560, 355), (720, 355)),
+  ])
+  expect speeds_at(sky, 640.0, 355.0).most >= 0.25
+  expect speeds_at(sky, 640.0, 355.0).least > 0.0
+}
+
 test "arrows of one length that meet head on move the cloud by half their difference" {
   (east, west, speed) = each((8, 2, 1.17), (5, 5, 0.0))
   sky = sky_after([wind(east, (300, 360), (900, 360)), wind(west, (900, 360), (300, 360))])
