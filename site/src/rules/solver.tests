@@ -162,6 +162,53 @@ test "a clearly stronger arrow has its way, and the weaker keeps its own well cl
   for point in well_clear(weak, strong) { expect speed_along(heading, point, flow) < 0.0 }
 }
 
+// Two opposed arrows in a straight pass through rock, in pixels from the middle of the stronger.
+data PassDuel {
+  strengths: Strengths,
+  degrees: Degrees,
+  half_width: HalfWidth,
+  // How far the pass runs each way. It may run right out of the picture.
+  walls: (WallLength, WallLength),
+  half_length: LongEnough,
+  // How far each arrow is from the middle of the pass toward a wall.
+  leans: (Percent, Percent),
+  weak_ends: (Along, Along),
+}
+
+// These are the widths that Carve can cut.
+type HalfWidth = Int where 15 <= it <= 90
+type WallLength = Int where 10 <= it <= 750
+type LongEnough = Int where 40 <= it <= 300
+type Percent = Int where -100 <= it <= 100
+type Along = Int where -750 <= it <= 750
+
+test "a clearly stronger arrow has its way in a pass of any width, however long the weaker is" (
+  duel: PassDuel,
+) {
+  set_time_limit(120s)
+  angle = F64(duel.degrees) * 3.14159265 / 180.0
+  (heading, middle) = (Vector(angle.cos(), angle.sin()), Vector(640.0, 360.0))
+  aside = Vector(-heading.y, heading.x)
+  solid = cells_where((column, row) => {
+    place = (Vector(F64(column), F64(row)) + 0.5) * 8.0 - middle
+    place.dot(aside).abs() > F64(duel.half_width)
+      and -F64(duel.walls.0) < place.dot(heading) < F64(duel.walls.1)
+  })
+
+  // Both arrows keep a cell's width clear of the walls.
+  lean = aside * F64(duel.half_width - 14) / 100.0
+  strong = line(middle + lean * F64(duel.leans.0), heading, -duel.half_length, duel.half_length)
+  (from, to) = duel.weak_ends
+  weak = line(middle + lean * F64(duel.leans.1), heading * -1.0, min(from, to), max(from, to))
+  if weak.size < 4 { return }
+  flow = solve(solid, [
+    Arrow { strength: duel.strengths.weak, points: weak },
+    Arrow { strength: duel.strengths.strong, points: strong },
+  ])
+  blended = 0.39 * F64(duel.strengths.strong - duel.strengths.weak) / 2.0
+  expect speed_along(heading, strong[strong.size / 2], flow) >= blended / 4.0
+}
+
 test "an arrow of 80 pixels has its way even where the picture's edge hems it in" {
   arrows = [arrow((1279, 28), (0, 28), strength: 6), arrow((620, 23), (700, 23), strength: 9)]
   expect wind(solve(Cells(), arrows), 82, 2).x >= 150.0 / 4.0
