@@ -62,7 +62,9 @@ Where two straight arrows oppose each other in open air, on one line or side by 
   short one may not. Equal arrows on one line bring the cloud between their ends almost to rest.
 - A short weak arrow slows a long strong one, though not always down to the blended speed.
 
-Air that's turned round has to come back, so expect an eddy on either side of the stronger arrow.
+Air that's turned round has to come back, so expect an eddy on either side of the stronger arrow. The
+first of those rules holds in a pass too. A narrow one has no room for an eddy, so all of it goes the
+stronger arrow's way.
 - Proved, for any number of pulls: the wind that's wished for at a place is the average of every
   pull's direction times its strength, weighted by nearness. Across and down, it's between the least
   and the most that any pull asks for, so pulls that agree never make a calm. Their order makes no

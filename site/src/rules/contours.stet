@@ -2,7 +2,8 @@
 // so it's built as Wasm.
 import ./arrow { Course, Wish, wish_at }
 import ./fit { Link, best_levels }
-import ./grid { cell_size, columns, corner, corner_count, rows }
+import ./grid { Cell, cell_size, columns, corner, corner_count, rows }
+import ./point { Point }
 import ./vector { Vector }
 
 // Air that blows across an arrow costs this much more than any other miss. Its speed along the
@@ -28,6 +29,12 @@ const hold_rim = 0.5
 // on, the wish already allows for both, and it's held in full.
 const least_share = 0.5
 
+// An opposed arrow is overrun if its middle gets less than this share of the wish there.
+const overrun_share = 0.4
+
+// This is enough for 80 pixels of one arrow to outweigh a weaker one that's as long as the picture.
+const rescue_emphasis = 3000.0
+
 // A corner of the grid, and the wind that's wished for there.
 data Post { group: Size, place: Vector, wish: Wish }
 
@@ -50,24 +57,81 @@ export fn levels_for(groups: [Size], courses: [Course]) -> List<i32> {
 
   links.retain(it => it.from != it.to)
   first_fit = best_levels(links, List.filled(corner_count, 0.0))
-  best_levels(links + holds(posts, first_fit), first_fit)
+  links.extend(holds(posts, first_fit))
+  rescued(courses, posts, links, best_levels(links, first_fit))
     .map(level => i32(level.round().to_int() else panic("the fit diverged")))
 }
 
-// Heavy links for the cells along every opposed arrow. They ask for the wished-for direction, at
-// the speed that `levels` give or at the cell's share of the wish, whichever is more.
+// Heavy links for the cells along every opposed arrow.
 fn holds(posts: [Post], levels: [F64]) -> List<Link> {
   var links = List<Link>()
   for row in 0..rows {
     for column in 0..columns {
       wish = posts[corner(column, row)].wish
       if wish.opposition == 0.0 or wish.insistence <= hold_rim { continue }
-      sides = open_sides(posts, column, row)
-      share = max(share_granted(sides, levels), least_share + (1.0 - least_share) * wish.opposition)
-      firmness = hold_emphasis * (wish.insistence - hold_rim) / (1.0 - hold_rim)
-      for side in sides {
-        links.push(Link { ..side, rise: side.rise * share, weight: side.weight * firmness })
-      }
+      links.extend(hold(posts, Cell(column, row), levels, hold_emphasis * grip(wish)))
+    }
+  }
+
+  links
+}
+
+// Asks for the wished-for direction, at the speed that `levels` give or at the cell's share of the
+// wish, whichever is more.
+fn hold(posts: [Post], cell: Cell, levels: [F64], firmness: F64) -> List<Link> {
+  opposition = wish_in(cell, posts).opposition
+  sides = open_sides(posts, cell)
+  share = max(share_granted(sides, levels), least_share + (1.0 - least_share) * opposition)
+  sides.map(side => Link { ..side, rise: side.rise * share, weight: side.weight * firmness })
+}
+
+fn wish_in(cell: Cell, posts: [Post]) -> Wish { posts[corner(cell.column, cell.row)].wish }
+
+// This is 1 on an arrow, and 0 at the rim of its hold.
+fn grip(wish: Wish) -> F64 { (wish.insistence - hold_rim) / (1.0 - hold_rim) }
+
+// A narrow pass has no room for an eddy, so all its air goes one way, and a fit gives that to the
+// longer arrow. So arrows that are overrun get another fit, strongest first, in which they're held
+// far more firmly. It's kept unless it overruns an arrow that's at least as strong. The weakest
+// arrows get none, since they have no others to outrank.
+fn rescued(
+  courses: [Course],
+  posts: [Post],
+  take links: List<Link>,
+  take levels: List<F64>,
+) -> List<F64> {
+  strengths = Set.of(courses.map(course => course.strength)).keys().sorted()
+  for rank in reverse 1..strengths.size {
+    strength = strengths[rank]
+    overrun = courses.filter(it => it.strength == strength and is_overrun(it, posts, levels))
+    if overrun.is_empty() { continue }
+    firmer = links + firm_holds(overrun, posts, levels)
+    trial = best_levels(firmer, levels)
+    spared = courses.filter(it => it.strength >= strength and not is_overrun(it, posts, levels))
+    if not spared.any(it => is_overrun(it, posts, trial)) { (links, levels) = (firmer, trial) }
+  }
+
+  levels
+}
+
+// Whether the wind blows back along the arrow, or an opponent has nearly stilled its middle.
+fn is_overrun(course: Course, posts: [Post], levels: [F64]) -> Bool {
+  cells = course.legs.map(leg => Point.nearest(leg.from).cell())
+  middle = cells[cells.size / 2]
+  share_granted(cells.flat_map(cell => open_sides(posts, cell)), levels) < 0.0
+    or (wish_in(middle, posts).opposition > 0.0
+      and share_granted(open_sides(posts, middle), levels) < overrun_share)
+}
+
+// Very heavy links for the cells along these arrows, wherever the wish goes their way.
+fn firm_holds(courses: [Course], posts: [Post], levels: [F64]) -> List<Link> {
+  var links = List<Link>()
+  for row in 0..rows {
+    for column in 0..columns {
+      post = posts[corner(column, row)]
+      own = wish_at(post.place, courses)
+      if own.insistence <= hold_rim or own.wind.dot(post.wish.wind) <= 0.0 { continue }
+      links.extend(hold(posts, Cell(column, row), levels, rescue_emphasis * grip(own)))
     }
   }
 
@@ -81,7 +145,8 @@ fn share_granted(links: [Link], levels: [F64]) -> F64 {
 }
 
 // The sides of a cell that air can cross.
-fn open_sides(posts: [Post], column: Int, row: Int) -> List<Link> {
+fn open_sides(posts: [Post], cell: Cell) -> List<Link> {
+  (column, row) = (cell.column, cell.row)
   [
     link_across(posts, column, row),
     link_across(posts, column, row + 1),

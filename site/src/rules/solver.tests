@@ -209,6 +209,35 @@ test "a clearly stronger arrow has its way in a pass of any width, however long 
   expect speed_along(heading, strong[strong.size / 2], flow) >= blended / 4.0
 }
 
+test "a stronger arrow has its way round the bend of a pass" {
+  solid = cells_where((c, r) => not ((c < 145 and 10 <= r < 15) or (140 <= c < 145 and r >= 10)))
+  flow = solve(solid, [
+    arrow((20, 100), (1100, 100), strength: 2),
+    arrow((1140, 500), (1140, 400), strength: 3),
+  ])
+  expect wind(flow, 142, 56).y < -100.0
+}
+
+test "of three arrows in one pass, the strongest has its way" {
+  flow = solve(cells_where((_, row) => not 43 <= row < 47), [
+    arrow((100, 360), (200, 360), strength: 2),
+    arrow((800, 360), (100, 360), strength: 5),
+    arrow((1000, 360), (each(1100, 1279), 360), strength: 10),
+  ])
+  expect wind(flow, 131, 45).x > 250.0
+}
+
+test "each of two passes goes the way of its own stronger arrow" {
+  solid = cells_where((c, r) => 10 <= c < 150 and not (13 <= r < 17 or 73 <= r < 77))
+  flow = solve(solid, [
+    arrow((1200, 120), (80, 120), strength: 5),
+    arrow((560, 120), (720, 120), strength: 10),
+    arrow((80, 600), (1200, 600), strength: 2),
+    arrow((720, 600), (560, 600), strength: 3),
+  ])
+  expect wind(flow, 80, 15).x > 250.0 / 4.0 and wind(flow, 80, 75).x < -50.0 / 4.0
+}
+
 test "an arrow of 80 pixels has its way even where the picture's edge hems it in" {
   arrows = [arrow((1279, 28), (0, 28), strength: 6), arrow((620, 23), (700, 23), strength: 9)]
   expect wind(solve(Cells(), arrows), 82, 2).x >= 150.0 / 4.0
