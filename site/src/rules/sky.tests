@@ -96,6 +96,15 @@ fn sky_after(drags: [Drag], scene: Scene = :blank) -> Sky {
   Sky.over(painting.rock, painting.arrows)
 }
 
+test "an arrow that starts in the sky just outside a hollow blows there, and not inside" {
+  var painting = Painting { ..Scene.hollow.painting(), arrows: [] }
+  painting.apply(Brush { tool: :wind }, stroke_through([(337, 442), (1200, 442)]))
+  expect not Pixels(shapes_of(painting.rock)).has(Point(337, 442))
+  sky = Sky.over(painting.rock, painting.arrows)
+  expect speeds_at(sky, 640.0, 442.0) == Speeds { least: 0.0, most: 0.0 }
+  expect speeds_at(sky, 1100.0, 442.0).least > 0.0
+}
+
 data Speeds { least: F64, most: F64 }
 
 // How fast the marks that pass a pixel go to the right, in pixels a frame.
