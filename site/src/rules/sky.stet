@@ -2,6 +2,7 @@
 // The sky doesn't depend on where the clouds are. They only say how thickly each mark is drawn.
 import ./air { is_sealed }
 import ./arrow { Arrow }
+import ./bare { is_first_in_air, is_walled }
 import ./cover { Cover, Thickness, patch_columns, patch_rows, patch_size }
 import ./cycle { Cycle, Frame, advance, neighbors_are_out_of_step, phase_at, there_is_no_seam }
 import ./flow { Flow }
@@ -179,6 +180,27 @@ pub proof fn no_mark_touches_painted_rock(
     or (mark.cycle().presence(frame) == 0 and mark.cycle().presence(next) == 0)
 
   no_mark_travels_through_rock(Sky.over(rock, arrows), index, frame)
+}
+
+// Behind a wall of painted rock, no mark moves unless an arrow first touches the air in there.
+pub proof fn no_wind_crosses_painted_rock(
+  rock: [RockStroke],
+  arrows: [Arrow],
+  hollow: Set<Point>,
+  pixel: Point,
+  index: Size,
+) {
+  spec (sky, pixels) = (Sky.over(rock, arrows), Pixels(shapes_of(rock)))
+
+  require is_walled(hollow, pixels), hollow.has(pixel)
+  require index < sky.marks.size, sky.marks[index].home().cell() == pixel.cell()
+  require every arrow in arrows {
+    every at, point in arrow.points {
+      if is_first_in_air(arrow.points, at, pixels, sky.solid) { not hollow.has(point) }
+    }
+  }
+
+  claim every spot in sky.marks[index].track.spots { spot == sky.marks[index].home() }
 }
 
 // Whatever is drawn or erased outside a sealed hollow, each mark inside it keeps its very track.
