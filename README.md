@@ -44,9 +44,10 @@ drawn as many soft *marks*, each of which fades in, travels along the wind, fade
   wait while new rock is painted and the wind is solved again.
 
 **A sealed hollow gets no wind from outside.**
-- Proved: in any region that solid cells wall in, there's no wind at all and no mark moves, unless an
-  arrow starts inside it. If some do, its wind and the track of each of its marks stay exactly the
-  same, whatever arrows are drawn or erased outside.
+- Proved: in any region that rock walls in, pixel for pixel, no mark moves unless an arrow first
+  touches the air inside it. An arrow that starts even one pixel outside the wall doesn't count.
+- Proved: where solid cells wall a region in, its wind and the track of each of its marks stay exactly
+  the same, whatever arrows are drawn or erased outside.
 - Only tested: that a ring of crags is airtight, and that not one pixel of a calm hollow changes on
   the canvas in a gale, for rings of six sizes and for caves with roofs as thin as 3 pixels.
 
@@ -103,7 +104,8 @@ canvas, the arrows and the frame counter.
 
 - Every arrow has a say in all the air that it can reach, and nearer ones count for more.
 - An arrow blows only in the air where it starts, so one that's drawn right across a hollow leaves it
-  calm. If it starts on rock, it belongs to the first air that it reaches.
+  calm. If it starts on rock, or in a pocket too small to hold a cell, it belongs to the first air
+  that it reaches.
 - The picture's edges are open, and cloud that touches one keeps blowing in.
 - A mark with no wind rests, and isn't renewed.
 - The far hills, and the haze below a mountain's foot, are scenery and stop nothing.
@@ -117,11 +119,11 @@ canvas, the arrows and the frame counter.
 ## The code
 
 - site/src/rules/ has no vars or views, and holds all the claims. Strokes become outlines (terrain)
-  and then pixels and solid cells (rock). The solver finds each stretch of air (air), fits a stream
-  function to its arrows by least squares, and again to hold up those that are opposed (contours,
-  fit). It puts that in a type that can't cross rock whatever was fitted (flow). The sky then has a
-  track for each mark (sky, track, spot, cycle), and keeps its puff and its streak clear of rock
-  (room, nook, streak).
+  and then pixels and solid cells (rock). Each arrow is traced to the air that it starts in (arrow,
+  bare). The solver finds each stretch of air (air), fits a stream function to its arrows by least
+  squares, and again to hold up those that are opposed or overrun (contours, fit). It puts that in a
+  type that can't cross rock whatever was fitted (flow). The sky then has a track for each mark (sky,
+  track, spot, cycle), and keeps its puff and its streak clear of rock (room, nook, streak).
 - site/src/art/ draws a frame on a canvas.
 - site/src/ has the page's state (studio, weather, playback) and its views.
 - test/ has the scripts, which drive Chromium from Node, since a Stet page test reads one pixel at a

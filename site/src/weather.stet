@@ -6,6 +6,7 @@ import ./rules/terrain { RockStroke }
 import ./studio
 
 pub var sky = Sky.empty()
+pub var has_buried_arrow = false
 
 // Watching this is far cheaper than comparing one sky with another.
 pub var times_solved = 0
@@ -21,6 +22,7 @@ task follow_the_painting {
 
   (rock, arrows) = @causes
   @sky = await solved(rock, arrows)
+  @has_buried_arrow = @sky.gusts.size < arrows.size
   @solved_rock = rock
   @times_solved += 1
 }

@@ -1,7 +1,10 @@
 // Arrows, and the wind that they wish for before any rock gets in its way.
 import json { Json }
+import ./bare { air_at, are_joined, is_first_in_air, is_in_air }
 import ./blend { Pull, Strength, blended, max_nearness }
 import ./grid { Cell, Cells }
+import ./point { Point }
+import ./rock { Pixels }
 import ./stroke { Stroke }
 import ./vector { Vector }
 
@@ -22,20 +25,54 @@ pub fn Leg.to(self) -> Vector { @from + @heading * @length }
 // The part of an arrow that lies in one stretch of air.
 pub data Course { strength: Strength, legs: List<Leg> } where not legs.is_empty()
 
-// Where the arrow first touches air, or none if it's all on rock. It blows only in that air, so an
-// arrow that's drawn right across a sealed hollow doesn't stir it.
-pub fn Arrow.source(self, solid: Cells) -> Cell? {
-  claim if result is some(cell) { not solid.has(cell) }
-  claim if not solid.has(@points[0].cell()) { result == @points[0].cell() }
+// An arrow from the point where it first touches air, and the open cell that's nearest to that. It
+// blows only in that air, so an arrow that's drawn right across a sealed hollow doesn't stir it.
+pub data Gust { strength: Strength, points: Stroke, source: Cell }
 
-  (try @points.first_where(point => not solid.has(point.cell()))).cell()
+// This is none if the arrow is buried in rock. Its very tip doesn't count, since it has no length.
+pub fn Arrow.gust(self, rock: Pixels, solid: Cells) -> Gust? {
+  claim if result is some(gust) { is_gust_of(gust, self, rock, solid) }
+  claim if result is none {
+    every at in 0..@points.size - 1 { not is_in_air(@points[at], rock, solid) }
+  }
+
+  for at in 0..@points.size - 1 {
+    source = air_at(@points[at], rock, solid) else continue
+    return Gust { strength: @strength, points: @points[at..], source }
+  }
+
+  none
 }
 
-pub fn Arrow.course_in(self, air: Cells) -> Course? {
+pub spec fn is_gust_of(gust: Gust, arrow: Arrow, rock: Pixels, solid: Cells) -> Bool {
+  start = arrow.points.size - gust.points.size
+  is_first_in_air(arrow.points, start, rock, solid)
+    and gust.points == arrow.points[start..]
+    and gust.strength == arrow.strength
+    and not solid.has(gust.source)
+    and any open: Point {
+      open.cell() == gust.source and are_joined(arrow.points[start], open, rock)
+    }
+}
+
+pub fn gusts_of(arrows: [Arrow], rock: Pixels, solid: Cells) -> List<Gust> {
+  claim every gust in result {
+    any arrow in arrows { is_gust_of(gust, arrow, rock, solid) }
+  }
+
+  claim every arrow in arrows {
+    if arrow.gust(rock, solid) is some(gust) { result.has(gust) }
+  }
+
+  arrows.filter_map(arrow => arrow.gust(rock, solid))
+}
+
+// `air` is the stretch that holds the source. The first leg is in it, even if it starts in a nook.
+pub fn Gust.course_in(self, air: Cells) -> Course? {
   var legs = List<Leg>()
   for index in 0..@points.size - 1 by points_per_leg {
     (from, to) = (@points[index], @points[min(index + points_per_leg, @points.size - 1)])
-    if from == to or not air.has(from.cell()) { continue }
+    if from == to or (index > 0 and not air.has(from.cell())) { continue }
     span = to.vector() - from.vector()
     legs.push(Leg { from: from.vector(), heading: span.unit(), length: span.length() })
   }

@@ -1,9 +1,11 @@
-import ./helpers { arrow, cells_where, is_box_wall }
-import ./point { Point }
+import ./air { air_around }
+import ./helpers { arrow, cells_where, gusts_over, is_box_wall }
+import ./stroke { stroke_through }
+import ./terrain { RockStroke, shapes_of }
 
 fn wish(arrows: [Arrow], x: F64, y: F64) -> Vector {
   sky = cells_where((_, _) => true)
-  wish_at(Vector(x, y), arrows.filter_map(it => it.course_in(sky))).wind
+  wish_at(Vector(x, y), gusts_over(Cells(), arrows).filter_map(it => it.course_in(sky))).wind
 }
 
 test "a single arrow is wished for everywhere" {
@@ -29,8 +31,29 @@ test "a weak arrow still has its way close by" {
 
 test "an arrow that begins on rock belongs to the first air that it reaches" {
   solid = cells_where(is_box_wall)
-  expect arrow((482, 360), (602, 360)).source(solid) == Cell(61, 45)
-  expect arrow((482, 300), (482, 420)).source(solid) is none
+  expect gusts_over(solid, [arrow((482, 360), (602, 360))])[0].source == Cell(61, 45)
+  expect gusts_over(solid, [arrow((482, 300), (482, 420))]).is_empty()
+}
+
+test "an arrow that starts beside a wall blows on that side, however near it starts" {
+  set_time_limit(120s)
+  ring = stroke_through([(300, 150), (900, 150), (900, 620), (300, 620), (300, 150)])
+  rock = Pixels(shapes_of([RockStroke { kind: :crag, size: each(15, 40), points: ring }]))
+  solid = rock.cells()
+  (from, to) = each((200, 600), (600, 200), (600, 1100), (1100, 600))
+  air = air_around(Point(from, 400).cell(), solid)
+  for y in 250..520 by 7 {
+    var x = from
+    while not rock.has(Point(x + (to - from).clamp(-1, 1), y)) { x += (to - from).clamp(-1, 1) }
+    gust = arrow((x, y), (to, y)).gust(rock, solid) else panic("it starts in the air")
+    expect air.has(gust.source) and gust.course_in(air) is not none
+  }
+}
+
+test "an arrow that leaves the rock just before its tip still blows" {
+  solid = cells_where((column, _) => column < 80)
+  [gust] = gusts_over(solid, [arrow((600, 360), (648, 360))]) else panic("it reaches the air")
+  expect gust.course_in(air_around(gust.source, solid)) is not none
 }
 
 type Reach = Int where 20 <= it <= 350

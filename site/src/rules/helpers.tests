@@ -1,8 +1,10 @@
-import ./arrow { Arrow }
+import ./arrow { Arrow, Gust, gusts_of }
 import ./blend { Strength }
-import ./grid { Cell, Cells, columns, rows }
+import ./flow { Flow }
+import ./grid { Cell, Cells, cell_size, columns, rows }
 import ./point { Point }
 import ./rock { Pixels, Shape }
+import ./solver { solve }
 
 pub fn cells_where(is_in: fn(Int, Int) -> Bool) -> Cells {
   var cells = Cells()
@@ -29,3 +31,20 @@ pub fn arrow(from: (Int, Int), to: (Int, Int), strength: Strength = 3) -> Arrow 
 }
 
 pub fn solid_cells(shapes: [Shape]) -> Cells { Pixels(shapes).cells() }
+
+// The arrows' gusts, where rock fills the whole of every solid cell.
+pub fn gusts_over(solid: Cells, arrows: [Arrow]) -> List<Gust> {
+  var rock = Pixels([])
+  for column in 0..columns {
+    for row in 0..rows {
+      if not solid.has(Cell(column, row)) { continue }
+      for at in 0..cell_size * cell_size {
+        rock.add(Point(column * cell_size + at % cell_size, row * cell_size + at / cell_size))
+      }
+    }
+  }
+
+  gusts_of(arrows, rock, solid)
+}
+
+pub fn flow_over(solid: Cells, arrows: [Arrow]) -> Flow { solve(solid, gusts_over(solid, arrows)) }

@@ -1,7 +1,8 @@
 // One pixel of rock makes its whole cell solid, so the sky still shows in parts of many solid
 // cells. No mark goes into these nooks, but a puff's edge can reach them.
 import ./air { neighbors }
-import ./grid { Cell, Cells, cell_count, cell_size, columns, height, width }
+import ./bare { beside }
+import ./grid { Cell, Cells, cell_count, cell_size, columns }
 import ./point { Point }
 import ./rock { Pixels }
 
@@ -68,15 +69,4 @@ fn facing(wall: Cell, cell: Cell, along: Int) -> Point {
     (wall.column * cell_size + along).clamp(left, left + cell_size - 1),
     (wall.row * cell_size + along).clamp(top, top + cell_size - 1),
   )
-}
-
-// At the picture's edge, a pixel is its own neighbor.
-fn beside(pixel: Point) -> [Point; 4] {
-  (x, y) = (pixel.x, pixel.y)
-  [
-    Point(max(x - 1, 0), y),
-    Point(min(x + 1, width - 1), y),
-    Point(x, max(y - 1, 0)),
-    Point(x, min(y + 1, height - 1)),
-  ]
 }

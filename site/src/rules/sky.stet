@@ -1,8 +1,8 @@
 // Everything that moves: a mark for each patch of open air, with its path through the whole loop.
 // The sky doesn't depend on where the clouds are. They only say how thickly each mark is drawn.
 import ./air { is_sealed }
-import ./arrow { Arrow }
-import ./bare { is_first_in_air, is_walled }
+import ./arrow { Arrow, Gust, gusts_of }
+import ./bare { a_walled_hollow_is_sealed, is_first_in_air, is_walled, open_cells }
 import ./cover { Cover, Thickness, patch_columns, patch_rows, patch_size }
 import ./cycle { Cycle, Frame, advance, neighbors_are_out_of_step, phase_at, there_is_no_seam }
 import ./flow { Flow }
@@ -12,7 +12,7 @@ import ./nook { Nooks }
 import ./point { Point }
 import ./rock { Pixels, is_rock }
 import ./room { most_room, room_at }
-import ./solver { a_hollow_feels_only_its_own_arrows, arrows_in, is_solution, solve, starts_in }
+import ./solver { a_hollow_feels_only_its_own_arrows, gusts_in, is_solution, solve, starts_in }
 import ./spot { Spot, agree_in, is_between, is_clear_between }
 import ./terrain { RockStroke, shapes_of }
 import ./track { Track, a_track_feels_only_its_hollow, avoids_rock }
@@ -49,10 +49,15 @@ fn patch_of(id: MarkId) -> (Int, Int) {
   (id % lattice_columns - margin, id / lattice_columns - margin)
 }
 
-pub type Sky { pub readonly solid: Cells, pub readonly marks: List<Mark> }
+// There's a gust for each of the painting's arrows that isn't buried in rock.
+pub type Sky {
+  pub readonly solid: Cells,
+  pub readonly gusts: List<Gust>,
+  pub readonly marks: List<Mark>,
+}
   claim every mark in @marks { avoids_rock(mark.track.spots, @solid) }
 
-pub fn Sky.empty() -> Sky { Sky { solid: Cells(), marks: [] } }
+pub fn Sky.empty() -> Sky { Sky { solid: Cells(), gusts: [], marks: [] } }
 
 // The sky of a painting. This is how the page makes every sky that it draws.
 pub fn Sky.over(rock: [RockStroke], arrows: [Arrow]) -> Sky {
@@ -67,20 +72,23 @@ pub fn Sky.over(rock: [RockStroke], arrows: [Arrow]) -> Sky {
     }
   }
 
-  claim every mark in result.marks { rests_if_sheltered(mark, result.solid, arrows) }
-  claim result.is_blown_by(arrows) and result.has_every_mark()
+  claim result.gusts == gusts_of(arrows, Pixels(shapes_of(rock)), result.solid)
+  claim every mark in result.marks { rests_if_sheltered(mark, result.solid, result.gusts) }
+  claim result.is_blown_by(result.gusts) and result.has_every_mark()
 
   pixels = Pixels(shapes_of(rock))
   solid = pixels.cells()
-  Sky(solid, Nooks(pixels, solid), arrows)
+  Sky(solid, Nooks(pixels, solid), gusts_of(arrows, pixels, solid))
 }
 
-pub fn Sky.new(solid: Cells, nooks: Nooks, arrows: [Arrow]) -> Sky {
-  claim identical(result.solid, solid)
-  claim every mark in result.marks { rests_if_sheltered(mark, solid, arrows) }
-  claim result.is_blown_by(arrows) and result.has_every_mark()
+pub fn Sky.new(solid: Cells, nooks: Nooks, gusts: [Gust]) -> Sky {
+  require every gust in gusts { not solid.has(gust.source) }
 
-  flow = solve(solid, arrows)
+  claim identical(result.solid, solid) and identical(result.gusts, gusts)
+  claim every mark in result.marks { rests_if_sheltered(mark, solid, gusts) }
+  claim result.is_blown_by(gusts) and result.has_every_mark()
+
+  flow = solve(solid, gusts)
   rooms = List.filled_by(cell_count, at => room_at(Cell(at % columns, at / columns), solid, nooks))
   var marks = List<Mark>()
   for id in 0..lattice_size {
@@ -92,7 +100,7 @@ pub fn Sky.new(solid: Cells, nooks: Nooks, arrows: [Arrow]) -> Sky {
     marks.push(Mark { id, room: least_room(track, rooms), track })
   }
 
-  Sky { solid, marks }
+  Sky { solid, gusts, marks }
 }
 
 // No patch is left without its mark, unless that mark's home is in rock.
@@ -104,9 +112,9 @@ pub spec fn Sky.has_every_mark(self) -> Bool {
 }
 
 // Whether every mark is carried by the wind that's solved for these arrows.
-pub spec fn Sky.is_blown_by(self, arrows: [Arrow]) -> Bool {
+pub spec fn Sky.is_blown_by(self, gusts: [Gust]) -> Bool {
   any flow: Flow {
-    is_solution(flow, @solid, arrows) and every mark in @marks { rides(mark, flow) }
+    is_solution(flow, @solid, gusts) and every mark in @marks { rides(mark, flow) }
   }
 }
 
@@ -121,10 +129,10 @@ spec fn rides(mark: Mark, flow: Flow) -> Bool {
 }
 
 // A mark never moves if its home is in a sealed hollow in which no arrow starts.
-pub spec fn rests_if_sheltered(mark: Mark, solid: Cells, arrows: [Arrow]) -> Bool {
+pub spec fn rests_if_sheltered(mark: Mark, solid: Cells, gusts: [Gust]) -> Bool {
   every hollow: Cells {
     if is_sealed(hollow, solid)
-        and not starts_in(hollow, arrows, solid)
+        and not starts_in(hollow, gusts)
         and hollow.has(mark.home().cell()) {
       every spot in mark.track.spots { spot == mark.home() }
     }
@@ -201,19 +209,24 @@ pub proof fn no_wind_crosses_painted_rock(
   }
 
   claim every spot in sky.marks[index].track.spots { spot == sky.marks[index].home() }
+
+  a_walled_hollow_is_sealed(hollow, pixels, sky.solid)
+  prove not starts_in(open_cells(hollow, sky.solid), sky.gusts)
+  prove not sky.solid.has(sky.marks[index].home().cell())
+  prove open_cells(hollow, sky.solid).has(pixel.cell())
 }
 
 // Whatever is drawn or erased outside a sealed hollow, each mark inside it keeps its very track.
 pub proof fn marks_in_a_hollow_feel_only_its_arrows(
   hollow: Cells,
   sky: Sky,
-  arrows: [Arrow],
+  gusts: [Gust],
   other_sky: Sky,
-  other_arrows: [Arrow],
+  other_gusts: [Gust],
 ) {
-  require sky.is_blown_by(arrows), other_sky.is_blown_by(other_arrows)
+  require sky.is_blown_by(gusts), other_sky.is_blown_by(other_gusts)
   require identical(sky.solid, other_sky.solid), is_sealed(hollow, sky.solid)
-  require arrows_in(hollow, arrows, sky.solid) == arrows_in(hollow, other_arrows, sky.solid)
+  require gusts_in(hollow, gusts) == gusts_in(hollow, other_gusts)
 
   claim every mark in sky.marks {
     every other in other_sky.marks {
@@ -225,12 +238,12 @@ pub proof fn marks_in_a_hollow_feel_only_its_arrows(
 
   prove every a: Flow {
     every b: Flow {
-      if is_solution(a, sky.solid, arrows) and is_solution(b, sky.solid, other_arrows) {
+      if is_solution(a, sky.solid, gusts) and is_solution(b, sky.solid, other_gusts) {
         agree_in(hollow, a, b)
       }
     }
   } by {
-    a_hollow_feels_only_its_own_arrows(hollow, sky.solid, arrows, a, other_arrows, b)
+    a_hollow_feels_only_its_own_arrows(hollow, sky.solid, gusts, a, other_gusts, b)
   }
 
   prove every a: Flow {

@@ -1,6 +1,6 @@
 import ./blend { Strength }
 import ./cycle { frame_count }
-import ./helpers { arrow, cells_where, is_box_wall }
+import ./helpers { arrow, cells_where, gusts_over, is_box_wall }
 import ./painting { Brush, Painting }
 import ./rock { Shape }
 import ./scenes { Scene }
@@ -8,7 +8,8 @@ import ./stroke { stroke_through }
 import ./vector { Vector }
 
 fn gale_round_a_box() -> Sky {
-  Sky(cells_where(is_box_wall), Nooks.empty(), [arrow((50, 300), (1250, 300), strength: 9)])
+  solid = cells_where(is_box_wall)
+  Sky(solid, Nooks.empty(), gusts_over(solid, [arrow((50, 300), (1250, 300), strength: 9)]))
 }
 
 fn is_in_box(spot: Spot) -> Bool { 60 < spot.cell().column < 100 and 30 < spot.cell().row < 60 }
@@ -40,7 +41,7 @@ test "a few marks are renewed in every frame, and never many" {
 test "a cloud stays where it was painted, however hard the wind blows" {
   var cover = Cover()
   cover.brush(stroke_through([(400, 300)]), 90, 100)
-  marks = Sky(Cells(), Nooks.empty(), [arrow((50, 50), (290, 230), strength: each(1, 4, 10))]).marks
+  marks = Sky.over([], [arrow((50, 50), (290, 230), strength: each(1, 4, 10))]).marks
   for frame in 0..frame_count by 7 {
     var sum = Vector {}, total = 0.0
     for mark in marks {

@@ -1,56 +1,55 @@
 // Solves for the flow that follows the arrows as closely as the rock allows. Each stretch of air is
 // solved by itself, with just its own arrows.
 import ./air { a_cell_is_in_one_stretch, air_around, is_sealed, is_stretch }
-import ./arrow { Arrow }
+import ./arrow { Gust }
 import ./contours { levels_for }
 import ./flow { Basin, Flow, Levels }
 import ./grid { Cell, Cells }
 
-pub fn solve(solid: Cells, arrows: [Arrow]) -> Flow {
+pub fn solve(solid: Cells, gusts: [Gust]) -> Flow {
+  require every gust in gusts { not solid.has(gust.source) }
+
   claim identical(result.solid, solid)
 
   // A sealed hollow is perfectly still, unless an arrow starts inside it.
   claim every hollow: Cells {
-    if is_sealed(hollow, solid) and not starts_in(hollow, arrows, solid) {
+    if is_sealed(hollow, solid) and not starts_in(hollow, gusts) {
       every cell: Cell {
         if hollow.has(cell) { result.is_still(cell) }
       }
     }
   }
 
-  claim is_solution(result, solid, arrows)
+  claim is_solution(result, solid, gusts)
 
   var flow = Flow.still(solid)
   var solved = List<Cells>()
-  for done, arrow in arrows {
+  for done, gust in gusts {
     invariant identical(flow.solid, solid)
-    invariant every air in solved { is_blown(air, arrows, solid) }
-    invariant every air in solved { is_fitted(flow, air, arrows_in(air, arrows, solid)) }
+    invariant every air in solved { is_blown(air, gusts, solid) }
+    invariant every air in solved { is_fitted(flow, air, gusts_in(air, gusts)) }
     invariant every cell: Cell {
       flow.is_still(cell) or any air in solved { air.has(cell) }
     }
 
-    invariant every earlier in arrows[..done] {
-      if earlier.source(solid) is some(source) {
-        any air in solved { air.has(source) }
-      }
+    invariant every earlier in gusts[..done] {
+      any air in solved { air.has(earlier.source) }
     }
 
-    source = arrow.source(solid) else continue
-    if solved.any(air => air.has(source)) { continue }
-    basin = Basin(air_around(source, solid))
+    if solved.any(air => air.has(gust.source)) { continue }
+    basin = Basin(air_around(gust.source, solid))
     prove every air in solved {
       every cell: Cell { not (air.has(cell) and basin.air.has(cell)) }
     }
 
-    flow.stir(basin, fitted(basin, arrows_in(basin.air, arrows, solid)))
-    prove is_fitted(flow, basin.air, arrows_in(basin.air, arrows, solid))
+    flow.stir(basin, fitted(basin, gusts_in(basin.air, gusts)))
+    prove is_fitted(flow, basin.air, gusts_in(basin.air, gusts))
     solved.push(basin.air)
   }
 
   // Every stretch in which an arrow starts has been solved.
   prove every air: Cells {
-    if is_blown(air, arrows, solid) {
+    if is_blown(air, gusts, solid) {
       any other in solved { identical(air, other) }
     }
   } by {
@@ -66,59 +65,55 @@ pub fn solve(solid: Cells, arrows: [Arrow]) -> Flow {
   flow
 }
 
-pub spec fn starts_in(hollow: Cells, arrows: [Arrow], solid: Cells) -> Bool {
-  any arrow in arrows { blows_in(hollow, arrow, solid) }
-}
-
-fn blows_in(air: Cells, arrow: Arrow, solid: Cells) -> Bool {
-  arrow.source(solid) is some(source) and air.has(source)
+pub spec fn starts_in(hollow: Cells, gusts: [Gust]) -> Bool {
+  any gust in gusts { hollow.has(gust.source) }
 }
 
 // Air in which arrows start has just the wind that's fitted to those, and no other air has any.
-pub spec fn is_solution(flow: Flow, solid: Cells, arrows: [Arrow]) -> Bool {
+pub spec fn is_solution(flow: Flow, solid: Cells, gusts: [Gust]) -> Bool {
   identical(flow.solid, solid)
     and (every air: Cells {
-      if is_blown(air, arrows, solid) { is_fitted(flow, air, arrows_in(air, arrows, solid)) }
+      if is_blown(air, gusts, solid) { is_fitted(flow, air, gusts_in(air, gusts)) }
     })
     and every cell: Cell {
-      flow.is_still(cell) or any air: Cells { air.has(cell) and is_blown(air, arrows, solid) }
+      flow.is_still(cell) or any air: Cells { air.has(cell) and is_blown(air, gusts, solid) }
     }
 }
 
-spec fn is_blown(air: Cells, arrows: [Arrow], solid: Cells) -> Bool {
-  is_stretch(air, solid) and starts_in(air, arrows, solid)
+spec fn is_blown(air: Cells, gusts: [Gust], solid: Cells) -> Bool {
+  is_stretch(air, solid) and starts_in(air, gusts)
 }
 
-spec fn is_fitted(flow: Flow, air: Cells, arrows: [Arrow]) -> Bool {
-  Basin(air) returns _ and fitted(Basin(air), arrows) returns _ and every cell: Cell {
+spec fn is_fitted(flow: Flow, air: Cells, gusts: [Gust]) -> Bool {
+  Basin(air) returns _ and fitted(Basin(air), gusts) returns _ and every cell: Cell {
     if air.has(cell) {
-      flow.crossings(cell) == Basin(air).crossings(fitted(Basin(air), arrows), cell)
+      flow.crossings(cell) == Basin(air).crossings(fitted(Basin(air), gusts), cell)
     }
   }
 }
 
-pub fn arrows_in(air: Cells, arrows: [Arrow], solid: Cells) -> List<Arrow> {
-  claim result.is_empty() == not starts_in(air, arrows, solid)
+pub fn gusts_in(air: Cells, gusts: [Gust]) -> List<Gust> {
+  claim result.is_empty() == not starts_in(air, gusts)
 
-  arrows.filter(arrow => blows_in(air, arrow, solid))
+  gusts.filter(gust => air.has(gust.source))
 }
 
-fn fitted(basin: Basin, arrows: [Arrow]) -> Levels {
-  levels_for(basin.groups, arrows.filter_map(arrow => arrow.course_in(basin.air)))
+fn fitted(basin: Basin, gusts: [Gust]) -> Levels {
+  levels_for(basin.groups, gusts.filter_map(gust => gust.course_in(basin.air)))
 }
 
 // Whatever is drawn or erased outside a sealed hollow, the wind inside it stays exactly the same.
 pub proof fn a_hollow_feels_only_its_own_arrows(
   hollow: Cells,
   solid: Cells,
-  arrows: [Arrow],
+  gusts: [Gust],
   flow: Flow,
-  other_arrows: [Arrow],
+  other_gusts: [Gust],
   other_flow: Flow,
 ) {
-  require is_solution(flow, solid, arrows), is_solution(other_flow, solid, other_arrows)
+  require is_solution(flow, solid, gusts), is_solution(other_flow, solid, other_gusts)
   require is_sealed(hollow, solid)
-  require arrows_in(hollow, arrows, solid) == arrows_in(hollow, other_arrows, solid)
+  require gusts_in(hollow, gusts) == gusts_in(hollow, other_gusts)
 
   claim every cell: Cell {
     if hollow.has(cell) { flow.crossings(cell) == other_flow.crossings(cell) }
@@ -127,26 +122,23 @@ pub proof fn a_hollow_feels_only_its_own_arrows(
   prove every air: Cells {
     every cell: Cell {
       if is_stretch(air, solid) and air.has(cell) and hollow.has(cell) {
-        identical(arrows_in(air, arrows, solid), arrows_in(air, other_arrows, solid))
+        identical(gusts_in(air, gusts), gusts_in(air, other_gusts))
       }
     }
   } by {
-    only_inner_arrows_count(air, hollow, arrows, solid)
-    only_inner_arrows_count(air, hollow, other_arrows, solid)
+    only_inner_arrows_count(air, hollow, gusts)
+    only_inner_arrows_count(air, hollow, other_gusts)
   }
 }
 
-proof fn only_inner_arrows_count(air: Cells, hollow: Cells, arrows: [Arrow], solid: Cells) {
+proof fn only_inner_arrows_count(air: Cells, hollow: Cells, gusts: [Gust]) {
   require every cell: Cell {
     if air.has(cell) { hollow.has(cell) }
   }
 
-  claim identical(
-    arrows_in(air, arrows, solid),
-    arrows_in(air, arrows_in(hollow, arrows, solid), solid),
-  )
+  claim identical(gusts_in(air, gusts), gusts_in(air, gusts_in(hollow, gusts)))
 
-  if arrows.size > 0 {
-    only_inner_arrows_count(air, hollow, arrows[..arrows.size - 1], solid)
+  if gusts.size > 0 {
+    only_inner_arrows_count(air, hollow, gusts[..gusts.size - 1])
   }
 }

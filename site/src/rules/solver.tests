@@ -1,6 +1,7 @@
 import random
+import ./arrow as arrow_rules { Arrow }
 import ./blend { Strength }
-import ./helpers { arrow, cells_where, is_box_wall }
+import ./helpers { arrow, cells_where, flow_over, is_box_wall }
 import ./point { Point }
 import ./spot { Spot }
 import ./stroke { stroke_through }
@@ -17,7 +18,7 @@ fn is_box_still(flow: Flow) -> Bool {
 }
 
 test "with no rock, one arrow moves the whole sky at its own speed" {
-  flow = solve(Cells(), [arrow((100, 600), (340, 420))])
+  flow = flow_over(Cells(), [arrow((100, 600), (340, 420))])
   for (column, row) in [(0, 0), (80, 45), (159, 89)] {
     expect (wind(flow, column, row) - Vector(240.0, -180.0)).length() < 4.0
   }
@@ -25,13 +26,13 @@ test "with no rock, one arrow moves the whole sky at its own speed" {
 
 test "arrows that cross blow in the ratio of their strengths" {
   arrows = [arrow((520, 360), (760, 360), strength: 6), arrow((640, 240), (640, 480), strength: 2)]
-  expect (wind(solve(Cells(), arrows), 80, 45).unit() - Vector(3.0, 1.0).unit()).length() < 0.08
+  expect (wind(flow_over(Cells(), arrows), 80, 45).unit() - Vector(3.0, 1.0).unit()).length() < 0.08
 }
 
 test "the wind follows an arrow round a bend" {
   bend = List.filled_by(105, i => Vector((F64(i) * 0.03).sin(), -(F64(i) * 0.03).cos()))
   points = bend.map(it => Point.nearest(Vector(640.0, 360.0) + it * 200.0))
-  flow = solve(Cells(), [Arrow { strength: 3, points }])
+  flow = flow_over(Cells(), [Arrow { strength: 3, points }])
   for i in 10..100 by 10 {
     here = wind(flow, points[i].cell().column, points[i].cell().row)
     expect (here.unit() - Vector(-bend[i].y, bend[i].x)).length() < 0.15
@@ -40,7 +41,7 @@ test "the wind follows an arrow round a bend" {
 }
 
 test "the wind parts before a rock, and closes behind it" {
-  flow = solve(cells_where(is_box_wall), [arrow((50, 364), (290, 364))])
+  flow = flow_over(cells_where(is_box_wall), [arrow((50, 364), (290, 364))])
   expect wind(flow, 58, 33).y < -150.0 and wind(flow, 58, 57).y > 150.0
   expect wind(flow, 102, 33).y > 150.0 and wind(flow, 102, 57).y < -150.0
 }
@@ -50,14 +51,14 @@ test "the wind speeds up through a gap, and more through a narrower one" {
   // little.
   (tip, least) = each((290, 550.0), (1250, 420.0))
   arrows = [arrow((50, 360), (tip, 360))]
-  wide = solve(cells_where((c, r) => 76 <= c < 84 and not 33 <= r < 57), arrows)
-  narrow = solve(cells_where((c, r) => 76 <= c < 84 and not 41 <= r < 49), arrows)
+  wide = flow_over(cells_where((c, r) => 76 <= c < 84 and not 33 <= r < 57), arrows)
+  narrow = flow_over(cells_where((c, r) => 76 <= c < 84 and not 41 <= r < 49), arrows)
   expect wind(wide, 80, 45).x > least
   expect wind(narrow, 80, 45).x > wind(wide, 80, 45).x * 1.5
 }
 
 test "an arrow that's drawn right across a hollow doesn't stir it" {
-  expect is_box_still(solve(cells_where(is_box_wall), [
+  expect is_box_still(flow_over(cells_where(is_box_wall), [
     arrow((50, 300), (1250, 300), strength: 10),
   ]))
 }
@@ -65,8 +66,8 @@ test "an arrow that's drawn right across a hollow doesn't stir it" {
 test "an arrow in a hollow stirs it alone, whatever blows outside" {
   solid = cells_where(is_box_wall)
   inner = [arrow((520, 280), (760, 280)), arrow((760, 440), (520, 440))]
-  alone = solve(solid, inner)
-  in_storm = solve(solid, [arrow((640, 20), (640, 700), strength: 10)] + inner)
+  alone = flow_over(solid, inner)
+  in_storm = flow_over(solid, [arrow((640, 20), (640, 700), strength: 10)] + inner)
   expect wind(alone, 80, 35).x > 150.0 and alone.is_still(Cell(20, 35))
   expect cells_where(
     (c, r) => 60 < c < 100
@@ -76,17 +77,17 @@ test "an arrow in a hollow stirs it alone, whatever blows outside" {
 }
 
 test "a single arrow in a hollow is followed, and the air comes back round it" {
-  flow = solve(cells_where(is_box_wall), [arrow((540, 300), (740, 300))])
+  flow = flow_over(cells_where(is_box_wall), [arrow((540, 300), (740, 300))])
   expect wind(flow, 80, 37).x > 100.0
   expect wind(flow, 80, 56).x < -50.0
 }
 
 test "nothing blows with no arrows, no air, or an arrow that has no length" {
-  expect solve(Cells(), []) == Flow.still(Cells())
-  expect solve(Cells(), [arrow((9, 9), (9, 9)), Arrow { strength: 1, points: [Point(9, 9)] }])
+  expect flow_over(Cells(), []) == Flow.still(Cells())
+  expect flow_over(Cells(), [arrow((9, 9), (9, 9)), Arrow { strength: 1, points: [Point(9, 9)] }])
     == Flow.still(Cells())
   all = cells_where((_, _) => true)
-  expect solve(all, [arrow((9, 9), (99, 9))]) == Flow.still(all)
+  expect flow_over(all, [arrow((9, 9), (99, 9))]) == Flow.still(all)
 }
 
 // Two straight arrows that oppose each other, on one line or side by side, in pixels.
@@ -153,7 +154,7 @@ test "a clearly stronger arrow has its way, and the weaker keeps its own well cl
   ]
 
   if duel.is_weak_first { arrows.reverse() }
-  flow = solve(Cells(), arrows)
+  flow = flow_over(Cells(), arrows)
   blended = 0.39 * F64(duel.strengths.strong - duel.strengths.weak) / 2.0
   speed = speed_along(heading, strong[strong.size / 2], flow)
 
@@ -201,7 +202,7 @@ test "a clearly stronger arrow has its way in a pass of any width, however long 
   (from, to) = duel.weak_ends
   weak = line(middle + lean * F64(duel.leans.1), heading * -1.0, min(from, to), max(from, to))
   if weak.size < 4 { return }
-  flow = solve(solid, [
+  flow = flow_over(solid, [
     Arrow { strength: duel.strengths.weak, points: weak },
     Arrow { strength: duel.strengths.strong, points: strong },
   ])
@@ -211,7 +212,7 @@ test "a clearly stronger arrow has its way in a pass of any width, however long 
 
 test "a stronger arrow has its way round the bend of a pass" {
   solid = cells_where((c, r) => not ((c < 145 and 10 <= r < 15) or (140 <= c < 145 and r >= 10)))
-  flow = solve(solid, [
+  flow = flow_over(solid, [
     arrow((20, 100), (1100, 100), strength: 2),
     arrow((1140, 500), (1140, 400), strength: 3),
   ])
@@ -219,7 +220,7 @@ test "a stronger arrow has its way round the bend of a pass" {
 }
 
 test "of three arrows in one pass, the strongest has its way" {
-  flow = solve(cells_where((_, row) => not 43 <= row < 47), [
+  flow = flow_over(cells_where((_, row) => not 43 <= row < 47), [
     arrow((100, 360), (200, 360), strength: 2),
     arrow((800, 360), (100, 360), strength: 5),
     arrow((1000, 360), (each(1100, 1279), 360), strength: 10),
@@ -229,7 +230,7 @@ test "of three arrows in one pass, the strongest has its way" {
 
 test "each of two passes goes the way of its own stronger arrow" {
   solid = cells_where((c, r) => 10 <= c < 150 and not (13 <= r < 17 or 73 <= r < 77))
-  flow = solve(solid, [
+  flow = flow_over(solid, [
     arrow((1200, 120), (80, 120), strength: 5),
     arrow((560, 120), (720, 120), strength: 10),
     arrow((80, 600), (1200, 600), strength: 2),
@@ -240,7 +241,7 @@ test "each of two passes goes the way of its own stronger arrow" {
 
 test "an arrow of 80 pixels has its way even where the picture's edge hems it in" {
   arrows = [arrow((1279, 28), (0, 28), strength: 6), arrow((620, 23), (700, 23), strength: 9)]
-  expect wind(solve(Cells(), arrows), 82, 2).x >= 150.0 / 4.0
+  expect wind(flow_over(Cells(), arrows), 82, 2).x >= 150.0 / 4.0
 }
 
 test "a faint arrow keeps its way in a gale, even by the picture's edge" {
@@ -252,7 +253,7 @@ test "a faint arrow keeps its way in a gale, even by the picture's edge" {
   )
   faint = arrow(tail, tip, strength: 1)
   heading = Vector(F64(tip.0 - tail.0), F64(tip.1 - tail.1)).unit()
-  flow = solve(Cells(), [faint, gale])
+  flow = flow_over(Cells(), [faint, gale])
   for point in well_clear(faint.points, gale.points) {
     expect speed_along(heading, point, flow) > 0.0
   }
@@ -264,20 +265,20 @@ test "on one line, a short arrow that's a little stronger wins slowly, and an eq
     arrow((1100, 360), (200, 360), strength: long),
     arrow((560, 360), (720, 360), strength: short),
   ]
-  expect least < wind(solve(Cells(), arrows), 80, 45).x < most
+  expect least < wind(flow_over(Cells(), arrows), 80, 45).x < most
 }
 
 test "a weak arrow doesn't win by being scribbled round and round" {
   lap: List<(Int, Int)> = [(1100, 360), (200, 360), (200, 100), (1100, 100)]
   scribble = Arrow { strength: 4, points: stroke_through(lap + lap + lap) }
-  flow = solve(Cells(), [scribble, arrow((560, 360), (720, 360), strength: 6)])
+  flow = flow_over(Cells(), [scribble, arrow((560, 360), (720, 360), strength: 6)])
   expect wind(flow, 80, 45).x > 25.0
 }
 
 test "the wind still quickens in a gap when the arrow that runs through it is opposed" {
   opponent =
     each(arrow((1250, 360), (50, 360), strength: 2), arrow((1250, 60), (950, 60), strength: 2))
-  flow = solve(cells_where((c, r) => 76 <= c < 84 and not 41 <= r < 49), [
+  flow = flow_over(cells_where((c, r) => 76 <= c < 84 and not 41 <= r < 49), [
     arrow((50, 360), (1250, 360), strength: 8),
     opponent,
   ])
@@ -298,7 +299,7 @@ test "40 arrows that agree blow the whole sky their way, however they're strewn"
     )
   })
 
-  flow = solve(Cells(), arrows)
+  flow = flow_over(Cells(), arrows)
   for row in 0..90 {
     for column in 0..160 {
       expect 85.0 * F64(weakest) < wind(flow, column, row).x < 115.0 * F64(strongest)
@@ -312,7 +313,7 @@ test "the wind winds all the way through a maze" {
     (column, row) => (column % 8 == 4 and (if column % 16 == 4 { row < 80 } else { row >= 10 }))
       or row is 0 | 89
   )
-  flow = solve(solid, [arrow((0, 680), (1279, 680), strength: 10)])
+  flow = flow_over(solid, [arrow((0, 680), (1279, 680), strength: 10)])
   for column in 8..160 by 8 {
     expect wind(flow, column, 45).y * (if column % 16 == 0 { 1.0 } else { -1.0 }) > 10.0
   }
@@ -325,7 +326,7 @@ test "each of 40 hollows is stirred by its own arrow" {
     arrow((x - way, y), (x + way, y), strength: at % 10 + 1)
   })
 
-  flow = solve(solid, arrows)
+  flow = flow_over(solid, arrows)
   for at, it in arrows {
     speed = wind(flow, at % 8 * 20 + 10, at / 8 * 18 + 5).x * (if at % 3 == 0 { -1.0 } else { 1.0 })
     expect speed > 20.0 * F64(it.strength)

@@ -1,9 +1,8 @@
-import ./helpers { arrow, cells_where }
+import ./helpers { arrow, cells_where, flow_over }
 import ./point { Point }
-import ./solver { solve }
 
 test "in open air, a streak is eight even segments with the mark in the middle" {
-  flow = solve(Cells(), [arrow((100, 360), (340, 360), strength: 6)])
+  flow = flow_over(Cells(), [arrow((100, 360), (340, 360), strength: 6)])
   track = Track.through(Spot.at_pixel(640, 360), flow)
   knots = streak_along(track, 40, Cells())
   expect knots.map(knot => knot.spot) == List.filled_by(9, at => track.spots[20 + 5 * at])
@@ -12,7 +11,7 @@ test "in open air, a streak is eight even segments with the mark in the middle" 
 
 test "a streak goes round the end of a thin wall, and not through it" {
   solid = cells_where((column, row) => column == 80 and row >= 25)
-  flow = solve(solid, [arrow((60, 360), (300, 360), strength: 2)])
+  flow = flow_over(solid, [arrow((60, 360), (300, 360), strength: 2)])
   track = Track.through(Spot.at_pixel(634, 210), flow)
   expect track.spots[track.life - 1].vector().x > 650.0
   for age in 0..track.life {
