@@ -56,7 +56,6 @@ pub fn air_at(start: Point, rock: Pixels, solid: Cells) -> Cell? {
   frontier.push_back(start)
   while frontier.pop_front() is some(pixel) {
     invariant found.has(start) and every waiting in frontier { found.has(waiting) }
-    invariant every it in found { not rock.has(it) and are_joined(start, it, rock) }
     invariant every it in found { frontier.has(it) or is_explored(it, found, rock, solid) }
 
     if not solid.has(pixel.cell()) { return pixel.cell() }
@@ -181,7 +180,6 @@ proof fn no_wall_is_in_open_cells(
       Point(a.x, a.y + (b.y - a.y).clamp(-1, 1))
     }
 
-    prove next.cell() == a.cell() or next.cell() == b.cell()
     no_wall_is_in_open_cells(next, b, hollow, rock, solid)
   }
 }

@@ -93,6 +93,7 @@ pub fn Sky.new(solid: Cells, nooks: Nooks, gusts: [Gust]) -> Sky {
   var marks = List<Mark>()
   for id in 0..lattice_size {
     invariant every mark in marks { rides(mark, flow) }
+    invariant every done in 0..id { is_marked(done, marks, solid) }
 
     home = home_of(id)
     if solid.has(home.cell()) { continue }
@@ -105,10 +106,12 @@ pub fn Sky.new(solid: Cells, nooks: Nooks, gusts: [Gust]) -> Sky {
 
 // No patch is left without its mark, unless that mark's home is in rock.
 pub spec fn Sky.has_every_mark(self) -> Bool {
-  every id in 0..lattice_size {
-    @solid.has(home_of(id).cell())
-      or any mark in @marks { mark.id == id and mark.home() == home_of(id) }
-  }
+  every id in 0..lattice_size { is_marked(id, @marks, @solid) }
+}
+
+spec fn is_marked(id: MarkId, marks: [Mark], solid: Cells) -> Bool {
+  solid.has(home_of(id).cell())
+    or any mark in marks { mark.id == id and mark.home() == home_of(id) }
 }
 
 // Whether every mark is carried by the wind that's solved for these arrows.
@@ -212,8 +215,6 @@ pub proof fn no_wind_crosses_painted_rock(
 
   a_walled_hollow_is_sealed(hollow, pixels, sky.solid)
   prove not starts_in(open_cells(hollow, sky.solid), sky.gusts)
-  prove not sky.solid.has(sky.marks[index].home().cell())
-  prove open_cells(hollow, sky.solid).has(pixel.cell())
 }
 
 // Whatever is drawn or erased outside a sealed hollow, each mark inside it keeps its very track.
