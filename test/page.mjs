@@ -145,6 +145,21 @@ function addHelpers() {
   window.fingerprint = async picture =>
     new Uint8Array(await crypto.subtle.digest("SHA-256", picture)).join();
 
+  // The pen of every canvas that the page has drawn on, whether or not it's shown.
+  window.pens = new Set();
+  const getContext = HTMLCanvasElement.prototype.getContext;
+  HTMLCanvasElement.prototype.getContext = function (...options) {
+    const pen = getContext.apply(this, options);
+    pens.add(pen);
+    return pen;
+  };
+
+  // Does what the HTML standard has a browser do when a canvas's memory is lost and then restored.
+  window.wipe = pen => {
+    pen.reset();
+    for (const kind of ["contextlost", "contextrestored"]) pen.canvas.dispatchEvent(new Event(kind));
+  };
+
   window.click = label => [...document.querySelectorAll("button, [role=menuitem]")]
     .find(it => (it.ariaLabel ?? it.textContent.trim()) === label)
     .click();
