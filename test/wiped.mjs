@@ -8,9 +8,34 @@ await withPage(async page => {
   const whole = await page.run(async () => fingerprint(await showFrame(1)));
   await page.run(() => pens.forEach(wipe));
   assert.equal(await page.run(printOnScreen), whole, "a paused picture comes back by itself");
+
+  // The page may have made new canvases after each wipe, so they're counted back from the newest.
+  await page.open(640);
+  const count = await page.run(() => pens.size);
+  for (let back = 1; back < count; back++) {
+    await page.run(back => wipe([...pens].at(-back)), back);
+    assert.equal(await page.run(printAfterStep), whole, `with canvas ${back} of ${count} wiped`);
+  }
+
+  await page.run(() => click("Save"));
+  await page.run(() => click("Looping video, 640 × 360"));
+  const notices = await page.run(wipeWhileRecording);
+  assert.match(notices, /couldn't make the video/, "a video with blank frames isn't saved");
 });
 
 async function printOnScreen() {
   await nextDraw();
   return fingerprint(pixelsOf(document.querySelector("canvas")));
+}
+
+async function printAfterStep() {
+  await showFrame(2);
+  return fingerprint(await showFrame(1));
+}
+
+async function wipeWhileRecording() {
+  await until(() => document.querySelector("progress")?.value > 0);
+  pens.forEach(wipe);
+  await until(() => !document.querySelector("progress"));
+  return document.body.innerText;
 }
