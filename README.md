@@ -113,6 +113,7 @@ canvas, the arrows and the frame counter.
 - A puff that passes a thin wall is drawn small enough not to show behind it, so cloud is thinner there.
 - A painting holds 300 strokes of rock, counting cuts, and 40 arrows. One stroke stops growing at
   about a dozen widths of the picture. Undo goes back 100 steps, and is cleared if another tab paints.
+- If the graphics card is reset, the picture is drawn afresh, and a video under way isn't saved.
 - The video is compressed, so its join is very slightly less smooth than the page's. Making it needs
   a browser that can encode VP9.
 

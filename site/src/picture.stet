@@ -23,7 +23,11 @@ pub view Picture() {
 
   fn draw() {
     pen = @canvas?.get_context("2d") else return
-    if @easel?.resolution != @resolution or @easel?.light != studio.shown.light {
+    is_ready = @easel is some(it)
+      and it.resolution == @resolution
+      and it.light == studio.shown.light
+      and not it.is_spoiled(pen)
+    if not is_ready {
       resize(pen, @resolution)
       @easel = Easel(@resolution, studio.shown.light)
     }
@@ -50,6 +54,7 @@ pub view Picture() {
     on.mount={
       measure(element)
       ResizeObserver(_ => measure(element)).observe(element)
+      element.on_contextrestored(_ => draw())
     }
   ></canvas>
 }

@@ -41,6 +41,7 @@ fn stop() {
 }
 
 type Unsupported {}
+type Spoiled {}
 
 fn save_video(take painting: Painting, resolution: Size) {
   if not window.supports("VideoEncoder") { fail Unsupported {} }
@@ -53,6 +54,7 @@ fn save_video(take painting: Painting, resolution: Size) {
 
   for frame in 0..frame_count {
     easel.draw(pen, painting, sky, frame)
+    if easel.is_spoiled(pen) { fail Spoiled {} }
     picture = VideoFrame(
       pen.canvas,
       timestamp: F64(frame) * microseconds_per_frame,

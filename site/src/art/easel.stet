@@ -9,7 +9,7 @@ import ./backdrop { draw_backdrop }
 import ./clouds { draw_puffs, draw_streaks }
 import ./colors { colors_of }
 import ./mountains { draw_shape }
-import ./pen { Pen, layer }
+import ./pen { Pen, is_wiped, layer }
 import ./puffs { Puffs }
 
 // Clouds are soft, so they're drawn small and then enlarged, which is much quicker.
@@ -44,6 +44,11 @@ pub fn Easel.draw(edit self, pen: Pen, painting: Painting, sky: Sky, frame: Fram
   pen.draw_image(@clouds.canvas, 0, 0, width, height)
   draw_streaks(pen, sky, painting.cover, frame, colors_of(@light).cloud.lit)
   pen.draw_image(@rock.canvas, 0, 0, width, height)
+}
+
+// Whether the browser has wiped `pen` or any of the layers, so that it takes a new easel to draw.
+pub fn Easel.is_spoiled(self, pen: Pen) -> Bool {
+  [pen, @backdrop, @clouds, @rock, @older_rock, @puffs.pictures].any(it => is_wiped(it))
 }
 
 // Usually a stroke has only been added or has grown, and then the others aren't drawn again.

@@ -49,7 +49,6 @@ fn draw_haze_over(pen: Pen, shape: Shape, haze: Color) {
 
   // Without this, a dark fringe would show along the outline.
   pen.stroke_style = veil
-  pen.line_join = :round
   pen.stroke()
 }
 
@@ -88,7 +87,6 @@ fn draw_cut(pen: Pen, shape: Shape, colors: Colors) {
   pen.global_composite_operation = :source_atop
   pen.stroke_style = css(colors.rock.shaded, opacity: 0.3)
   pen.line_width = 9
-  pen.line_join = :round
   pen.stroke()
   pen.global_composite_operation = :destination_out
   pen.fill_style = "black"

@@ -8,10 +8,20 @@ pub type Pen = CanvasRenderingContext2D
 // A canvas that isn't on the page.
 pub fn sheet(across: Int, down: Int) -> Pen {
   canvas = document.create_element("canvas")
-  canvas.width = across
-  canvas.height = down
-  canvas.get_context("2d") else panic("a new canvas has a 2D context")
+  pen = canvas.get_context("2d") else panic("a new canvas has a 2D context")
+  prepare(pen, across, down)
+  pen
 }
+
+fn prepare(pen: Pen, across: Int, down: Int) {
+  pen.canvas.width = across
+  pen.canvas.height = down
+  pen.line_join = :round
+}
+
+// A browser wipes a canvas when the graphics card is reset. That also resets its pen, which then
+// no longer has the round joins that every pen here is given.
+pub fn is_wiped(pen: Pen) -> Bool { pen.line_join != :round }
 
 // A sheet for the whole picture, which is this many pixels wide.
 pub fn layer(resolution: Int) -> Pen {
@@ -21,8 +31,7 @@ pub fn layer(resolution: Int) -> Pen {
 }
 
 pub fn resize(pen: Pen, resolution: Int) {
-  pen.canvas.width = resolution
-  pen.canvas.height = resolution * height / width
+  prepare(pen, resolution, resolution * height / width)
   pen.scale(F64(resolution) / F64(width), F64(resolution) / F64(width))
 }
 

@@ -12,7 +12,7 @@ const flatness = 0.7
 const toward_sun = Vector(-0.14, -0.26)
 
 // One sheet, with a column for each kind of puff and a row for each shade.
-pub type Puffs { pictures: HTMLCanvasElement }
+pub type Puffs { pub readonly pictures: Pen }
 
 pub fn Puffs.new(tones: Tones) -> Puffs {
   pen = sheet(puff_kinds * side, shades * side)
@@ -23,7 +23,7 @@ pub fn Puffs.new(tones: Tones) -> Puffs {
     }
   }
 
-  Puffs { pictures: pen.canvas }
+  Puffs { pictures: pen }
 }
 
 // `shade` is 0 in full sun, and 1 deep under a cloud.
@@ -32,7 +32,7 @@ pub fn Puffs.stamp(self, pen: Pen, look: Size, shade: F64, middle: Vector, radiu
   top = (shade * F64(shades)).to_int_clamped(0, shades - 1) * side
   size = Vector(2.0, 2.0 * flatness) * radius
   corner = middle - size / 2.0
-  pen.draw_image(@pictures, left, top, side, side, corner.x, corner.y, size.x, size.y)
+  pen.draw_image(@pictures.canvas, left, top, side, side, corner.x, corner.y, size.x, size.y)
 }
 
 // Four bytes for each pixel. A pixel is lit if there's less cloud between it and the sun.
