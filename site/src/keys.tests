@@ -15,6 +15,28 @@ test "an arrow can be drawn, undone and redone with the keyboard alone" {
   expect strengths(tab).size == 4
 }
 
+test "holding Enter down puts the brush down just once" {
+  set_time_limit(120s)
+  tab = open_studio()
+  tab.focus(css(".surface"))
+  tab.key_down("enter")
+  for _ in 0..5 { tab.key_repeat("enter") }
+  tab.key_up("enter")
+  expect tab.is_disabled("Undo")
+  tab.press("enter")
+  tab.click("Undo")
+  expect tab.is_disabled("Undo") and tab.is_enabled("Redo")
+}
+
+test "a mouse that's nudged doesn't move a keyboard stroke" {
+  set_time_limit(120s)
+  tab = open_studio()
+  for key in ["6", "enter", "right"] { tab.press_in(css(".surface"), key) }
+  tab.point_at(css(".surface"), 100.0, 100.0)
+  for key in ["right", "enter"] { tab.press(key) }
+  expect tab.attribute(css(".arrow:last-child path"), "transform") == "translate(688 360) rotate(0)"
+}
+
 test "tabbing away from a keyboard stroke gives it up" {
   set_time_limit(120s)
   tab = open_studio()
