@@ -37,6 +37,35 @@ test "a mouse that's nudged doesn't move a keyboard stroke" {
   expect tab.attribute(css(".arrow:last-child path"), "transform") == "translate(688 360) rotate(0)"
 }
 
+type Disturbance = enter_repeats | mouse_moves | mouse_leaves
+
+test "a keyboard stroke goes just where its keys say, whatever else happens at any step" {
+  set_time_limit(120s)
+  (disturbance, when) = (each(Disturbance.all), each(0..3))
+  tab = open_studio()
+  for button in ["Pause", "Wind"] { tab.click(button) }
+  tab.point_at(css(".surface"), 200.0, 100.0)
+  tab.focus(css(".surface"))
+  tab.key_down("enter")
+  for step in 0..3 {
+    if step == when {
+      match disturbance {
+        :enter_repeats => tab.key_repeat("enter")
+        :mouse_moves => tab.point_at(css(".surface"), 900.0, 500.0)
+        :mouse_leaves => tab.hover("Cloud")
+      }
+    }
+
+    tab.press("down")
+  }
+
+  tab.key_up("enter")
+  tab.press("enter")
+  expect strengths(tab).size == 4
+  expect tab.attribute(css(".arrow:last-child path"), "transform")
+    == "translate(200 172) rotate(90)"
+}
+
 test "tabbing away from a keyboard stroke gives it up" {
   set_time_limit(120s)
   tab = open_studio()
