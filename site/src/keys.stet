@@ -41,7 +41,7 @@ pub fn press(event: KeyEvent) {
     :undo => studio.step_back()
     :redo => studio.step_forward()
     :abandon => studio.abandon_stroke()
-    :play => playback.toggle()
+    :play => if not event.repeat { playback.toggle() }
     :fill_screen => transport.fill_screen()
     :help => show_help()
   }

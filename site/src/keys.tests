@@ -107,3 +107,11 @@ test "the help opens and closes, and P pauses" {
   tab.press("p")
   expect tab.is_visible("Play") and not tab.is_visible("Play or pause")
 }
+
+test "holding P down pauses just once" {
+  set_time_limit(120s)
+  tab = open_studio()
+  tab.key_down("p")
+  tab.key_repeat("p")
+  expect tab.is_visible("Play")
+}

@@ -31,13 +31,13 @@ pub view Surface() {
       if event.button == 0 { studio.press(event.id, toolbox.brush, point_of(event)) }
     }
     on.pointermove={
-      @cursor = point_of(event)
+      follow_pointer(point_of(event))
       studio.drag(event.id, point_of(event))
     }
     on.pointerup={studio.release(event.id)}
     on.pointercancel={studio.cancel(event.id)}
     on.lostpointercapture={studio.cancel(event.id)}
-    on.pointerleave={@cursor = none}
+    on.pointerleave={follow_pointer(none)}
   >
     if transport.shows_arrows or @has_wind_tool {
       <g class="arrows" class.faint={not @has_wind_tool}>
@@ -52,6 +52,11 @@ pub view Surface() {
   </svg>
 }
 
+// While the keyboard has the brush down, a stray move of the mouse mustn't take it elsewhere.
+fn follow_pointer(to: Point?) {
+  if not studio.is_pressing(keyboard) { @cursor = to }
+}
+
 fn steer(event: KeyEvent) {
   here = @cursor else Point(width / 2, height / 2)
   match event.key {
@@ -59,6 +64,7 @@ fn steer(event: KeyEvent) {
     "ArrowRight" => nudge(here, 1.0, 0.0)
     "ArrowUp" => nudge(here, 0.0, -1.0)
     "ArrowDown" => nudge(here, 0.0, 1.0)
+    "Enter" if event.repeat => {}
     "Enter" if studio.is_pressing(keyboard) => studio.release(keyboard)
     "Enter" => studio.press(keyboard, toolbox.brush, here)
     else => return
