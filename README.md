@@ -12,6 +12,19 @@ Chromium.
     stet prove            # proves the claims
     stet release          # writes the site to site/dist
 
+## Questions for the owner
+
+- **Should New and Open ask first?** They replace the only painting that's kept. Undo brings it back,
+  but not after a reload, or once another tab has painted.
+- **Should the full screen show the whole picture?** It fills the screen, so it crops the picture on
+  one that isn't 16 by 9. An upright phone shows about a quarter of it. The alternative is black bars.
+- **Should the keyboard paint as finely as a mouse?** It moves in level or upright steps of 24 pixels,
+  so a slanted arrow or skyline is a staircase.
+- **Should the page say when a stroke stops growing?** It says nothing, and a scribble that fills the
+  sky with cloud can reach the limit.
+- **Should the page say when it can't read the kept painting?** It shows the first scene without a
+  word. Only another version of the page, or an edit by hand, can leave such a painting.
+
 ## Using it
 
 Pick a tool and drag on the picture. **New** has an empty sky and four scenes to start from, and
@@ -64,8 +77,8 @@ Where two straight arrows oppose each other in open air, on one line or side by 
 - A short weak arrow slows a long strong one, though not always down to the blended speed.
 
 Air that's turned round has to come back, so expect an eddy on either side of the stronger arrow. The
-first of those rules holds in a pass too. A narrow one has no room for an eddy, so all of it goes the
-stronger arrow's way.
+first of those rules also holds in a straight pass that's open at both ends. A narrow one has no room
+for an eddy, so all of it goes the stronger arrow's way. A narrow dead end stays almost calm.
 - Proved, for any number of pulls: the wind that's wished for at a place is the average of every
   pull's direction times its strength, weighted by nearness. Across and down, it's between the least
   and the most that any pull asks for, so pulls that agree never make a calm. Their order makes no
@@ -113,7 +126,8 @@ canvas, the arrows and the frame counter.
 - A puff that passes a thin wall is drawn small enough not to show behind it, so cloud is thinner there.
 - A painting holds 300 strokes of rock, counting cuts, and 40 arrows. One stroke stops growing at
   about a dozen widths of the picture. Undo goes back 100 steps, and is cleared if another tab paints.
-- If the graphics card is reset, the picture is drawn afresh, and a video under way isn't saved.
+- If the graphics card is reset, the picture is drawn afresh. A video that's under way isn't saved, and
+  may stall until it's canceled.
 - The video is compressed, so its join is very slightly less smooth than the page's. Making it needs
   a browser that can encode VP9.
 
@@ -131,5 +145,5 @@ canvas, the arrows and the frame counter.
   time and can't play a video. They look for `chromium` on the PATH, or at CHROME_PATH.
 
 It uses Stet's look, icons, menus, dialog, toasts, tooltips, shortcuts, extra/undo, and the file button
-from uploads. It leaves out extra/zoomable, since a drag has to paint and the backdrop is always seen
+from uploads. It leaves out extra/zoomable, since a drag has to paint and the picture is painted
 whole, and tabs, since the tools share one picture and have no panels of their own.
