@@ -18,8 +18,6 @@ Chromium.
   but not after a reload, or once another tab has painted.
 - **Should the full screen show the whole picture?** It fills the screen, so it crops the picture on
   one that isn't 16 by 9. An upright phone shows about a quarter of it. The alternative is black bars.
-- **Should the keyboard paint as finely as a mouse?** It moves in level or upright steps of 24 pixels,
-  so a slanted arrow or skyline is a staircase.
 - **Should the page say when a stroke stops growing?** It says nothing, and a scribble that fills the
   sky with cloud can reach the limit.
 - **Should the page say when it can't read the kept painting?** It shows the first scene without a
@@ -124,6 +122,8 @@ canvas, the arrows and the frame counter.
 - The far hills, and the haze below a mountain's foot, are scenery and stop nothing.
 - A gap narrower than about two cells may count as closed, though cloud may still show in its mouth.
 - A puff that passes a thin wall is drawn small enough not to show behind it, so cloud is thinner there.
+- An arrow that a weaker one would overrun gets a firmer fit, which can make a fast jet among many arrows.
+- The keyboard paints in level or upright steps of 24 pixels, so a slanted arrow or skyline is a staircase.
 - A painting holds 300 strokes of rock, counting cuts, and 40 arrows. One stroke stops growing at
   about a dozen widths of the picture. Undo goes back 100 steps, and is cleared if another tab paints.
 - If the graphics card is reset, the picture is drawn afresh. A video that's under way isn't saved, and
