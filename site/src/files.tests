@@ -1,13 +1,7 @@
-import test_tabs { BrowserTab, becomes_true, css }
-import ./helpers { choose_scene, open_studio, paint, settle, strengths }
+import test_tabs { becomes_true }
+import ./helpers { choose_scene, open_file, open_studio, paint, strengths }
 
 with test_tabs
-
-fn open_file(tab: BrowserTab, contents: [u8]) {
-  tab.add_file("mine.json", "application/json", contents)
-  tab.type(css("input[type=file]"), "mine.json")
-  settle()
-}
 
 test "a painting is still there after a reload" {
   set_time_limit(120s)

@@ -1,4 +1,6 @@
+import json
 import test_tabs { BrowserTab, TestColor, css, open_blank_tab, wait }
+import ./rules/painting { Painting }
 
 // Drawing is slow without a GPU, so the tests' screen shows five frames a second.
 pub fn open_studio() -> BrowserTab {
@@ -49,4 +51,15 @@ pub fn choose_scene(tab: BrowserTab, scene: Str) {
   tab.click("New")
   tab.click(scene)
   settle()
+}
+
+pub fn open_file(tab: BrowserTab, contents: [u8]) {
+  tab.add_file("mine.json", "application/json", contents)
+  tab.type(css("input[type=file]"), "mine.json")
+  settle()
+}
+
+pub fn kept_painting(tab: BrowserTab) -> Painting {
+  text = tab.stored(:local, "painting") else panic("nothing has been painted")
+  json.decode<Painting>(text)
 }

@@ -1,17 +1,12 @@
-import json
 import test_tabs { BrowserTab, TestColor }
-import ./helpers { choose_scene, color, open_studio, paint }
-import ./rules/painting { Painting }
+import ./helpers { choose_scene, color, kept_painting, open_studio, paint }
 import ./rules/point { Point }
 import ./rules/rock { Pixels }
 import ./rules/terrain { shapes_of }
 
 with test_tabs
 
-fn rock_in(tab: BrowserTab) -> Pixels {
-  text = tab.stored(:local, "painting") else panic("nothing has been painted")
-  Pixels(shapes_of(json.decode<Painting>(text).rock))
-}
+fn rock_in(tab: BrowserTab) -> Pixels { Pixels(shapes_of(kept_painting(tab).rock)) }
 
 // How many of the pixels within `distance` of this one are rock.
 fn rock_near(rock: Pixels, x: Int, y: Int, distance: Int) -> Int {
