@@ -14,8 +14,6 @@ Chromium.
 
 ## Questions for the owner
 
-- **Should New and Open ask first?** They replace the only painting that's kept. Undo brings it back,
-  but not after a reload, or once another tab has painted.
 - **Should the full screen show the whole picture?** It fills the screen, so it crops the picture on
   one that isn't 16 by 9. An upright phone shows about a quarter of it. The alternative is black bars.
 - **Should the page say when a stroke stops growing?** It says nothing, and a scribble that fills the
@@ -107,8 +105,19 @@ for an eddy, so all of it goes the stronger arrow's way. A narrow dead end stays
   arrows and through a maze. They also show that it follows a curved arrow, parts around rock and
   speeds up in a gap, and that a cloud stays centered where it was painted.
 
+**New and Open never replace work that you have no copy of, unless you say so.** They ask first. *Save
+it first* downloads the painting's file and then replaces it, *Replace* can be undone until the page is
+left, and *Cancel* or Escape changes nothing. They don't ask if the painting is one of New's five as it
+came, in any light, or is just what this tab last opened or saved as a painting file, whichever it did
+later, since the page was loaded. A video or a still isn't a copy, and a file that isn't a painting is
+refused with no question.
+- Proved: a painting is replaced only if the page has found that there's a copy, or the answer was
+  Replace, or it was Save it first and the download has been asked for.
+- Only tested: finding whether there's a copy, which button gives which answer, and what the file
+  holds. The page can't tell if the browser then cancels the download.
+
 The proofs end at the outlines, spots and lines that are handed to the drawing code, and say nothing
-of a call that panics. Nothing about the drawing or the controls is proved. Page tests read back the
+of a call that panics. Nothing else about the drawing or the controls is proved. Page tests read back the
 canvas, the arrows and the frame counter.
 
 ## Where the brief was silent
@@ -133,14 +142,15 @@ canvas, the arrows and the frame counter.
 
 ## The code
 
-- site/src/rules/ has no vars or views, and holds all the claims. Strokes become outlines (terrain)
+- site/src/rules/ has no vars or views, and holds the claims about the picture. Strokes become outlines (terrain)
   and then pixels and solid cells (rock). Each arrow is traced to the air that it starts in (arrow,
   bare). The solver finds each stretch of air (air), fits a stream function to its arrows by least
   squares, and again to hold up those that are opposed or overrun (contours, fit). It puts that in a
   type that can't cross rock whatever was fitted (flow). The sky then has a track for each mark (sky,
   track, spot, cycle), and keeps its puff and its streak clear of rock (room, nook, streak).
 - site/src/art/ draws a frame on a canvas.
-- site/src/ has the page's state (studio, weather, playback) and its views.
+- site/src/ has the page's state (studio, weather, playback) and its views. New and Open go through
+  replacing, which has the claim about asking first.
 - test/ has the scripts, which drive Chromium from Node, since a Stet page test reads one pixel at a
   time and can't play a video. They look for `chromium` on the PATH, or at CHROME_PATH.
 

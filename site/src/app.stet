@@ -6,11 +6,16 @@ import ./keys
 import ./masthead { Masthead }
 import ./picture { Picture }
 import ./recorder
+import ./replacing
+import ./studio
 import ./surface { Surface }
 import ./toolbox { Toolbox }
 import ./transport { Transport }
 
 const config = site.Config { base: "./", wasm: ["site/src/rules/contours"] }
+
+// No control can replace the painting without the question that guards it.
+claim never uses studio.start_from except [replacing.replace_with]
 
 view Page() {
   <main class="dark" on.keydown={keys.press(event)}>
@@ -20,6 +25,7 @@ view Page() {
     <Toolbox/>
     <keys.Help/>
     <recorder.Progress/>
+    <replacing.Question/>
     <toasts.ToastList/>
     <tooltips.Tooltips/>
   </main>

@@ -4,6 +4,7 @@ import json
 import widgets/toasts
 import ./art/easel { Easel }
 import ./art/pen { layer }
+import ./replacing
 import ./rules/cycle { Frame }
 import ./rules/painting { Painting }
 import ./studio
@@ -15,7 +16,10 @@ pub fn offer(contents: Blob, extension: Str) {
   Files.download(File([contents], "wind-through-the-pass.{extension}"))
 }
 
-pub fn save_painting() { offer(Blob([json.encode(studio.painting)]), "json") }
+pub fn save_painting() {
+  offer(Blob([json.encode(studio.painting)]), "json")
+  studio.note_filed()
+}
 
 pub action save_still(frame: Frame) {
   skip if running
@@ -46,7 +50,7 @@ pub action open_painting(file: File) {
 
   text = await Files.read_text(file)
   if text is some(it) and json.try_decode<Painting>(it) is some(painting) {
-    studio.start_from(painting)
+    replacing.replace_with(painting, is_from_file: true)
   } else {
     toasts.show("That file isn't a painting from this page.", kind: :error)
   }

@@ -6,6 +6,7 @@ import ./files
 import ./keys
 import ./playback
 import ./recorder
+import ./replacing
 import ./rules/scenes { Scene }
 import ./studio
 
@@ -36,7 +37,7 @@ pub view Masthead() {
     <Menu class="ghost">
       view label() { "New" <Icon name={icons.chevron_down}/> }
       for scene in Scene.all {
-        <MenuItem on.click={studio.start_from(scene.painting())}>{scene.label}</MenuItem>
+        <MenuItem on.click={replacing.replace_with(scene.painting())}>{scene.label}</MenuItem>
       }
     </Menu>
     <uploads.FileButton

@@ -1,5 +1,5 @@
 import test_tabs { BrowserTab, TestColor }
-import ./helpers { choose_scene, color, kept_painting, open_studio, paint }
+import ./helpers { choose_scene, color, kept_painting, open_studio, paint, settle }
 import ./rules/point { Point }
 import ./rules/rock { Pixels }
 import ./rules/terrain { shapes_of }
@@ -58,6 +58,8 @@ test "the rock on the canvas is the rock that stops the clouds, after cuts and a
   expect pixels.count(pixel => not rock.has(pixel)) > 100
   painted = colors_at(tab, pixels)
   choose_scene(tab, "Empty sky")
+  tab.click("Replace")
+  settle()
   for index, sky in colors_at(tab, pixels) {
     expect (painted[index] != sky) == rock.has(pixels[index])
   }

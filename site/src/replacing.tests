@@ -132,17 +132,17 @@ test "either way of replacing a painting asks just if there's no copy of it" {
 
 test "each answer does just what it says" {
   set_time_limit(120s)
-  (route, answer) = (each(Route.all), each("Save it first", "Replace", "Cancel", "escape"))
+  (route, choice) = (each(Route.all), each("Save it first", "Replace", "Cancel", "escape"))
   tab = open_studio()
   tab.click("Pause")
   draw_arrow(tab)
   mine = kept_painting(tab)
   ask_for_whirlwind(tab, route)
-  if answer == "escape" { tab.press(answer) } else { tab.click(answer) }
+  if choice == "escape" { tab.press(choice) } else { tab.click(choice) }
   expect not is_asking(tab)
   copies = tab.downloads().map(file => json.decode<Painting>(file.text()))
-  expect copies == if answer == "Save it first" { [mine] } else { [] }
-  if answer is "Save it first" | "Replace" {
+  expect copies == if choice == "Save it first" { [mine] } else { [] }
+  if choice is "Save it first" | "Replace" {
     expect kept_painting(tab) == Scene.whirl.painting()
     tab.click("Undo")
   }

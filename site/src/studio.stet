@@ -4,7 +4,7 @@ import extra/undo
 import widgets/toasts
 import ./rules/painting { Brush, Light, Painting, Refusal, max_arrows, max_rock_strokes }
 import ./rules/point { Point }
-import ./rules/scenes { Scene }
+import ./rules/scenes { Scene, is_scene }
 import ./rules/stroke { Stroke, extend }
 
 // A stroke keeps the brush that it began with, and listens only to the pointer that began it.
@@ -15,6 +15,9 @@ live saved = storage.slot("painting", Scene.pass.painting(), on.outside_change: 
 pub var painting = @saved.value
 pub var history = undo.History<Painting>.new(max_steps: 100)
 var gesture: Gesture? = none
+
+// What this tab last opened or saved as a painting file.
+var filed: Painting? = none
 
 // The painting as it would be if the stroke ended now.
 pub live shown = preview(@painting, @gesture)
@@ -55,6 +58,11 @@ pub fn cancel(pointer: Int) {
 pub fn abandon_stroke() { @gesture = none }
 
 pub fn set_light(light: Light) { change_to(Painting { ..@painting, light }) }
+
+pub fn note_filed() { @filed = @painting }
+
+// Whether replacing the painting would lose work that neither New nor a file could bring back.
+pub fn is_only_copy() -> Bool { @filed != @painting and not is_scene(@painting) }
 
 pub fn start_from(take other: Painting) {
   abandon_stroke()

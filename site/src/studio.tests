@@ -46,6 +46,7 @@ test "starting a new painting can be undone" {
   tab = open_studio()
   paint(tab, "Wind", [(100, 60), (300, 60)])
   choose_scene(tab, "Whirlwind")
+  tab.click("Replace")
   expect strengths(tab) == ["5", "4", "2"]
   tab.click("Undo")
   expect strengths(tab) == ["2", "3", "1", "3"]

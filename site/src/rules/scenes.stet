@@ -23,6 +23,11 @@ pub fn Scene.painting(self) -> Painting {
   }
 }
 
+// Whether this is one of the scenes as it came, in any light.
+pub fn is_scene(painting: Painting) -> Bool {
+  Scene.all.any(scene => painting == Painting { ..scene.painting(), light: painting.light })
+}
+
 fn the_pass() -> Painting {
   painted(:dawn, [
     mountain(24, [(385, 270), (430, 212), (462, 250), (484, 238)]),

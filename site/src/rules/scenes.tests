@@ -38,3 +38,12 @@ test "each scene keeps its calm pace, in pixels a frame" {
   expect (speeds.sum() / F64(cell_count) - average).abs() < 0.03
   expect speeds.all(speed => speed < fastest * 1.1)
 }
+
+test "a scene is known in any light, but not once any tool has changed it" {
+  (scene, tool) = (each(Scene.all), each(Tool.all))
+  var painting = Painting { ..scene.painting(), light: :dusk }
+  expect is_scene(painting)
+  before = copy painting
+  painting.apply(Brush { tool }, stroke_through([(0, 400), (400, 460)]))
+  expect is_scene(painting) == (painting == before)
+}
