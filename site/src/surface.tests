@@ -1,8 +1,10 @@
 import json
 import test_tabs { BrowserTab, css }
-import ./helpers { choose_scene, kept_painting, open_studio, paint }
-import ./rules/painting { Painting }
+import ./helpers { choose_scene, hold, kept_painting, open_studio, paint, strengths }
+import ./rules/painting { Tool }
 import ./rules/point { Point }
+import ./rules/scenes { Scene }
+import ./toolbox { label_of }
 
 with test_tabs
 
@@ -64,4 +66,24 @@ test "a scribble of crags stops at its limit, and the page says so once" {
   [crags] = kept_painting(tab).rock else panic("there should be one stroke of rock")
   expect crags.points[crags.points.size - 1].distance_to(end) < 12.0
   expect notices(tab) == said
+}
+
+// The stroke goes on to the first scene's highest arrow, and then to a thin cloud.
+test "with any tool, the end of a long stroke is painted, or the page has said that it stopped" {
+  set_time_limit(5m)
+  tool = each(Tool.all)
+  tab = open_studio()
+  for button in ["Pause", label_of(tool)] { tab.click(button) }
+  hold(tab, List.filled_by(15, lap => (20 + lap % 2 * 1240, 20)) + [(470, 135), (620, 260)])
+  expect notices(tab) == if tool is :cloud | :erase_cloud | :erase_wind { 0 } else { 1 }
+  tab.pointer_up()
+
+  (before, after) = (Scene.pass.painting(), kept_painting(tab))
+  match tool {
+    :cloud => expect after.cover.at(30, 12) > before.cover.at(30, 12)
+    :erase_cloud => expect after.cover.at(30, 12) == 0 < before.cover.at(30, 12)
+    :erase_wind => expect strengths(tab) == ["2", "3"]
+    :wind => expect after.arrows[before.arrows.size].points.size == 2500
+    :mountain | :crags | :carve => expect after.rock[before.rock.size].points.size == 2500
+  }
 }

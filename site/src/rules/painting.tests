@@ -1,4 +1,5 @@
 import json
+import ./point { Point }
 import ./stroke { stroke_through }
 
 fn Painting.drag(edit self, tool: Tool, corners: [(Int, Int)]) {
@@ -45,4 +46,13 @@ test "a painting reads back as it was written" (light: Light, strokes: List<(Bru
   }
 
   expect json.try_decode<Painting>(json.encode(painting)) == painting
+}
+
+type Laps = Int where 0 <= it <= 40
+
+test "cloud is one coat at a stroke's end, however far it has come" (laps: Laps, end: Point) {
+  middle = (end.x / 20 * 20 + 10, end.y / 20 * 20 + 10)
+  var painting = Painting.blank(:noon)
+  painting.drag(:cloud, List.filled_by(laps + 1, lap => (lap % 2 * 1279, 360)) + [middle])
+  expect 58 <= painting.cover.at(end.x / 20, end.y / 20) <= 60
 }
