@@ -16,8 +16,6 @@ Chromium.
 
 - **Should the full screen show the whole picture?** It fills the screen, so it crops the picture on
   one that isn't 16 by 9. An upright phone shows about a quarter of it. The alternative is black bars.
-- **Should the page say when a stroke stops growing?** It says nothing, and a scribble that fills the
-  sky with cloud can reach the limit.
 - **Should the page say when it can't read the kept painting?** It shows the first scene without a
   word. Only another version of the page, or an edit by hand, can leave such a painting.
 
@@ -116,6 +114,14 @@ refused with no question.
 - Only tested: finding whether there's a copy, which button gives which answer, and what the file
   holds. The page can't tell if the browser then cancels the download.
 
+**A stroke does all that you drew, or the page says that it stopped.** Cloud, Erase cloud and Erase wind
+go on for as long as you drag. Such a stroke is one coat, even where it crosses itself, and one step of
+Undo. A stroke of rock, a cut or an arrow stops at 2,500 points, which is about a dozen widths of the
+picture. The page says so once, as it gets there, and keeps what was drawn.
+- Proved: rock or an arrow that a stroke adds has every point of that stroke, or its first 2,500.
+- Only tested: that the stroke follows the pointer, what it does to cloud and which arrows it erases,
+  and the notice.
+
 The proofs end at the outlines, spots and lines that are handed to the drawing code, and say nothing
 of a call that panics. Nothing else about the drawing or the controls is proved. Page tests read back the
 canvas, the arrows and the frame counter.
@@ -133,8 +139,8 @@ canvas, the arrows and the frame counter.
 - A puff that passes a thin wall is drawn small enough not to show behind it, so cloud is thinner there.
 - An arrow that a weaker one would overrun gets a firmer fit, which can make a fast jet among many arrows.
 - The keyboard paints in level or upright steps of 24 pixels, so a slanted arrow or skyline is a staircase.
-- A painting holds 300 strokes of rock, counting cuts, and 40 arrows. One stroke stops growing at
-  about a dozen widths of the picture. Undo goes back 100 steps, and is cleared if another tab paints.
+- A painting holds 300 strokes of rock, counting cuts, and 40 arrows. Undo goes back 100 steps, and
+  is cleared if another tab paints.
 - If the graphics card is reset, the picture is drawn afresh. A video that's under way isn't saved, and
   may stall until it's canceled.
 - The video is compressed, so its join is very slightly less smooth than the page's. Making it needs

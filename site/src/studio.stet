@@ -39,7 +39,15 @@ pub fn press(pointer: Int, brush: Brush, at: Point) {
 }
 
 pub fn drag(pointer: Int, to: Point) {
-  if edit @gesture is some(held) and held.pointer == pointer { extend(edit held.stroke, to) }
+  edit held = @gesture else return
+  if held.pointer != pointer or held.brush.tool.is_at_limit(held.stroke) { return }
+  extend(edit held.stroke, to)
+  if held.brush.tool.is_at_limit(held.stroke) {
+    toasts.show(
+      "This stroke has reached its limit. Lift the brush, and start another.",
+      kind: :warning,
+    )
+  }
 }
 
 pub fn release(pointer: Int) {

@@ -5,7 +5,7 @@ import ./blend { Pull, Strength, blended, max_nearness }
 import ./grid { Cell, Cells }
 import ./point { Point }
 import ./rock { Pixels }
-import ./stroke { Stroke }
+import ./stroke { KeptStroke }
 import ./vector { Vector }
 
 // A leg spans several of a stroke's points, which evens out the shake of a hand.
@@ -14,7 +14,7 @@ const points_per_leg = 4
 // At this distance an arrow counts for a quarter of what it does close up.
 const influence_radius = 70.0
 
-pub data Arrow { strength: Strength, points: Stroke }
+pub data Arrow { strength: Strength, points: KeptStroke }
 pub Arrow is Json
 
 // A short, straight piece of an arrow.
@@ -27,7 +27,7 @@ pub data Course { strength: Strength, legs: List<Leg> } where not legs.is_empty(
 
 // An arrow from the point where it first touches air, and the open cell that's nearest to that. It
 // blows only in that air, so an arrow that's drawn right across a sealed hollow doesn't stir it.
-pub data Gust { strength: Strength, points: Stroke, source: Cell }
+pub data Gust { strength: Strength, points: KeptStroke, source: Cell }
 
 // This is none if the arrow is buried in rock. Its very tip doesn't count, since it has no length.
 pub fn Arrow.gust(self, rock: Pixels, solid: Cells) -> Gust? {

@@ -4,7 +4,7 @@ import ./arrow { Arrow }
 import ./blend { Strength }
 import ./cover { Cover, coat, wipe }
 import ./rock { RockKind }
-import ./stroke { BrushSize, Stroke, dabs }
+import ./stroke { BrushSize, Stroke, dabs, kept_part, max_points }
 import ./terrain { RockStroke }
 
 // These keep the wind quick to solve, and a painting small enough for a browser to keep.
@@ -27,12 +27,22 @@ pub type Tool = mountain | crags | carve | cloud | erase_cloud | wind | erase_wi
 pub data Brush { tool: Tool, size: BrushSize = 40, strength: Strength = 3 }
 pub type Refusal = too_much_rock | too_many_arrows | arrow_too_short
 
+// Whether the tool takes no more of this stroke.
+pub fn Tool.is_at_limit(self, stroke: Stroke) -> Bool {
+  self is :mountain | :crags | :carve | :wind and stroke.size >= max_points
+}
+
 pub fn Painting.blank(light: Light) -> Painting {
   Painting { rock: [], cover: Cover(), arrows: [], light }
 }
 
 pub fn Painting.apply(edit self, brush: Brush, stroke: Stroke) fails Refusal {
   claim if fails { identical(self, old self) }
+
+  // New rock or a new arrow has the whole stroke, or at its limit all that was drawn until then.
+  spec drawn = if brush.tool.is_at_limit(stroke) { stroke[..max_points] } else { stroke[..] }
+  claim every at in (old @rock).size..@rock.size { @rock[at].points == drawn }
+  claim every at in (old @arrows).size..@arrows.size { @arrows[at].points == drawn }
 
   match brush.tool {
     :mountain => @add_rock(:mountain, brush.size, stroke)
@@ -45,15 +55,15 @@ pub fn Painting.apply(edit self, brush: Brush, stroke: Stroke) fails Refusal {
   }
 }
 
-fn Painting.add_rock(edit self, kind: RockKind, size: BrushSize, points: Stroke) {
+fn Painting.add_rock(edit self, kind: RockKind, size: BrushSize, stroke: Stroke) {
   if @rock.size == max_rock_strokes { fail Refusal.too_much_rock }
-  @rock.push(RockStroke { kind, size, points })
+  @rock.push(RockStroke { kind, size, points: kept_part(stroke) })
 }
 
-fn Painting.add_arrow(edit self, strength: Strength, points: Stroke) {
-  if points.size < fewest_arrow_points { fail Refusal.arrow_too_short }
+fn Painting.add_arrow(edit self, strength: Strength, stroke: Stroke) {
+  if stroke.size < fewest_arrow_points { fail Refusal.arrow_too_short }
   if @arrows.size == max_arrows { fail Refusal.too_many_arrows }
-  @arrows.push(Arrow { strength, points })
+  @arrows.push(Arrow { strength, points: kept_part(stroke) })
 }
 
 fn is_touched(arrow: Arrow, stroke: Stroke, size: BrushSize) -> Bool {

@@ -3,10 +3,14 @@ import ./point { Point }
 
 pub const point_spacing = 6
 
-// This is a dozen times across the picture. It bounds the work that one stroke can cause.
+// This is a dozen times across the picture. It bounds the work that rock or an arrow can cause.
 pub const max_points = 2500
 
-pub type Stroke = List<Point> where 1 <= it.size <= max_points
+pub type Stroke = List<Point> where it.size >= 1
+
+// What a painting keeps of a stroke of rock or an arrow. Other strokes leave only their effect.
+pub type KeptStroke = List<Point> where 1 <= it.size <= max_points
+
 pub type BrushSize = Int where 15 <= it <= 90
 
 // Carries a stroke on toward `target` in even steps, so that a quick hand paints as a slow one
@@ -14,12 +18,14 @@ pub type BrushSize = Int where 15 <= it <= 90
 pub fn extend(edit stroke: Stroke, target: Point) {
   last = stroke[stroke.size - 1]
   step = (target.vector() - last.vector()).unit() * F64(point_spacing)
-  count = (last.distance_to(target) / F64(point_spacing)).floor().to_int_clamped(0, max_points)
+  count = (last.distance_to(target) / F64(point_spacing)).floor().to_int()
+    else panic("two pixels are a finite distance apart")
   for steps in 1..=count {
-    if stroke.size == max_points { return }
     stroke.push(Point.nearest(last.vector() + step * F64(steps)))
   }
 }
+
+pub fn kept_part(stroke: Stroke) -> KeptStroke { stroke[..min(stroke.size, max_points)] }
 
 // The stroke that's made by dragging straight from each of these pixels to the next.
 pub fn stroke_through(corners: [(Int, Int)]) -> Stroke {
@@ -29,7 +35,7 @@ pub fn stroke_through(corners: [(Int, Int)]) -> Stroke {
 }
 
 // The points at which a brush touches down, about `gap` apart. Both ends are among them.
-pub fn dabs(stroke: Stroke, gap: Int) -> List<Point> {
+pub fn dabs(stroke: [Point], gap: Int) -> List<Point> {
   stride = max(gap / point_spacing, 1)
   var found = List<Point>()
   for index, point in stroke {

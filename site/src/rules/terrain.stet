@@ -3,12 +3,12 @@ import json { Json }
 import ./grain { roughness, scatter }
 import ./point { Point }
 import ./rock { Rib, RockKind, Shape, rib_spacing }
-import ./stroke { BrushSize, Stroke, dabs }
+import ./stroke { BrushSize, KeptStroke, dabs }
 
 // How far a mountain's flank falls for each pixel that it goes sideways.
 const flank_slope = 1.15
 
-pub data RockStroke { kind: RockKind, size: BrushSize, points: Stroke }
+pub data RockStroke { kind: RockKind, size: BrushSize, points: KeptStroke }
 pub RockStroke is Json
 
 // Both the picture and the wind get their rock from here.
@@ -27,7 +27,7 @@ fn RockStroke.shapes(self) -> List<Shape> {
 }
 
 // The stroke is the skyline, and the mountain's foot is `depth` below its lowest point.
-fn mountain(ridge: Stroke, depth: Int) -> Shape {
+fn mountain(ridge: KeptStroke, depth: Int) -> Shape {
   var lowest = 0, leftmost = ridge[0].x, rightmost = ridge[0].x
   for point in ridge { lowest = max(lowest, point.y) }
   foot = lowest + depth
@@ -44,7 +44,7 @@ fn mountain(ridge: Stroke, depth: Int) -> Shape {
   })
 }
 
-fn skyline(ridge: Stroke, x: Int) -> F64 {
+fn skyline(ridge: KeptStroke, x: Int) -> F64 {
   var top = flank(ridge[0], x)
   for point in ridge { top = min(top, flank(point, x)) }
   top
