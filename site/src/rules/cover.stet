@@ -1,8 +1,9 @@
 // Where cloud has been painted. The picture is tiled with patches, and each has a thickness.
 import json { Json }
+import ./footprint { Footprint }
 import ./grid { height, width }
-import ./stroke { BrushSize, Stroke, dabs }
-import ./vector { Vector }
+import ./point { Point }
+import ./stroke { BrushSize, Stroke }
 
 pub const patch_size = 20
 pub const patch_columns = width / patch_size
@@ -30,13 +31,13 @@ pub fn Cover.at(self, column: Int, row: Int) -> Thickness {
 
 // Adds `amount` along the stroke, and less toward the brush's rim.
 pub fn Cover.brush(edit self, stroke: Stroke, size: BrushSize, amount: Int) {
-  touches = dabs(stroke, size / 2).map(point => point.vector())
-  radius = F64(size + patch_size / 2)
+  footprint = Footprint(stroke, size)
+  reach = size + patch_size / 2
+  radius = F64(reach)
   for index in 0..patch_count {
-    middle =
-      (Vector(F64(index % patch_columns), F64(index / patch_columns)) + 0.5) * F64(patch_size)
-    var nearest = radius
-    for touch in touches { nearest = min(nearest, (touch - middle).length()) }
+    (left, top) = (index % patch_columns * patch_size, index / patch_columns * patch_size)
+    middle = Point(left + patch_size / 2, top + patch_size / 2)
+    nearest = footprint.distance_to(middle, reach) else continue
     change = F64(amount) * (1.0 - nearest * nearest / (radius * radius))
     @patches[index] = (F64(@patches[index]) + change).round().to_int_clamped(0, 100)
   }

@@ -3,8 +3,9 @@ import json { Json }
 import ./arrow { Arrow }
 import ./blend { Strength }
 import ./cover { Cover, coat, wipe }
+import ./footprint { Footprint }
 import ./rock { RockKind }
-import ./stroke { BrushSize, Stroke, dabs, kept_part, max_points }
+import ./stroke { BrushSize, Stroke, kept_part, max_points }
 import ./terrain { RockStroke }
 
 // These keep the wind quick to solve, and a painting small enough for a browser to keep.
@@ -51,7 +52,7 @@ pub fn Painting.apply(edit self, brush: Brush, stroke: Stroke) fails Refusal {
     :cloud => @cover.brush(stroke, brush.size, coat)
     :erase_cloud => @cover.brush(stroke, brush.size, wipe)
     :wind => @add_arrow(brush.strength, stroke)
-    :erase_wind => @arrows.retain(arrow => not is_touched(arrow, stroke, brush.size))
+    :erase_wind => @erase_arrows(brush.size, stroke)
   }
 }
 
@@ -66,6 +67,7 @@ fn Painting.add_arrow(edit self, strength: Strength, stroke: Stroke) {
   @arrows.push(Arrow { strength, points: kept_part(stroke) })
 }
 
-fn is_touched(arrow: Arrow, stroke: Stroke, size: BrushSize) -> Bool {
-  dabs(stroke, size / 2).any(dab => arrow.points.any(point => point.distance_to(dab) <= F64(size)))
+fn Painting.erase_arrows(edit self, size: BrushSize, stroke: Stroke) {
+  footprint = Footprint(stroke, size)
+  @arrows.retain(arrow => arrow.points.all(point => footprint.distance_to(point, size) is none))
 }
