@@ -9,6 +9,7 @@ import ./toolbox { label_of }
 with test_tabs
 
 const at_limit = "This stroke has reached its limit. Lift the brush, and start another."
+const interrupted = "That stroke was interrupted, so it painted nothing."
 
 // Back and forth across the sky, in level rows that are 40 apart. Eighteen of them fill it.
 fn scribble(rows: Int) -> List<(Int, Int)> {
@@ -86,4 +87,13 @@ test "with any tool, the end of a long stroke is painted, or the page has said t
     :wind => expect after.arrows[before.arrows.size].points.size == 2500
     :mountain | :crags | :carve => expect after.rock[before.rock.size].points.size == 2500
   }
+}
+
+test "the page says when the browser takes a touch away" {
+  set_time_limit(120s)
+  tab = open_empty_sky()
+  tab.finger_down(css(".surface"), 500.0, 300.0)
+  tab.finger_move(css(".surface"), 600.0, 200.0)
+  tab.cancel_touch()
+  expect kept_painting(tab).rock.is_empty() and tab.is_visible(interrupted)
 }
