@@ -1,6 +1,6 @@
 import json
 import test_tabs { BrowserTab, css }
-import ./helpers { choose_scene, hold, kept_painting, open_studio, paint, strengths }
+import ./helpers { choose_scene, hold, kept_painting, open_file, open_studio, paint, strengths }
 import ./rules/painting { Tool }
 import ./rules/point { Point }
 import ./rules/scenes { Scene }
@@ -96,4 +96,36 @@ test "the page says when the browser takes a touch away" {
   tab.finger_move(css(".surface"), 600.0, 200.0)
   tab.cancel_touch()
   expect kept_painting(tab).rock.is_empty() and tab.is_visible(interrupted)
+}
+
+table Ending  | is_explained: Bool {
+  lifted      | false
+  escape      | false
+  undo        | false
+  redo        | true
+  tabbed_away | true
+  mouse_click | true
+  full_screen | true
+  file_opened | true
+}
+
+test "however a stroke ends, it's painted, or was taken back on purpose, or the page says so" {
+  set_time_limit(120s)
+  ending = each(Ending.all)
+  tab = open_empty_sky()
+  for key in ["6", "enter", "right"] { tab.press_in(css(".surface"), key) }
+  expect strengths(tab) == ["3"]
+  match ending {
+    :lifted => tab.press("enter")
+    :escape => tab.press("escape")
+    :undo => tab.press("ctrl+z")
+    :redo => tab.press("ctrl+shift+z")
+    :tabbed_away => tab.press("tab")
+    :mouse_click => hold(tab, [(100, 100)])
+    :full_screen => tab.press("f")
+    :file_opened => open_file(tab, json.encode(kept_painting(tab)))
+  }
+
+  expect tab.count(css(".arrow")) == if ending == :lifted { 1 } else { 0 }
+  expect tab.is_visible(interrupted) == ending.is_explained
 }
