@@ -117,10 +117,11 @@ refused with no question.
 **A stroke does all that you drew, or the page says that it stopped.** Cloud, Erase cloud and Erase wind
 go on for as long as you drag. Such a stroke is one coat, even where it crosses itself, and one step of
 Undo. A stroke of rock, a cut or an arrow stops at 2,500 points, which is about a dozen widths of the
-picture. The page says so once, as it gets there, and keeps what was drawn.
+picture. The page says so once, as it gets there, and keeps what was drawn. Escape or Undo takes back a
+stroke that's under way. If anything else interrupts one, it paints nothing, and the page says so.
 - Proved: rock or an arrow that a stroke adds has every point of that stroke, or its first 2,500.
 - Only tested: that the stroke follows the pointer, what it does to cloud and which arrows it erases,
-  and the notice.
+  and the notices.
 
 The proofs end at the outlines, spots and lines that are handed to the drawing code, and say nothing
 of a call that panics. Nothing else about the drawing or the controls is proved. Page tests read back the

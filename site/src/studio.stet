@@ -60,10 +60,17 @@ pub fn release(pointer: Int) {
 }
 
 pub fn cancel(pointer: Int) {
-  if is_pressing(pointer) { abandon_stroke() }
+  if is_pressing(pointer) { interrupt_stroke() }
 }
 
+// The painter has asked for this, so it needs no notice.
 pub fn abandon_stroke() { @gesture = none }
+
+pub fn interrupt_stroke() {
+  if @gesture.take() is not none {
+    toasts.show("That stroke was interrupted, so it painted nothing.")
+  }
+}
 
 pub fn set_light(light: Light) { change_to(Painting { ..@painting, light }) }
 
@@ -73,7 +80,7 @@ pub fn note_filed() { @filed = @painting }
 pub fn is_only_copy() -> Bool { @filed != @painting and not is_scene(@painting) }
 
 pub fn start_from(take other: Painting) {
-  abandon_stroke()
+  interrupt_stroke()
   change_to(other)
 }
 
@@ -96,7 +103,7 @@ pub fn step_back() {
 }
 
 pub fn step_forward() {
-  abandon_stroke()
+  interrupt_stroke()
   if @history.redo(edit @painting) { @saved.set(@painting) }
 }
 

@@ -20,7 +20,7 @@ table name_of(light: Light) -> Str {
 pub action fill_screen() {
   skip if running
 
-  studio.abandon_stroke()
+  studio.interrupt_stroke()
   stage = document.get_element_by_id("stage") else return
   await stage.request_fullscreen() catch _ { toasts.show("This browser wouldn't fill the screen.") }
 }
