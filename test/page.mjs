@@ -84,17 +84,27 @@ async function openPage(send, address, folder) {
   // Runs a function in the page, where it can use the helpers below.
   async function run(code, ...values) {
     const expression = `(${code})(...${JSON.stringify(values)})`;
-    const reply = await call("Runtime.evaluate", { expression, awaitPromise: true, returnByValue: true });
+    const reply = await call("Runtime.evaluate", {
+      expression, awaitPromise: true, returnByValue: true, userGesture: true,
+    });
     if (reply.exceptionDetails) throw new Error(reply.exceptionDetails.exception.description);
     return reply.result.value;
+  }
+
+  function setScreen(width, height, deviceScaleFactor) {
+    return call("Emulation.setDeviceMetricsOverride", { width, height, deviceScaleFactor, mobile: false });
+  }
+
+  // All that's on the screen, as the address of a PNG.
+  async function screenshot() {
+    const { data } = await call("Page.captureScreenshot", { optimizeForSpeed: true });
+    return `data:image/png;base64,${data}`;
   }
 
   // Shows a painting, or else the first scene, on a canvas that's `resolution` pixels wide. It's
   // left paused, once its clouds have been seen to move.
   async function open(resolution, painting) {
-    await call("Emulation.setDeviceMetricsOverride", {
-      width: 640, height: 900, deviceScaleFactor: resolution / 640, mobile: false,
-    });
+    await setScreen(640, 900, resolution / 640);
     await call("Page.navigate", { url: `${address}icon.svg` });
     await run(text => text ? localStorage.setItem("painting", text) : localStorage.clear(),
       JSON.stringify(painting));
@@ -111,7 +121,7 @@ async function openPage(send, address, folder) {
     return readFileSync(join(folder, name));
   }
 
-  return { run, open, download };
+  return { run, setScreen, screenshot, open, download };
 }
 
 // This runs in the page.
