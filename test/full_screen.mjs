@@ -11,6 +11,13 @@ const cases = [
   [1024, 768, 1, 1365.33],
 ];
 
+// These show just two thirds when they're filled, or a little less, or are of other shapes.
+for (const [width, height] of [[640, 540], [639, 540], [960, 360], [961, 360], [844, 390], [500, 500]]) {
+  const [whole, filled] = [Math.min(width, height * 16 / 9), Math.max(width, height * 16 / 9)];
+  const showsEnough = width * height * 3 >= filled * filled * 9 / 16 * 2;
+  for (const ratio of [1, 2, 3]) cases.push([width, height, ratio, showsEnough ? filled : whole]);
+}
+
 await withPage(async page => {
   await page.open(640);
   for (const [width, height, ratio, shown] of cases) {
