@@ -14,8 +14,6 @@ Chromium.
 
 ## Questions for the owner
 
-- **Should the full screen show the whole picture?** It fills the screen, so it crops the picture on
-  one that isn't 16 by 9. An upright phone shows about a quarter of it. The alternative is black bars.
 - **Should the page say when it can't read the kept painting?** It shows the first scene without a
   word. Only another version of the page, or an edit by hand, can leave such a painting.
 
@@ -122,6 +120,11 @@ stroke that's under way. If anything else interrupts one, it paints nothing, and
 - Proved: rock or an arrow that a stroke adds has every point of that stroke, or its first 2,500.
 - Only tested: that the stroke follows the pointer, what it does to cloud and which arrows it erases,
   and the notices.
+
+**The full screen keeps the composition.** The picture fills the screen where that shows at least two
+thirds of it. Otherwise it's shown whole, centered and as large as fits, on black. Either way it's drawn
+at least as finely as it's shown, up to 2560 pixels across.
+- Only tested, by screenshots of ten shapes of screen.
 
 The proofs end at the outlines, spots and lines that are handed to the drawing code, and say nothing
 of a call that panics. Nothing else about the drawing or the controls is proved. Page tests read back the

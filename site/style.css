@@ -48,8 +48,9 @@ main {
   border-radius: inherit;
 }
 
-.stage:fullscreen { border-radius: 0; cursor: none }
-.stage:fullscreen canvas { object-fit: cover }
+.stage:fullscreen { border-radius: 0; background: black; cursor: none }
+.stage:fullscreen canvas { object-fit: contain }
+.stage:fullscreen canvas.cropped { object-fit: cover }
 .stage:fullscreen :is(.surface, .advice) { display: none }
 
 .surface { cursor: crosshair; touch-action: none; -webkit-user-select: none; user-select: none }

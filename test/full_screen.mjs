@@ -24,8 +24,8 @@ await withPage(async page => {
     const name = `on ${width} by ${height} at ${ratio}`;
     await page.setScreen(width, height, ratio);
     await page.run(fillScreen);
-    const { error, resolution } = await page.run(compare, await page.screenshot(), shown * ratio);
-    assert.ok(error < 2, `${name}, the picture is ${shown} wide, centered on black (off by ${error})`);
+    const { error, resolution } = await page.run(compare, await page.screenshot(), shown, ratio);
+    assert.ok(error < 0.5, `${name}, the picture is ${shown} wide, centered on black (off by ${error})`);
     assert.ok(
       Math.min(shown * ratio, 2560) <= resolution && resolution <= 2560,
       `${name}, it's drawn finely enough, at ${resolution}`,
@@ -41,15 +41,19 @@ async function fillScreen() {
 }
 
 // How far a typical color on the screen is from the canvas's, if that were `across` wide and centered.
-async function compare(address, across) {
+async function compare(address, across, ratio) {
   const screen = new Image();
   screen.src = address;
   await screen.decode();
   const canvas = document.querySelector("canvas");
   const pen = new OffscreenCanvas(screen.width, screen.height).getContext("2d");
-  const down = across * 9 / 16;
+
+  // A browser moves a picture's edges to whole pixels.
+  const edges = (room, length) =>
+    [-length, length].map(it => Math.round((room / ratio + it) / 2) * ratio);
+  const [left, right] = edges(screen.width, across), [top, bottom] = edges(screen.height, across * 9 / 16);
   pen.fillRect(0, 0, screen.width, screen.height);
-  pen.drawImage(canvas, (screen.width - across) / 2, (screen.height - down) / 2, across, down);
+  pen.drawImage(canvas, left, top, right - left, bottom - top);
   const seen = pixelsOf(screen);
   return { error: Math.sqrt(distance(seen, pixelsOf(pen.canvas)) / seen.length), resolution: canvas.width };
 }

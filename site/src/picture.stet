@@ -3,6 +3,7 @@ import browser
 import ./art/easel { Easel }
 import ./art/pen { resize }
 import ./playback
+import ./rules/grid { height, width }
 import ./studio
 import ./weather
 
@@ -13,10 +14,18 @@ const finest_resolution = 2560
 pub view Picture() {
   var canvas: HTMLCanvasElement? = none
   var resolution = 0
+  var is_cropped = false
   var easel: Easel? = none
 
   fn measure(element: HTMLCanvasElement) {
-    needed = F64(element.client_width) * window.device_pixel_ratio
+    // These are the picture's widths when it's as wide as the canvas, and when it's as high.
+    across = F64(element.client_width)
+    down = F64(element.client_height * width) / F64(height)
+    (whole, filling) = (min(across, down), max(across, down))
+
+    // Only the full screen has another shape. It's filled if that shows two thirds of the picture.
+    @is_cropped = 3.0 * whole >= 2.0 * filling
+    needed = (if @is_cropped { filling } else { whole }) * window.device_pixel_ratio
     @resolution = resolutions.first_where(it => F64(it) >= needed) else finest_resolution
     @canvas = element
   }
@@ -49,6 +58,7 @@ pub view Picture() {
   }
 
   <canvas
+    class.cropped={@is_cropped}
     role="img"
     aria-label="The painting"
     on.mount={
