@@ -66,9 +66,9 @@ pub fn cancel(pointer: Int) {
 // The painter has asked for this, so it needs no notice.
 pub fn abandon_stroke() { @gesture = none }
 
-pub fn interrupt_stroke() {
+pub fn interrupt_stroke(notice_time: Duration = 5s) {
   if @gesture.take() is not none {
-    toasts.show("That stroke was interrupted, so it painted nothing.")
+    toasts.show("That stroke was interrupted, so it painted nothing.", duration: notice_time)
   }
 }
 

@@ -1,5 +1,5 @@
 import json
-import test_tabs { BrowserTab, css }
+import test_tabs { BrowserTab, css, wait }
 import ./helpers { choose_scene, hold, kept_painting, open_file, open_studio, paint, strengths }
 import ./rules/painting { Tool }
 import ./rules/point { Point }
@@ -122,7 +122,10 @@ test "however a stroke ends, it's painted, or was taken back on purpose, or the 
     :redo => tab.press("ctrl+shift+z")
     :tabbed_away => tab.press("tab")
     :mouse_click => hold(tab, [(100, 100)])
-    :full_screen => tab.press("f")
+    :full_screen => {
+      tab.press("f")
+      wait(1m)
+    }
     :file_opened => open_file(tab, json.encode(kept_painting(tab)))
   }
 

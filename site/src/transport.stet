@@ -20,7 +20,8 @@ table name_of(light: Light) -> Str {
 pub action fill_screen() {
   skip if running
 
-  studio.interrupt_stroke()
+  // The full screen covers notices, so this one stays until it's dismissed.
+  studio.interrupt_stroke(notice_time: 0s)
   stage = document.get_element_by_id("stage") else return
   await stage.request_fullscreen() catch _ { toasts.show("This browser wouldn't fill the screen.") }
 }
