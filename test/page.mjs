@@ -2,7 +2,7 @@
 // video, so the scripts that need whole pictures use this instead.
 import { spawn } from "node:child_process";
 import { once } from "node:events";
-import { existsSync, mkdtempSync, readFileSync, rmSync } from "node:fs";
+import { existsSync, mkdtempSync, readdirSync, readFileSync, rmSync } from "node:fs";
 import { createServer } from "node:http";
 import { tmpdir } from "node:os";
 import { extname, join } from "node:path";
@@ -121,7 +121,22 @@ async function openPage(send, address, folder) {
     return readFileSync(join(folder, name));
   }
 
-  return { run, setScreen, screenshot, open, download };
+  const downloads = () => readdirSync(folder).filter(name => name.startsWith("wind-through-the-pass"));
+
+  return { run, setScreen, screenshot, open, download, downloads };
+}
+
+// This runs in the page, and leaves the player in `video`.
+export async function loadVideo(base64) {
+  const bytes = Uint8Array.from(atob(base64), letter => letter.charCodeAt(0));
+  window.video = document.createElement("video");
+  video.src = URL.createObjectURL(new Blob([bytes], { type: "video/webm" }));
+  await new Promise((resolve, reject) => {
+    video.onloadeddata = resolve;
+    video.onerror = () => reject(new Error(`the video won't play: ${video.error.message}`));
+  });
+
+  return { seconds: video.duration, width: video.videoWidth, height: video.videoHeight };
 }
 
 // This runs in the page.
@@ -154,6 +169,14 @@ function addHelpers() {
 
   window.fingerprint = async picture =>
     new Uint8Array(await crypto.subtle.digest("SHA-256", picture)).join();
+
+  // Plays the video that `loadVideo` loaded, and gives the player's count of frames.
+  window.playToEnd = async () => {
+    video.muted = true;
+    await video.play();
+    await until(() => video.ended);
+    return video.getVideoPlaybackQuality().totalVideoFrames;
+  };
 
   // The pen of every canvas that the page has drawn on, whether or not it's shown.
   window.pens = new Set();

@@ -1,7 +1,7 @@
 #!/usr/bin/env node
 // The saved video plays each of the page's frames once, in order, and so has no seam either.
 import assert from "node:assert/strict";
-import { withPage } from "./page.mjs";
+import { loadVideo, withPage } from "./page.mjs";
 import { bandOfCloud, gale, line } from "./paintings.mjs";
 
 await withPage(async page => {
@@ -23,18 +23,6 @@ await withPage(async page => {
   }
 });
 
-async function loadVideo(base64) {
-  const bytes = Uint8Array.from(atob(base64), letter => letter.charCodeAt(0));
-  window.video = document.createElement("video");
-  video.src = URL.createObjectURL(new Blob([bytes], { type: "video/webm" }));
-  await new Promise((resolve, reject) => {
-    video.onloadeddata = resolve;
-    video.onerror = () => reject(new Error(`the video won't play: ${video.error.message}`));
-  });
-
-  return { seconds: video.duration, width: video.videoWidth, height: video.videoHeight };
-}
-
 // Keeps what the player shows in each thirtieth of a second, and gives its count of frames.
 async function watchVideo() {
   window.shown = [];
@@ -46,10 +34,7 @@ async function watchVideo() {
   }
 
   video.requestVideoFrameCallback(keep);
-  video.muted = true;
-  await video.play();
-  await until(() => video.ended);
-  const count = video.getVideoPlaybackQuality().totalVideoFrames;
+  const count = await playToEnd();
 
   // Seeking is slow, so it's only used for the frames that a busy machine has missed.
   for (let index = 0; index < 240; index++) {

@@ -1,0 +1,28 @@
+#!/usr/bin/env node
+// A video whose encoder stops answering is given up, by the real clock, and the next is saved whole.
+import assert from "node:assert/strict";
+import { rationFrames, smallVideo, videoError } from "./encoder.mjs";
+import { loadVideo, withPage } from "./page.mjs";
+
+await withPage(async page => {
+  await page.open(640);
+  await page.run(rationFrames);
+  await page.run(label => startVideo(label, 40), smallVideo);
+  const seconds = await page.run(timeTheStall);
+  assert.ok(19 < seconds && seconds < 30, `the dialog closes 20 seconds after frame 40, not ${seconds}`);
+  assert.equal((await page.run(() => document.body.innerText)).split(videoError).length - 1, 1);
+  assert.deepEqual(page.downloads(), []);
+
+  await page.run(label => startVideo(label, 240), smallVideo);
+  const file = await page.download("wind-through-the-pass.webm");
+  assert.deepEqual(await page.run(loadVideo, file.toString("base64")), { seconds: 8, width: 640, height: 360 });
+  assert.equal(await page.run(() => playToEnd()), 240, "the player decodes 240 frames");
+});
+
+async function timeTheStall() {
+  await until(() => framesDone() === 40);
+  const start = performance.now();
+  const seconds = () => (performance.now() - start) / 1000;
+  await until(() => framesDone() === undefined || seconds() > 30);
+  return seconds();
+}
