@@ -10,7 +10,10 @@ export function rationFrames() {
     allowance = window.allowance;
     count = 0;
 
-    encode(frame, options) { this.next = [frame.clone(), options]; }
+    encode(frame, options) {
+      this.next = [frame.clone(), options];
+      this.allowance.hasBegun = true;
+    }
 
     async flush() {
       await until(() => this.count < this.allowance.frames);

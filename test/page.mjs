@@ -79,7 +79,10 @@ async function openPage(send, address, folder) {
   const { sessionId } = await send("Target.attachToTarget", { targetId, flatten: true });
   const call = (method, params) => send(method, params, sessionId);
   await call("Page.enable");
-  await call("Page.addScriptToEvaluateOnNewDocument", { source: `(${addHelpers})()` });
+
+  // Runs a function in each page that's opened from now on, ahead of the page's own code.
+  const prepare = code => call("Page.addScriptToEvaluateOnNewDocument", { source: `(${code})()` });
+  await prepare(addHelpers);
 
   // Runs a function in the page, where it can use the helpers below.
   async function run(code, ...values) {
@@ -123,7 +126,7 @@ async function openPage(send, address, folder) {
 
   const downloads = () => readdirSync(folder).filter(name => name.startsWith("wind-through-the-pass"));
 
-  return { run, setScreen, screenshot, open, download, downloads };
+  return { prepare, run, setScreen, screenshot, open, download, downloads };
 }
 
 // This runs in the page, and leaves the player in `video`.

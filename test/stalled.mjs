@@ -5,8 +5,8 @@ import { rationFrames, smallVideo, videoError } from "./encoder.mjs";
 import { loadVideo, withPage } from "./page.mjs";
 
 await withPage(async page => {
+  await page.prepare(rationFrames);
   await page.open(640);
-  await page.run(rationFrames);
   await page.run(label => startVideo(label, 40), smallVideo);
   const seconds = await page.run(timeTheStall);
   assert.ok(19 < seconds && seconds < 30, `the dialog closes 20 seconds after frame 40, not ${seconds}`);

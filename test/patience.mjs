@@ -1,0 +1,97 @@
+#!/usr/bin/env node
+// A video is given up just when it has gained no frame for 20 seconds, in view and with the wind
+// solved. The page's clock is put forward, so that many waits can be tried.
+import assert from "node:assert/strict";
+import { rationFrames, smallVideo, videoError } from "./encoder.mjs";
+import { withPage } from "./page.mjs";
+
+await withPage(async page => {
+  await page.prepare(rationFrames);
+  await page.prepare(addControls);
+
+  // Starts a video, and lets it get as far as `frames`.
+  async function start(frames) {
+    await page.run((label, frames) => startVideo(label, frames), smallVideo, frames);
+    await page.run(frames => until(() => allowance.hasBegun && framesDone() === frames), frames);
+  }
+
+  async function expectPatience(seconds, why) {
+    await page.run(seconds => skip(seconds), seconds);
+    assert.notEqual(await page.run(() => framesDone()), undefined, `it goes on ${why}`);
+  }
+
+  async function expectGivingUp(why) {
+    await expectPatience(19, `for 19 seconds ${why}`);
+    await page.run(() => skip(1));
+    assert.equal(await page.run(() => framesDone()), undefined, `it's given up 20 seconds ${why}`);
+    assert.ok((await page.run(() => document.body.innerText)).includes(videoError));
+    assert.deepEqual(page.downloads(), []);
+  }
+
+  for (const frames of [0, 1, 239]) {
+    await page.open(640);
+    await start(frames);
+    await expectGivingUp(`after frame ${frames}`);
+  }
+
+  await page.open(640);
+  await start(0);
+  for (let frame = 1; frame <= 10; frame++) {
+    await expectPatience(19, "while it's slowly advancing");
+    await page.run(() => { allowance.frames++; return until(() => framesDone() === allowance.frames); });
+  }
+
+  await page.run(() => setVisibility("hidden"));
+  await expectPatience(600, "while the page is hidden");
+  await page.run(() => setVisibility("visible"));
+  await expectGivingUp("after the page is shown again");
+
+  await page.open(640);
+  await start(0);
+  await expectPatience(19, "until it's canceled");
+  await page.run(() => { click("Cancel"); return until(() => framesDone() === undefined); });
+  await page.run(() => holdWorkers());
+  await page.run(label => startVideo(label, 1), smallVideo);
+  await expectPatience(600, "while the wind is being solved");
+  await page.run(() => { releaseWorkers(); return until(() => framesDone() === 1); });
+  await expectGivingUp("after the wind is solved");
+});
+
+// This runs in the page.
+function addControls() {
+  const [realNow, realSet, realClear] = [performance.now.bind(performance), setTimeout, clearTimeout];
+  const timers = new Map();
+  let skipped = 0;
+  performance.now = () => realNow() + skipped;
+  window.clearTimeout = id => { timers.delete(id); realClear(id); };
+  window.setTimeout = (work, delay = 0) => {
+    const fire = () => { clearTimeout(id); work(); };
+
+    // A long timer goes only by `skip`, so that a busy machine gives the same answers.
+    const id = realSet(fire, delay < 10_000 ? delay : 1e9);
+    timers.set(id, { due: skipped + delay, fire });
+    return id;
+  };
+
+  window.skip = async seconds => {
+    await nextDraw();
+    skipped += seconds * 1000;
+    for (const { due, fire } of timers.values()) if (due <= skipped) fire();
+    await nextDraw();
+  };
+
+  window.setVisibility = state => {
+    for (const [name, value] of [["visibilityState", state], ["hidden", state === "hidden"]]) {
+      Object.defineProperty(document, name, { value, configurable: true });
+    }
+
+    document.dispatchEvent(new Event("visibilitychange", { bubbles: true }));
+  };
+
+  // The wind is solved in a worker.
+  window.holdWorkers = () => {
+    const post = Worker.prototype.postMessage;
+    const released = new Promise(resolve => { window.releaseWorkers = resolve; });
+    Worker.prototype.postMessage = function (...message) { released.then(() => post.apply(this, message)); };
+  };
+}
