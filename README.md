@@ -126,6 +126,11 @@ thirds of it. Otherwise it's shown whole, centered and as large as fits, on blac
 at least as finely as it's shown, up to 2560 pixels across.
 - Only tested, by screenshots of ten shapes of screen.
 
+**A video doesn't hang.** If it gains no frame for 20 seconds, with the page in view and the wind solved,
+the page says that it couldn't make it, and saves nothing. A slow one that's still advancing goes on.
+The 20 seconds start afresh when a hidden page is shown.
+- Only tested, with an encoder that's made to stop answering.
+
 The proofs end at the outlines, spots and lines that are handed to the drawing code, and say nothing
 of a call that panics. Nothing else about the drawing or the controls is proved. Page tests read back the
 canvas, the arrows and the frame counter.
@@ -145,8 +150,7 @@ canvas, the arrows and the frame counter.
 - The keyboard paints in level or upright steps of 24 pixels, so a slanted arrow or skyline is a staircase.
 - A painting holds 300 strokes of rock, counting cuts, and 40 arrows. Undo goes back 100 steps, and
   is cleared if another tab paints.
-- If the graphics card is reset, the picture is drawn afresh. A video that's under way isn't saved, and
-  may stall until it's canceled.
+- If the graphics card is reset, the picture is drawn afresh. A video that's under way isn't saved.
 - The video is compressed, so its join is very slightly less smooth than the page's. Making it needs
   a browser that can encode VP9.
 

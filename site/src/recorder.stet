@@ -1,5 +1,6 @@
 // Saves one lap of the loop as a video, a frame at a time.
 import browser
+import tab
 import widgets/dialog
 import widgets/toasts
 import ./art/easel { Easel }
@@ -14,6 +15,7 @@ import ./weather
 // This is generous, so that compression hardly shows where the last frame meets the first.
 const bits_per_pixel_second = 8
 const microseconds_per_frame = 1e6 / F64(frames_per_second)
+const longest_stall = 20s
 
 var wanted_resolution: Size? = none
 var encoded = List<EncodedFrame>()
@@ -27,10 +29,21 @@ task make_video {
   run while @is_recording
 
   resolution = @wanted_resolution else return
-  await save_video(studio.painting, resolution) catch _ {
-    toasts.show("This browser couldn't make the video.", kind: :error)
-  }
+  await save_video(studio.painting, resolution) catch _ { give_up() }
+  stop()
+}
 
+// The encoder is opened once the wind is solved. A browser may hold up a page that's out of view.
+task watch_for_a_stall {
+  run while @open_encoder is not none and tab.visible
+  restart on @encoded.size
+
+  await sleep(longest_stall)
+  give_up()
+}
+
+fn give_up() {
+  toasts.show("This browser couldn't make the video.", kind: :error)
   stop()
 }
 
