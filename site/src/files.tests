@@ -1,5 +1,5 @@
 import test_tabs { becomes_true }
-import ./helpers { choose_scene, open_file, open_studio, paint, strengths }
+import ./helpers { choose_scene, kept_painting, open_file, open_studio, paint, strengths }
 
 with test_tabs
 
@@ -56,4 +56,17 @@ test "a frame is saved as a picture of the size that the menu says" {
   expect becomes_true(30s, () => tab.downloads().size == 1)
   png = tab.downloads()[0].body
   expect png[1..4] == "PNG".bytes and png.be32(16) == 2560 and png.be32(20) == 1440
+}
+
+const unreadable = "This page couldn't read the kept painting, so it's showing the first scene."
+
+test "a kept painting that's cut short is reported, and a first visit isn't" {
+  set_time_limit(120s)
+  tab = open_studio()
+  expect not tab.is_visible(unreadable)
+  choose_scene(tab, "Whirlwind")
+  text = json.encode(kept_painting(tab))
+  tab.store(:local, "painting", text.first_bytes(text.size / 2), is_heard: false)
+  tab.reload()
+  expect strengths(tab) == ["2", "3", "1"] and tab.is_visible(unreadable)
 }
