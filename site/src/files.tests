@@ -1,4 +1,4 @@
-import test_tabs { becomes_true }
+import test_tabs { becomes_true, wait }
 import ./helpers { choose_scene, kept_painting, open_file, open_studio, paint, strengths }
 
 with test_tabs
@@ -69,4 +69,26 @@ test "a kept painting that's cut short is reported, and a first visit isn't" {
   tab.store(:local, "painting", text.first_bytes(text.size / 2), is_heard: false)
   tab.reload()
   expect strengths(tab) == ["2", "3", "1"] and tab.is_visible(unreadable)
+}
+
+test "any kept text that can't be read is reported and set aside, whenever it's found" {
+  set_time_limit(120s)
+  good = json.encode(Painting.blank(:ink))
+  text = each("", "null", good.replace("ink", "sepia"), good.replace("[0,", "[101,"))
+  is_found_on_load = each(true, false)
+  tab = open_studio()
+  for button in ["Pause", "Dusk"] { tab.click(button) }
+  tab.store(:local, "painting", text, is_heard: not is_found_on_load)
+  if is_found_on_load {
+    tab.reload()
+    tab.click("Pause")
+  }
+
+  wait(1m)
+  expect tab.is_visible(unreadable) and tab.attribute("Dawn", "aria-pressed") == "true"
+  expect tab.stored(:local, "painting") == text
+  tab.click("Noon")
+  expect tab.stored(:local, "painting.unread") == text
+  tab.reload()
+  expect not tab.is_visible(unreadable) and tab.attribute("Noon", "aria-pressed") == "true"
 }
