@@ -12,11 +12,6 @@ Chromium.
     stet prove            # proves the claims
     stet release          # writes the site to site/dist
 
-## Questions for the owner
-
-- **Should the page say when it can't read the kept painting?** It shows the first scene without a
-  word. Only another version of the page, or an edit by hand, can leave such a painting.
-
 ## Using it
 
 Pick a tool and drag on the picture. **New** has an empty sky and four scenes to start from, and
@@ -31,7 +26,9 @@ Pick a tool and drag on the picture. **New** has an empty sky and four scenes to
 | Wind, Erase wind | Draws an arrow of strength 1 to 10, or removes those that it touches |
 
 The painting is kept in the browser. **Save** gives one lap as a WebM video, one frame as a PNG, or
-the painting as a file for **Open**.
+the painting as a file for **Open**. If the kept painting can't be read, the page says so, and shows the
+first scene unless it already has a painting. At the next change, the unread text is set aside in the
+browser's storage, under `painting.unread`.
 
 ## The rules that it keeps
 

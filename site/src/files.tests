@@ -58,7 +58,7 @@ test "a frame is saved as a picture of the size that the menu says" {
   expect png[1..4] == "PNG".bytes and png.be32(16) == 2560 and png.be32(20) == 1440
 }
 
-const unreadable = "This page couldn't read the kept painting, so it's showing the first scene."
+const unreadable = "This page couldn't read the kept painting."
 
 test "a kept painting that's cut short is reported, and a first visit isn't" {
   set_time_limit(120s)
@@ -85,7 +85,8 @@ test "any kept text that can't be read is reported and set aside, whenever it's 
   }
 
   wait(1m)
-  expect tab.is_visible(unreadable) and tab.attribute("Dawn", "aria-pressed") == "true"
+  expect tab.is_visible(unreadable)
+  expect tab.attribute(if is_found_on_load { "Dawn" } else { "Dusk" }, "aria-pressed") == "true"
   expect tab.stored(:local, "painting") == text
   tab.click("Noon")
   expect tab.stored(:local, "painting.unread") == text

@@ -97,6 +97,13 @@ fn adopt_saved() {
   @history.clear()
 }
 
+// The notice stays until it's dismissed, since the page may have loaded with nobody looking.
+task report_unreadable {
+  run while @saved.is_unreadable
+
+  toasts.show("This page couldn't read the kept painting.", kind: :error, duration: 0s)
+}
+
 // In the middle of a stroke, this takes back just that stroke.
 pub fn step_back() {
   if @gesture.take() is none and @history.undo(edit @painting) { @saved.set(@painting) }
