@@ -8,7 +8,7 @@ Chromium.
 
     stet run --watch      # serves it at http://127.0.0.1:8080, and needs Node 22.15 or later
     stet test             # runs the tests, many of them in Chromium
-    stet test --scripts   # also runs test/, which reads whole frames and a video from the built page
+    stet test --scripts   # also runs test/, which reads whole frames, screens and videos from the built page
     stet prove            # proves the claims
     stet release          # writes the site to site/dist
 
@@ -85,7 +85,8 @@ for an eddy, so all of it goes the stronger arrow's way. A narrow dead end stays
   frames of a lap are the same, and that the step from the last to the first is as large as the others.
 - Only tested: that few marks are renewed in any one frame; and that the saved video plays 240 frames
   in eight seconds, each nearer to the page's own than to the one before or after, across the join
-  too. That test saves the 640 by 360 video, and none saves the larger one.
+  too. That's the 640 by 360 video. The larger one is tested for its size of 1920 by 1080, its 240
+  frames in eight seconds, and the picture in its last frame.
 
 **The wind follows the arrows, and the painting keeps its composition.**
 - Proved: each stretch of air gets exactly the wind that the fit gives for the arrows that start in
@@ -163,7 +164,7 @@ canvas, the arrows and the frame counter.
 - site/src/ has the page's state (studio, weather, playback) and its views. New and Open go through
   replacing, which has the claim about asking first.
 - test/ has the scripts, which drive Chromium from Node, since a Stet page test reads one pixel at a
-  time and can't play a video. They look for `chromium` on the PATH, or at CHROME_PATH.
+  time, and can't play a video or stall its encoder. They look for `chromium` on the PATH, or at CHROME_PATH.
 
 It uses Stet's look, icons, menus, dialog, toasts, tooltips, shortcuts, extra/undo, and the file button
 from uploads. It leaves out extra/zoomable, since a drag has to paint and the picture is painted
