@@ -8,7 +8,7 @@ Chromium.
 
     stet run --watch      # serves it at http://127.0.0.1:8080, and needs Node 22.15 or later
     stet test             # runs the tests, many of them in Chromium
-    stet test --scripts   # also runs test/, which reads whole frames, screens and videos from the built page
+    stet test --scripts   # also runs test/, which reads whole frames and videos from the built page
     stet prove            # proves the claims
     stet release          # writes the site to site/dist
 
@@ -100,15 +100,15 @@ for an eddy, so all of it goes the stronger arrow's way. A narrow dead end stays
   speeds up in a gap, and that a cloud stays centered where it was painted.
 
 **New and Open never replace work that you have no copy of, unless you say so.** They ask first. *Save
-it first* downloads the painting's file and then replaces it, *Replace* can be undone until the page is
-left, and *Cancel* or Escape changes nothing. They don't ask if the painting is one of New's five as it
-came, in any light, or is just what this tab last opened or saved as a painting file, whichever it did
-later, since the page was loaded. A video or a still isn't a copy, and a file that isn't a painting is
-refused with no question.
-- Proved: a painting is replaced only if the page has found that there's a copy, or the answer was
-  Replace, or it was Save it first and the download has been asked for.
-- Only tested: finding whether there's a copy, which button gives which answer, and what the file
-  holds. The page can't tell if the browser then cancels the download.
+it first* downloads the painting's file and then replaces it, *Replace* is one step of Undo, and
+*Cancel* or Escape changes nothing. They don't ask if the painting is one of New's five as it came, in
+any light, or is just what this tab last opened or saved as a painting file, whichever it did later,
+since the page was loaded. A video or a still isn't a copy, and a file that isn't a painting is refused
+with no question.
+- Proved: New and Open replace a painting only if the page has found that there's a copy, or the answer
+  was Replace, or it was Save it first and the step that saves the file has been run.
+- Only tested: finding whether there's a copy, which button gives which answer, and that the file is
+  downloaded and holds the painting. The page can't tell if the browser then cancels the download.
 
 **A stroke does all that you drew, or the page says that it stopped.** Cloud, Erase cloud and Erase wind
 go on for as long as you drag. Such a stroke is one coat, even where it crosses itself, and one step of
@@ -116,8 +116,8 @@ Undo. A stroke of rock, a cut or an arrow stops at 2,500 points, which is about 
 picture. The page says so once, as it gets there, and keeps what was drawn. Escape or Undo takes back a
 stroke that's under way. If anything else interrupts one, it paints nothing, and the page says so.
 - Proved: rock or an arrow that a stroke adds has every point of that stroke, or its first 2,500.
-- Only tested: that the stroke follows the pointer, what it does to cloud and which arrows it erases,
-  and the notices.
+- Only tested: that the stroke follows the pointer and is added, what it does to cloud, which arrows it
+  erases, and the notices.
 
 **The full screen keeps the composition.** The picture fills the screen where that shows at least two
 thirds of it. Otherwise it's shown whole, centered and as large as fits, on black. Either way it's drawn
@@ -130,8 +130,8 @@ The 20 seconds start afresh when a hidden page is shown.
 - Only tested, with an encoder that's made to stop answering.
 
 The proofs end at the outlines, spots and lines that are handed to the drawing code, and say nothing
-of a call that panics. Nothing else about the drawing or the controls is proved. Page tests read back the
-canvas, the arrows and the frame counter.
+of a call that panics. Nothing else about the drawing or the controls is proved. Page tests read back
+the canvas, the arrows and the frame counter.
 
 ## Where the brief was silent
 
@@ -144,8 +144,8 @@ canvas, the arrows and the frame counter.
 - The far hills, and the haze below a mountain's foot, are scenery and stop nothing.
 - A gap narrower than about two cells may count as closed, though cloud may still show in its mouth.
 - A puff that passes a thin wall is drawn small enough not to show behind it, so cloud is thinner there.
-- An arrow that a weaker one would overrun gets a firmer fit, which can make a fast jet among many arrows.
-- The keyboard paints in level or upright steps of 24 pixels, so a slanted arrow or skyline is a staircase.
+- An arrow that a weaker one would overrun gets a firmer fit, which can make a jet among many arrows.
+- The keyboard paints in level or upright steps of 24 pixels, so a slanted line is a staircase.
 - A painting holds 300 strokes of rock, counting cuts, and 40 arrows. Undo goes back 100 steps, and
   is cleared if another tab paints.
 - If the graphics card is reset, the picture is drawn afresh. A video that's under way isn't saved.
@@ -154,7 +154,8 @@ canvas, the arrows and the frame counter.
 
 ## The code
 
-- site/src/rules/ has no vars or views, and holds the claims about the picture. Strokes become outlines (terrain)
+- site/src/rules/ has no vars or views, and holds the claims about the picture. Cloud and the erasers go
+  by where a stroke touched down (footprint). Strokes of rock become outlines (terrain)
   and then pixels and solid cells (rock). Each arrow is traced to the air that it starts in (arrow,
   bare). The solver finds each stretch of air (air), fits a stream function to its arrows by least
   squares, and again to hold up those that are opposed or overrun (contours, fit). It puts that in a
@@ -164,7 +165,8 @@ canvas, the arrows and the frame counter.
 - site/src/ has the page's state (studio, weather, playback) and its views. New and Open go through
   replacing, which has the claim about asking first.
 - test/ has the scripts, which drive Chromium from Node, since a Stet page test reads one pixel at a
-  time, and can't play a video or stall its encoder. They look for `chromium` on the PATH, or at CHROME_PATH.
+  time, and can't play a video or stall its encoder. They look for `chromium` on the PATH, or at
+  CHROME_PATH.
 
 It uses Stet's look, icons, menus, dialog, toasts, tooltips, shortcuts, extra/undo, and the file button
 from uploads. It leaves out extra/zoomable, since a drag has to paint and the picture is painted
