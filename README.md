@@ -24,11 +24,40 @@ Pick a tool and drag on the picture. **New** has an empty sky and four scenes to
 | Carve | Cuts rock away |
 | Cloud, Erase cloud | Brushes cloud in or wipes it out. A second coat thickens it |
 | Wind, Erase wind | Draws an arrow of strength 1 to 10, or removes those that it touches |
+| Arrange | Chooses an arrow or a piece of rock, to move, change or remove |
 
 The painting is kept in the browser. **Save** gives one lap as a WebM video, one frame as a PNG, or
 the painting as a file for **Open**. If the kept painting can't be read, the page says so, and shows the
 first scene unless it already has a painting. At the next change, the unread text is set aside in the
 browser's storage, under `painting.unread`.
+
+## Arranging
+
+Arrange works on one *piece* at a time: an arrow, or the rock of one stroke of Mountain or Crags.
+Arrows always show while it's in hand.
+
+- **Choosing.** A press chooses the nearest arrow within 12 pixels, and the latest on a tie. Failing
+  that, it chooses the frontmost piece that has rock at that pixel, so a press goes through a hole.
+  Haze, far hills, cloud and cuts aren't pieces. The chosen piece is marked, but never in a still, a
+  video or the full screen. Escape, another tool, Undo, Redo or another painting lets go of it.
+- **Moving.** Once the pointer has gone 4 pixels, the piece follows it by whole pixels. Enter and the
+  arrow keys do the same. Rock keeps its exact outline, and a mountain takes its haze along. Rock may
+  hang over the picture's edge and loses nothing there, but the spot that's held stays in the picture.
+  An arrow stays wholly in the picture, and slides along an edge. Cloud stays where it was painted.
+  Escape, Undo or an interruption puts the piece back, with the same notices as for a stroke.
+- **Holes** belong to the rock that they were carved in. Carve cuts every piece where it stands, and
+  from then on each carries its own holes. A moved hole cuts nothing else, and rock that's moved across
+  an old cut stays whole.
+- **Changing.** *Remove*, or Delete or Backspace, frees the piece's place under the limits. *Bring to
+  front* and *Send to back* change which rock is seen, and never where there's rock or how the wind
+  blows. New rock is still painted in front. An arrow has *Strength* and *Reverse*, and the Wind tool
+  keeps its own strength.
+- **Undo.** Each drag of a piece or of the slider, and each other change, is one step. One that changes
+  nothing is no step. Arranging takes no place under the limits, and a piece that's moved back to where
+  it was leaves the painting as it was.
+
+After each change the wind is solved again, and the clouds wait for moved rock as they do for new rock.
+The kept painting and the painting's file hold all of it, and older paintings can be arranged too.
 
 ## The rules that it keeps
 
