@@ -2,11 +2,11 @@ import test_tabs { BrowserTab, TestColor }
 import ./helpers { choose_scene, color, kept_painting, open_studio, paint, settle }
 import ./rules/point { Point }
 import ./rules/rock { Pixels }
-import ./rules/terrain { shapes_of }
+import ./rules/piece { pixels_of }
 
 with test_tabs
 
-fn rock_in(tab: BrowserTab) -> Pixels { Pixels(shapes_of(kept_painting(tab).rock)) }
+fn rock_in(tab: BrowserTab) -> Pixels { pixels_of(kept_painting(tab).rock) }
 
 // How many of the pixels within `distance` of this one are rock.
 fn rock_near(rock: Pixels, x: Int, y: Int, distance: Int) -> Int {

@@ -1,7 +1,8 @@
 import ./air { air_around }
 import ./helpers { arrow, cells_where, gusts_over, is_box_wall }
 import ./stroke { stroke_through }
-import ./terrain { RockStroke, shapes_of }
+import ./piece { pixels_of }
+import ./terrain { RockStroke }
 
 fn wish(arrows: [Arrow], x: F64, y: F64) -> Vector {
   sky = cells_where((_, _) => true)
@@ -38,7 +39,7 @@ test "an arrow that begins on rock belongs to the first air that it reaches" {
 test "an arrow that starts beside a wall blows on that side, however near it starts" {
   set_time_limit(120s)
   ring = stroke_through([(300, 150), (900, 150), (900, 620), (300, 620), (300, 150)])
-  rock = Pixels(shapes_of([RockStroke { kind: :crag, size: each(15, 40), points: ring }]))
+  rock = pixels_of([RockStroke { kind: :crag, size: each(15, 40), points: ring }])
   solid = rock.cells()
   (from, to) = each((200, 600), (600, 200), (600, 1100), (1100, 600))
   air = air_around(Point(from, 400).cell(), solid)

@@ -4,6 +4,7 @@ import ./flow { Flow }
 import ./grid { Cell, Cells, cell_size, columns, rows }
 import ./point { Point }
 import ./rock { Pixels, Shape }
+import ./shift { Shift }
 import ./solver { solve }
 
 pub fn cells_where(is_in: fn(Int, Int) -> Bool) -> Cells {
@@ -30,11 +31,18 @@ pub fn arrow(from: (Int, Int), to: (Int, Int), strength: Strength = 3) -> Arrow 
   Arrow { strength, points }
 }
 
-pub fn solid_cells(shapes: [Shape]) -> Cells { Pixels(shapes).cells() }
+// Paints the shapes in order on one layer, as all rock was before it could be arranged.
+pub fn painted_in_order(shapes: [Shape]) -> Pixels {
+  var rock = Pixels()
+  for shape in shapes { rock.paint(shape, Shift {}, shape.kind != :cut) }
+  rock
+}
+
+pub fn solid_cells(shapes: [Shape]) -> Cells { painted_in_order(shapes).cells() }
 
 // The arrows' gusts, where rock fills the whole of every solid cell.
 pub fn gusts_over(solid: Cells, arrows: [Arrow]) -> List<Gust> {
-  var rock = Pixels([])
+  var rock = Pixels()
   for column in 0..columns {
     for row in 0..rows {
       if not solid.has(Cell(column, row)) { continue }

@@ -1,3 +1,4 @@
+import ./helpers { painted_in_order }
 import ./rock { Rib, RockKind, Shape }
 
 fn slab(left: Int, right: Int, top: F64, bottom: F64, kind: RockKind = :crag) -> Shape {
@@ -5,7 +6,7 @@ fn slab(left: Int, right: Int, top: F64, bottom: F64, kind: RockKind = :crag) ->
 }
 
 fn nooks_at(cell: Cell, shapes: [Shape]) -> List<Nook> {
-  rock = Pixels(shapes)
+  rock = painted_in_order(shapes)
   Nooks(rock, rock.cells()).at(cell)
 }
 

@@ -2,10 +2,14 @@
 import json { Json }
 import ./grid { Cell, Cells, height, width }
 import ./point { Point }
+import ./shift { Shift }
 import ./vector { Vector }
 
 // The distance between two ribs of a shape.
 pub const rib_spacing = 4
+
+// No outline comes anywhere near this many rows from the top of the picture.
+const far = 10_000
 
 pub data Rib { top: F64, bottom: F64 }
 
@@ -70,56 +74,58 @@ spec fn is_on_edge(level: F64, from: F64, to: F64, step: Int) -> Bool {
 }
 
 // Whether the middle of a pixel is inside the outline, to within a hundredth of a pixel.
-pub spec fn Shape.covers(self, pixel: Point) -> Bool {
-  claim if @rib_at(pixel.x) is some(rib) {
-    (if rib.top <= F64(pixel.y) + 0.49 and rib.bottom >= F64(pixel.y) + 0.51 { result })
-      and (if rib.top >= F64(pixel.y) + 0.51 or rib.bottom <= F64(pixel.y) + 0.49 { not result })
+pub fn Shape.covers(self, x: Int, y: Int) -> Bool {
+  claim if @rib_at(x) is some(rib) and -far <= y < far {
+    (if rib.top <= F64(y) + 0.49 and rib.bottom >= F64(y) + 0.51 { result })
+      and (if rib.top >= F64(y) + 0.51 or rib.bottom <= F64(y) + 0.49 { not result })
   }
 
-  @rib_at(pixel.x) is some(rib) and pixel_row(rib.top) <= pixel.y < pixel_row(rib.bottom)
-}
-
-// A pixel is rock if the last shape to cover it isn't a cut.
-pub spec fn is_rock(shapes: [Shape], pixel: Point) -> Bool {
-  last = shapes.last() else return false
-  if last.covers(pixel) { last.kind != :cut } else { is_rock(shapes[..shapes.size - 1], pixel) }
+  @rib_at(x) is some(rib) and pixel_row(rib.top) <= y < pixel_row(rib.bottom)
 }
 
 // The pixels that are rock.
 pub type Pixels { flags: List<Bool> }
   claim @flags.size == width * height
 
-// Paints the shapes in order.
-pub fn Pixels.new(shapes: [Shape]) -> Pixels {
-  claim every pixel: Point { result.has(pixel) == is_rock(shapes, pixel) }
-
-  var pixels = Pixels { flags: List.filled(width * height, false) }
-  for shape in shapes { pixels.paint(shape) }
-  pixels
-}
+pub fn Pixels.new() -> Pixels { Pixels { flags: List.filled(width * height, false) } }
 
 pub fn Pixels.has(self, pixel: Point) -> Bool { @flags[pixel.x * height + pixel.y] }
 
 pub fn Pixels.add(edit self, pixel: Point) { @flags[pixel.x * height + pixel.y] = true }
 
-fn Pixels.paint(edit self, shape: Shape) {
+pub fn Pixels.add_all(edit self, other: Pixels) {
+  claim every pixel: Point { @has(pixel) == ((old self).has(pixel) or other.has(pixel)) }
+
+  for at in 0..width * height {
+    if other.flags[at] { @flags[at] = true }
+  }
+}
+
+// The shape is rounded to pixels before it's shifted, so it has the same ones wherever it's put.
+pub fn Pixels.paint(edit self, shape: Shape, shift: Shift, is_filled: Bool) {
   claim every pixel: Point {
-    @has(pixel) == if shape.covers(pixel) { shape.kind != :cut } else { (old self).has(pixel) }
+    @has(pixel)
+      == if shape.covers(pixel.x - shift.x, pixel.y - shift.y) {
+        is_filled
+      } else {
+        (old self).has(pixel)
+      }
   }
 
-  for x in max(shape.left, 0)..min(shape.right(), width) {
+  for x in max(shape.left + shift.x, 0)..min(shape.right() + shift.x, width) {
     invariant @flags.size == width * height
     invariant every pixel: Point {
       @flags[pixel.x * height + pixel.y]
-        == if pixel.x < x and shape.covers(pixel) {
-          shape.kind != :cut
+        == if pixel.x < x and shape.covers(pixel.x - shift.x, pixel.y - shift.y) {
+          is_filled
         } else {
           (old self).has(pixel)
         }
     }
 
-    rib = shape.rib_at(x) else continue
-    @paint_column(x, pixel_row(rib.top), pixel_row(rib.bottom), shape.kind != :cut)
+    rib = shape.rib_at(x - shift.x) else continue
+    (top, bottom) = (pixel_row(rib.top) + shift.y, pixel_row(rib.bottom) + shift.y)
+    @paint_column(x, max(top, 0), min(bottom, height), is_filled)
   }
 }
 
@@ -135,15 +141,15 @@ fn Pixels.paint_column(edit self, x: Int, top: Int, bottom: Int, is_filled: Bool
 }
 
 fn pixel_row(level: F64) -> Int {
-  claim every y in 0..height {
+  claim every y in -far..far {
     if level >= F64(y) + 0.51 { y < result }
   }
 
-  claim every y in 0..height {
+  claim every y in -far..far {
     if level <= F64(y) + 0.49 { y >= result }
   }
 
-  level.round().to_int_clamped(0, height)
+  level.round().to_int_clamped(-far, far)
 }
 
 // One pixel of rock makes its whole cell solid, so that even the sliver left between two cuts stops

@@ -2,7 +2,8 @@ import ./helpers { cells_where }
 import ./point { Point }
 import ./rock { Pixels }
 import ./stroke { stroke_through }
-import ./terrain { RockStroke, shapes_of }
+import ./piece { pixels_of }
+import ./terrain { RockStroke }
 
 fn room(column: Int, row: Int, solid: Cells) -> Int {
   room_at(Cell(column, row), solid, Nooks.empty())
@@ -20,7 +21,7 @@ test "a thick wall or a small stone takes no room" {
 }
 
 test "a ragged slope takes hardly any room" {
-  rock = Pixels(shapes_of([RockStroke { kind: :mountain, size: 90, points: [Point(640, 100)] }]))
+  rock = pixels_of([RockStroke { kind: :mountain, size: 90, points: [Point(640, 100)] }])
   solid = rock.cells()
   expect 45 <= room_at(Point(510, 220).cell(), solid, Nooks(rock, solid))
 }
@@ -43,7 +44,7 @@ test "no puff outside a ring of crags has room to reach a pixel inside it" {
   (side, shift) = (each(46, 56, 90), each(0, 3, 6))
   (near, far) = (200 + shift, 200 + shift + side)
   points = stroke_through([(near, near), (far, near), (far, far), (near, far), (near, near)])
-  rock = Pixels(shapes_of([RockStroke { kind: :crag, size: 15, points }]))
+  rock = pixels_of([RockStroke { kind: :crag, size: 15, points }])
   solid = rock.cells()
   nooks = Nooks(rock, solid)
   inside = flood(List.filled_by(side - 16, down => Point(near + side / 2, near + 8 + down)), rock)

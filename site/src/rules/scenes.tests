@@ -1,12 +1,12 @@
 import ./grid { Cell, cell_count, columns }
-import ./helpers { flow_over, solid_cells }
+import ./helpers { flow_over }
+import ./piece { pixels_of }
 import ./spot { parts_per_pixel }
-import ./terrain { shapes_of }
 import ./vector { Vector }
 
 test "the scene that's called a sealed hollow is one" {
   painting = Scene.hollow.painting()
-  flow = flow_over(solid_cells(shapes_of(painting.rock)), painting.arrows)
+  flow = flow_over(pixels_of(painting.rock).cells(), painting.arrows)
   middle = Point(640, 440).cell()
   expect flow.is_still(middle) and not flow.solid.has(middle)
   expect not flow.is_still(Point(1100, 440).cell())
@@ -14,7 +14,7 @@ test "the scene that's called a sealed hollow is one" {
 
 test "the wind in the pass is at least twice as fast as it is before it" {
   painting = Scene.pass.painting()
-  flow = flow_over(solid_cells(shapes_of(painting.rock)), painting.arrows)
+  flow = flow_over(pixels_of(painting.rock).cells(), painting.arrows)
   expect flow.crossings(Point(560, 420).cell()).left
     > 2 * flow.crossings(Point(200, 440).cell()).left
     > 0
@@ -28,7 +28,7 @@ test "each scene keeps its calm pace, in pixels a frame" {
     (Scene.gorge, 0.58, 4.5),
   )
   painting = scene.painting()
-  flow = flow_over(solid_cells(shapes_of(painting.rock)), painting.arrows)
+  flow = flow_over(pixels_of(painting.rock).cells(), painting.arrows)
   speeds = List.filled_by(cell_count, at => {
     sides = flow.crossings(Cell(at % columns, at / columns))
     Vector(F64(sides.left + sides.right), F64(sides.top + sides.bottom)).length()

@@ -9,12 +9,12 @@ import ./flow { Flow }
 import ./grain { scatter }
 import ./grid { Cell, Cells, cell_count, columns }
 import ./nook { Nooks }
+import ./piece { is_rock, pixels_of }
 import ./point { Point }
-import ./rock { Pixels, is_rock }
 import ./room { most_room, room_at }
 import ./solver { a_hollow_feels_only_its_own_arrows, gusts_in, is_solution, solve, starts_in }
 import ./spot { Spot, agree_in, is_between, is_clear_between }
-import ./terrain { RockStroke, shapes_of }
+import ./terrain { RockStroke }
 import ./track { Track, a_track_feels_only_its_hollow, avoids_rock }
 
 // Marks are also kept this many patches beyond each edge, so that cloud blows in from outside.
@@ -63,20 +63,20 @@ pub fn Sky.empty() -> Sky { Sky { solid: Cells(), gusts: [], marks: [] } }
 pub fn Sky.over(rock: [RockStroke], arrows: [Arrow]) -> Sky {
   // A cell is solid just if the strokes leave some rock in it.
   claim every pixel: Point {
-    if is_rock(shapes_of(rock), pixel) { result.solid.has(pixel.cell()) }
+    if is_rock(rock, pixel) { result.solid.has(pixel.cell()) }
   }
 
   claim every cell: Cell {
     if result.solid.has(cell) {
-      any pixel: Point { is_rock(shapes_of(rock), pixel) and pixel.cell() == cell }
+      any pixel: Point { is_rock(rock, pixel) and pixel.cell() == cell }
     }
   }
 
-  claim result.gusts == gusts_of(arrows, Pixels(shapes_of(rock)), result.solid)
+  claim result.gusts == gusts_of(arrows, pixels_of(rock), result.solid)
   claim every mark in result.marks { rests_if_sheltered(mark, result.solid, result.gusts) }
   claim result.is_blown_by(result.gusts) and result.has_every_mark()
 
-  pixels = Pixels(shapes_of(rock))
+  pixels = pixels_of(rock)
   solid = pixels.cells()
   Sky(solid, Nooks(pixels, solid), gusts_of(arrows, pixels, solid))
 }
@@ -181,9 +181,7 @@ pub proof fn no_mark_touches_painted_rock(
   pixel: Point,
   spot: Spot,
 ) {
-  require index < Sky.over(rock, arrows).marks.size,
-    is_rock(shapes_of(rock), pixel),
-    spot.is_in(pixel)
+  require index < Sky.over(rock, arrows).marks.size, is_rock(rock, pixel), spot.is_in(pixel)
 
   spec mark = Sky.over(rock, arrows).marks[index]
   spec next = advance(frame, 1)
@@ -201,7 +199,7 @@ pub proof fn no_wind_crosses_painted_rock(
   pixel: Point,
   index: Size,
 ) {
-  spec (sky, pixels) = (Sky.over(rock, arrows), Pixels(shapes_of(rock)))
+  spec (sky, pixels) = (Sky.over(rock, arrows), pixels_of(rock))
 
   require is_walled(hollow, pixels), hollow.has(pixel)
   require index < sky.marks.size, sky.marks[index].home().cell() == pixel.cell()

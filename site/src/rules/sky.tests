@@ -1,8 +1,10 @@
+import json
 import ./blend { Strength }
 import ./cycle { frame_count }
 import ./helpers { arrow, cells_where, gusts_over, is_box_wall }
 import ./painting { Brush, Painting }
 import ./rock { Shape }
+import ./terrain { shapes_of }
 import ./scenes { Scene }
 import ./stroke { stroke_through }
 import ./vector { Vector }
@@ -100,7 +102,7 @@ fn sky_after(drags: [Drag], scene: Scene = :blank) -> Sky {
 test "an arrow that starts in the sky just outside a hollow blows there, and not inside" {
   var painting = Painting { ..Scene.hollow.painting(), arrows: [] }
   painting.apply(Brush { tool: :wind }, stroke_through([(337, 442), (1200, 442)]))
-  expect not Pixels(shapes_of(painting.rock)).has(Point(337, 442))
+  expect not pixels_of(painting.rock).has(Point(337, 442))
   sky = Sky.over(painting.rock, painting.arrows)
   expect speeds_at(sky, 640.0, 442.0) == Speeds { least: 0.0, most: 0.0 }
   expect speeds_at(sky, 1100.0, 442.0).least > 0.0
@@ -172,4 +174,33 @@ test "the cloud goes three times as fast between two crags as it does before the
     crag((640, 0), (640, 290)), crag((640, 430), (640, 719)), wind(3, (100, 360), (400, 360)),
   ])
   expect speeds_at(sky, 640.0, 355.0).least >= 3.0 * speeds_at(sky, 250.0, 360.0).most > 0.0
+}
+
+// Strokes as an earlier version saved them. The cuts come before, between and after the rock.
+const older_rock = """
+  [\{"kind":"mountain","size":60,"points":[\{"x":450,"y":200}]},
+  \{"kind":"cut","size":50,"points":[\{"x":470,"y":280}]},
+  \{"kind":"crag","size":40,"points":[\{"x":500,"y":290}]},
+  \{"kind":"mountain","size":90,"points":[\{"x":1270,"y":600}]},
+  \{"kind":"crag","size":90,"points":[\{"x":3,"y":2}]},
+  \{"kind":"cut","size":15,"points":[\{"x":510,"y":285}]},
+  \{"kind":"cut","size":30,"points":[\{"x":1279,"y":719}]}]
+  """
+
+// The numbers were taken from that version.
+test "an older painting has the same rock and the same wind as it had" {
+  rock = json.decode<List<RockStroke>>(older_rock)
+  pixels = pixels_of(rock)
+  var rock_print = 0, wind_print = 0
+  for at in 0..1280 * 720 {
+    if pixels.has(Point(at % 1280, at / 1280)) { rock_print = (rock_print * 31 + at) % 999_999_937 }
+  }
+
+  for mark in Sky.over(rock, [arrow((100, 250), (900, 330))]).marks {
+    for spot in mark.track.spots {
+      wind_print = (wind_print * 31 + spot.x * 7 + spot.y).floor_mod(999_999_937)
+    }
+  }
+
+  expect (rock_print, wind_print) == (805647272, 589262821)
 }

@@ -1,22 +1,38 @@
 // Grows the outlines of mountains, crags and cuts from the strokes that paint them.
 import json { Json }
 import ./grain { roughness, scatter }
+import ./grid { width }
 import ./point { Point }
 import ./rock { Rib, RockKind, Shape, rib_spacing }
+import ./shift { Shift }
 import ./stroke { BrushSize, KeptStroke, dabs }
 
 // How far a mountain's flank falls for each pixel that it goes sideways.
 const flank_slope = 1.15
 
-pub data RockStroke { kind: RockKind, size: BrushSize, points: KeptStroke }
+// How far rock is from where it was painted. The spot that it's held by stays in the picture, and
+// no rock is painted as much as a picture's width outside, so no drag can take it this far.
+pub type Place = Shift where -2 * width <= it.x <= 2 * width and -2 * width <= it.y <= 2 * width
+
+// A stroke keeps the points that it was painted with, since they seed its outline.
+pub data RockStroke {
+  kind: RockKind,
+  size: BrushSize,
+  points: KeptStroke,
+  shift: Place = Shift {},
+  // Where it stood for each later cut, in order. It has stood at `shift` for any beyond these.
+  stood: List<Place> = [],
+}
+
 pub RockStroke is Json
 
-// Both the picture and the wind get their rock from here.
+pub fn RockStroke.stood_at(self, cut_number: Size) -> Place { @stood.get(cut_number) else @shift }
+
 pub fn shapes_of(strokes: [RockStroke]) -> List<Shape> {
   strokes.flat_map(stroke => stroke.shapes())
 }
 
-fn RockStroke.shapes(self) -> List<Shape> {
+pub fn RockStroke.shapes(self) -> List<Shape> {
   match @kind {
     :mountain => [mountain(@points, @size * 2)]
     // Lower crags are nearer, so they're painted last.
