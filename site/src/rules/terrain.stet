@@ -22,6 +22,8 @@ pub data RockStroke {
   shift: Place = Shift {},
   // Where it stood for each later cut, in order. It has stood at `shift` for any beyond these.
   stood: List<Place> = [],
+  // Deeper rock is farther back. At the same depth, the later is in front.
+  depth: Size = 0,
 }
 
 pub RockStroke is Json
