@@ -1,8 +1,13 @@
+import json
 import test_tabs { BrowserTab, TestColor }
-import ./helpers { choose_scene, color, kept_painting, open_studio, paint, settle }
+import ./helpers { choose_scene, color, kept_painting, open_file, open_studio, paint, settle }
 import ./rules/point { Point }
 import ./rules/rock { Pixels }
-import ./rules/piece { pixels_of }
+import ./rules/painting { Brush, Painting, Tool }
+import ./rules/piece { move_piece, pixels_of }
+import ./rules/shift { Shift }
+import ./rules/stack { send_to }
+import ./rules/stroke { stroke_through }
 
 with test_tabs
 
@@ -51,9 +56,37 @@ test "the rock on the canvas is the rock that stops the clouds, after cuts and a
   undone = along_the_edge(rock_in(tab)).filter(pixel => pixel.x > 900)
   tab.click("Undo")
   paint(tab, "Crags", [(400, 640)])
+  expect_rock_as_kept(tab, undone)
+}
 
+test "the canvas shows arranged rock where it stops the clouds, with its own holes" {
+  set_time_limit(5m)
+  var painting = Painting.blank(:noon)
+  for (tool, corners) in [
+    (Tool.crags, [(500, 200), (700, 200)]),
+    (Tool.crags, [(0, 400), (200, 400)]),
+    (Tool.carve, [(600, 200), (60, 400)]),
+    (Tool.crags, [(900, 500), (910, 500)]),
+  ] {
+    painting.apply(
+      Brush { tool, size: if tool == :carve { 20 } else { 40 } },
+      stroke_through(corners),
+    )
+  }
+
+  move_piece(edit painting.rock, 1, Shift(471, -177))
+  move_piece(edit painting.rock, 3, Shift(-601, -187))
+  send_to(edit painting.rock, 3, :back)
+  tab = open_studio()
+  open_file(tab, json.encode(painting))
+  paint(tab, "Carve", [(660, 250)])
+  paint(tab, "Crags", [(700, 290)])
+  expect_rock_as_kept(tab, [])
+}
+
+fn expect_rock_as_kept(tab: BrowserTab, also_at: [Point]) {
   rock = rock_in(tab)
-  pixels = along_the_edge(rock) + undone
+  pixels = along_the_edge(rock) + also_at
   expect pixels.count(pixel => rock.has(pixel)) > 100
   expect pixels.count(pixel => not rock.has(pixel)) > 100
   painted = colors_at(tab, pixels)

@@ -3,11 +3,15 @@ import browser
 import ../rules/cycle { Frame }
 import ../rules/grid { height, width }
 import ../rules/painting { Light, Painting }
+import ../rules/piece { grow }
+import ../rules/shift { Shift }
 import ../rules/sky { Sky }
+import ../rules/stack { arranged_count, stacked_pieces }
 import ../rules/terrain { RockStroke, shapes_of }
 import ./backdrop { draw_backdrop }
 import ./clouds { draw_puffs, draw_streaks }
 import ./colors { colors_of }
+import ./layers { draw_pieces }
 import ./mountains { draw_shape }
 import ./pen { Pen, is_wiped, layer }
 import ./puffs { Puffs }
@@ -21,8 +25,9 @@ pub type Easel {
   backdrop: Pen,
   clouds: Pen,
   rock: Pen,
-  // All of the rock but its last stroke, which may still be growing under the pointer.
+  // The rock of the first strokes. It leaves out one that may still be growing under the pointer.
   older_rock: Pen,
+  older_count: Size = 0,
   puffs: Puffs,
   drawn_rock: List<RockStroke> = [],
 }
@@ -54,23 +59,26 @@ pub fn Easel.is_spoiled(self, pen: Pen) -> Bool {
 // Usually a stroke has only been added or has grown, and then the others aren't drawn again.
 fn Easel.update_rock(edit self, strokes: [RockStroke]) {
   if strokes == @drawn_rock { return }
-  (older, kept) = (all_but_last(strokes), all_but_last(@drawn_rock))
-  if kept.size <= older.size and older[..kept.size] == kept {
-    @draw_rock(@older_rock, older[kept.size..])
-  } else {
+  arranged = arranged_count(strokes)
+  older = strokes[..max(strokes.size - 1, arranged)]
+  if not (arranged <= @older_count <= older.size
+      and older[..@older_count] == @drawn_rock[..@older_count]) {
     @older_rock.clear_rect(0, 0, width, height)
-    @draw_rock(@older_rock, older)
+    pieces = stacked_pieces(older[..arranged])
+    draw_pieces(@older_rock, pieces, grow(older[..arranged]), colors_of(@light))
+    @older_count = arranged
   }
 
+  @draw_rock(@older_rock, older[@older_count..])
   @rock.clear_rect(0, 0, width, height)
   @rock.draw_image(@older_rock.canvas, 0, 0, width, height)
   @draw_rock(@rock, strokes[older.size..])
   @drawn_rock = strokes
+  @older_count = older.size
 }
 
+// These strokes are as they were painted.
 fn Easel.draw_rock(self, pen: Pen, strokes: [RockStroke]) {
   colors = colors_of(@light)
-  for shape in shapes_of(strokes) { draw_shape(pen, shape, colors) }
+  for shape in shapes_of(strokes) { draw_shape(pen, shape, Shift {}, colors) }
 }
-
-fn all_but_last(strokes: [RockStroke]) -> [RockStroke] { strokes[..max(strokes.size - 1, 0)] }

@@ -2,6 +2,7 @@
 import browser
 import ../rules/grain { roughness }
 import ../rules/rock { Shape }
+import ../rules/shift { Shift }
 import ../rules/vector { Vector }
 import ./colors { Color, Colors, Tones, css }
 import ./pen { Pen, fill_outline, follow, wash }
@@ -14,10 +15,14 @@ const haze_depth = 56.0
 const snowy_share = 0.34
 const least_snowy_height = 170.0
 
-pub fn draw_shape(pen: Pen, shape: Shape, colors: Colors) {
+// Nothing of a shape is drawn this far outside its outline.
+pub const farthest_reach = 58
+
+pub fn draw_shape(pen: Pen, shape: Shape, shift: Shift, colors: Colors) {
   pen.save()
+  pen.translate(F64(shift.x), F64(shift.y))
   match shape.kind {
-    :mountain => draw_mountain(pen, shape, colors)
+    :mountain => draw_mountain(pen, shape, shift, colors)
     :crag => draw_crag(pen, shape, colors)
     :cut => draw_cut(pen, shape, colors)
   }
@@ -25,7 +30,7 @@ pub fn draw_shape(pen: Pen, shape: Shape, colors: Colors) {
   pen.restore()
 }
 
-fn draw_mountain(pen: Pen, shape: Shape, colors: Colors) {
+fn draw_mountain(pen: Pen, shape: Shape, shift: Shift, colors: Colors) {
   ridge = skyline(shape)
   (top, foot) = extent(shape)
   relief = faces(ridge, foot)
@@ -36,8 +41,9 @@ fn draw_mountain(pen: Pen, shape: Shape, colors: Colors) {
   }
 
   pen.restore()
-  draw_haze_over(pen, shape, colors.haze_at(foot))
-  draw_haze_below(pen, shape, foot, colors.haze_at(foot))
+  haze = colors.haze_at(foot + F64(shift.y))
+  draw_haze_over(pen, shape, haze)
+  draw_haze_below(pen, shape, foot, haze)
 }
 
 fn draw_haze_over(pen: Pen, shape: Shape, haze: Color) {

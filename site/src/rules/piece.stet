@@ -1,5 +1,6 @@
 // A piece is the rock of one stroke, less its holes. Both the picture and the wind get their rock
 // from here.
+import ./bounds { Bounds, bounds_around }
 import ./point { Point }
 import ./rock { Pixels, RockKind, Shape }
 import ./shift { Shift }
@@ -18,6 +19,10 @@ pub data Piece { body: Laid, holes: List<Laid> }
 
 pub fn Laid.covers(self, grown: Grown, x: Int, y: Int) -> Bool {
   grown[@index].any(shape => shape.covers(x - @shift.x, y - @shift.y))
+}
+
+pub fn Laid.bounds(self, grown: Grown) -> Bounds {
+  bounds_around(grown[@index].map(shape => shape.bounds())).shifted(@shift)
 }
 
 // The pixel may be beyond the picture's edge.

@@ -1,5 +1,6 @@
 // Turns painted outlines into the cells that stop the wind.
 import json { Json }
+import ./bounds { Bounds }
 import ./grid { Cell, Cells, height, width }
 import ./point { Point }
 import ./shift { Shift }
@@ -81,6 +82,16 @@ pub fn Shape.covers(self, x: Int, y: Int) -> Bool {
   }
 
   @rib_at(x) is some(rib) and pixel_row(rib.top) <= y < pixel_row(rib.bottom)
+}
+
+pub fn Shape.bounds(self) -> Bounds {
+  var top = @ribs[0].top, bottom = @ribs[0].bottom
+  for rib in @ribs {
+    top = min(top, rib.top)
+    bottom = max(bottom, rib.bottom)
+  }
+
+  Bounds { left: @left, top: pixel_row(top), right: @right(), bottom: pixel_row(bottom) }
 }
 
 // The pixels that are rock.

@@ -1,6 +1,6 @@
 // Which rock is in front. Strokes stay in the order that they were painted, since that says which
 // cuts they've had, so each has a depth.
-import ./piece { Piece, grow, piece_of }
+import ./piece { Piece, grow, piece_of, pieces_of }
 import ./point { Point }
 import ./terrain { RockStroke }
 
@@ -18,6 +18,23 @@ pub fn stack_of(strokes: [RockStroke]) -> List<Size> {
 
 pub fn stacked_pieces(strokes: [RockStroke]) -> List<Piece> {
   stack_of(strokes).map(index => piece_of(strokes, index))
+}
+
+// How many of the first strokes arranging has touched. Each of the rest is where it was painted, and
+// lies over or cuts all that came before it.
+pub fn arranged_count(strokes: [RockStroke]) -> Size {
+  var count = 0
+  for piece in pieces_of(strokes) {
+    if strokes[piece.body.index].depth > 0 or not piece.body.shift.is_zero() {
+      count = max(count, piece.body.index + 1)
+    }
+
+    if piece.holes.last_where(hole => not hole.shift.is_zero()) is some(hole) {
+      count = max(count, hole.index + 1)
+    }
+  }
+
+  count
 }
 
 // The index of the piece that's seen at a pixel.

@@ -30,6 +30,7 @@ pub RockStroke is Json
 
 pub fn RockStroke.stood_at(self, cut_number: Size) -> Place { @stood.get(cut_number) else @shift }
 
+// These are where they were painted.
 pub fn shapes_of(strokes: [RockStroke]) -> List<Shape> {
   strokes.flat_map(stroke => stroke.shapes())
 }

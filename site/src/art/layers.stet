@@ -1,0 +1,69 @@
+// Draws rock that has been arranged, where a hole may cut only some of what's under it.
+import browser
+import ../rules/bounds { Bounds, bounds_around, whole_picture }
+import ../rules/grid { width }
+import ../rules/piece { Coat, Grown, Piece, layers_of }
+import ../rules/shift { Shift }
+import ./colors { Colors }
+import ./mountains { draw_shape, farthest_reach }
+import ./pen { Pen, sheet }
+
+// The pieces go from back to front, and `pen` has nothing on it yet.
+pub fn draw_pieces(pen: Pen, pieces: [Piece], grown: Grown, colors: Colors) {
+  for number, layer in layers_of(pieces) {
+    seen = reach_of(layer, grown).overlap(whole_picture) else continue
+    if number == 0 or layer.all(coat => not coat.is_cut) {
+      draw_layer(pen, layer, grown, seen, colors)
+    } else {
+      Cutout(layer, grown, seen, pen.canvas.width, colors).draw(pen, Shift {})
+    }
+  }
+}
+
+// All that a layer's rock and haze may color.
+pub fn reach_of(layer: [Coat], grown: Grown) -> Bounds {
+  bodies = layer.filter(coat => not coat.is_cut)
+  bounds_around(bodies.map(coat => coat.laid.bounds(grown))).widened(farthest_reach)
+}
+
+fn draw_layer(pen: Pen, layer: [Coat], grown: Grown, within: Bounds, colors: Colors) {
+  for coat in layer {
+    for shape in grown[coat.laid.index] {
+      if shape.bounds().shifted(coat.laid.shift).widened(farthest_reach).overlap(within) is none {
+        continue
+      }
+
+      draw_shape(pen, shape, coat.laid.shift, colors)
+    }
+  }
+}
+
+// Part of a layer, on a sheet of its own.
+pub type Cutout { pub readonly pen: Pen, bounds: Bounds }
+
+pub fn Cutout.new(
+  layer: [Coat],
+  grown: Grown,
+  within: Bounds,
+  resolution: Int,
+  colors: Colors,
+) -> Cutout {
+  // Even edges fall between the canvas's pixels at every resolution, so nothing is blurred.
+  bounds = Bounds {
+    left: within.left.floor_div(2) * 2,
+    top: within.top.floor_div(2) * 2,
+    right: within.right.ceil_div(2) * 2,
+    bottom: within.bottom.ceil_div(2) * 2,
+  }
+
+  pen = sheet(bounds.across() * resolution / width, bounds.down() * resolution / width)
+  pen.scale(F64(resolution) / F64(width), F64(resolution) / F64(width))
+  pen.translate(F64(-bounds.left), F64(-bounds.top))
+  draw_layer(pen, layer, grown, bounds, colors)
+  Cutout { pen, bounds }
+}
+
+pub fn Cutout.draw(self, pen: Pen, by: Shift) {
+  at = @bounds.shifted(by)
+  pen.draw_image(@pen.canvas, F64(at.left), F64(at.top), F64(at.across()), F64(at.down()))
+}
