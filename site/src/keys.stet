@@ -17,9 +17,10 @@ live commands: List<Command<Order>> = [
   tool_command(:erase_cloud, "5"),
   tool_command(:wind, "6"),
   tool_command(:erase_wind, "7"),
+  tool_command(:arrange, "8"),
   Command { id: :undo, label: "Undo", keys: "mod+z" },
   Command { id: :redo, label: "Redo", keys: "mod+shift+z" },
-  Command { id: :abandon, label: "Give up a stroke", keys: "escape" },
+  Command { id: :abandon, label: "Give up a stroke, or let go", keys: "escape" },
   Command { id: :play, label: "Play or pause", keys: "p" },
   Command { id: :fill_screen, label: "Full screen", keys: "f" },
   Command { id: :help, label: "Help", keys: "?" },
@@ -59,9 +60,12 @@ pub view Help() {
           <p>
             "Where arrows disagree, the stronger and the nearer count for more. An arrow blows only in the air where it starts, so a sealed hollow stays calm."
           </p>
+          <p>
+            "Arrange chooses an arrow or one stroke of rock. Drag it to move it, holes and all, or change it with the controls beside the tools."
+          </p>
           <p>"The loop lasts eight seconds. Watch it on the full screen, or save it as a video."</p>
           <p>
-            "To paint with the keyboard, tab to the picture. The arrow keys move the brush, and Enter puts it down and lifts it."
+            "To paint or arrange with the keyboard, tab to the picture. The arrow keys move the brush, and Enter puts it down and lifts it."
           </p>
         </div>
         <shortcuts.Sheet commands={@commands}/>

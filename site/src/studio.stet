@@ -1,14 +1,19 @@
-// The painting that's being worked on, its history, and the stroke that's under way.
+// The painting that's being worked on, its history, and the stroke or drag that's under way.
 import storage
 import extra/undo
 import widgets/toasts
-import ./rules/painting { Brush, Light, Painting, Refusal, max_arrows, max_rock_strokes }
+import ./rules/arranging { Choice, Grip, arrange, choice_at }
+import ./rules/painting { Brush, Light, Painting, Refusal, Tool, max_arrows, max_rock_strokes }
 import ./rules/point { Point }
 import ./rules/scenes { Scene, is_scene }
 import ./rules/stroke { Stroke, extend }
+import ./rules/vector { Vector }
 
-// A stroke keeps the brush that it began with, and listens only to the pointer that began it.
-data Gesture { pointer: Int, brush: Brush, stroke: Stroke }
+// A stroke keeps the brush that it began with.
+type Work = stroke(Brush, Stroke) | grip(Grip)
+
+// It listens only to the pointer that began it.
+data Gesture { pointer: Int, work: Work }
 
 live saved = storage.slot("painting", Scene.pass.painting(), on.outside_change: adopt_saved())
 
@@ -16,33 +21,57 @@ pub var painting = @saved.value
 pub var history = undo.History<Painting>.new(max_steps: 100)
 var gesture: Gesture? = none
 
+// A choice is an index, so whatever replaces the painting has to let go of it.
+pub var chosen: Choice? = none
+
 // What this tab last opened or saved as a painting file.
 var filed: Painting? = none
 
-// The painting as it would be if the stroke ended now.
+// The painting as it would be if the stroke or the drag ended now.
 pub live shown = preview(@painting, @gesture)
 
 fn preview(take base: Painting, held: Gesture?) -> Painting {
   // A refusal is explained when the stroke ends.
   if held is some(it) {
-    base.apply(it.brush, it.stroke) catch _ {}
+    carry_out(edit base, it.work) catch _ {}
   }
 
   base
+}
+
+fn carry_out(edit base: Painting, work: Work) {
+  match work {
+    :stroke(brush, stroke) => base.apply(brush, stroke)
+    :grip(grip) => if grip.by is some(by) { arrange(edit base, grip.choice, :move(by)) }
+  }
 }
 
 pub fn is_pressing(pointer: Int) -> Bool { @gesture?.pointer == pointer }
 
 pub fn press(pointer: Int, brush: Brush, at: Point) {
   if @gesture is some(other) and other.pointer != pointer { return }
-  @gesture = Gesture { pointer, brush, stroke: [at] }
+  if brush.tool == :arrange {
+    @chosen = choice_at(@painting, at)
+    @gesture = @chosen.map(choice => Gesture { pointer, work: :grip(Grip { choice, from: at }) })
+  } else {
+    @gesture = Gesture { pointer, work: :stroke(brush, [at]) }
+  }
 }
 
-pub fn drag(pointer: Int, to: Point) {
+// The pointer may be beyond the picture's edge.
+pub fn drag(pointer: Int, to: Vector) {
   edit held = @gesture else return
-  if held.pointer != pointer or held.brush.tool.is_at_limit(held.stroke) { return }
-  extend(edit held.stroke, to)
-  if held.brush.tool.is_at_limit(held.stroke) {
+  if held.pointer != pointer { return }
+  match edit held.work {
+    :stroke(brush, stroke) => draw_on(edit stroke, brush.tool, Point.nearest(to))
+    :grip(grip) => grip.follow(to)
+  }
+}
+
+fn draw_on(edit stroke: Stroke, tool: Tool, to: Point) {
+  if tool.is_at_limit(stroke) { return }
+  extend(edit stroke, to)
+  if tool.is_at_limit(stroke) {
     toasts.show(
       "This stroke has reached its limit. Lift the brush, and start another.",
       kind: :warning,
@@ -55,7 +84,7 @@ pub fn release(pointer: Int) {
   if held.pointer != pointer { return }
   @gesture = none
   var next = @painting
-  next.apply(held.brush, held.stroke) catch refusal { toasts.show(explain(refusal)) }
+  carry_out(edit next, held.work) catch refusal { toasts.show(explain(refusal)) }
   change_to(next)
 }
 
@@ -63,13 +92,23 @@ pub fn cancel(pointer: Int) {
   if is_pressing(pointer) { interrupt_stroke() }
 }
 
-// The painter has asked for this, so it needs no notice.
-pub fn abandon_stroke() { @gesture = none }
+// The painter has asked for this, so it needs no notice. Returns whether anything was under way.
+pub fn abandon_stroke() -> ignorable Bool {
+  @chosen = none
+  @gesture.take() is not none
+}
 
 pub fn interrupt_stroke(notice_time: Duration = 5s) {
-  if @gesture.take() is not none {
-    toasts.show("That stroke was interrupted, so it painted nothing.", duration: notice_time)
-  }
+  held = @gesture.take() else return
+
+  // A press that has only chosen a piece has lost nothing.
+  if held.work is :grip(grip) and grip.by is none { return }
+  toasts.show("That stroke was interrupted, so it painted nothing.", duration: notice_time)
+}
+
+// This interrupts a drag of the chosen piece, but not a stroke.
+pub fn let_go() {
+  if @chosen.take() is not none { interrupt_stroke() }
 }
 
 pub fn set_light(light: Light) { change_to(Painting { ..@painting, light }) }
@@ -80,6 +119,7 @@ pub fn note_filed() { @filed = @painting }
 pub fn is_only_copy() -> Bool { @filed != @painting and not is_scene(@painting) }
 
 pub fn start_from(take other: Painting) {
+  let_go()
   interrupt_stroke()
   change_to(other)
 }
@@ -93,6 +133,7 @@ fn change_to(take next: Painting) {
 
 // Another tab has changed the painting. An undo here would erase its work, so the history goes.
 fn adopt_saved() {
+  let_go()
   @painting = @saved.value
   @history.clear()
 }
@@ -104,12 +145,13 @@ task report_unreadable {
   toasts.show("This page couldn't read the kept painting.", kind: :error, duration: 0s)
 }
 
-// In the middle of a stroke, this takes back just that stroke.
+// In the middle of a stroke or a drag, this takes back just that.
 pub fn step_back() {
-  if @gesture.take() is none and @history.undo(edit @painting) { @saved.set(@painting) }
+  if not abandon_stroke() and @history.undo(edit @painting) { @saved.set(@painting) }
 }
 
 pub fn step_forward() {
+  let_go()
   interrupt_stroke()
   if @history.redo(edit @painting) { @saved.set(@painting) }
 }

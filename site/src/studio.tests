@@ -1,5 +1,9 @@
-import test_tabs { BrowserTab, TestColor }
-import ./helpers { choose_scene, color, is_moving, open_studio, paint, patch, strengths }
+import json
+import test_tabs { BrowserTab, TestColor, css }
+import ./helpers {
+  choose_scene, color, hold, is_moving, kept_painting, open_file, open_studio, paint, patch, settle,
+  strengths,
+}
 
 with test_tabs
 
@@ -66,4 +70,66 @@ test "no moving cloud shows through the thinnest wall" {
   paint(tab, "Crags", [(850, 450), (940, 450), (940, 550), (850, 550), (850, 450)])
   before = inner_rim(tab)
   expect is_moving(tab, 800, 490) and inner_rim(tab) == before
+}
+
+test "a mountain follows the pointer while the clouds wait, and the drag is one step of Undo" {
+  set_time_limit(120s)
+  tab = open_studio()
+  paint(tab, "Arrange", [(890, 250), (892, 250)])
+  expect tab.is_disabled("Undo")
+  (rock, sky) = (color(tab, 700, 330), color(tab, 993, 80))
+  hold(tab, [(890, 250), (950, 300), (993, 213)])
+  expect color(tab, 700, 330) != rock and color(tab, 993, 80) != sky
+  expect not is_moving(tab, 200, 420)
+  tab.pointer_up()
+  settle()
+  expect is_moving(tab, 200, 420)
+  expect kept_painting(tab).rock.map(it => (it.shift.x, it.shift.y))
+    == [(0, 0), (103, -37), (0, 0), (0, 0), (0, 0)]
+  tab.click("Undo")
+  expect color(tab, 700, 330) == rock and color(tab, 993, 80) == sky and tab.is_disabled("Undo")
+}
+
+test "a drag that ends where it began is no step" {
+  set_time_limit(120s)
+  tab = open_studio()
+  for start in [(890, 250), (470, 130)] { paint(tab, "Arrange", [start, (600, 300), start]) }
+  expect tab.is_disabled("Undo") and is_moving(tab, 200, 420)
+}
+
+test "a mountain over the edge comes back whole from a file, and is then the scene again" {
+  set_time_limit(120s)
+  tab = open_studio()
+  paint(tab, "Arrange", [(890, 250), (1270, 250)])
+  for button in ["Save", "Painting, to open again"] { tab.click(button) }
+  choose_scene(tab, "Empty sky")
+  open_file(tab, tab.downloads()[0].body)
+  tab.reload()
+  expect kept_painting(tab) != Scene.pass.painting()
+  paint(tab, "Arrange", [(1270, 250), (890, 250)])
+  expect kept_painting(tab) == Scene.pass.painting()
+  choose_scene(tab, "Whirlwind")
+  expect strengths(tab) == ["5", "4", "2"]
+}
+
+test "another tool, another tab or a canceled touch puts a piece back, and says so" {
+  set_time_limit(120s)
+  cause = each("tool", "tab", "touch")
+  tab = open_studio()
+  for button in ["Pause", "Dusk", "Arrange"] { tab.click(button) }
+  var expected = kept_painting(tab)
+  tab.finger_down(css(".surface"), 890.0, 250.0)
+  tab.finger_move(css(".surface"), 990.0, 250.0)
+  match cause {
+    "tool" => tab.press("4")
+    "tab" => {
+      expected.rock.truncate(1)
+      tab.store(:local, "painting", json.encode(expected))
+    }
+    else => tab.cancel_touch()
+  }
+
+  if cause != "touch" { tab.finger_up() }
+  expect kept_painting(tab) == expected
+  expect tab.is_visible("That stroke was interrupted, so it painted nothing.")
 }

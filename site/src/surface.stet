@@ -16,7 +16,7 @@ const key_step = 24.0
 var cursor: Point? = none
 
 pub view Surface() {
-  live has_wind_tool = toolbox.brush.tool is :wind | :erase_wind
+  live works_on_arrows = toolbox.brush.tool is :wind | :erase_wind | :arrange
 
   <svg
     class="surface"
@@ -32,21 +32,25 @@ pub view Surface() {
     }
     on.pointermove={
       follow_pointer(point_of(event))
-      studio.drag(event.id, point_of(event))
+      studio.drag(event.id, place_of(event))
     }
     on.pointerup={studio.release(event.id)}
     on.pointercancel={studio.cancel(event.id)}
     on.lostpointercapture={studio.cancel(event.id)}
     on.pointerleave={follow_pointer(none)}
   >
-    if transport.shows_arrows or @has_wind_tool {
-      <g class="arrows" class.faint={not @has_wind_tool}>
+    if transport.shows_arrows or @works_on_arrows {
+      <g class="arrows" class.faint={not @works_on_arrows}>
         for index, arrow in studio.shown.arrows key index { <WindArrow arrow={arrow}/> }
       </g>
     }
     if @cursor is some(at) {
-      // The tools that draw a line have a fine tip.
-      radius = if toolbox.brush.tool is :mountain | :wind { 5 } else { toolbox.brush.size }
+      // The tools that draw a line or point at something have a fine tip.
+      radius = if toolbox.brush.tool is :mountain | :wind | :arrange {
+        5
+      } else {
+        toolbox.brush.size
+      }
       <circle class="cursor" cx={at.x} cy={at.y} r={radius}/>
     }
   </svg>
@@ -76,12 +80,11 @@ fn steer(event: KeyEvent) {
 fn nudge(from: Point, across: F64, down: F64) {
   to = Point.nearest(from.vector() + Vector(across, down) * key_step)
   @cursor = to
-  studio.drag(keyboard, to)
+  studio.drag(keyboard, to.vector())
 }
 
-fn point_of(event: PointerEvent) -> Point {
-  Point.nearest(Vector(event.x, event.y) * F64(width) / event.width)
-}
+fn place_of(event: PointerEvent) -> Vector { Vector(event.x, event.y) * F64(width) / event.width }
+fn point_of(event: PointerEvent) -> Point { Point.nearest(place_of(event)) }
 
 // A stronger arrow is thicker, and each has its strength written at its tail.
 view WindArrow(arrow: Arrow) {

@@ -4,6 +4,7 @@ import ./helpers { choose_scene, hold, kept_painting, open_file, open_studio, pa
 import ./rules/painting { Tool }
 import ./rules/point { Point }
 import ./rules/scenes { Scene }
+import ./rules/shift { Shift }
 import ./toolbox { label_of }
 
 with test_tabs
@@ -72,7 +73,7 @@ test "a scribble of crags stops at its limit, and the page says so once" {
 // The stroke goes on to the first scene's highest arrow, and then to a thin cloud.
 test "with any tool, the end of a long stroke is painted, or the page has said that it stopped" {
   set_time_limit(5m)
-  tool = each(Tool.all)
+  tool = each(Tool.all.filter(it => it != :arrange))
   tab = open_studio()
   for button in ["Pause", label_of(tool)] { tab.click(button) }
   hold(tab, List.filled_by(15, lap => (20 + lap % 2 * 1240, 20)) + [(470, 135), (620, 260)])
@@ -86,6 +87,7 @@ test "with any tool, the end of a long stroke is painted, or the page has said t
     :erase_wind => expect strengths(tab) == ["2", "3"]
     :wind => expect after.arrows[before.arrows.size].points.size == 2500
     :mountain | :crags | :carve => expect after.rock[before.rock.size].points.size == 2500
+    :arrange => panic("it paints no stroke")
   }
 }
 
@@ -109,12 +111,7 @@ table Ending  | is_explained: Bool {
   file_opened | true
 }
 
-test "however a stroke ends, it's painted, or was taken back on purpose, or the page says so" {
-  set_time_limit(120s)
-  ending = each(Ending.all)
-  tab = open_empty_sky()
-  for key in ["6", "enter", "right"] { tab.press_in(css(".surface"), key) }
-  expect strengths(tab) == ["3"]
+fn end_stroke(tab: BrowserTab, ending: Ending) {
   match ending {
     :lifted => tab.press("enter")
     :escape => tab.press("escape")
@@ -128,7 +125,28 @@ test "however a stroke ends, it's painted, or was taken back on purpose, or the 
     }
     :file_opened => open_file(tab, json.encode(kept_painting(tab)))
   }
+}
 
+test "however a stroke ends, it's painted, or was taken back on purpose, or the page says so" {
+  set_time_limit(120s)
+  ending = each(Ending.all)
+  tab = open_empty_sky()
+  for key in ["6", "enter", "right"] { tab.press_in(css(".surface"), key) }
+  expect strengths(tab) == ["3"]
+  end_stroke(tab, ending)
   expect tab.count(css(".arrow")) == if ending == :lifted { 1 } else { 0 }
+  expect tab.is_visible(interrupted) == ending.is_explained
+}
+
+test "a drag of a piece ends in the same ways as a stroke, with the same notices" {
+  set_time_limit(120s)
+  ending = each(Ending.all)
+  tab = open_empty_sky()
+  paint(tab, "Crags", [(640, 360)])
+  for key in ["8", "enter", "right", "right", "up"] { tab.press_in(css(".surface"), key) }
+  end_stroke(tab, ending)
+  if tab.is_visible("Replace") { tab.click("Replace") }
+  expect kept_painting(tab).rock.map(it => it.shift)
+    == [if ending == :lifted { Shift(48, -24) } else { Shift {} }]
   expect tab.is_visible(interrupted) == ending.is_explained
 }

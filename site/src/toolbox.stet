@@ -1,10 +1,14 @@
 // The tools, and the brush that's in hand.
 import icons { Icon }
 import ./rules/painting { Brush, Tool }
+import ./studio
 
 pub var brush = Brush { tool: :mountain }
 
-pub fn pick(tool: Tool) { @brush.tool = tool }
+pub fn pick(tool: Tool) {
+  if tool != :arrange { studio.let_go() }
+  @brush.tool = tool
+}
 
 pub table label_of(tool: Tool) -> Str {
   :mountain    => "Mountain"
@@ -14,6 +18,7 @@ pub table label_of(tool: Tool) -> Str {
   :erase_cloud => "Erase cloud"
   :wind        => "Wind"
   :erase_wind  => "Erase wind"
+  :arrange => "Arrange"
 }
 
 table hint_for(tool: Tool) -> Str {
@@ -24,6 +29,7 @@ table hint_for(tool: Tool) -> Str {
   :erase_cloud => "Wipe cloud away."
   :wind        => "Drag the way the wind should blow. Arrows can curve, cross and disagree."
   :erase_wind  => "Touch an arrow to remove it."
+  :arrange => "Press an arrow or some rock to choose it, and drag to move it."
 }
 
 pub view Toolbox() {
@@ -41,8 +47,13 @@ pub view Toolbox() {
       <ToolButton tool={:wind}><Icon name={icons.wind}/></ToolButton>
       <ToolButton tool={:erase_wind}><Icon name={icons.eraser}/></ToolButton>
     </div>
+    <div class="tools">
+      <ToolButton tool={:arrange}><Icon name={icons.move}/></ToolButton>
+    </div>
     <div class="setting">
-      if @brush.tool == :wind {
+      if @brush.tool == :arrange {
+        <p class="chosen">"Nothing is chosen."</p>
+      } else if @brush.tool == :wind {
         <label>
           "Strength"
           <input type="range" aria-label="Strength" min="1" max="10" value={edit @brush.strength}/>

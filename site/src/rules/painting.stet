@@ -24,7 +24,7 @@ pub Light is Json
 pub data Painting { rock: RockStrokes, cover: Cover, arrows: Arrows, light: Light }
 pub Painting is Json
 
-pub type Tool = mountain | crags | carve | cloud | erase_cloud | wind | erase_wind
+pub type Tool = mountain | crags | carve | cloud | erase_cloud | wind | erase_wind | arrange
 pub data Brush { tool: Tool, size: BrushSize = 40, strength: Strength = 3 }
 pub type Refusal = too_much_rock | too_many_arrows | arrow_too_short
 
@@ -53,6 +53,7 @@ pub fn Painting.apply(edit self, brush: Brush, stroke: Stroke) fails Refusal {
     :erase_cloud => @cover.brush(stroke, brush.size, wipe)
     :wind => @add_arrow(brush.strength, stroke)
     :erase_wind => @erase_arrows(brush.size, stroke)
+    :arrange => {}
   }
 }
 
