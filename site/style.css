@@ -7,6 +7,7 @@
   --night: #13152a;
   --shelf: #1e2140;
   --peach: #f7bf9c;
+  --gold: #ffd23f;
 }
 
 body { background: var(--night) }
@@ -78,6 +79,12 @@ main {
   text-anchor: middle;
   dominant-baseline: central;
 }
+
+.chosen.arrow { stroke: var(--gold); filter: drop-shadow(0 0 1px var(--night)) drop-shadow(0 0 5px var(--gold)) }
+.chosen.arrow circle { fill: var(--gold) }
+.chosen.rock { fill: #ffd23f22; stroke: var(--gold); stroke-width: 2; stroke-linejoin: round }
+.chosen.rock path { vector-effect: non-scaling-stroke }
+.chosen.rock .shadow { fill: none; stroke: var(--night); stroke-width: 4 }
 
 .advice { position: absolute; inset: 0.75rem 0.75rem auto; display: grid; justify-content: center; pointer-events: none }
 .advice p { margin: 0; padding: 0.375rem 1rem; border-radius: 1rem; background: #13152abb; font-size: 0.8125rem }

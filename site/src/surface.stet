@@ -1,9 +1,13 @@
-// A clear sheet over the picture, which takes the strokes and shows the arrows and the brush.
+// A clear sheet over the picture, which takes the strokes and shows the arrows, the brush and the
+// chosen piece. None of that is on the canvas.
 import math { pi }
 import ./rules/arrow { Arrow }
+import ./rules/edge { edge_of }
 import ./rules/grid { height, width }
+import ./rules/piece { grow, piece_of }
 import ./rules/point { Point }
 import ./rules/stroke { dabs }
+import ./rules/terrain { RockStroke }
 import ./rules/vector { Vector, rounded }
 import ./studio
 import ./toolbox
@@ -39,9 +43,12 @@ pub view Surface() {
     on.lostpointercapture={studio.cancel(event.id)}
     on.pointerleave={follow_pointer(none)}
   >
+    if studio.chosen is some(:rock(index)) { <ChosenRock index={index}/> }
     if transport.shows_arrows or @works_on_arrows {
       <g class="arrows" class.faint={not @works_on_arrows}>
-        for index, arrow in studio.shown.arrows key index { <WindArrow arrow={arrow}/> }
+        for index, arrow in studio.shown.arrows key index {
+          <WindArrow arrow={arrow} is_chosen={studio.chosen == :arrow(index)}/>
+        }
       </g>
     }
     if @cursor is some(at) {
@@ -86,14 +93,37 @@ fn nudge(from: Point, across: F64, down: F64) {
 fn place_of(event: PointerEvent) -> Vector { Vector(event.x, event.y) * F64(width) / event.width }
 fn point_of(event: PointerEvent) -> Point { Point.nearest(place_of(event)) }
 
+// The edge is traced once, and only slid along while the piece is dragged.
+view ChosenRock(index: Size) {
+  live edge = edge_path(studio.painting.rock, index)
+  live shift = studio.shown.rock[index].shift
+
+  <g class="chosen rock" transform="translate({@shift.x} {@shift.y})">
+    <path class="shadow" d={@edge}/>
+    <path d={@edge}/>
+  </g>
+}
+
+// Taking only every third corner smooths the pixels' steps.
+fn edge_path(rock: [RockStroke], index: Size) -> Text {
+  var path = ""
+  for corners in edge_of(piece_of(rock, index), grow(rock)) {
+    path.add("M")
+    for at in 0..corners.size by 3 { path.add("{corners[at].x},{corners[at].y} ") }
+    path.add("Z")
+  }
+
+  path
+}
+
 // A stronger arrow is thicker, and each has its strength written at its tail.
-view WindArrow(arrow: Arrow) {
+view WindArrow(arrow: Arrow, is_chosen: Bool) {
   (tail, tip) = (arrow.points[0], arrow.points[arrow.points.size - 1])
   shaft = rounded(dabs(arrow.points, 24).map(point => point.vector()), 2)
   heading = tip.vector() - arrow.points[max(arrow.points.size - 5, 0)].vector()
   degrees = heading.y.atan2(heading.x) * 180.0 / pi
 
-  <g class="arrow" stroke-width={1.5 + F64(arrow.strength) / 2.0}>
+  <g class="arrow" class.chosen={is_chosen} stroke-width={1.5 + F64(arrow.strength) / 2.0}>
     <polyline points={shaft.map(it => "{it.x},{it.y}").join(" ")}/>
     <path d="M-15 -10L0 0L-15 10" transform="translate({tip.x} {tip.y}) rotate({degrees.round()})"/>
     <circle cx={tail.x} cy={tail.y} r="10"/>

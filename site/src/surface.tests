@@ -150,3 +150,36 @@ test "a drag of a piece ends in the same ways as a stroke, with the same notices
     == [if ending == :lifted { Shift(48, -24) } else { Shift {} }]
   expect tab.is_visible(interrupted) == ending.is_explained
 }
+
+test "the chosen piece is marked until something lets go of it" {
+  set_time_limit(120s)
+  tab = open_studio()
+  for button in ["Pause", "Dusk", "Arrows"] { tab.click(button) }
+  for cause in ["escape", "2", "ctrl+z", "ctrl+shift+z", "sky", "haze", "scene"] {
+    paint(tab, "Arrange", [(470, 130)])
+    expect tab.texts(css(".chosen")) == ["1"] and strengths(tab).size == 3
+    paint(tab, "Arrange", [(890, 250)])
+    expect tab.count(css(".chosen")) == 1 and tab.count(css(".chosen.rock")) == 1
+    match cause {
+      "sky" => paint(tab, "Arrange", [(150, 60)])
+      "haze" => paint(tab, "Arrange", [(890, 385)])
+      "scene" => choose_scene(tab, "The pass")
+      else => tab.press(cause)
+    }
+
+    expect tab.count(css(".chosen")) == 0
+  }
+}
+
+test "the mark of chosen rock goes along with it" {
+  set_time_limit(120s)
+  tab = open_studio()
+  tab.click("Pause")
+  paint(tab, "Arrange", [(890, 250)])
+  edge = tab.attribute(css(".chosen .shadow"), "d")
+  hold(tab, [(890, 250), (1270, 213)])
+  expect tab.attribute(css(".chosen"), "transform") == "translate(380 -37)"
+  tab.pointer_up()
+  expect tab.attribute(css(".chosen"), "transform") == "translate(380 -37)"
+  expect tab.attribute(css(".chosen .shadow"), "d") == edge
+}

@@ -52,7 +52,7 @@ pub view Toolbox() {
     </div>
     <div class="setting">
       if @brush.tool == :arrange {
-        <p class="chosen">"Nothing is chosen."</p>
+        <p>"Nothing is chosen."</p>
       } else if @brush.tool == :wind {
         <label>
           "Strength"

@@ -81,7 +81,13 @@ pub fn Shape.covers(self, x: Int, y: Int) -> Bool {
       and (if rib.top >= F64(y) + 0.51 or rib.bottom <= F64(y) + 0.49 { not result })
   }
 
-  @rib_at(x) is some(rib) and pixel_row(rib.top) <= y < pixel_row(rib.bottom)
+  @rows_at(x) is some((top, bottom)) and top <= y < bottom
+}
+
+// The first row that it covers in a column, and the row after the last.
+pub fn Shape.rows_at(self, x: Int) -> (Int, Int)? {
+  rib = try @rib_at(x)
+  (pixel_row(rib.top), pixel_row(rib.bottom))
 }
 
 pub fn Shape.bounds(self) -> Bounds {
@@ -134,9 +140,8 @@ pub fn Pixels.paint(edit self, shape: Shape, shift: Shift, is_filled: Bool) {
         }
     }
 
-    rib = shape.rib_at(x - shift.x) else continue
-    (top, bottom) = (pixel_row(rib.top) + shift.y, pixel_row(rib.bottom) + shift.y)
-    @paint_column(x, max(top, 0), min(bottom, height), is_filled)
+    (top, bottom) = shape.rows_at(x - shift.x) else continue
+    @paint_column(x, max(top + shift.y, 0), min(bottom + shift.y, height), is_filled)
   }
 }
 
