@@ -110,7 +110,7 @@ main {
   flex: 1 0 auto;
   flex-direction: column;
   gap: 0.25rem;
-  min-width: 4.25rem;
+  min-width: 3rem;
   height: 3.625rem;
   padding: 0 0.5rem;
   font-size: 0.75rem;
@@ -124,6 +124,17 @@ main {
 .setting input { flex: 1; min-width: 0 }
 .setting .number { min-width: 2ch }
 .hint { min-height: 2lh; margin: 0; font-size: 0.8125rem; line-height: 1.25 }
+
+/* Its height is fixed, or choosing a piece would shift the picture under the pointer. */
+.setting.arranging { display: grid; grid-template-rows: 1.5rem 2.03125rem; align-items: center }
+.changes { display: contents }
+.changes p { margin: 0 }
+.changes .row { flex-wrap: nowrap; --gap: 0.25rem }
+.changes button { padding-inline: 0.5rem }
+
+@media (pointer: coarse) {
+  .setting.arranging { grid-template-rows: 2rem 2.75rem }
+}
 
 .help { width: 44rem; max-width: calc(100vw - 2rem); --column-width: 15rem }
 .recording { width: 20rem }

@@ -7,7 +7,7 @@ import ./studio
 import ./toolbox
 import ./transport
 
-type Order = pick(Tool) | undo | redo | abandon | play | fill_screen | help
+type Order = pick(Tool) | undo | redo | abandon | remove | play | fill_screen | help
 
 live commands: List<Command<Order>> = [
   tool_command(:mountain, "1"),
@@ -21,6 +21,8 @@ live commands: List<Command<Order>> = [
   Command { id: :undo, label: "Undo", keys: "mod+z" },
   Command { id: :redo, label: "Redo", keys: "mod+shift+z" },
   Command { id: :abandon, label: "Give up a stroke, or let go", keys: "escape" },
+  Command { id: :remove, label: "Remove a piece", keys: "delete" },
+  Command { id: :remove, label: "Remove a piece", keys: "backspace" },
   Command { id: :play, label: "Play or pause", keys: "p" },
   Command { id: :fill_screen, label: "Full screen", keys: "f" },
   Command { id: :help, label: "Help", keys: "?" },
@@ -42,6 +44,7 @@ pub fn press(event: KeyEvent) {
     :undo => studio.step_back()
     :redo => studio.step_forward()
     :abandon => studio.abandon_stroke()
+    :remove => studio.change_chosen(:remove)
     :play => if not event.repeat { playback.toggle() }
     :fill_screen => transport.fill_screen()
     :help => show_help()

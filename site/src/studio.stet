@@ -2,7 +2,8 @@
 import storage
 import extra/undo
 import widgets/toasts
-import ./rules/arranging { Choice, Grip, arrange, choice_at }
+import ./rules/arranging { Change, Choice, Grip, arrange, choice_at }
+import ./rules/blend { Strength }
 import ./rules/painting { Brush, Light, Painting, Refusal, Tool, max_arrows, max_rock_strokes }
 import ./rules/point { Point }
 import ./rules/scenes { Scene, is_scene }
@@ -24,13 +25,20 @@ var gesture: Gesture? = none
 // A choice is an index, so whatever replaces the painting has to let go of it.
 pub var chosen: Choice? = none
 
+// Where the chosen arrow's slider is, while a drag has it away from that arrow's strength.
+var slid_to: Strength? = none
+
 // What this tab last opened or saved as a painting file.
 var filed: Painting? = none
 
 // The painting as it would be if the stroke or the drag ended now.
-pub live shown = preview(@painting, @gesture)
+pub live shown = preview(@painting, @gesture, @chosen, @slid_to)
 
-fn preview(take base: Painting, held: Gesture?) -> Painting {
+fn preview(take base: Painting, held: Gesture?, piece: Choice?, slider: Strength?) -> Painting {
+  if piece is some(choice) and slider is some(strength) {
+    arrange(edit base, choice, :set_strength(strength))
+  }
+
   // A refusal is explained when the stroke ends.
   if held is some(it) {
     carry_out(edit base, it.work) catch _ {}
@@ -51,6 +59,7 @@ pub fn is_pressing(pointer: Int) -> Bool { @gesture?.pointer == pointer }
 pub fn press(pointer: Int, brush: Brush, at: Point) {
   if @gesture is some(other) and other.pointer != pointer { return }
   if brush.tool == :arrange {
+    finish_sliding()
     @chosen = choice_at(@painting, at)
     @gesture = @chosen.map(choice => Gesture { pointer, work: :grip(Grip { choice, from: at }) })
   } else {
@@ -94,21 +103,44 @@ pub fn cancel(pointer: Int) {
 
 // The painter has asked for this, so it needs no notice. Returns whether anything was under way.
 pub fn abandon_stroke() -> ignorable Bool {
-  @chosen = none
-  @gesture.take() is not none
+  was_under_way = @gesture is not none or @slid_to is not none
+  (@chosen, @gesture, @slid_to) = (none, none, none)
+  was_under_way
 }
 
 pub fn interrupt_stroke(notice_time: Duration = 5s) {
-  held = @gesture.take() else return
+  if @slid_to is not none or (@gesture is some(held) and held.work.has_begun()) {
+    toasts.show("That stroke was interrupted, so it painted nothing.", duration: notice_time)
+  }
 
-  // A press that has only chosen a piece has lost nothing.
-  if held.work is :grip(grip) and grip.by is none { return }
-  toasts.show("That stroke was interrupted, so it painted nothing.", duration: notice_time)
+  (@gesture, @slid_to) = (none, none)
 }
+
+// A press that has only chosen a piece has nothing to lose.
+fn Work.has_begun(self) -> Bool { not (self is :grip(grip) and grip.by is none) }
 
 // This interrupts a drag of the chosen piece, but not a stroke.
 pub fn let_go() {
   if @chosen.take() is not none { interrupt_stroke() }
+}
+
+pub fn change_chosen(change: Change) {
+  finish_sliding()
+  choice = @chosen else return
+  var next = @painting
+  arrange(edit next, choice, change)
+  if change == :remove { abandon_stroke() }
+  change_to(next)
+}
+
+// A browser doesn't report the end of a drag that leaves a slider where it began.
+pub fn slide_to(strength: Strength) {
+  some(:arrow(index)) = @chosen else return
+  @slid_to = if strength == @painting.arrows[index].strength { none } else { strength }
+}
+
+pub fn finish_sliding() {
+  if @slid_to.take() is some(strength) { change_chosen(:set_strength(strength)) }
 }
 
 pub fn set_light(light: Light) { change_to(Painting { ..@painting, light }) }

@@ -1,5 +1,6 @@
 // The tools, and the brush that's in hand.
 import icons { Icon }
+import ./changes { Changes }
 import ./rules/painting { Brush, Tool }
 import ./studio
 
@@ -18,7 +19,7 @@ pub table label_of(tool: Tool) -> Str {
   :erase_cloud => "Erase cloud"
   :wind        => "Wind"
   :erase_wind  => "Erase wind"
-  :arrange => "Arrange"
+  :arrange     => "Arrange"
 }
 
 table hint_for(tool: Tool) -> Str {
@@ -29,7 +30,7 @@ table hint_for(tool: Tool) -> Str {
   :erase_cloud => "Wipe cloud away."
   :wind        => "Drag the way the wind should blow. Arrows can curve, cross and disagree."
   :erase_wind  => "Touch an arrow to remove it."
-  :arrange => "Press an arrow or some rock to choose it, and drag to move it."
+  :arrange     => "Press an arrow or some rock to choose it, and drag to move it."
 }
 
 pub view Toolbox() {
@@ -50,9 +51,9 @@ pub view Toolbox() {
     <div class="tools">
       <ToolButton tool={:arrange}><Icon name={icons.move}/></ToolButton>
     </div>
-    <div class="setting">
+    <div class="setting" class.arranging={@brush.tool == :arrange}>
       if @brush.tool == :arrange {
-        <p>"Nothing is chosen."</p>
+        <Changes/>
       } else if @brush.tool == :wind {
         <label>
           "Strength"
@@ -66,7 +67,9 @@ pub view Toolbox() {
           <span class="number">{@brush.size}</span>
         </label>
       }
-      <p class="hint muted" aria-live="polite">{hint_for(@brush.tool)}</p>
+      if studio.chosen is none {
+        <p class="hint muted" aria-live="polite">{hint_for(@brush.tool)}</p>
+      }
     </div>
   </section>
 }

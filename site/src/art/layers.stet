@@ -8,6 +8,10 @@ import ./colors { Colors }
 import ./mountains { draw_shape, farthest_reach }
 import ./pen { Pen, sheet }
 
+// A sheet that starts on a multiple of this lines up with the canvas's pixels at every resolution,
+// and with the pattern that dithers a gradient. So rock has the same colors on either.
+const tile = 16
+
 // The pieces go from back to front, and `pen` has nothing on it yet.
 pub fn draw_pieces(pen: Pen, pieces: [Piece], grown: Grown, colors: Colors) {
   for number, layer in layers_of(pieces) {
@@ -48,12 +52,11 @@ pub fn Cutout.new(
   resolution: Int,
   colors: Colors,
 ) -> Cutout {
-  // Even edges fall between the canvas's pixels at every resolution, so nothing is blurred.
   bounds = Bounds {
-    left: within.left.floor_div(2) * 2,
-    top: within.top.floor_div(2) * 2,
-    right: within.right.ceil_div(2) * 2,
-    bottom: within.bottom.ceil_div(2) * 2,
+    left: within.left.floor_div(tile) * tile,
+    top: within.top.floor_div(tile) * tile,
+    right: within.right.ceil_div(tile) * tile,
+    bottom: within.bottom.ceil_div(tile) * tile,
   }
 
   pen = sheet(bounds.across() * resolution / width, bounds.down() * resolution / width)

@@ -20,8 +20,8 @@ pub fn stacked_pieces(strokes: [RockStroke]) -> List<Piece> {
   stack_of(strokes).map(index => piece_of(strokes, index))
 }
 
-// How many of the first strokes arranging has touched. Each of the rest is where it was painted, and
-// lies over or cuts all that came before it.
+// How many of the first strokes arranging has touched. Each of the rest is where it was painted,
+// and lies over or cuts all that came before it.
 pub fn arranged_count(strokes: [RockStroke]) -> Size {
   var count = 0
   for piece in pieces_of(strokes) {
