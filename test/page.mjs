@@ -118,6 +118,15 @@ async function openPage(send, address, folder) {
     }, resolution);
   }
 
+  // Sends the mouse to a pixel of the picture. `type` is mousePressed, mouseMoved or mouseReleased.
+  async function mouse(type, across, down) {
+    const [x, y] = await run((across, down) => {
+      const box = document.querySelector(".surface").getBoundingClientRect();
+      return [box.x + across * box.width / 1280, box.y + down * box.height / 720];
+    }, across, down);
+    await call("Input.dispatchMouseEvent", { type, x, y, button: "left", clickCount: 1 });
+  }
+
   // Waits for the page to save a file, and gives its contents.
   async function download(name) {
     while (!existsSync(join(folder, name))) await sleep(100, null, { ref: false });
@@ -126,7 +135,7 @@ async function openPage(send, address, folder) {
 
   const downloads = () => readdirSync(folder).filter(name => name.startsWith("wind-through-the-pass"));
 
-  return { prepare, run, setScreen, screenshot, open, download, downloads };
+  return { prepare, run, setScreen, screenshot, open, mouse, download, downloads };
 }
 
 // This runs in the page, and leaves the player in `video`.

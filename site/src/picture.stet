@@ -41,11 +41,17 @@ pub view Picture() {
       @easel = Easel(@resolution, studio.shown.light)
     }
 
-    if edit @easel is some(easel) { easel.draw(pen, studio.shown, weather.sky, playback.frame) }
+    if edit @easel is some(easel) {
+      if studio.dragged_rock is some((index, by)) {
+        easel.draw_dragging(pen, studio.painting, weather.sky, playback.frame, index, by)
+      } else {
+        easel.draw(pen, studio.shown, weather.sky, playback.frame)
+      }
+    }
   }
 
   task draw_each_change {
-    restart on @resolution, studio.shown, weather.times_solved
+    restart on @resolution, studio.shown, studio.dragged_rock, weather.times_solved
 
     draw()
   }

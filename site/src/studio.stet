@@ -34,6 +34,12 @@ var filed: Painting? = none
 // The painting as it would be if the stroke or the drag ended now.
 pub live shown = preview(@painting, @gesture, @chosen, @slid_to)
 
+// The index of the rock that's being dragged, and how far it has gone.
+pub live dragged_rock = match @gesture?.work {
+  some(:grip(Grip { choice: :rock(index), by: some(by), .. })) => some((index, by))
+  else => none
+}
+
 fn preview(take base: Painting, held: Gesture?, piece: Choice?, slider: Strength?) -> Painting {
   if piece is some(choice) and slider is some(strength) {
     arrange(edit base, choice, :set_strength(strength))

@@ -1,5 +1,6 @@
 // Puts a frame together, at one resolution. The still layers are kept until the painting changes.
 import browser
+import ../rules/cover { Cover }
 import ../rules/cycle { Frame }
 import ../rules/grid { height, width }
 import ../rules/painting { Light, Painting }
@@ -12,6 +13,7 @@ import ./backdrop { draw_backdrop }
 import ./clouds { draw_puffs, draw_streaks }
 import ./colors { colors_of }
 import ./layers { draw_pieces }
+import ./lifted { Lifted }
 import ./mountains { draw_shape }
 import ./pen { Pen, is_wiped, layer }
 import ./puffs { Puffs }
@@ -30,6 +32,7 @@ pub type Easel {
   older_count: Size = 0,
   puffs: Puffs,
   drawn_rock: List<RockStroke> = [],
+  lifted: Lifted? = none,
 }
 
 pub fn Easel.new(resolution: Int, light: Light) -> Easel {
@@ -41,19 +44,43 @@ pub fn Easel.new(resolution: Int, light: Light) -> Easel {
 }
 
 pub fn Easel.draw(edit self, pen: Pen, painting: Painting, sky: Sky, frame: Frame) {
+  @lifted = none
   @update_rock(painting.rock)
+  @draw_sky(pen, painting.cover, sky, frame)
+  pen.draw_image(@rock.canvas, 0, 0, width, height)
+}
+
+// The same, while the rock with this index is being dragged from where the painting has it.
+pub fn Easel.draw_dragging(
+  edit self,
+  pen: Pen,
+  painting: Painting,
+  sky: Sky,
+  frame: Frame,
+  index: Size,
+  by: Shift,
+) {
+  if not (@lifted is some(it) and it.is_of(painting.rock, index)) {
+    @lifted = Lifted(painting.rock, index, @resolution, colors_of(@light))
+  }
+
+  @draw_sky(pen, painting.cover, sky, frame)
+  if @lifted is some(lifted) { lifted.draw(pen, by) }
+}
+
+fn Easel.draw_sky(self, pen: Pen, cover: Cover, sky: Sky, frame: Frame) {
   @clouds.clear_rect(0, 0, width, height)
-  draw_puffs(@clouds, sky.marks, painting.cover, frame, @puffs)
+  draw_puffs(@clouds, sky.marks, cover, frame, @puffs)
 
   pen.draw_image(@backdrop.canvas, 0, 0, width, height)
   pen.draw_image(@clouds.canvas, 0, 0, width, height)
-  draw_streaks(pen, sky, painting.cover, frame, colors_of(@light).cloud.lit)
-  pen.draw_image(@rock.canvas, 0, 0, width, height)
+  draw_streaks(pen, sky, cover, frame, colors_of(@light).cloud.lit)
 }
 
 // Whether the browser has wiped `pen` or any of the layers, so that it takes a new easel to draw.
 pub fn Easel.is_spoiled(self, pen: Pen) -> Bool {
   [pen, @backdrop, @clouds, @rock, @older_rock, @puffs.pictures].any(it => is_wiped(it))
+    or (@lifted is some(lifted) and lifted.is_spoiled())
 }
 
 // Usually a stroke has only been added or has grown, and then the others aren't drawn again.

@@ -5,7 +5,7 @@ import ../rules/grid { width }
 import ../rules/piece { Coat, Grown, Piece, layers_of }
 import ../rules/shift { Shift }
 import ./colors { Colors }
-import ./mountains { draw_shape, farthest_reach }
+import ./mountains { draw_shape, reach }
 import ./pen { Pen, sheet }
 
 // A sheet that starts on a multiple of this lines up with the canvas's pixels at every resolution,
@@ -27,16 +27,15 @@ pub fn draw_pieces(pen: Pen, pieces: [Piece], grown: Grown, colors: Colors) {
 // All that a layer's rock and haze may color.
 pub fn reach_of(layer: [Coat], grown: Grown) -> Bounds {
   bodies = layer.filter(coat => not coat.is_cut)
-  bounds_around(bodies.map(coat => coat.laid.bounds(grown))).widened(farthest_reach)
+  bounds_around(
+    bodies.flat_map(it => grown[it.laid.index].map(shape => reach(shape, it.laid.shift)))
+  )
 }
 
 fn draw_layer(pen: Pen, layer: [Coat], grown: Grown, within: Bounds, colors: Colors) {
   for coat in layer {
     for shape in grown[coat.laid.index] {
-      if shape.bounds().shifted(coat.laid.shift).widened(farthest_reach).overlap(within) is none {
-        continue
-      }
-
+      if reach(shape, coat.laid.shift).overlap(within) is none { continue }
       draw_shape(pen, shape, coat.laid.shift, colors)
     }
   }

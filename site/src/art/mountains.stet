@@ -1,5 +1,6 @@
 // Paints the rock. Each shape is opaque all over, and is laid over the clouds.
 import browser
+import ../rules/bounds { Bounds }
 import ../rules/grain { roughness }
 import ../rules/rock { Shape }
 import ../rules/shift { Shift }
@@ -9,14 +10,18 @@ import ./pen { Pen, fill_outline, follow, wash }
 import ./relief { Face, faces, skyline }
 
 // A mountain fades out through this much haze below its foot. The haze isn't rock.
-const haze_depth = 56.0
+const haze_depth = 56
 
 // A mountain has snow on this share of its height, if it's tall enough.
 const snowy_share = 0.34
 const least_snowy_height = 170.0
 
-// Nothing of a shape is drawn this far outside its outline.
-pub const farthest_reach = 58
+// A box round all that `draw_shape` may color, which takes in the haze and the dark rim of a cut.
+pub fn reach(shape: Shape, shift: Shift) -> Bounds {
+  near = shape.bounds().shifted(shift).widened(6)
+  if shape.kind != :mountain { return near }
+  Bounds { ..near.widened(haze_depth), top: near.top }
+}
 
 pub fn draw_shape(pen: Pen, shape: Shape, shift: Shift, colors: Colors) {
   pen.save()
@@ -59,14 +64,14 @@ fn draw_haze_over(pen: Pen, shape: Shape, haze: Color) {
 }
 
 fn draw_haze_below(pen: Pen, shape: Shape, foot: F64, haze: Color) {
-  (left, right, floor) = (F64(shape.left), F64(shape.right()), foot + haze_depth)
+  (left, right, floor) = (F64(shape.left), F64(shape.right()), foot + F64(haze_depth))
   thinning = [1.0, 0.84, 0.5, 0.16, 0.0]
   pen.fill_style = wash(pen, foot, floor, thinning.map(it => css(haze, opacity: it)))
   fill_outline(pen, [
     Vector(left, foot - 1.0),
     Vector(right, foot - 1.0),
-    Vector(right + haze_depth, floor),
-    Vector(left - haze_depth, floor),
+    Vector(right + F64(haze_depth), floor),
+    Vector(left - F64(haze_depth), floor),
   ])
 }
 
