@@ -18,11 +18,22 @@ function caves(...discs) {
   return { rock: [{ kind: "mountain", size: 90, points: line(400, 400, 900, 400) }, ...cuts], discs };
 }
 
+// The same rock after each piece has been dragged by an odd distance, along with its holes.
+function moved({ rock, discs }) {
+  const stood = rock.filter(it => it.kind === "cut").map(() => ({ x: 0, y: 0 }));
+  return {
+    rock: rock.map(it => it.kind === "cut" ? it : { ...it, shift: { x: 37, y: 21 }, stood }),
+    discs: discs.map(([x, y, radius]) => [x + 37, y + 21, radius]),
+  };
+}
+
 const cases = {
   "a wide ring": rings([640, 360, 150]),
   "small rings": rings([400, 150, 22], [600, 360, 26], [403, 563, 32], [900, 205, 45], [905, 520, 70]),
   "caves": caves([500, 428, 20], [600, 442, 25], [700, 429, 15], [800, 450, 40]),
 };
+cases["moved rings"] = moved(cases["small rings"]);
+cases["moved caves"] = moved(cases.caves);
 
 await withPage(async page => {
   for (const [name, { rock, discs }] of Object.entries(cases)) {
