@@ -4,7 +4,8 @@ import ./helpers { choose_scene, color, kept_painting, open_file, open_studio, p
 import ./rules/point { Point }
 import ./rules/rock { Pixels }
 import ./rules/painting { Brush, Painting, Tool }
-import ./rules/piece { move_piece, pixels_of }
+import ./rules/coats { pixels_of }
+import ./rules/piece { move_piece }
 import ./rules/shift { Shift }
 import ./rules/stack { send_to }
 import ./rules/stroke { stroke_through }

@@ -2,7 +2,8 @@
 import browser
 import ../rules/bounds { Bounds, bounds_around, whole_picture }
 import ../rules/grid { width }
-import ../rules/piece { Coat, Grown, Piece, layers_of }
+import ../rules/coats { Coat, layers_of }
+import ../rules/piece { Grown, Piece }
 import ../rules/shift { Shift }
 import ./colors { Colors }
 import ./mountains { draw_shape, reach }

@@ -3,7 +3,8 @@
 // down.
 import browser
 import ../rules/grid { height, width }
-import ../rules/piece { grow, layers_of }
+import ../rules/coats { layers_of }
+import ../rules/piece { grow }
 import ../rules/shift { Shift }
 import ../rules/stack { stacked_pieces }
 import ../rules/terrain { RockStroke }

@@ -56,6 +56,25 @@ fn whole(part: F64) -> Int { part.round().to_int_clamped(-width, 2 * width) }
 pub type Change = move(Shift) | send(End) | set_strength(Strength) | reverse | remove
 
 pub fn arrange(edit painting: Painting, choice: Choice, change: Change) {
+  // Cloud stays where it was painted, and only a removal changes how full the painting is.
+  claim identical(painting.cover, old painting.cover) and painting.light == old painting.light
+  claim if change != :remove {
+    painting.rock.size == (old painting.rock).size
+      and painting.arrows.size == (old painting.arrows).size
+  }
+
+  claim match choice {
+    :rock(_) => identical(painting.arrows, old painting.arrows)
+    :arrow(index) => identical(painting.rock, old painting.rock)
+      and every at, other in old painting.arrows {
+        at == index
+          or identical(
+            painting.arrows[if change == :remove and at > index { at - 1 } else { at }],
+            other,
+          )
+      }
+  }
+
   match choice {
     :rock(index) => match change {
       :move(by) => move_piece(edit painting.rock, index, by)
@@ -75,6 +94,14 @@ pub fn arrange(edit painting: Painting, choice: Choice, change: Change) {
 
 // Across and down, it goes as far as it can with all of it in the picture.
 fn move_arrow(edit arrow: Arrow, by: Shift) {
+  // It keeps its strength and its shape.
+  spec before = old arrow.points
+  claim arrow.strength == old arrow.strength and arrow.points.size == before.size
+  claim every at, point in arrow.points {
+    point.x - arrow.points[0].x == before[at].x - before[0].x
+      and point.y - arrow.points[0].y == before[at].y - before[0].y
+  }
+
   var across = by.x, down = by.y
   for point in arrow.points {
     across = across.clamp(-point.x, width - 1 - point.x)

@@ -1,7 +1,7 @@
 import json
 import ./helpers { arrow }
 import ./painting { Brush, Tool }
-import ./piece { pixels_of }
+import ./coats { pixels_of }
 import ./scenes { Scene }
 import ./sky { Sky }
 import ./stroke { BrushSize, stroke_through }

@@ -26,7 +26,7 @@ test "the edge goes round just the piece's own rock, wherever it is" (cuts: [(Ne
   var area = 0
   for x in -70..90 {
     for y in -90..90 {
-      if piece.has(grown, x, y) { area += 1 }
+      if piece.is_at(grown, x, y) { area += 1 }
     }
   }
 

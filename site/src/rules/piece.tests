@@ -1,5 +1,7 @@
 import ./grid { height, width }
 import ./helpers { painted_in_order }
+import ./coats { layers_of, pixels_of }
+import ./rock { Pixels }
 import ./stroke { stroke_through }
 import ./terrain { shapes_of }
 
@@ -17,7 +19,9 @@ fn pixels_under(stroke: RockStroke) -> List<(Int, Int)> {
   shapes = stroke.shapes()
   for x in -40..90 {
     for y in -50..90 {
-      if shapes.any(shape => shape.covers(x, y)) { found.push((x, y)) }
+      if shapes.any(shape => shape.rows_at(x) is some((top, bottom)) and top <= y < bottom) {
+        found.push((x, y))
+      }
     }
   }
 

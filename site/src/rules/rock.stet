@@ -9,8 +9,9 @@ import ./vector { Vector }
 // The distance between two ribs of a shape.
 pub const rib_spacing = 4
 
-// No outline comes anywhere near this many rows from the top of the picture.
+// No outline is grown anywhere near this many pixels from the picture.
 const far = 10_000
+type NearPicture = Int where -far <= it <= far
 
 pub data Rib { top: F64, bottom: F64 }
 
@@ -20,7 +21,7 @@ pub RockKind is Json
 
 // An outline, as a row of upright ribs that starts at `left`. The page draws these same outlines,
 // so what's seen as rock is what the wind treats as rock.
-pub data Shape { kind: RockKind, left: Int, ribs: List<Rib> }
+pub data Shape { kind: RockKind, left: NearPicture, ribs: List<Rib> }
 
 pub fn Shape.rib_x(self, index: Int) -> Int { @left + index * rib_spacing }
 pub fn Shape.right(self) -> Int { @rib_x(@ribs.size - 1) }
@@ -75,13 +76,15 @@ spec fn is_on_edge(level: F64, from: F64, to: F64, step: Int) -> Bool {
 }
 
 // Whether the middle of a pixel is inside the outline, to within a hundredth of a pixel.
-pub fn Shape.covers(self, x: Int, y: Int) -> Bool {
-  claim if @rib_at(x) is some(rib) and -far <= y < far {
+pub spec fn Shape.covers(self, x: Int, y: Int) -> Bool {
+  claim if @left <= x < @right() and @rib_at(x) is some(rib) and -far <= y < far {
     (if rib.top <= F64(y) + 0.49 and rib.bottom >= F64(y) + 0.51 { result })
       and (if rib.top >= F64(y) + 0.51 or rib.bottom <= F64(y) + 0.49 { not result })
   }
 
-  @rows_at(x) is some((top, bottom)) and top <= y < bottom
+  @left <= x < @right()
+    and @rib_at(x) is some(rib)
+    and pixel_row(rib.top) <= y < pixel_row(rib.bottom)
 }
 
 // The first row that it covers in a column, and the row after the last.

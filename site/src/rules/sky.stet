@@ -9,7 +9,8 @@ import ./flow { Flow }
 import ./grain { scatter }
 import ./grid { Cell, Cells, cell_count, columns }
 import ./nook { Nooks }
-import ./piece { is_rock, pixels_of }
+import ./coats { pixels_of }
+import ./piece { is_rock }
 import ./point { Point }
 import ./room { most_room, room_at }
 import ./solver { a_hollow_feels_only_its_own_arrows, gusts_in, is_solution, solve, starts_in }

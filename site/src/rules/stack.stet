@@ -1,6 +1,6 @@
 // Which rock is in front. Strokes stay in the order that they were painted, since that says which
 // cuts they've had, so each has a depth.
-import ./piece { Piece, grow, piece_of, pieces_of }
+import ./piece { Piece, grow, has_rock, is_rock, painted_alike, piece_of, pieces_of }
 import ./point { Point }
 import ./terrain { RockStroke }
 
@@ -8,6 +8,9 @@ pub type End = front | back
 
 // The indexes of the pieces, from back to front.
 pub fn stack_of(strokes: [RockStroke]) -> List<Size> {
+  claim every index in result { index < strokes.size and strokes[index].kind != :cut }
+  claim every index, stroke in strokes { stroke.kind == :cut or result.has(index) }
+
   var indexes = List<Size>()
   for index, stroke in strokes {
     if stroke.kind != :cut { indexes.push(index) }
@@ -39,11 +42,25 @@ pub fn arranged_count(strokes: [RockStroke]) -> Size {
 
 // The index of the piece that's seen at a pixel.
 pub fn frontmost_at(strokes: [RockStroke], pixel: Point) -> Size? {
+  claim (result is not none) == is_rock(strokes, pixel)
+  claim if result is some(index) { has_rock(strokes, grow(strokes), index, pixel.x, pixel.y) }
+
   grown = grow(strokes)
-  stack_of(strokes).last_where(index => piece_of(strokes, index).has(grown, pixel.x, pixel.y))
+  stack = stack_of(strokes)
+  for at, index in reverse stack {
+    invariant every passed in at + 1..stack.size {
+      not has_rock(strokes, grown, stack[passed], pixel.x, pixel.y)
+    }
+
+    if piece_of(strokes, index).is_at(grown, pixel.x, pixel.y) { return index }
+  }
+
+  none
 }
 
 pub fn send_to(edit strokes: [RockStroke], index: Size, end: End) {
+  claim are_alike(strokes, old strokes)
+
   stack = stack_of(strokes)
   others = stack.filter(it => it != index)
   wanted = if end == :front { others + [index] } else { [index] + others }
@@ -52,6 +69,8 @@ pub fn send_to(edit strokes: [RockStroke], index: Size, end: End) {
 
 // Cuts keep their places under the limit, until there's no rock left for them to be holes in.
 pub fn remove_piece(edit strokes: List<RockStroke>, index: Size) {
+  claim strokes.is_empty() or strokes.size == (old strokes).size - 1
+
   _ = strokes.remove(index)
   stack = stack_of(strokes)
   if stack.is_empty() { strokes.clear() } else { restack(edit strokes, stack) }
@@ -59,9 +78,32 @@ pub fn remove_piece(edit strokes: List<RockStroke>, index: Size) {
 
 // Gives each piece the least depth that it can have, so that the same order is the same painting.
 fn restack(edit strokes: [RockStroke], stack: [Size]) {
+  claim are_alike(strokes, old strokes)
+
   var depth = 0
   for at in reverse 0..stack.size {
     if at + 1 < stack.size and stack[at] > stack[at + 1] { depth += 1 }
     strokes[stack[at]].depth = depth
   }
+}
+
+// Whether they differ in nothing but their depths.
+pub spec fn are_alike(a: [RockStroke], b: [RockStroke]) -> Bool {
+  a.size == b.size
+    and every at in 0..a.size { identical(a[at], RockStroke { ..b[at], depth: a[at].depth }) }
+}
+
+// However the rock is reordered, each piece has the same pixels.
+pub proof fn order_changes_no_rock(a: [RockStroke], b: [RockStroke]) {
+  require are_alike(a, b)
+
+  claim every index in 0..a.size {
+    every x: Int {
+      every y: Int {
+        has_rock(a, grow(a), index, x, y) == has_rock(b, grow(b), index, x, y)
+      }
+    }
+  }
+
+  painted_alike(a, b)
 }

@@ -35,13 +35,14 @@ pub fn shapes_of(strokes: [RockStroke]) -> List<Shape> {
   strokes.flat_map(stroke => stroke.shapes())
 }
 
-pub fn RockStroke.shapes(self) -> List<Shape> {
-  match @kind {
-    :mountain => [mountain(@points, @size * 2)]
+pub fn RockStroke.shapes(self) -> List<Shape> { shapes_along(@points, @kind, @size) }
+
+fn shapes_along(points: KeptStroke, kind: RockKind, size: BrushSize) -> List<Shape> {
+  match kind {
+    :mountain => [mountain(points, size * 2)]
     // Lower crags are nearer, so they're painted last.
-    :crag =>
-      dabs(@points, @size * 2 / 3).sorted_by(point => point.y).map(point => crag(point, @size))
-    :cut => dabs(@points, @size / 2).map(point => cut(point, @size))
+    :crag => dabs(points, size * 2 / 3).sorted_by(point => point.y).map(point => crag(point, size))
+    :cut => dabs(points, size / 2).map(point => cut(point, size))
   }
 }
 
