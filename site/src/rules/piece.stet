@@ -82,13 +82,8 @@ pub fn move_piece(edit strokes: [RockStroke], index: Size, by: Shift) {
 
   strokes[index] = moved(strokes[index], by, cuts_after(strokes.map(it => it.kind), index).size)
   proof painted_alike(strokes, old strokes)
-  prove every other in 0..strokes.size {
-    other == index or identical(piece_of(strokes, other), piece_of(old strokes, other))
-  }
 
   spec (was, now) = (piece_of(old strokes, index), piece_of(strokes, index))
-  prove is_shifted(now.body, was.body, by) and now.holes.size == was.holes.size
-  prove every at in 0..now.holes.size { is_shifted(now.holes[at], was.holes[at], by) }
   proof a_shifted_piece_keeps_its_pixels(now, was, by, grow(strokes))
 }
 

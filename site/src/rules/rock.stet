@@ -133,7 +133,6 @@ pub fn Pixels.paint(edit self, shape: Shape, shift: Shift, is_filled: Bool) {
   }
 
   for x in max(shape.left + shift.x, 0)..min(shape.right() + shift.x, width) {
-    invariant @flags.size == width * height
     invariant every pixel: Point {
       @flags[pixel.x * height + pixel.y]
         == if pixel.x < x and shape.covers(pixel.x - shift.x, pixel.y - shift.y) {

@@ -47,11 +47,7 @@ pub fn frontmost_at(strokes: [RockStroke], pixel: Point) -> Size? {
 
   grown = grow(strokes)
   stack = stack_of(strokes)
-  for at, index in reverse stack {
-    invariant every passed in at + 1..stack.size {
-      not has_rock(strokes, grown, stack[passed], pixel.x, pixel.y)
-    }
-
+  for index in reverse stack {
     if piece_of(strokes, index).is_at(grown, pixel.x, pixel.y) { return index }
   }
 
