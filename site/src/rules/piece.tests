@@ -1,14 +1,15 @@
+import ./coats { layers_of, pixels_of }
 import ./grid { height, width }
 import ./helpers { painted_in_order }
-import ./coats { layers_of, pixels_of }
 import ./rock { Pixels }
+import ./stack { End, remove_piece, send_to }
 import ./stroke { stroke_through }
 import ./terrain { shapes_of }
 
 // The steps crowd into the picture's corner, so that pieces meet each other and hang over its edge.
 type Near = Int where 0 <= it <= 40
 type Nudge = Int where -25 <= it <= 25
-type Step = paint(RockKind, Near, Near) | move(u8, Nudge, Nudge)
+type Step = paint(RockKind, Near, Near) | move(u8, Nudge, Nudge) | send(u8, End) | remove(u8)
 
 fn dab(kind: RockKind, x: Near, y: Near) -> RockStroke {
   RockStroke { kind, size: 15, points: stroke_through([(x, y), (x + 8, y)]) }
@@ -29,7 +30,7 @@ fn pixels_under(stroke: RockStroke) -> List<(Int, Int)> {
 }
 
 // The model keeps each piece as a list of its pixels, which a cut deletes from for good.
-test "each piece carries its own holes, however it's moved and carved" (steps: [Step; 10]) {
+test "each piece carries its own holes, whatever is arranged or carved" (steps: [Step; 20]) {
   set_time_limit(120s)
   var strokes = List<RockStroke>(), model = Map<Size, List<(Int, Int)>>()
   for step in steps {
@@ -54,6 +55,17 @@ test "each piece carries its own holes, however it's moved and carved" (steps: [
         move_piece(edit back, index, Shift(-across, -down))
         expect back == before
         model[index] = model[index].map(((x, y)) => (x + across, y + down))
+      }
+      :send(which, end) => {
+        if model.is_empty() { continue }
+        send_to(edit strokes, model.keys()[Int(which) % model.size], end)
+      }
+      :remove(which) => {
+        if model.is_empty() { continue }
+        index = model.keys()[Int(which) % model.size]
+        remove_piece(edit strokes, index)
+        left = model.keys().filter(it => it != index)
+        model = Map.of(left, it => (if it > index { Size(it - 1) } else { it }, model[it]))
       }
     }
   }
