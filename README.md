@@ -65,14 +65,14 @@ The picture is 1280 by 720, and the wind is solved on cells of 8 by 8 of those p
 drawn as many soft *marks*, each of which fades in, travels along the wind, fades out and is renewed.
 
 **Clouds never travel through painted rock.**
-- Proved: a pixel is rock if its middle is inside one of the outlines that the page is given to fill,
-  and no later cut covers it. A cell is solid just if it holds such a pixel, and no wind crosses a
-  solid cell's sides. From each frame to the next, a mark's center either moves without touching a
-  solid cell or a pixel of rock, or is renewed while it's faded out. The line of the streak that a
-  mark trails never touches a solid cell.
+- Proved, however the rock is arranged: a pixel is rock if its middle is inside one of a piece's
+  outlines, where that piece now stands, and none of that piece's holes covers it. A cell is solid just
+  if it holds such a pixel, and no wind crosses a solid cell's sides. From each frame to the next, a
+  mark's center either moves without touching a solid cell or a pixel of rock, or is renewed while it's
+  faded out. The line of the streak that a mark trails never touches a solid cell.
 - Only tested: growing outlines from strokes; that the canvas shows rock just where those outlines
   are, to within 2 pixels; that a mark's soft edge doesn't show through a wall; and that the clouds
-  wait while new rock is painted and the wind is solved again.
+  wait while rock is painted or moved and the wind is solved again.
 
 **A sealed hollow gets no wind from outside.**
 - Proved: in any region that rock walls in, pixel for pixel, no mark moves unless an arrow first
@@ -80,7 +80,26 @@ drawn as many soft *marks*, each of which fades in, travels along the wind, fade
 - Proved: where solid cells wall a region in, its wind and the track of each of its marks stay exactly
   the same, whatever arrows are drawn or erased outside.
 - Only tested: that a ring of crags is airtight, and that not one pixel of a calm hollow changes on
-  the canvas in a gale, for rings of six sizes and for caves with roofs as thin as 3 pixels.
+  the canvas in a gale, for rings of six sizes and for caves with roofs as thin as 3 pixels, also
+  once they've been moved.
+
+**Moving or reordering a piece never changes its shape, or the shape or place of any other.**
+- Proved: a move takes every pixel of a piece's rock the same distance, holes included, in the picture
+  or beyond it, and every other piece has just the rock that it had. Reordering leaves each piece with
+  just the rock that it had. An arrow that's moved keeps its shape and its strength. No change to a
+  piece touches the cloud or the light, a change to rock touches no arrow, and a change to an arrow
+  touches no rock and no other arrow. Only Remove changes how full a painting is.
+- Proved: the search for rock under a press finds a piece just if there's rock at that pixel, and the
+  piece that it finds has rock there.
+- Only tested: that it's the frontmost, and which arrow is chosen; how far a drag moves a piece, and
+  that an arrow stops at an edge; where a cut lands on a piece that has been moved; the order after
+  Bring to front or Send to back, and that the wind stays the same; that Remove leaves the other rock as
+  it was; that a piece that's moved back leaves no trace; and the mark, the controls and Undo.
+
+**A painting that was saved before has the same rock, and blows as it did.**
+- Proved: rock that has never been moved is what its outlines cover, less what any later cut covers.
+- Only tested: that such a painting opens, and that one of them has the very pixels of rock and tracks
+  of marks that the earlier version gave it.
 
 **Arrows that disagree are blended by strength, and a clearly weaker one doesn't win by being
 longer.** Each arrow pulls once on each place, by its strength and by how near its nearest part is.
@@ -177,6 +196,14 @@ the canvas, the arrows and the frame counter.
 - The keyboard paints in level or upright steps of 24 pixels, so a slanted line is a staircase.
 - A painting holds 300 strokes of rock, counting cuts, and 40 arrows. Undo goes back 100 steps, and
   is cleared if another tab paints.
+- A cut keeps its place under that limit when the rock that it cut is removed, so Remove frees just one
+  place. But removing the last piece of rock frees them all.
+- Picking another tool in the middle of a drag interrupts it, and so does another tab's change. A press
+  that hasn't yet moved its piece needs no notice. Each press of a key on the slider is a step of Undo.
+- A dragged mountain keeps the color of its haze until it's put down.
+- Lifting a piece of rock and putting it down each draw all the rock again, as Undo does, and the moves
+  between draw none. Without a graphics card that took about a second for 300 strokes, and 11 seconds
+  when 150 pieces had each been moved after 149 cuts.
 - If the graphics card is reset, the picture is drawn afresh. A video that's under way isn't saved.
 - The video is compressed, so its join is very slightly less smooth than the page's. Making it needs
   a browser that can encode VP9.
@@ -184,8 +211,10 @@ the canvas, the arrows and the frame counter.
 ## The code
 
 - site/src/rules/ has no vars or views, and holds the claims about the picture. Cloud and the erasers go
-  by where a stroke touched down (footprint). Strokes of rock become outlines (terrain)
-  and then pixels and solid cells (rock). Each arrow is traced to the air that it starts in (arrow,
+  by where a stroke touched down (footprint). Strokes of rock become outlines (terrain), pieces with
+  their own holes (piece), layers (coats), and then pixels and solid cells (rock). Arrange chooses and
+  changes a piece (arranging), orders the rock (stack), and traces the chosen piece's edge (edge).
+  Each arrow is traced to the air that it starts in (arrow,
   bare). The solver finds each stretch of air (air), fits a stream function to its arrows by least
   squares, and again to hold up those that are opposed or overrun (contours, fit). It puts that in a
   type that can't cross rock whatever was fitted (flow). The sky then has a track for each mark (sky,
@@ -199,4 +228,5 @@ the canvas, the arrows and the frame counter.
 
 It uses Stet's look, icons, menus, dialog, toasts, tooltips, shortcuts, extra/undo, and the file button
 from uploads. It leaves out extra/zoomable, since a drag has to paint and the picture is painted
-whole, and tabs, since the tools share one picture and have no panels of their own.
+whole, and tabs, since the tools share one picture and have no panels of their own. Nor does
+extra/sortable fit Arrange, which moves rock freely on a canvas and has no list to put in order.
