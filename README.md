@@ -26,10 +26,26 @@ Pick a tool and drag on the picture. **New** has an empty sky and four scenes to
 | Wind, Erase wind | Draws an arrow of strength 1 to 10, or removes those that it touches |
 | Arrange | Chooses an arrow or a piece of rock, to move, change or remove |
 
-The painting is kept in the browser. **Save** gives one lap as a WebM video, one frame as a PNG, or
-the painting as a file for **Open**. If the kept painting can't be read, the page says so, and shows the
-first scene unless it already has a painting. At the next change, the unread text is set aside in the
-browser's storage, under `painting.unread`.
+The painting is kept in the browser. **Save** gives a WebM video of 8 to 120 seconds, one frame as a
+PNG, or the painting as a file for **Open**. If the kept painting can't be read, the page says so, and
+shows the first scene unless it already has a painting. At the next change, the unread text is set aside
+in the browser's storage, under `painting.unread`.
+
+## A video's length
+
+Both of Save's videos first ask for a **Length**, in whole seconds from 8 to 120. *Make the video* or
+Enter makes it, and *Cancel* or Escape doesn't. Anything but such a number makes no video, and the page
+says what it takes. No shortcut works while it's asking.
+
+- The video begins on the page's first frame, and repeats the loop at 30 frames a second until the time
+  is up, so its clouds move at the page's pace. **Only a multiple of 8 seconds ends where it began.**
+  Any other length stops partway through a lap, and so jumps if a player loops it.
+- The length starts at 8. After that it's that of the last video that was saved, at either size, until
+  the page is loaded again. A video that's canceled or given up doesn't count.
+- The length is no part of the painting. It isn't kept, isn't in the painting's file, and is no step of
+  Undo.
+- One lap is encoded, however long the video is, so a long one takes little longer to make and looks
+  the same. The file does grow with the length.
 
 ## Arranging
 
