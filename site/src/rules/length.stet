@@ -1,0 +1,23 @@
+// How long a video is, and how the loop fills that time.
+import ./cycle { frame_count, frames_per_second }
+
+pub const shortest_length = 8
+pub const longest_length = 120
+
+// In seconds.
+pub type Length = Int where shortest_length <= it <= longest_length
+
+pub fn read_length(typed: Str) -> Length? { Length.of(try typed.trim().to_int()) }
+
+// A stretch of a video that shows the loop's first `frames` frames, from the video's frame `start`.
+pub data Lap { start: Size, frames: Size }
+
+// The last lap is cut short if it has to be, since stretching the laps would change the clouds'
+// pace.
+pub fn laps(length: Length) -> List<Lap> {
+  total = length * frames_per_second
+  List.filled_by(total.ceil_div(frame_count), lap => {
+    start = lap * frame_count
+    Lap { start, frames: min(frame_count, total - start) }
+  })
+}
