@@ -7,8 +7,9 @@ import ./art/easel { Easel }
 import ./art/pen { layer }
 import ./files
 import ./rules/cycle { frame_count, frames_per_second }
+import ./rules/length { shortest_length }
 import ./rules/painting { Painting }
-import ./rules/webm { EncodedFrame, webm }
+import ./rules/webm { EncodedFrame, Webm, webm }
 import ./studio
 import ./weather
 
@@ -79,7 +80,18 @@ fn save_video(take painting: Painting, resolution: Size) {
   }
 
   if @encoded.size != frame_count { fail Unsupported {} }
-  files.offer(Blob([Uint8Array(webm(@encoded, across, down))]), "webm")
+  files.offer(blob_of(webm(@encoded, across, down, shortest_length)), "webm")
+}
+
+// A blob that's made of others refers to their bytes, so no lap is copied.
+fn blob_of(video: Webm) -> Blob {
+  blocks = Blob([Uint8Array(video.blocks)])
+  var whole = Blob([Uint8Array(video.head)])
+  for cluster in video.clusters {
+    whole = Blob([whole, Uint8Array(cluster.head), blocks.slice(0, cluster.shared_size)])
+  }
+
+  whole
 }
 
 fn start_encoder(across: Int, down: Int) -> VideoEncoder {

@@ -1,8 +1,16 @@
-// Wraps a loop's VP9 frames in a WebM file. A browser can encode frames, but its own recorder goes
-// by the wall clock, and so can't promise to keep every frame exactly once.
+// Repeats a loop's VP9 frames in a WebM file. A browser can encode frames, but its own recorder
+// goes by the wall clock, and so can't promise to keep every frame exactly once in a lap.
 import ./cycle { frame_count, frames_per_second }
+import ./length { Lap, Length, laps }
 
 pub data EncodedFrame { bytes: List<u8>, is_key: Bool }
+
+// The file is `head` and then each cluster. A long one runs to hundreds of megabytes, so the blocks
+// that every lap shares are held just once.
+pub data Webm { head: List<u8>, blocks: List<u8>, clusters: List<Cluster> }
+
+// A lap's part of the file is `head`, and then the first `shared_size` bytes of the blocks.
+pub data Cluster { head: List<u8>, shared_size: Size }
 
 // These are from the Matroska specification, RFC 9559.
 table Tag               | id: u32 {
@@ -42,20 +50,32 @@ const track = 1
 const video_track_type = 1
 const nanoseconds_per_ms = 1_000_000
 
-pub fn webm(frames: [EncodedFrame], width: Size, height: Size) -> List<u8> {
+// The first frame has to be a key frame, which needs none before it, so that any lap can follow
+// any.
+pub fn webm(frames: [EncodedFrame], width: Size, height: Size, length: Length) -> Webm {
   require frames.size == frame_count
 
   header = element(:header, concat([
     element(:doc_type, "webm"), number(:doc_type_version, 2), number(:doc_type_read_version, 2),
   ]))
-  front = info() + tracks(width, height)
+  front = info(length) + tracks(width, height)
+  blocks = List.filled_by(frame_count, index => block(index, frames[index]))
+  schedule = laps(length)
+  clusters = schedule.map(lap => cluster(lap, blocks))
 
   // A number always takes eight bytes, so the cues are the same size wherever they point.
-  header + element(:segment, front + cues(front.size + cues(0).size) + cluster(frames))
+  first_cluster = front.size + cues(schedule, clusters, 0).size
+  segment = opening(:segment, first_cluster + clusters.sum(it => it.size()))
+  head = concat([header, segment, front, cues(schedule, clusters, first_cluster)])
+  Webm { head, blocks: blocks.flat_map(it => it), clusters }
 }
 
-fn info() -> List<u8> {
-  milliseconds = F64(frame_count * 1000 / frames_per_second)
+fn Cluster.size(self) -> Size { @head.size + @shared_size }
+
+fn milliseconds_in(frames: Size) -> Size { frames * 1000 / frames_per_second }
+
+fn info(length: Length) -> List<u8> {
+  milliseconds = F64(length * 1000)
   element(:info, concat([
     number(:timestamp_scale, nanoseconds_per_ms),
     element(:duration, milliseconds.bits().be_bytes()),
@@ -76,31 +96,39 @@ fn tracks(width: Size, height: Size) -> List<u8> {
   element(:tracks, element(:track_entry, entry))
 }
 
-// A player needs this to find its way back to the start.
-fn cues(cluster_position: Size) -> List<u8> {
-  position = number(:cue_track, track) + number(:cue_cluster_position, cluster_position)
-  element(
-    :cues,
-    element(:cue_point, number(:cue_time, 0) + element(:cue_track_positions, position)),
-  )
-}
-
-fn cluster(frames: [EncodedFrame]) -> List<u8> {
-  var blocks = number(:timestamp, 0)
-  for index, frame in frames {
-    var block: List<u8> = [0x80 + track]
-    block.put_be16(u16(index * 1000 / frames_per_second))
-    block.push(if frame.is_key { 0x80 } else { 0 })
-    blocks.extend(element(:simple_block, block + frame.bytes))
+// A player needs these to jump. It finds the lap, and decodes on from its first frame.
+fn cues(schedule: [Lap], clusters: [Cluster], first_cluster: Size) -> List<u8> {
+  var points = List<u8>(), position = first_cluster
+  for index, lap in schedule {
+    time = number(:cue_time, milliseconds_in(lap.start))
+    place = number(:cue_track, track) + number(:cue_cluster_position, position)
+    points.extend(element(:cue_point, time + element(:cue_track_positions, place)))
+    position += clusters[index].size()
   }
 
-  element(:cluster, blocks)
+  element(:cues, points)
+}
+
+fn cluster(lap: Lap, blocks: [List<u8>]) -> Cluster {
+  time = number(:timestamp, milliseconds_in(lap.start))
+  shared_size = blocks[..lap.frames].sum(it => it.size)
+  Cluster { head: opening(:cluster, time.size + shared_size) + time, shared_size }
+}
+
+// A block's time counts from its cluster's, so it's the same in every lap.
+fn block(index: Size, frame: EncodedFrame) -> List<u8> {
+  var start: List<u8> = [0x80 + track]
+  start.put_be16(u16(milliseconds_in(index)))
+  start.push(if frame.is_key { 0x80 } else { 0 })
+  element(:simple_block, start + frame.bytes)
 }
 
 fn number(tag: Tag, value: Size) -> List<u8> { element(tag, u64(value).be_bytes()) }
 
-// An id without its leading zeros, a size whose first byte says that it takes eight, and a body.
-fn element(tag: Tag, body: [u8]) -> List<u8> {
+fn element(tag: Tag, body: [u8]) -> List<u8> { concat([opening(tag, body.size), body]) }
+
+// An id without its leading zeros, and a size whose first byte says that it takes eight.
+fn opening(tag: Tag, body_size: Size) -> List<u8> {
   id = tag.id.be_bytes()
-  concat([id[tag.id.leading_zeros() / 8..], (u64(body.size) | (1 << 56)).be_bytes(), body])
+  concat([id[tag.id.leading_zeros() / 8..], (u64(body_size) | (1 << 56)).be_bytes()])
 }
