@@ -137,6 +137,7 @@ main {
 }
 
 .help { width: 44rem; max-width: calc(100vw - 2rem); --column-width: 15rem }
+.length { width: 22rem }
 .recording { width: 20rem }
 .recording progress { width: 100% }
 

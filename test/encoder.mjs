@@ -25,11 +25,9 @@ export function rationFrames() {
   };
 
   window.framesDone = () => document.querySelector("progress")?.value;
-  window.startVideo = async (label, frames) => {
+  window.startVideo = async (label, frames, seconds) => {
     window.allowance = { frames };
-    click("Save");
-    await nextDraw();
-    click(label);
+    await beginVideo(label, seconds);
     await until(() => framesDone() !== undefined);
   };
 }

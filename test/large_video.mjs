@@ -6,8 +6,7 @@ import { bandOfCloud, gale } from "./paintings.mjs";
 
 await withPage(async page => {
   await page.open(1920, { ...gale(), cover: bandOfCloud(320, 400) });
-  await page.run(() => click("Save"));
-  await page.run(() => click("Looping video, 1920 × 1080"));
+  await page.run(() => beginVideo("Looping video, 1920 × 1080"));
   const file = await page.download("wind-through-the-pass.webm");
 
   const about = await page.run(loadVideo, file.toString("base64"));

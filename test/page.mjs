@@ -208,4 +208,19 @@ function addHelpers() {
   window.click = label => [...document.querySelectorAll("button, [role=menuitem]")]
     .find(it => (it.ariaLabel ?? it.textContent.trim()) === label)
     .click();
+
+  // Chooses a video from Save, and makes it with that length, or else the one that's offered.
+  window.beginVideo = async (label, seconds) => {
+    click("Save");
+    await nextDraw();
+    click(label);
+    const lengthBox = () => document.querySelector("input[aria-label=Length]");
+    await until(lengthBox);
+    if (seconds !== undefined) {
+      lengthBox().value = seconds;
+      lengthBox().dispatchEvent(new Event("input", { bubbles: true }));
+    }
+
+    click("Make the video");
+  };
 }

@@ -8,8 +8,7 @@ await withPage(async page => {
   // In a gale, one frame differs from the next by more than compression changes it.
   const mountain = { kind: "mountain", size: 60, points: line(600, 400, 700, 330) };
   await page.open(640, { ...gale([mountain]), cover: bandOfCloud(240, 480) });
-  await page.run(() => click("Save"));
-  await page.run(() => click("Looping video, 640 × 360"));
+  await page.run(() => beginVideo("Looping video, 640 × 360"));
   const file = await page.download("wind-through-the-pass.webm");
 
   const about = await page.run(loadVideo, file.toString("base64"));

@@ -17,8 +17,7 @@ await withPage(async page => {
     assert.equal(await page.run(printAfterStep), whole, `with canvas ${back} of ${count} wiped`);
   }
 
-  await page.run(() => click("Save"));
-  await page.run(() => click("Looping video, 640 × 360"));
+  await page.run(() => beginVideo("Looping video, 640 × 360"));
   const notices = await page.run(wipeWhileRecording);
   assert.match(notices, /couldn't make the video/, "a video with blank frames isn't saved");
 });

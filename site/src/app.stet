@@ -3,6 +3,7 @@ import widgets/toasts
 import widgets/tooltips
 import ./advice { Advice }
 import ./keys
+import ./length_form
 import ./masthead { Masthead }
 import ./picture { Picture }
 import ./recorder
@@ -24,6 +25,7 @@ view Page() {
     <Transport/>
     <Toolbox/>
     <keys.Help/>
+    <length_form.Question/>
     <recorder.Progress/>
     <replacing.Question/>
     <toasts.ToastList/>

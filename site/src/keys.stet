@@ -2,6 +2,7 @@
 import widgets/dialog
 import widgets/shortcuts { Command, Keys }
 import ./playback
+import ./rules/length { longest_length, shortest_length }
 import ./rules/painting { Tool }
 import ./studio
 import ./toolbox
@@ -66,7 +67,9 @@ pub view Help() {
           <p>
             "Arrange chooses an arrow or one stroke of rock. Drag it to move it, holes and all, or change it with the controls beside the tools."
           </p>
-          <p>"The loop lasts eight seconds. Watch it on the full screen, or save it as a video."</p>
+          <p>
+            "The loop lasts eight seconds. Watch it on the full screen, or save it as a video with a length of {shortest_length} to {longest_length} seconds, which repeats the loop to fill that time."
+          </p>
           <p>
             "To paint or arrange with the keyboard, tab to the picture. The arrow keys move the brush, and Enter puts it down and lifts it."
           </p>

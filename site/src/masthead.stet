@@ -4,8 +4,8 @@ import uploads
 import widgets/menus { Menu, MenuItem }
 import ./files
 import ./keys
+import ./length_form
 import ./playback
-import ./recorder
 import ./replacing
 import ./rules/scenes { Scene }
 import ./studio
@@ -50,8 +50,8 @@ pub view Masthead() {
     </uploads.FileButton>
     <Menu class="primary">
       view label() { <Icon name={icons.download}/>"Save" }
-      <MenuItem on.click={recorder.record(1920)}>"Looping video, 1920 × 1080"</MenuItem>
-      <MenuItem on.click={recorder.record(640)}>"Looping video, 640 × 360"</MenuItem>
+      <MenuItem on.click={length_form.ask(1920)}>"Looping video, 1920 × 1080"</MenuItem>
+      <MenuItem on.click={length_form.ask(640)}>"Looping video, 640 × 360"</MenuItem>
       <MenuItem on.click={files.save_still(playback.frame)}>"This frame, 2560 × 1440"</MenuItem>
       <MenuItem on.click={files.save_painting()}>"Painting, to open again"</MenuItem>
     </Menu>

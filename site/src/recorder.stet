@@ -1,4 +1,4 @@
-// Saves one lap of the loop as a video, a frame at a time.
+// Encodes one lap of the loop, a frame at a time, and saves a video that repeats it.
 import browser
 import tab
 import widgets/dialog
@@ -7,7 +7,7 @@ import ./art/easel { Easel }
 import ./art/pen { layer }
 import ./files
 import ./rules/cycle { frame_count, frames_per_second }
-import ./rules/length { shortest_length }
+import ./rules/length { Length, shortest_length }
 import ./rules/painting { Painting }
 import ./rules/webm { EncodedFrame, Webm, webm }
 import ./studio
@@ -18,19 +18,24 @@ const bits_per_pixel_second = 8
 const microseconds_per_frame = 1e6 / F64(frames_per_second)
 const longest_stall = 20s
 
-var wanted_resolution: Size? = none
+data Order { resolution: Size, length: Length }
+
+var wanted: Order? = none
 var encoded = List<EncodedFrame>()
 var open_encoder: VideoEncoder? = none
 
-pub live is_recording = @wanted_resolution is not none
+// That of the last video that was saved.
+pub var last_length: Length = shortest_length
 
-pub fn record(resolution: Size) { @wanted_resolution = resolution }
+pub live is_recording = @wanted is not none
+
+pub fn record(resolution: Size, length: Length) { @wanted = Order { resolution, length } }
 
 task make_video {
   run while @is_recording
 
-  resolution = @wanted_resolution else return
-  await save_video(studio.painting, resolution) catch _ { give_up() }
+  order = @wanted else return
+  await save_video(studio.painting, order.resolution, order.length) catch _ { give_up() }
   stop()
 }
 
@@ -49,7 +54,7 @@ fn give_up() {
 }
 
 fn stop() {
-  @wanted_resolution = none
+  @wanted = none
   if @open_encoder.take() is some(encoder) and encoder.state != :closed { encoder.close() }
   @encoded.clear()
 }
@@ -57,7 +62,7 @@ fn stop() {
 type Unsupported {}
 type Spoiled {}
 
-fn save_video(take painting: Painting, resolution: Size) {
+fn save_video(take painting: Painting, resolution: Size, length: Length) {
   if not window.supports("VideoEncoder") { fail Unsupported {} }
   sky = await weather.solved(painting.rock, painting.arrows)
   pen = layer(resolution)
@@ -80,7 +85,8 @@ fn save_video(take painting: Painting, resolution: Size) {
   }
 
   if @encoded.size != frame_count { fail Unsupported {} }
-  files.offer(blob_of(webm(@encoded, across, down, shortest_length)), "webm")
+  files.offer(blob_of(webm(@encoded, across, down, length)), "webm")
+  @last_length = length
 }
 
 // A blob that's made of others refers to their bytes, so no lap is copied.
@@ -116,12 +122,16 @@ fn start_encoder(across: Int, down: Int) -> VideoEncoder {
 }
 
 pub view Progress() {
-  if @is_recording {
+  if @wanted is some(order) {
     <dialog.AlertDialog class="recording" aria-label="Making the video" on.close={stop()}>
       <h2>"Making the video"</h2>
+      <p>"It will be {order.length} seconds long."</p>
       <progress aria-label="Frames done" max={frame_count} value={@encoded.size}></progress>
-      <p class="muted">"{@encoded.size} of {frame_count} frames"</p>
-      <button on.click={stop()}>"Cancel"</button>
+      <p class="muted">"{@encoded.size} of {frame_count} frames in the loop"</p>
+      // The Enter that began the video may still be down.
+      <button on.keydown.enter={if event.repeat { event.prevent_default() }} on.click={stop()}>
+        "Cancel"
+      </button>
     </dialog.AlertDialog>
   }
 }
