@@ -2,7 +2,7 @@
 // video, so the scripts that need whole pictures use this instead.
 import { spawn } from "node:child_process";
 import { once } from "node:events";
-import { existsSync, mkdtempSync, readdirSync, readFileSync, rmSync } from "node:fs";
+import { existsSync, mkdtempSync, readdirSync, readFileSync, renameSync, rmSync } from "node:fs";
 import { createServer } from "node:http";
 import { tmpdir } from "node:os";
 import { extname, join } from "node:path";
@@ -127,22 +127,33 @@ async function openPage(send, address, folder) {
     await call("Input.dispatchMouseEvent", { type, x, y, button: "left", clickCount: 1 });
   }
 
-  // Waits for the page to save a file, and gives its contents.
-  async function download(name) {
-    while (!existsSync(join(folder, name))) await sleep(100, null, { ref: false });
-    return readFileSync(join(folder, name));
+  // Waits for the page to save a video, and gives its path. It's moved, to leave its name to the next.
+  let videoCount = 0;
+  async function savedVideo() {
+    const [saved, kept] = ["wind-through-the-pass.webm", `${++videoCount}.webm`].map(it => join(folder, it));
+    while (!existsSync(saved)) await sleep(100, null, { ref: false });
+    renameSync(saved, kept);
+    return kept;
+  }
+
+  // Leaves a player in the page's `video`. The file goes by its path, since it may be very large.
+  async function loadVideo(path) {
+    const { result } = await call("Runtime.evaluate", {
+      expression: `window.chooser = Object.assign(document.createElement("input"), { type: "file" })`,
+    });
+    await call("DOM.setFileInputFiles", { files: [path], objectId: result.objectId });
+    return run(loadChosenVideo);
   }
 
   const downloads = () => readdirSync(folder).filter(name => name.startsWith("wind-through-the-pass"));
 
-  return { prepare, run, setScreen, screenshot, open, mouse, download, downloads };
+  return { prepare, run, setScreen, screenshot, open, mouse, savedVideo, loadVideo, downloads };
 }
 
-// This runs in the page, and leaves the player in `video`.
-export async function loadVideo(base64) {
-  const bytes = Uint8Array.from(atob(base64), letter => letter.charCodeAt(0));
+// This runs in the page.
+async function loadChosenVideo() {
   window.video = document.createElement("video");
-  video.src = URL.createObjectURL(new Blob([bytes], { type: "video/webm" }));
+  video.src = URL.createObjectURL(chooser.files[0]);
   await new Promise((resolve, reject) => {
     video.onloadeddata = resolve;
     video.onerror = () => reject(new Error(`the video won't play: ${video.error.message}`));
@@ -183,11 +194,30 @@ function addHelpers() {
     new Uint8Array(await crypto.subtle.digest("SHA-256", picture)).join();
 
   // Plays the video that `loadVideo` loaded, and gives the player's count of frames.
-  window.playToEnd = async () => {
+  window.playToEnd = async (speed = 1) => {
     video.muted = true;
+    video.playbackRate = speed;
     await video.play();
     await until(() => video.ended);
     return video.getVideoPlaybackQuality().totalVideoFrames;
+  };
+
+  // Has the player jump to a time, and gives what it then shows.
+  window.jumpTo = async seconds => {
+    video.currentTime = seconds;
+    await new Promise(resolve => { video.onseeked = resolve; });
+    return pixelsOf(video, video.videoWidth, video.videoHeight);
+  };
+
+  // Which of the page's frames, of those within three of `number`, a picture is most like.
+  window.nearestFrame = async (picture, number) => {
+    const found = [];
+    for (let step = -3; step <= 3; step++) {
+      const other = (number - 1 + step + 240) % 240 + 1;
+      found.push({ other, gap: distance(picture, await showFrame(other)) });
+    }
+
+    return found.sort((a, b) => a.gap - b.gap)[0].other;
   };
 
   // The pen of every canvas that the page has drawn on, whether or not it's shown.

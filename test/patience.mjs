@@ -10,8 +10,8 @@ await withPage(async page => {
   await page.prepare(addControls);
 
   // Starts a video, and lets it get as far as `frames`.
-  async function start(frames) {
-    await page.run((label, frames) => startVideo(label, frames), smallVideo, frames);
+  async function start(frames, seconds = 8) {
+    await page.run((...order) => startVideo(...order), smallVideo, frames, seconds);
     await page.run(frames => until(() => allowance.hasBegun && framesDone() === frames), frames);
   }
 
@@ -28,10 +28,10 @@ await withPage(async page => {
     assert.deepEqual(page.downloads(), []);
   }
 
-  for (const frames of [0, 1, 239]) {
+  for (const [frames, seconds] of [[0, 8], [1, 8], [239, 8], [1, 120]]) {
     await page.open(640);
-    await start(frames);
-    await expectGivingUp(`after frame ${frames}`);
+    await start(frames, seconds);
+    await expectGivingUp(`after frame ${frames} of a video of ${seconds} seconds`);
   }
 
   await page.open(640);

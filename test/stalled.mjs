@@ -2,7 +2,7 @@
 // A video whose encoder stops answering is given up, by the real clock, and the next is saved whole.
 import assert from "node:assert/strict";
 import { rationFrames, smallVideo, videoError } from "./encoder.mjs";
-import { loadVideo, withPage } from "./page.mjs";
+import { withPage } from "./page.mjs";
 
 await withPage(async page => {
   await page.prepare(rationFrames);
@@ -14,8 +14,8 @@ await withPage(async page => {
   assert.deepEqual(page.downloads(), []);
 
   await page.run(label => startVideo(label, 240), smallVideo);
-  const file = await page.download("wind-through-the-pass.webm");
-  assert.deepEqual(await page.run(loadVideo, file.toString("base64")), { seconds: 8, width: 640, height: 360 });
+  const file = await page.savedVideo();
+  assert.deepEqual(await page.loadVideo(file), { seconds: 8, width: 640, height: 360 });
   assert.equal(await page.run(() => playToEnd()), 240, "the player decodes 240 frames");
 });
 

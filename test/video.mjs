@@ -1,7 +1,7 @@
 #!/usr/bin/env node
 // The saved video plays each of the page's frames once, in order, and so has no seam either.
 import assert from "node:assert/strict";
-import { loadVideo, withPage } from "./page.mjs";
+import { withPage } from "./page.mjs";
 import { bandOfCloud, gale, line } from "./paintings.mjs";
 
 await withPage(async page => {
@@ -9,9 +9,9 @@ await withPage(async page => {
   const mountain = { kind: "mountain", size: 60, points: line(600, 400, 700, 330) };
   await page.open(640, { ...gale([mountain]), cover: bandOfCloud(240, 480) });
   await page.run(() => beginVideo("Looping video, 640 × 360"));
-  const file = await page.download("wind-through-the-pass.webm");
+  const file = await page.savedVideo();
 
-  const about = await page.run(loadVideo, file.toString("base64"));
+  const about = await page.loadVideo(file);
   assert.deepEqual(about, { seconds: 8, width: 640, height: 360 });
   assert.equal(await page.run(watchVideo), 240, "the player decodes 240 frames");
   for (const { number, own, before, after } of await page.run(compareWithPage)) {
@@ -37,10 +37,7 @@ async function watchVideo() {
 
   // Seeking is slow, so it's only used for the frames that a busy machine has missed.
   for (let index = 0; index < 240; index++) {
-    if (shown[index]) continue;
-    video.currentTime = (index + 0.5) / 30;
-    await new Promise(resolve => { video.onseeked = resolve; });
-    shown[index] = pixelsOf(video, 640, 360);
+    shown[index] ??= await jumpTo((index + 0.5) / 30);
   }
 
   return count;
