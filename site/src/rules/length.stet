@@ -1,5 +1,5 @@
 // How long a video is, and how the loop fills that time.
-import ./cycle { frame_count, frames_per_second }
+import ./cycle { advance, frame_count, frames_per_second }
 
 pub const shortest_length = 8
 pub const longest_length = 120
@@ -15,6 +15,19 @@ pub data Lap { start: Size, frames: Size }
 // The last lap is cut short if it has to be, since stretching the laps would change the clouds'
 // pace.
 pub fn laps(length: Length) -> List<Lap> {
+  // The laps fill the time, with no gap and no overlap.
+  claim result.size > 0 and result[0].start == 0
+  claim every i in 1..result.size {
+    result[i].start == result[i - 1].start + result[i - 1].frames
+  }
+
+  claim result[result.size - 1].start + result[result.size - 1].frames == length * 30
+
+  // Each frame is the one that the page shows after as many steps from its first.
+  claim every lap in result {
+    every frame in 0..lap.frames { frame == advance(0, u32(lap.start + frame)) }
+  }
+
   total = length * frames_per_second
   List.filled_by(total.ceil_div(frame_count), lap => {
     start = lap * frame_count
