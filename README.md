@@ -45,7 +45,8 @@ says what it takes. No shortcut works while it's asking.
 - The length is no part of the painting. It isn't kept, isn't in the painting's file, and is no step of
   Undo.
 - One lap is encoded, however long the video is, so a long one takes little longer to make and looks
-  the same. The file does grow with the length.
+  the same. The file does grow with the length: two minutes of "The pass" at 1920 by 1080 are about
+  160 MB.
 
 ## Arranging
 
@@ -147,10 +148,23 @@ for an eddy, so all of it goes the stronger arrow's way. A narrow dead end stays
   neighboring marks that last equally long are never renewed together.
 - Only tested, on the first scene: that every pixel of a frame is the same on every lap, that no two
   frames of a lap are the same, and that the step from the last to the first is as large as the others.
-- Only tested: that few marks are renewed in any one frame; and that the saved video plays 240 frames
-  in eight seconds, each nearer to the page's own than to the one before or after, across the join
+- Only tested: that few marks are renewed in any one frame; and that an eight-second video plays 240
+  frames, each nearer to the page's own than to the one before or after, across the join
   too. That's the 640 by 360 video. The larger one is tested for its size of 1920 by 1080, its 240
   frames in eight seconds, and the picture in its last frame.
+
+**However long a video is, its clouds move at the page's pace.**
+- Proved, for every length: the laps that are planned for a video fill its time at 30 frames a second,
+  with no gap or overlap, and each frame in them is the one that the page shows that many frames after
+  its first.
+- Only tested: that the file follows that plan, gives its true length and has a cue for each lap, for
+  every length; that Chromium plays every frame of videos of 13, 16, 24 and 120 seconds, and jumps to
+  the right picture; and that two minutes at 1920 by 1080 take no more than twice as long to make as
+  eight seconds, and are as near to the page's picture at the one frame that's compared.
+
+**The length is no part of the painting.**
+- Only tested: that making a video leaves the kept painting, the painting's file, Undo, the tool and the
+  chosen piece as they were. So are reading the length, and which one is offered.
 
 **The wind follows the arrows, and the painting keeps its composition.**
 - Proved: each stretch of air gets exactly the wind that the fit gives for the arrows that start in
@@ -221,8 +235,8 @@ the canvas, the arrows and the frame counter.
   between draw none. Without a graphics card that took about a second for 300 strokes, and 11 seconds
   when 150 pieces had each been moved after 149 cuts.
 - If the graphics card is reset, the picture is drawn afresh. A video that's under way isn't saved.
-- The video is compressed, so its join is very slightly less smooth than the page's. Making it needs
-  a browser that can encode VP9.
+- The video is compressed, so its join, and each one between its laps, is very slightly less smooth than
+  the page's. Making it needs a browser that can encode VP9.
 
 ## The code
 
@@ -234,10 +248,11 @@ the canvas, the arrows and the frame counter.
   bare). The solver finds each stretch of air (air), fits a stream function to its arrows by least
   squares, and again to hold up those that are opposed or overrun (contours, fit). It puts that in a
   type that can't cross rock whatever was fitted (flow). The sky then has a track for each mark (sky,
-  track, spot, cycle), and keeps its puff and its streak clear of rock (room, nook, streak).
+  track, spot, cycle), and keeps its puff and its streak clear of rock (room, nook, streak). A video's time
+  is filled with laps (length), which all share one lap's encoded frames (webm).
 - site/src/art/ draws a frame on a canvas.
 - site/src/ has the page's state (studio, weather, playback) and its views. New and Open go through
-  replacing, which has the claim about asking first.
+  replacing, which has the claim about asking first. Save's videos go through length_form to recorder.
 - test/ has the scripts, which drive Chromium from Node, since a Stet page test reads one pixel at a
   time, and can't play a video or stall its encoder. They look for `chromium` on the PATH, or at
   CHROME_PATH.
