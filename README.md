@@ -78,24 +78,28 @@ The kept painting and the painting's file hold all of it, and older paintings ca
 
 ## The rules that it keeps
 
-The picture is 1280 by 720, and the wind is solved on cells of 8 by 8 of those pixels. A cloud is
-drawn as many soft *marks*, each of which fades in, travels along the wind, fades out and is renewed.
+The picture is 1280 by 720, and the wind is solved on cells of 8 by 8 of those pixels. A cell is *solid*
+if it has any rock in it. A cloud is drawn as many soft *marks*. Each fades in, travels along the wind
+through its *home*, where it was painted, fades out and is renewed. Some trail a fine *streak*.
+
+The proofs end at the outlines, spots and lines that are handed to the drawing code, and say nothing
+of a call that panics. What the canvas shows is only tested, and so are the controls, apart from the
+question that New and Open ask.
 
 **Clouds never travel through painted rock.**
-- Proved, however the rock is arranged: a pixel is rock if its middle is inside one of a piece's
-  outlines, where that piece now stands, and none of that piece's holes covers it. A cell is solid just
-  if it holds such a pixel, and no wind crosses a solid cell's sides. From each frame to the next, a
-  mark's center either moves without touching a solid cell or a pixel of rock, or is renewed while it's
-  faded out. The line of the streak that a mark trails never touches a solid cell.
+- Proved, however the rock is arranged: the solid cells are just those that have some of a piece's rock,
+  which is what its outlines cover, less its own holes. No wind enters a solid cell.
+- Proved: from each frame to the next, a mark's center either moves without touching a solid cell, or is
+  renewed while it's faded out. The line of its streak never touches a solid cell.
 - Only tested: growing outlines from strokes; that the canvas shows rock just where those outlines
   are, to within 2 pixels; that a mark's soft edge doesn't show through a wall; and that the clouds
   wait while rock is painted or moved and the wind is solved again.
 
 **A sealed hollow gets no wind from outside.**
-- Proved: in any region that rock walls in, pixel for pixel, no mark moves unless an arrow first
-  touches the air inside it. An arrow that starts even one pixel outside the wall doesn't count.
-- Proved: where solid cells wall a region in, its wind and the track of each of its marks stay exactly
-  the same, whatever arrows are drawn or erased outside.
+- Proved: where rock walls a region in, no mark in it moves unless the first air that an arrow touches
+  is in there. An arrow that starts in the sky just one pixel outside the wall doesn't count.
+- Proved: where solid cells wall a region in, its wind and the path of each of its marks stay exactly
+  the same, whatever arrows start outside it.
 - Only tested: that a ring of crags is airtight, and that not one pixel of a calm hollow changes on
   the canvas in a gale, for rings of six sizes and for caves with roofs as thin as 3 pixels, also
   once they've been moved.
@@ -103,17 +107,18 @@ drawn as many soft *marks*, each of which fades in, travels along the wind, fade
 **Moving or reordering a piece never changes its shape, or the shape or place of any other.**
 - Proved: a move takes every pixel of a piece's rock the same distance, holes included, in the picture
   or beyond it, and every other piece has just the rock that it had. Reordering leaves each piece with
-  just the rock that it had. An arrow that's moved keeps its shape and its strength. No change to a
-  piece touches the cloud or the light, a change to rock touches no arrow, and a change to an arrow
-  touches no rock and no other arrow. Only Remove changes how full a painting is.
+  just the rock that it had. An arrow that's moved keeps its shape and its strength.
+- Proved: arranging never touches the cloud or the light. A change to rock touches no arrow, and a
+  change to an arrow touches nothing else. No change but Remove alters the number of pieces and cuts.
 - Proved: the search for rock under a press finds a piece just if there's rock at that pixel, and the
   piece that it finds has rock there.
-- Only tested: that it's the frontmost, and which arrow is chosen; how far a drag moves a piece, and
-  that an arrow stops at an edge; where a cut lands on a piece that has been moved; the order after
-  Bring to front or Send to back, and that the wind stays the same; that Remove leaves the other rock as
-  it was; that a piece that's moved back leaves no trace; and the mark, the controls and Undo.
+- Only tested: that a press chooses the frontmost rock, or the right arrow; how far a drag moves a piece,
+  and that an arrow stops at an edge; and where a cut lands on a piece that has been moved.
+- Only tested: the order after Bring to front or Send to back, and that the wind stays the same; what
+  Strength and Reverse do; that Remove takes just the chosen rock; that a piece that's moved back leaves
+  no trace; and Undo.
 
-**A painting that was saved before has the same rock, and blows as it did.**
+**A painting that was saved before Arrange was added has the same rock, and blows as it did.**
 - Proved: rock that has never been moved is what its outlines cover, less what any later cut covers.
 - Only tested: that such a painting opens, and that one of them has the very pixels of rock and tracks
   of marks that the earlier version gave it.
@@ -133,14 +138,16 @@ Where two straight arrows oppose each other in open air, on one line or side by 
 Air that's turned round has to come back, so expect an eddy on either side of the stronger arrow. The
 first of those rules also holds in a straight pass that's open at both ends. A narrow one has no room
 for an eddy, so all of it goes the stronger arrow's way. A narrow dead end stays almost calm.
-- Proved, for any number of pulls: the wind that's wished for at a place is the average of every
-  pull's direction times its strength, weighted by nearness. Across and down, it's between the least
-  and the most that any pull asks for, so pulls that agree never make a calm. Their order makes no
-  difference, and making one stronger never moves the wish against it.
-- Proved, for two pulls head on: one is never turned back by another that's no stronger and no
-  nearer, and gets at least half the difference between them.
-- Only tested: an arrow's direction and nearness at a place, and that the solved wind and the moving
-  cloud go by the blend. That includes the lengths, distances and speeds above.
+
+The proofs here are about the *blend*, which is the wind that the arrows ask for at a place, before it's
+fitted round the rock.
+- Proved: the blend is the average of each pull's direction times its strength, weighted by nearness.
+  Across and down, it's between the least and the most that any pull asks for. The pulls' order makes no
+  difference, and making one stronger never moves the blend against it.
+- Proved, for two pulls head on: if one is at least as strong and at least as near, the blend goes its
+  way by at least half the difference in strength.
+- Only tested: an arrow's direction and nearness at a place, and that the wind and the cloud go by the
+  blend. So all the lengths, distances and speeds above are only tested.
 
 **The loop has 240 frames, and returns exactly to its first.**
 - Proved: the frame's number comes round every 240 frames and no sooner. At every step, including
@@ -164,18 +171,20 @@ for an eddy, so all of it goes the stronger arrow's way. A narrow dead end stays
 
 **The length is no part of the painting.**
 - Only tested: that making a video leaves the kept painting, the painting's file, Undo, the tool and the
-  chosen piece as they were. So are reading the length, and which one is offered.
+  chosen piece as they were; how a typed length is read; and which length is offered.
 
 **The wind follows the arrows, and the painting keeps its composition.**
-- Proved: each stretch of air gets exactly the wind that the fit gives for the arrows that start in
-  it, and the air that enters a cell leaves it. Every 20-pixel patch has a mark, unless that mark's
-  home is in a solid cell. A mark is carried by that wind at every frame, and in an even wind of up to
-  8 pixels a frame, a step is exactly that wind. It passes through its home in the middle of its
-  life, and never strays more than 120 pixels from there, across or down.
-- Only tested: the fit itself, which is in floating point. A fit that gave no wind would keep every
-  proved claim, so it's the tests that show that it converges and that the wind blows, with up to 40
-  arrows and through a maze. They also show that it follows a curved arrow, parts around rock and
-  speeds up in a gap, and that a cloud stays centered where it was painted.
+- Proved: each stretch of air gets the wind that's fitted to the arrows that start in it, and the air
+  that enters a cell leaves it.
+- Proved: where the wind is even and clear of rock, and no more than 8 pixels a frame, a mark moves
+  exactly with it. In still air it rests.
+- Proved: there's a mark for every 20-pixel patch, unless its home is in a solid cell. A mark is at home
+  in the middle of its life, and never more than 120 pixels from there, across or down.
+- Only tested: the fit itself. One that gave no wind would keep every proof, so it's the tests that show
+  that the wind blows, with up to 40 arrows and through a maze. They also show that it follows a curved
+  arrow, parts around rock and speeds up in a gap.
+- Only tested: that marks follow a wind that bends or changes speed, as it does near rock; and that
+  their homes are where the cloud was painted, so that it stays centered there.
 
 **New and Open never replace work that you have no copy of, unless you say so.** They ask first. *Save
 it first* downloads the painting's file and then replaces it, *Replace* is one step of Undo, and
@@ -206,10 +215,6 @@ at least as finely as it's shown, up to 2560 pixels across.
 the page says that it couldn't make it, and saves nothing. A slow one that's still advancing goes on.
 The 20 seconds start afresh when a hidden page is shown.
 - Only tested, with an encoder that's made to stop answering.
-
-The proofs end at the outlines, spots and lines that are handed to the drawing code, and say nothing
-of a call that panics. Nothing else about the drawing or the controls is proved. Page tests read back
-the canvas, the arrows and the frame counter.
 
 ## Where the brief was silent
 
