@@ -1,5 +1,70 @@
 # Reviews
 
+## 2027-01-08, of 7e6fe86
+
+This looks where the review below didn't. All of it was in headless Chromium on the built page, without a
+graphics card and with input sent by DevTools, but for the wind, which ran the rules natively.
+
+### Bug 1: a curve that's drawn while the page is busy becomes a straight line or a dot
+
+**Input.** In a window of 1280 by 900, load a sky full of cloud with one arrow and 290 level walls of
+crags at size 40, wall `i` going from (20 + 2i, 680) to (620 + 2i, 680). Pick Crags and click Dusk, which
+holds the page up for about 1.6 seconds. Half a second after the click, draw a ring of radius 200 round
+(640, 360), in one second. Send a move every 8 ms, as a mouse does, and don't wait for the page to answer.
+
+**Right answer.** A ring of crags, as there is (209 points) if the same stroke begins five seconds after
+the click. README.md says "A stroke does all that you drew, or the page says that it stopped." The browser
+did hand the page all 125 positions, as `getCoalescedEvents()` showed.
+
+**What it did.** It painted and kept one crag, at (840, 360), with no notice, in three tries of three.
+- It can erase what you went round. At the same moment, Erase wind along the ring's upper half removed an
+  arrow from (640, 330) to (640, 400), which the brush never came near. After five seconds it didn't.
+- Undo's pause does it too. With 100 such walls, the rock missed the ring by 65 pixels. With 30, and the
+  processor slowed four times to stand for a phone, it missed by 299.
+- Ordinary paintings lose their corners. On "The pass", at 1440 by 900 and double density, I drew Crags at
+  size 15 back and forth between x = 200 and 1100, a row a second for 14 rows. Rows stopped up to 47
+  pixels short of where the hand turned.
+
+### Bug 2: a stroke that's interrupted by leaving the page is lost with no notice that can be seen
+
+**Input.** On "The pass", tab to the picture, and press Enter and then Left ten times. Switch to another
+tab, and come back after ten seconds. Or, on a touch screen, begin a mountain, and have the browser take
+the touch away and hide the page for ten seconds, as a call does.
+
+**Right answer.** On your return, the page says that the stroke was interrupted. README.md says "If
+anything else interrupts one, it paints nothing, and the page says so." It already keeps that notice for
+you when the full screen covers it.
+
+**What it did.** The stroke is gone, and there's no notice. It came and went while the page was hidden,
+and is only seen if you're back within five seconds. The same goes for a video that fails while you're in
+another tab (I wiped its canvases with `wipe` from test/page.mjs): you come back to no dialog, no file and
+no "This browser couldn't make the video."
+
+### For the owner to decide
+
+1. **A hand that rests on the picture takes the pen's place.** With a touch held at (1200, 400), a whole
+   stroke by a pen or another finger paints nothing, and the touch raises a mountain as it lifts. There's
+   no notice. Listening to one pointer is deliberate, but should the page say so, or prefer the pen?
+2. **On a phone, Help opens scrolled to its end.** At 390 by 844 it shows mostly the keys, and its title
+   and the three paragraphs on painting, wind and Arrange are above the top, out of sight.
+
+### What else I tried, and found right
+
+- **Input that overlaps:** 16 runs of 220 random actions, with a mouse, two fingers, keys and buttons all at
+  once. Nothing panicked, and the arrows and the frame that I compared were the same after a reload. Also
+  Help during a stroke, a lost mouse-up, and shortcuts with the focus on a slider or on a button that's gone.
+- **Saved work:** a reload or a closed tab straight after a stroke; storage that's refused; and Save it
+  first after another tab painted while the question was up.
+- **Solving:** with the server gone, with the worker's script blocked, and after 40 quick Undos among 39
+  arrows, when the clouds moved again in about a second.
+- **Layout:** at 19 sizes of window, with and without touch, choosing a piece never shifts the picture.
+- **Stills and videos:** a still is the page's frame, pixel for pixel. Videos of an empty sky, a calm one
+  and a gale each play 480 frames in 16 seconds.
+- **Wind:** tunnels of four sizes carved through a wall at four slants are all open, and the narrower is
+  the faster. A lone arrow is followed round circles of radius 30 to 200, along waves and along the edges,
+  though the sides of a hairpin up to 50 pixels wide nearly cancel. None of 300 random pairs of mountains
+  shut off a cell in the notch between them.
+
 ## 2027-01-08, of 181f7e5
 
 ### Bug: an interrupted drag of an arrow's Strength slider shows a strength that isn't kept
