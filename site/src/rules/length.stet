@@ -28,6 +28,9 @@ pub fn laps(length: Length) -> List<Lap> {
     every frame in 0..lap.frames { frame == advance(0, u32(lap.start + frame)) }
   }
 
+  // On repeat, the step from the video's last frame to its first is one of the page's steps.
+  claim advance(result[result.size - 1].frames - 1, 1) == 0
+
   total = length * frames_per_second
   List.filled_by(total.ceil_div(frame_count), lap => {
     start = lap * frame_count
