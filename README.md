@@ -37,11 +37,13 @@ Both of Save's videos first ask for a **Length**, in whole seconds from 8 to 120
 Enter makes it, and *Cancel* or Escape doesn't. Anything but such a number makes no video, and the page
 says what it takes. No shortcut works while it's asking.
 
-- The video begins on the page's first frame, and repeats the loop at 30 frames a second until the time
-  is up, so its clouds move at the page's pace. **Only a multiple of 8 seconds ends where it began.**
-  Any other length stops partway through a lap, and so jumps if a player loops it.
-- The length starts at 8. After that it's that of the last video that was saved, at either size, until
-  the page is loaded again. A video that's canceled or given up doesn't count.
+- A length that isn't a multiple of 8 goes up to the next one, so **every video ends where it began.**
+  The question says that *true length* as you type, and why it's longer. The page says the true length
+  again while the video is made.
+- The video begins on the page's first frame, and repeats the loop at 30 frames a second, so its clouds
+  move at the page's pace.
+- The length starts at 8. After that it's the true length of the last video that was saved, at either
+  size, until the page is loaded again. A video that's canceled or given up doesn't count.
 - The length is no part of the painting. It isn't kept, isn't in the painting's file, and is no step of
   Undo.
 - One lap is encoded, however long the video is, so a long one takes little longer to make and looks
@@ -160,14 +162,16 @@ fitted round the rock.
   too. That's the 640 by 360 video. The larger one is tested for its size of 1920 by 1080, its 240
   frames in eight seconds, and the picture in its last frame.
 
-**However long a video is, its clouds move at the page's pace.**
-- Proved, for every length: the laps that are planned for a video fill its time at 30 frames a second,
-  with no gap or overlap, and each frame in them is the one that the page shows that many frames after
-  its first.
+**Every video is a whole number of laps at the page's pace, and returns exactly to its first frame.**
+- Proved, for every length from 8 to 120: the true length is the first multiple of 8 that's no shorter.
+  The laps that are planned for a video fill that time at 30 frames a second, with no gap or overlap.
+  Each frame in them is the one that the page shows that many frames after its first, and the last is the
+  one that the page shows just before its first.
 - Only tested: that the file follows that plan, gives its true length and has a cue for each lap, for
-  every length; that Chromium plays every frame of videos of 13, 16, 24 and 120 seconds, and jumps to
-  the right picture; and that two minutes at 1920 by 1080 take no more than twice as long to make as
-  eight seconds, and are as near to the page's picture at the one frame that's compared.
+  every length; that Chromium plays every frame of the videos for lengths of 9, 13, 16, 24, 30 and 120,
+  and jumps to the right picture, the last included; and that two minutes at 1920 by 1080 take no more
+  than twice as long to make as eight seconds, and are as near to the page's picture at the one frame
+  that's compared.
 
 **The length is no part of the painting.**
 - Only tested: that making a video leaves the kept painting, the painting's file, Undo, the tool and the

@@ -138,6 +138,7 @@ main {
 
 .help { width: 44rem; max-width: calc(100vw - 2rem); --column-width: 15rem }
 .length { width: 22rem }
+.length .outcome { min-height: 2lh }
 .recording { width: 20rem }
 .recording progress { width: 100% }
 

@@ -1,5 +1,5 @@
 #!/usr/bin/env node
-// A canceled video leaves nothing in the next, and a length needn't be a whole number of laps.
+// A canceled video leaves nothing in the next, and a length goes up to a whole number of laps.
 import assert from "node:assert/strict";
 import { rationFrames, smallVideo } from "./encoder.mjs";
 import { withPage } from "./page.mjs";
@@ -12,12 +12,12 @@ await withPage(async page => {
   await page.run(() => { click("Cancel"); return until(() => framesDone() === undefined); });
   await page.run(() => { allowance.frames = 240; });
 
-  for (const [seconds, lastFrame] of [[16, 240], [13, 150]]) {
+  for (const [typed, seconds] of [[16, 16], [13, 16]]) {
     assert.deepEqual(page.downloads(), []);
-    await page.run((label, seconds) => startVideo(label, 240, seconds), smallVideo, seconds);
+    await page.run((label, typed) => startVideo(label, 240, typed), smallVideo, typed);
     assert.deepEqual(await page.loadVideo(await page.savedVideo()), { seconds, width: 640, height: 360 });
     assert.equal(await page.run(() => playToEnd(4)), seconds * 30, "the player decodes every frame");
-    const shown = await page.run(async frame => nearestFrame(await jumpTo(video.duration - 0.02), frame), lastFrame);
-    assert.equal(shown, lastFrame, `at the end of ${seconds} seconds`);
+    const shown = await page.run(async () => nearestFrame(await jumpTo(video.duration - 0.02), 240));
+    assert.equal(shown, 240, `at the end, for a length of ${typed}`);
   }
 });

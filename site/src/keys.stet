@@ -68,7 +68,7 @@ pub view Help() {
             "Arrange chooses an arrow or one stroke of rock. Drag it to move it, holes and all, or change it with the controls beside the tools."
           </p>
           <p>
-            "The loop lasts eight seconds. Watch it on the full screen, or save it as a video with a length of {shortest_length} to {longest_length} seconds, which repeats the loop to fill that time."
+            "The loop lasts eight seconds. Watch it on the full screen, or save it as a video with a length of {shortest_length} to {longest_length} seconds. That's rounded up to a whole number of loops, so the video repeats with no jump."
           </p>
           <p>
             "To paint or arrange with the keyboard, tab to the picture. The arrow keys move the brush, and Enter puts it down and lifts it."

@@ -2,7 +2,9 @@
 import browser
 import widgets/dialog
 import ./recorder
-import ./rules/length { longest_length, read_length, shortest_length }
+import ./rules/length {
+  AskedLength, lap_length, longest_length, read_length, shortest_length, true_length,
+}
 
 var chosen_resolution: Size? = none
 
@@ -23,11 +25,12 @@ pub view Question() {
 view Form(resolution: Size) {
   var typed = "{recorder.last_length}"
   var is_refused = false
+  live asked = read_length(@typed)
 
   fn submit() {
-    if read_length(@typed) is some(length) {
+    if @asked is some(asked) {
       close()
-      recorder.record(resolution, length)
+      recorder.record(resolution, true_length(asked))
     } else {
       @is_refused = true
       Window.focus("length")
@@ -55,9 +58,12 @@ view Form(resolution: Size) {
         <span>"seconds"</span>
       </span>
       <small id="length-hint">
-        "From {shortest_length} to {longest_length}. A multiple of 8 loops with no jump."
+        "From {shortest_length} to {longest_length}. It's rounded up to a multiple of {lap_length}."
       </small>
     </label>
+    <p class="outcome" role="status">
+      if @asked is some(asked) { {outcome_of(asked)} }
+    </p>
     if @is_refused {
       <p class="danger" role="alert">
         "The length takes whole seconds from {shortest_length} to {longest_length}."
@@ -68,4 +74,10 @@ view Form(resolution: Size) {
       <button class="primary">"Make the video"</button>
     </footer>
   </form>
+}
+
+fn outcome_of(asked: AskedLength) -> Text {
+  length = true_length(asked)
+  why = if length == asked { "" } else { ", so that it ends on a whole loop and doesn't jump" }
+  "The video will be {length} seconds long{why}."
 }

@@ -33,18 +33,45 @@ test "a length that isn't whole seconds from 8 to 120 begins no video, and can b
   expect is_making(tab) and tab.is_visible("It will be 16 seconds long.")
 }
 
-test "the length is that of the last video that was saved, at either size, until a reload" {
+test "the question says the true length as it's typed, and the page says it again" {
+  set_time_limit(120s)
+  tab = open_studio()
+  tab.click("Pause")
+  choose(tab, each(small, large))
+  outcome = css("dialog [role=status]")
+  why = ", so that it ends on a whole loop and doesn't jump."
+  expect tab.texts(outcome) == ["The video will be 8 seconds long."]
+  for (typed, said) in [
+    ("30", "32 seconds long{why}"),
+    ("32", "32 seconds long."),
+    ("113", "120 seconds long{why}"),
+  ] {
+    tab.type("Length", typed)
+    expect tab.texts(outcome) == ["The video will be {said}"]
+  }
+
+  for typed in ["7", "121", "16.5"] {
+    tab.type("Length", typed)
+    expect not tab.has_text(css("dialog"), "The video will be")
+  }
+
+  tab.type("Length", "9")
+  tab.press("enter")
+  expect is_making(tab) and tab.is_visible("It will be 16 seconds long.")
+}
+
+test "the length is the true one of the last video that was saved, at either size, until a reload" {
   set_time_limit(5m)
   tab = open_studio()
   choose(tab, small)
   expect tab.value("Length") == "8"
-  tab.type("Length", "16")
+  tab.type("Length", "30")
   tab.press("enter")
   finish(tab)
 
   for leave in ["escape", "Cancel", "Make the video"] {
     choose(tab, large)
-    expect tab.value("Length") == "16"
+    expect tab.value("Length") == "32"
     tab.type("Length", "40")
     if leave == "escape" { tab.press(leave) } else { tab.click(leave) }
     if leave == "Make the video" { tab.click("Cancel") }
@@ -53,7 +80,7 @@ test "the length is that of the last video that was saved, at either size, until
   }
 
   choose(tab, small)
-  expect tab.value("Length") == "16"
+  expect tab.value("Length") == "32"
   tab.reload()
   choose(tab, small)
   expect tab.value("Length") == "8"
@@ -152,4 +179,5 @@ test "the help gives the length" {
   tab = open_studio()
   tab.click("Help")
   expect tab.has_text(css("dialog"), "a length of 8 to 120 seconds")
+  expect tab.has_text(css("dialog"), "rounded up to a whole number of loops")
 }

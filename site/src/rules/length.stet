@@ -1,19 +1,26 @@
 // How long a video is, and how the loop fills that time.
 import ./cycle { advance, frame_count, frames_per_second }
 
+pub const lap_length = frame_count / frames_per_second
 pub const shortest_length = 8
 pub const longest_length = 120
 
-// In seconds.
-pub type Length = Int where shortest_length <= it <= longest_length
+// These are in seconds. A video is whole laps, since one that stopped partway would jump on repeat.
+pub type AskedLength = Int where shortest_length <= it <= longest_length
+pub type Length = AskedLength where it % lap_length == 0
 
-pub fn read_length(typed: Str) -> Length? { Length.of(try typed.trim().to_int()) }
+pub fn read_length(typed: Str) -> AskedLength? { AskedLength.of(try typed.trim().to_int()) }
+
+pub fn true_length(asked: AskedLength) -> Length {
+  // It's the first multiple of 8 that's long enough.
+  claim result % 8 == 0 and asked <= result < asked + 8
+
+  asked.ceil_div(lap_length) * lap_length
+}
 
 // A stretch of a video that shows the loop's first `frames` frames, from the video's frame `start`.
 pub data Lap { start: Size, frames: Size }
 
-// The last lap is cut short if it has to be, since stretching the laps would change the clouds'
-// pace.
 pub fn laps(length: Length) -> List<Lap> {
   // The laps fill the time, with no gap and no overlap.
   claim result.size > 0 and result[0].start == 0
@@ -31,9 +38,5 @@ pub fn laps(length: Length) -> List<Lap> {
   // On repeat, the step from the video's last frame to its first is one of the page's steps.
   claim advance(result[result.size - 1].frames - 1, 1) == 0
 
-  total = length * frames_per_second
-  List.filled_by(total.ceil_div(frame_count), lap => {
-    start = lap * frame_count
-    Lap { start, frames: min(frame_count, total - start) }
-  })
+  List.filled_by(length / lap_length, lap => Lap { start: lap * frame_count, frames: frame_count })
 }

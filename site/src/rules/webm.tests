@@ -1,4 +1,5 @@
 import codec { hex }
+import ./length { true_length }
 
 expect hex(element(:doc_type, "webm")) == "4282" + "0100000000000004" + "7765626d"
 
@@ -51,8 +52,8 @@ fn number_in(bytes: [u8], id: Str) -> Int {
   Int(child(bytes, id).be64(0) else panic("{id} isn't a number"))
 }
 
-test "a video of any length shows the loop's frames in turn, and has a cue for each lap" {
-  length = each(8..=120)
+test "a video of any length is whole laps of the loop's frames, and has a cue for each" {
+  length = true_length(each(8..=120))
   loop_frames = List.filled_by(240, i => {
     EncodedFrame { bytes: List.filled(i % 7 + 1, u8(i)), is_key: i % 128 == 0 }
   })
@@ -72,7 +73,7 @@ test "a video of any length shows the loop's frames in turn, and has a cue for e
     }
   }
 
-  expect shown == length * 30
+  expect shown == length * 30 and shown % 240 == 0
   points = children(child(segment, "1c53bb6b"))
   expect starts
     == points.map(it => (number_in(it.body, "b3"), number_in(child(it.body, "b7"), "f1")))
