@@ -93,10 +93,7 @@ fn save_video(take painting: Painting, resolution: Size, length: Length) {
 fn blob_of(video: Webm) -> Blob {
   blocks = Blob([Uint8Array(video.blocks)])
   var whole = Blob([Uint8Array(video.head)])
-  for cluster in video.clusters {
-    whole = Blob([whole, Uint8Array(cluster.head), blocks.slice(0, cluster.shared_size)])
-  }
-
+  for head in video.cluster_heads { whole = Blob([whole, Uint8Array(head), blocks]) }
   whole
 }
 

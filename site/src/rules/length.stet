@@ -18,25 +18,20 @@ pub fn true_length(asked: AskedLength) -> Length {
   asked.ceil_div(lap_length) * lap_length
 }
 
-// A stretch of a video that shows the loop's first `frames` frames, from the video's frame `start`.
-pub data Lap { start: Size, frames: Size }
-
-pub fn laps(length: Length) -> List<Lap> {
-  // The laps fill the time, with no gap and no overlap.
-  claim result.size > 0 and result[0].start == 0
-  claim every i in 1..result.size {
-    result[i].start == result[i - 1].start + result[i - 1].frames
-  }
-
-  claim result[result.size - 1].start + result[result.size - 1].frames == length * 30
+// The frames of a video at which a lap of the loop begins.
+pub fn lap_starts(length: Length) -> List<Size> {
+  // Whole laps fill the time, with no gap and no overlap.
+  claim result.size > 0 and result[0] == 0
+  claim every i in 1..result.size { result[i] == result[i - 1] + frame_count }
+  claim result[result.size - 1] + frame_count == length * 30
 
   // Each frame is the one that the page shows after as many steps from its first.
-  claim every lap in result {
-    every frame in 0..lap.frames { frame == advance(0, u32(lap.start + frame)) }
+  claim every start in result {
+    every frame in 0..frame_count { frame == advance(0, u32(start + frame)) }
   }
 
   // On repeat, the step from the video's last frame to its first is one of the page's steps.
-  claim advance(result[result.size - 1].frames - 1, 1) == 0
+  claim advance(0, u32(result[result.size - 1] + frame_count)) == 0
 
-  List.filled_by(length / lap_length, lap => Lap { start: lap * frame_count, frames: frame_count })
+  List.filled_by(length / lap_length, lap => lap * frame_count)
 }

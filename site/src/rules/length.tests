@@ -20,11 +20,7 @@ test true_length {
   120 => 120
 }
 
-fn frames_by_lap(length: Length) -> List<(Int, Int)> {
-  laps(length).map(it => (it.start, it.frames))
-}
-
-expect frames_by_lap(8) == [(0, 240)]
-expect frames_by_lap(true_length(9)) == [(0, 240), (240, 240)]
-expect frames_by_lap(24) == [(0, 240), (240, 240), (480, 240)]
-expect laps(120).sum(it => it.frames) == 3600
+expect lap_starts(8) == [0]
+expect lap_starts(true_length(9)) == [0, 240]
+expect lap_starts(24) == [0, 240, 480]
+expect lap_starts(120).size * 240 == 3600

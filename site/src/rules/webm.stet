@@ -1,16 +1,13 @@
 // Repeats a loop's VP9 frames in a WebM file. A browser can encode frames, but its own recorder
 // goes by the wall clock, and so can't promise to keep every frame exactly once in a lap.
 import ./cycle { frame_count, frames_per_second }
-import ./length { Lap, Length, laps }
+import ./length { Length, lap_starts }
 
 pub data EncodedFrame { bytes: List<u8>, is_key: Bool }
 
-// The file is `head` and then each cluster. A long one runs to hundreds of megabytes, so the blocks
-// that every lap shares are held just once.
-pub data Webm { head: List<u8>, blocks: List<u8>, clusters: List<Cluster> }
-
-// A lap's part of the file is `head`, and then the first `shared_size` bytes of the blocks.
-pub data Cluster { head: List<u8>, shared_size: Size }
+// The file is `head`, and then a cluster for each lap, which is its own head and then `blocks`. A
+// long one runs to hundreds of megabytes, so the blocks are held just once.
+pub data Webm { head: List<u8>, cluster_heads: List<List<u8>>, blocks: List<u8> }
 
 // These are from the Matroska specification, RFC 9559.
 table Tag               | id: u32 {
@@ -59,18 +56,18 @@ pub fn webm(frames: [EncodedFrame], width: Size, height: Size, length: Length) -
     element(:doc_type, "webm"), number(:doc_type_version, 2), number(:doc_type_read_version, 2),
   ]))
   front = info(length) + tracks(width, height)
-  blocks = List.filled_by(frame_count, index => block(index, frames[index]))
-  schedule = laps(length)
-  clusters = schedule.map(lap => cluster(lap, blocks))
+  blocks = List.filled_by(frame_count, index => block(index, frames[index])).flat_map(it => it)
+  starts = lap_starts(length)
+  cluster_heads = starts.map(start => cluster_head(start, blocks.size))
 
-  // A number always takes eight bytes, so the cues are the same size wherever they point.
-  first_cluster = front.size + cues(schedule, clusters, 0).size
-  segment = opening(:segment, first_cluster + clusters.sum(it => it.size()))
-  head = concat([header, segment, front, cues(schedule, clusters, first_cluster)])
-  Webm { head, blocks: blocks.flat_map(it => it), clusters }
+  // A number always takes eight bytes, so the clusters are all one size, and the cues are the same
+  // size wherever they point.
+  cluster_size = cluster_heads[0].size + blocks.size
+  first_cluster = front.size + cues(starts, 0, cluster_size).size
+  segment = opening(:segment, first_cluster + starts.size * cluster_size)
+  head = concat([header, segment, front, cues(starts, first_cluster, cluster_size)])
+  Webm { head, cluster_heads, blocks }
 }
-
-fn Cluster.size(self) -> Size { @head.size + @shared_size }
 
 fn milliseconds_in(frames: Size) -> Size { frames * 1000 / frames_per_second }
 
@@ -97,22 +94,21 @@ fn tracks(width: Size, height: Size) -> List<u8> {
 }
 
 // A player needs these to jump. It finds the lap, and decodes on from its first frame.
-fn cues(schedule: [Lap], clusters: [Cluster], first_cluster: Size) -> List<u8> {
+fn cues(starts: [Size], first_cluster: Size, cluster_size: Size) -> List<u8> {
   var points = List<u8>(), position = first_cluster
-  for index, lap in schedule {
-    time = number(:cue_time, milliseconds_in(lap.start))
+  for start in starts {
+    time = number(:cue_time, milliseconds_in(start))
     place = number(:cue_track, track) + number(:cue_cluster_position, position)
     points.extend(element(:cue_point, time + element(:cue_track_positions, place)))
-    position += clusters[index].size()
+    position += cluster_size
   }
 
   element(:cues, points)
 }
 
-fn cluster(lap: Lap, blocks: [List<u8>]) -> Cluster {
-  time = number(:timestamp, milliseconds_in(lap.start))
-  shared_size = blocks[..lap.frames].sum(it => it.size)
-  Cluster { head: opening(:cluster, time.size + shared_size) + time, shared_size }
+fn cluster_head(start: Size, blocks_size: Size) -> List<u8> {
+  time = number(:timestamp, milliseconds_in(start))
+  opening(:cluster, time.size + blocks_size) + time
 }
 
 // A block's time counts from its cluster's, so it's the same in every lap.

@@ -5,7 +5,7 @@ expect hex(element(:doc_type, "webm")) == "4282" + "0100000000000004" + "7765626
 
 fn file_of(frames: [EncodedFrame], length: Length) -> List<u8> {
   video = webm(frames, 640, 360, length)
-  video.head + video.clusters.flat_map(it => concat([it.head, video.blocks[..it.shared_size]]))
+  video.head + video.cluster_heads.flat_map(it => it + video.blocks)
 }
 
 fn sample() -> List<u8> {
