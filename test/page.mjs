@@ -118,13 +118,33 @@ async function openPage(send, address, folder) {
     }, resolution);
   }
 
+  // Where these pixels of the picture are in the window.
+  const placesOf = pixels => run(pixels => {
+    const box = document.querySelector(".surface").getBoundingClientRect();
+    return pixels.map(({ x, y }) => ({ x: box.x + x * box.width / 1280, y: box.y + y * box.height / 720 }));
+  }, pixels);
+
+  const sendMouse = (type, place) =>
+    call("Input.dispatchMouseEvent", { type, ...place, button: "left", clickCount: 1 });
+
   // Sends the mouse to a pixel of the picture. `type` is mousePressed, mouseMoved or mouseReleased.
-  async function mouse(type, across, down) {
-    const [x, y] = await run((across, down) => {
-      const box = document.querySelector(".surface").getBoundingClientRect();
-      return [box.x + across * box.width / 1280, box.y + down * box.height / 720];
-    }, across, down);
-    await call("Input.dispatchMouseEvent", { type, x, y, button: "left", clickCount: 1 });
+  async function mouse(type, x, y) {
+    const [place] = await placesOf([{ x, y }]);
+    await sendMouse(type, place);
+  }
+
+  // Drags through these pixels as a hand does, with a move every 8 ms. It begins once `first` has
+  // run, and doesn't wait for the page to take each move unless it `isPatient`.
+  async function sweep(pixels, { first, isPatient } = {}) {
+    const [start, ...rest] = await placesOf(pixels);
+    await first?.();
+    const sent = [sendMouse("mousePressed", start)];
+    for (const place of rest) {
+      await (isPatient ? sent.at(-1) : sleep(8));
+      sent.push(sendMouse("mouseMoved", place));
+    }
+
+    await Promise.all([...sent, sendMouse("mouseReleased", rest.at(-1))]);
   }
 
   // Waits for the page to save a video, and gives its path. It's moved, to leave its name to the next.
@@ -147,7 +167,7 @@ async function openPage(send, address, folder) {
 
   const downloads = () => readdirSync(folder).filter(name => name.startsWith("wind-through-the-pass"));
 
-  return { prepare, run, setScreen, screenshot, open, mouse, savedVideo, loadVideo, downloads };
+  return { prepare, run, setScreen, screenshot, open, mouse, sweep, savedVideo, loadVideo, downloads };
 }
 
 // This runs in the page.
@@ -234,6 +254,8 @@ function addHelpers() {
     pen.reset();
     for (const kind of ["contextlost", "contextrestored"]) pen.canvas.dispatchEvent(new Event(kind));
   };
+
+  window.keptPainting = () => JSON.parse(localStorage.getItem("painting"));
 
   window.click = label => [...document.querySelectorAll("button, [role=menuitem]")]
     .find(it => (it.ariaLabel ?? it.textContent.trim()) === label)

@@ -9,8 +9,8 @@ export function line(fromX, fromY, toX, toY) {
     pixel(fromX + (toX - fromX) * step / steps, fromY + (toY - fromY) * step / steps));
 }
 
-export function circle(x, y, radius) {
-  const turn = spacing / radius;
+export function circle(x, y, radius, gap = spacing) {
+  const turn = gap / radius;
   return Array.from({ length: Math.ceil(2 * Math.PI / turn) + 1 }, (_, step) =>
     pixel(x + radius * Math.cos(step * turn), y + radius * Math.sin(step * turn)));
 }
