@@ -133,18 +133,33 @@ async function openPage(send, address, folder) {
     await sendMouse(type, place);
   }
 
+  const sendTouch = (type, ...touchPoints) => call("Input.dispatchTouchEvent", { type, touchPoints });
+  const pointers = {
+    mouse: {
+      press: place => sendMouse("mousePressed", place),
+      move: place => sendMouse("mouseMoved", place),
+      lift: place => sendMouse("mouseReleased", place),
+    },
+    finger: {
+      press: place => sendTouch("touchStart", place),
+      move: place => sendTouch("touchMove", place),
+      lift: () => sendTouch("touchEnd"),
+    },
+  };
+
   // Drags through these pixels as a hand does, with a move every 8 ms. It begins once `first` has
   // run, and doesn't wait for the page to take each move unless it `isPatient`.
-  async function sweep(pixels, { first, isPatient } = {}) {
+  async function sweep(pixels, { pointer = "mouse", first, isPatient } = {}) {
+    const { press, move, lift } = pointers[pointer];
     const [start, ...rest] = await placesOf(pixels);
     await first?.();
-    const sent = [sendMouse("mousePressed", start)];
+    const sent = [press(start)];
     for (const place of rest) {
       await (isPatient ? sent.at(-1) : sleep(8));
-      sent.push(sendMouse("mouseMoved", place));
+      sent.push(move(place));
     }
 
-    await Promise.all([...sent, sendMouse("mouseReleased", rest.at(-1))]);
+    await Promise.all([...sent, lift(rest.at(-1))]);
   }
 
   // Waits for the page to save a video, and gives its path. It's moved, to leave its name to the next.
