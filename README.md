@@ -201,14 +201,16 @@ with no question.
 - Only tested: finding whether there's a copy, which button gives which answer, and that the file is
   downloaded and holds the painting. The page can't tell if the browser then cancels the download.
 
-**A stroke does all that you drew, or the page says that it stopped.** Cloud, Erase cloud and Erase wind
+**A stroke does all that you drew, however busy the page is, or the page says that it stopped.** With every
+tool, it goes through all the positions that the browser has for it. Cloud, Erase cloud and Erase wind
 go on for as long as you drag. Such a stroke is one coat, even where it crosses itself, and one step of
 Undo. A stroke of rock, a cut or an arrow stops at 2,500 points, which is about a dozen widths of the
 picture. The page says so once, as it gets there, and keeps what was drawn. Escape or Undo takes back a
 stroke that's under way. If anything else interrupts one, it paints nothing, and the page says so.
 - Proved: rock or an arrow that a stroke adds has every point of that stroke, or its first 2,500.
 - Only tested: that the stroke follows the pointer and is added, what it does to cloud, which arrows it
-  erases, and the notices.
+  erases, and the notices; and that with each tool, by mouse or finger, a page that's held up ends with
+  the same painting as an idle one.
 
 **The full screen keeps the composition.** The picture fills the screen where that shows at least two
 thirds of it. Otherwise it's shown whole, centered and as large as fits, on black. Either way it's drawn
@@ -246,6 +248,15 @@ The 20 seconds start afresh when a hidden page is shown.
 - If the graphics card is reset, the picture is drawn afresh. A video that's under way isn't saved.
 - The video is compressed, so its join, and each one between its laps, is very slightly less smooth than
   the page's. Making it needs a browser that can encode VP9.
+
+## Limits
+
+- A browser may not keep the positions that a pointer passed while the page was busy. That takes
+  `getCoalescedEvents`, which Chromium has only over HTTPS or on your own machine. Without it, a stroke
+  goes straight between the positions that the page heard of, so a curve can lose its shape with no notice.
+- The first pointer down is the one that paints. So a hand that rests on the picture takes a pen's place.
+- A piece that's wholly carved away can't be chosen, and keeps its place under the limit of 300.
+- A very full arranged painting can take most of a minute to open without a graphics card.
 
 ## The code
 

@@ -1,5 +1,6 @@
 // A clear sheet over the picture, which takes the strokes and shows the arrows, the brush and the
 // chosen piece. None of that is on the canvas.
+import browser
 import math { pi }
 import ./rules/arrow { Arrow }
 import ./rules/edge { edge_of }
@@ -36,7 +37,7 @@ pub view Surface() {
     }
     on.pointermove={
       follow_pointer(point_of(event))
-      studio.drag(event.id, place_of(event))
+      for place in places_of(event) { studio.drag(event.id, place) }
     }
     on.pointerup={studio.release(event.id)}
     on.pointercancel={studio.cancel(event.id)}
@@ -92,6 +93,19 @@ fn nudge(from: Point, across: F64, down: F64) {
 
 fn place_of(event: PointerEvent) -> Vector { Vector(event.x, event.y) * F64(width) / event.width }
 fn point_of(event: PointerEvent) -> Point { Point.nearest(place_of(event)) }
+
+// A browser puts all the moves that the page had no time for into one event. These are their places
+// in turn, or just the last if it doesn't keep the others.
+fn places_of(event: PointerEvent) -> List<Vector> {
+  moves = match browser.event_of(event.handle)?.as<browser.PointerEvent>() {
+    some(it) if it.supports("getCoalescedEvents") => it.get_coalesced_events()
+    else => []
+  }
+
+  if moves.is_empty() { return [place_of(event)] }
+  corner = Vector(event.client_x - event.x, event.client_y - event.y)
+  moves.map(it => (Vector(it.client_x, it.client_y) - corner) * F64(width) / event.width)
+}
 
 // The edge is traced once, and only slid along while the piece is dragged.
 view ChosenRock(index: Size) {
