@@ -1,4 +1,4 @@
-import test_tabs { css }
+import test_tabs { BrowserTab, becomes_true, css }
 import ./helpers { hold, is_moving, open_studio, paint, strengths }
 
 with test_tabs
@@ -114,4 +114,19 @@ test "holding P down pauses just once" {
   tab.key_down("p")
   tab.key_repeat("p")
   expect tab.is_visible("Play")
+}
+
+fn press_removing_keys(tab: BrowserTab) {
+  for key in ["delete", "backspace"] { tab.press(key) }
+}
+
+test "Delete and Backspace leave a chosen mountain alone in the full screen" {
+  set_time_limit(120s)
+  tab = open_studio()
+  tab.click("Pause")
+  paint(tab, "Arrange", [(890, 250)])
+  tab.click("Full screen")
+  expect becomes_true(5s, () => tab.count(css(":fullscreen")) == 1)
+  press_removing_keys(tab)
+  expect tab.stored(:local, "painting") is none
 }
