@@ -1,5 +1,5 @@
 import test_tabs { BrowserTab, becomes_true, css }
-import ./helpers { hold, is_moving, open_studio, paint, strengths }
+import ./helpers { hold, is_moving, kept_painting, open_studio, paint, strengths }
 
 with test_tabs
 
@@ -129,4 +129,37 @@ test "Delete and Backspace leave a chosen mountain alone in the full screen" {
   expect becomes_true(5s, () => tab.count(css(":fullscreen")) == 1)
   press_removing_keys(tab)
   expect tab.stored(:local, "painting") is none
+}
+
+// The buttons that open each menu and dialog.
+const errands: List<List<Text>> = [
+  ["Save"],
+  ["New"],
+  ["Help"],
+  ["New", "Whirlwind"],
+  ["Save", "Looping video, 640 × 360"],
+  ["Save", "Looping video, 640 × 360", "Make the video"],
+]
+
+test "Delete and Backspace remove the chosen piece just when no menu or dialog is open" {
+  set_time_limit(5m)
+  buttons = each(errands)
+  (piece, key) = each(((890, 250), "delete"), ((470, 130), "backspace"))
+  tab = open_studio()
+  tab.click("Pause")
+  paint(tab, "Crags", [(100, 100)])
+  paint(tab, "Arrange", [piece])
+  before = kept_painting(tab)
+  popup = css("dialog, [role=menu]")
+  for button in buttons { tab.click(button) }
+  press_removing_keys(tab)
+  tab.press("down")
+  press_removing_keys(tab)
+  expect tab.count(popup) == 1
+  tab.press("escape")
+  expect tab.count(popup) == 0 and kept_painting(tab) == before
+
+  tab.press(key)
+  after = kept_painting(tab)
+  expect after.rock.size + after.arrows.size == before.rock.size + before.arrows.size - 1
 }
