@@ -70,7 +70,8 @@ Arrows always show while it's in hand.
 - **Changing.** *Remove*, or Delete or Backspace, frees the piece's place under the limits. *Bring to
   front* and *Send to back* change which rock is seen, and never where there's rock or how the wind
   blows. New rock is still painted in front. An arrow has *Strength* and *Reverse*, and the Wind tool
-  keeps its own strength.
+  keeps its own strength. Delete and Backspace do nothing in the full screen, or while a menu or a
+  dialog is open.
 - **Undo.** Each drag of a piece or of the slider, and each other change, is one step. One that changes
   nothing is no step. Arranging takes no place under the limits, and a piece that's moved back to where
   it was leaves the painting as it was.

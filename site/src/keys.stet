@@ -1,4 +1,5 @@
 // Keyboard shortcuts, and the help that lists them.
+import browser
 import widgets/dialog
 import widgets/shortcuts { Command, Keys }
 import ./playback
@@ -45,11 +46,17 @@ pub fn press(event: KeyEvent) {
     :undo => studio.step_back()
     :redo => studio.step_forward()
     :abandon => studio.abandon_stroke()
-    :remove => studio.change_chosen(:remove)
+    :remove => if not is_doing_something_else() { studio.change_chosen(:remove) }
     :play => if not event.repeat { playback.toggle() }
     :fill_screen => transport.fill_screen()
     :help => show_help()
   }
+}
+
+// The full screen hides the chosen piece's mark, and a menu passes on the keys that it doesn't use.
+fn is_doing_something_else() -> Bool {
+  transport.fill_screen.running
+    or document.query_selector(":fullscreen, [role=menu], dialog") is not none
 }
 
 pub view Help() {
