@@ -9,6 +9,8 @@ import ./rules/stroke { stroke_through }
 
 with test_tabs
 
+const interrupted = "That stroke was interrupted, so it painted nothing."
+
 fn open_with_an_arrow() -> BrowserTab {
   tab = open_studio()
   tab.click("Pause")
@@ -17,13 +19,44 @@ fn open_with_an_arrow() -> BrowserTab {
   tab
 }
 
+// The first scene, with its arrow of strength 2 chosen.
+fn open_on_a_phone() -> BrowserTab {
+  tab = open_blank_tab()
+  tab.add_touch_screen()
+  tab.set_frame_rate(5)
+  tab.resize(390, 800)
+  tab.visit("/")
+  settle()
+  for button in ["Pause", "Arrange"] { tab.tap(button) }
+  tab.finger_down(css(".surface"), 240.0, 450.0)
+  tab.finger_up()
+  tab
+}
+
+type Pointer = mouse | finger
+
 // Drags the slider's thumb through these strengths, and keeps hold of it.
-fn slide(tab: BrowserTab, through: [Int]) {
+fn slide(tab: BrowserTab, through: [Int], pointer: Pointer = :mouse) {
   box = tab.bounding_box("Strength")
   for index, strength in through {
-    tab.point_at("Strength", 8.0 + (box.width - 16.0) * F64(strength - 1) / 9.0, box.height / 2.0)
-    if index == 0 { tab.pointer_down() }
+    (x, y) = (8.0 + (box.width - 16.0) * F64(strength - 1) / 9.0, box.height / 2.0)
+    match pointer {
+      :mouse => {
+        tab.point_at("Strength", x, y)
+        if index == 0 { tab.pointer_down() }
+      }
+      :finger if index == 0 => tab.finger_down("Strength", x, y)
+      :finger => tab.finger_move("Strength", x, y)
+    }
   }
+}
+
+// The first arrow has this strength on the picture, on the slider and in the painting's file.
+fn expect_strength(tab: BrowserTab, strength: Int) {
+  expect strengths(tab)[0] == "{strength}" and tab.value("Strength") == "{strength}"
+  for button in ["Save", "Painting, to open again"] { tab.click(button) }
+  file = tab.downloads().last() else panic("nothing was saved")
+  expect json.decode<Painting>(file.body).arrows[0].strength == strength
 }
 
 test "an arrow is moved, made stronger and reversed in three steps" {
@@ -52,9 +85,25 @@ test "a drag of the slider that's given up, or ends where it began, is no step" 
   if ending != "back" { tab.press(ending) }
   tab.pointer_up()
   expect strengths(tab) == ["3"]
-  expect tab.is_visible("That stroke was interrupted, so it painted nothing.") == (ending == "6")
+  expect tab.is_visible(interrupted) == (ending == "6")
   tab.press("ctrl+z")
   expect strengths(tab).is_empty()
+}
+
+test "a touch that's taken away from the slider puts the strength back, and the page says so" {
+  set_time_limit(120s)
+  tab = open_on_a_phone()
+  slide(tab, [2, 9], pointer: :finger)
+  expect strengths(tab)[0] == "9"
+  tab.cancel_touch()
+  expect_strength(tab, 2)
+  expect tab.is_visible(interrupted) and tab.is_disabled("Undo")
+
+  slide(tab, [2, 9], pointer: :finger)
+  tab.finger_up()
+  expect_strength(tab, 9)
+  tab.tap("Undo")
+  expect strengths(tab)[0] == "2" and tab.is_disabled("Undo")
 }
 
 test "rock is sent back and brought forward, and no step is taken if it's there already" {
