@@ -106,6 +106,32 @@ test "a touch that's taken away from the slider puts the strength back, and the 
   expect strengths(tab)[0] == "2" and tab.is_disabled("Undo")
 }
 
+// A page that's hidden may never hear the pointer lift.
+type Parting = lifted | taken_away | page_hidden
+
+test "however the slider is let go, it and the arrow show the strength that's kept" {
+  set_time_limit(5m)
+  (parting, through) = (each(Parting.all), each<List<Int>>([2, 10, 1], [7], [2, 6, 2]))
+  pointer = if parting == :taken_away { Pointer.finger } else { each(Pointer.all) }
+  tab = open_on_a_phone()
+  tab.tap("Dusk")
+  slide(tab, through, pointer: pointer)
+  match parting {
+    :lifted => if pointer == :mouse { tab.pointer_up() } else { tab.finger_up() }
+    :taken_away => tab.cancel_touch()
+    :page_hidden => {
+      tab.hide()
+      tab.show()
+    }
+  }
+
+  reached = through[through.size - 1]
+  expected = if parting == :lifted { reached } else { 2 }
+  expect strengths(tab)[0] == "{expected}" and tab.value("Strength") == "{expected}"
+  expect kept_painting(tab).arrows[0].strength == expected
+  expect tab.is_visible(interrupted) == (expected != reached)
+}
+
 test "rock is sent back and brought forward, and no step is taken if it's there already" {
   set_time_limit(120s)
   tab = open_studio()

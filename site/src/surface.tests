@@ -109,6 +109,7 @@ table Ending  | is_explained: Bool {
   mouse_click | true
   full_screen | true
   file_opened | true
+  page_hidden | true
 }
 
 fn end_stroke(tab: BrowserTab, ending: Ending) {
@@ -124,6 +125,10 @@ fn end_stroke(tab: BrowserTab, ending: Ending) {
       wait(1m)
     }
     :file_opened => open_file(tab, json.encode(kept_painting(tab)))
+    :page_hidden => {
+      tab.hide()
+      tab.show()
+    }
   }
 }
 
