@@ -213,6 +213,11 @@ stroke that's under way. If anything else interrupts one, it paints nothing, and
   erases, and the notices; and that with each tool, by mouse or finger, a page that's held up ends with
   the same painting as an idle one.
 
+**Once you've let go, the painting that you see is the one that's kept and saved.** If the browser takes the
+pointer away, or the page is hidden, a stroke or a drag that's still under way is interrupted. That goes for
+an arrow's Strength too: the arrow and the slider go back at once, with the same notice and no step of Undo.
+- Only tested, for strokes, pieces and the slider.
+
 **The full screen keeps the composition.** The picture fills the screen where that shows at least two
 thirds of it. Otherwise it's shown whole, centered and as large as fits, on black. Either way it's drawn
 at least as finely as it's shown, up to 2560 pixels across.

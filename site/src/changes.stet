@@ -22,7 +22,9 @@ pub view Changes() {
       }
       some(:arrow(index)) => {
         strength = studio.shown.arrows[index].strength
-        <label key={index}>
+
+        // A slider that's still held takes no new value, so one that's interrupted is replaced.
+        <label key={(index, studio.interrupted_slides)}>
           "Strength"
           <input
             type="range"
@@ -32,6 +34,7 @@ pub view Changes() {
             value={strength}
             on.input={studio.slide_to(value)}
             on.change={studio.finish_sliding()}
+            on.pointercancel={studio.cancel_sliding()}
           />
           <span class="number">{strength}</span>
         </label>

@@ -1,5 +1,6 @@
 // The painting that's being worked on, its history, and the stroke or drag that's under way.
 import storage
+import tab
 import extra/undo
 import widgets/toasts
 import ./rules/arranging { Change, Choice, Grip, arrange, choice_at }
@@ -27,6 +28,7 @@ pub var chosen: Choice? = none
 
 // Where the chosen arrow's slider is, while a drag has it away from that arrow's strength.
 var slid_to: Strength? = none
+pub var interrupted_slides = 0
 
 // What this tab last opened or saved as a painting file.
 var filed: Painting? = none
@@ -119,7 +121,15 @@ pub fn interrupt_stroke(notice_time: Duration = 5s) {
     toasts.show("That stroke was interrupted, so it painted nothing.", duration: notice_time)
   }
 
-  (@gesture, @slid_to) = (none, none)
+  @gesture = none
+  if @slid_to.take() is not none { @interrupted_slides += 1 }
+}
+
+// A page that's hidden may never hear the pointer lift.
+task interrupt_when_hidden {
+  run while not tab.visible
+
+  interrupt_stroke()
 }
 
 // A press that has only chosen a piece has nothing to lose.
@@ -147,6 +157,10 @@ pub fn slide_to(strength: Strength) {
 
 pub fn finish_sliding() {
   if @slid_to.take() is some(strength) { change_chosen(:set_strength(strength)) }
+}
+
+pub fn cancel_sliding() {
+  if @slid_to is not none { interrupt_stroke() }
 }
 
 pub fn set_light(light: Light) { change_to(Painting { ..@painting, light }) }
