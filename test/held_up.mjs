@@ -18,7 +18,7 @@ function scribble() {
 }
 
 await withPage(async page => {
-  const holdUp = () => { page.run(spin, 400); return sleep(50); };
+  const holdUp = () => { page.run(() => spin(400)); return sleep(50); };
 
   // Gives the painting that a stroke leaves, and undoes it.
   async function paint(tool, path, manner) {
@@ -52,8 +52,3 @@ await withPage(async page => {
   await page.run(() => delete PointerEvent.prototype.getCoalescedEvents);
   assert.deepEqual(await paint("Crags", path, { isPatient: true }), usual);
 });
-
-function spin(milliseconds) {
-  const end = performance.now() + milliseconds;
-  while (performance.now() < end);
-}

@@ -162,6 +162,19 @@ async function openPage(send, address, folder) {
     await Promise.all([...sent, lift(rest.at(-1))]);
   }
 
+  async function press(key) {
+    for (const type of ["keyDown", "keyUp"]) await call("Input.dispatchKeyEvent", { type, key });
+  }
+
+  // Goes to another tab while `errand` runs.
+  async function whileAway(errand) {
+    const other = await send("Target.createTarget", { url: "about:blank" });
+    while (!await run(() => document.hidden)) await sleep(50);
+    await errand();
+    await send("Target.closeTarget", other);
+    await call("Page.bringToFront");
+  }
+
   // Waits for the page to save a video, and gives its path. It's moved, to leave its name to the next.
   let videoCount = 0;
   async function savedVideo() {
@@ -182,7 +195,7 @@ async function openPage(send, address, folder) {
 
   const downloads = () => readdirSync(folder).filter(name => name.startsWith("wind-through-the-pass"));
 
-  return { prepare, run, setScreen, screenshot, open, mouse, sweep, savedVideo, loadVideo, downloads };
+  return { prepare, run, setScreen, screenshot, open, mouse, sweep, press, whileAway, savedVideo, loadVideo, downloads };
 }
 
 // This runs in the page.
@@ -268,6 +281,12 @@ function addHelpers() {
   window.wipe = pen => {
     pen.reset();
     for (const kind of ["contextlost", "contextrestored"]) pen.canvas.dispatchEvent(new Event(kind));
+  };
+
+  // Keeps the page busy.
+  window.spin = milliseconds => {
+    const end = performance.now() + milliseconds;
+    while (performance.now() < end);
   };
 
   window.keptPainting = () => JSON.parse(localStorage.getItem("painting"));
