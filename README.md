@@ -213,6 +213,12 @@ stroke that's under way. If anything else interrupts one, it paints nothing, and
   erases, and the notices; and that with each tool, by mouse or finger, a page that's held up ends with
   the same painting as an idle one.
 
+**A notice waits until you can see it.** One usually goes after five seconds, which begin once the painting
+has been drawn. But it stays until it's dismissed if it's given while the page is hidden, out of focus or on
+the full screen, or if it's still showing when one of those begins.
+- Checked by the compiler: the page's code shows its notices only by way of `notices.give`.
+- Only tested: how long they stay. Going to another window is only imitated, by its events.
+
 **Once you've let go, the painting that you see is the one that's kept and saved.** If the browser takes the
 pointer away, or the page is hidden, a stroke or a drag that's still under way is interrupted. That goes for
 an arrow's Strength too: the arrow and the slider go back at once, with the same notice and no step of Undo.
@@ -279,9 +285,10 @@ The 20 seconds start afresh when a hidden page is shown.
 - site/src/art/ draws a frame on a canvas.
 - site/src/ has the page's state (studio, weather, playback) and its views. New and Open go through
   replacing, which has the claim about asking first. Save's videos go through length_form to recorder.
+  Every notice goes through notices.
 - test/ has the scripts, which drive Chromium from Node, since a Stet page test reads one pixel at a
-  time, and can't play a video or stall its encoder. They look for `chromium` on the PATH, or at
-  CHROME_PATH.
+  time, and can't play a video, stall its encoder or move a pointer without waiting for the page. They look
+  for `chromium` on the PATH, or at CHROME_PATH.
 
 It uses Stet's look, icons, menus, dialog, toasts, tooltips, shortcuts, extra/undo, and the file button
 from uploads. It leaves out extra/zoomable, since a drag has to paint and the picture is painted

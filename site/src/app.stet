@@ -5,6 +5,7 @@ import ./advice { Advice }
 import ./keys
 import ./length_form
 import ./masthead { Masthead }
+import ./notices
 import ./picture { Picture }
 import ./recorder
 import ./replacing
@@ -17,6 +18,9 @@ const config = site.Config { base: "./", wasm: ["site/src/rules/contours"] }
 
 // No control can replace the painting without the question that guards it.
 claim never uses studio.start_from except [replacing.replace_with]
+
+// Nor can anything give a notice that wouldn't wait to be seen.
+claim never uses toasts.show except [notices.give]
 
 view Page() {
   <main class="dark" on.keydown={keys.press(event)}>

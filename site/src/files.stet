@@ -1,9 +1,9 @@
 // Saves a painting or one of its frames as a file, and opens a painting.
 import browser
 import json
-import widgets/toasts
 import ./art/easel { Easel }
 import ./art/pen { layer }
+import ./notices
 import ./replacing
 import ./rules/cycle { Frame }
 import ./rules/painting { Painting }
@@ -30,7 +30,7 @@ pub action save_still(frame: Frame) {
   var easel = Easel(still_resolution, painting.light)
   easel.draw(pen, painting, sky, frame)
   picture = await png_of(pen.canvas) catch _ {
-    toasts.show("This browser couldn't make the picture.", kind: :error)
+    notices.give("This browser couldn't make the picture.", kind: :error)
     return
   }
 
@@ -52,6 +52,6 @@ pub action open_painting(file: File) {
   if text is some(it) and json.try_decode<Painting>(it) is some(painting) {
     replacing.replace_with(painting, is_from_file: true)
   } else {
-    toasts.show("That file isn't a painting from this page.", kind: :error)
+    notices.give("That file isn't a painting from this page.", kind: :error)
   }
 }

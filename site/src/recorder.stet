@@ -2,10 +2,10 @@
 import browser
 import tab
 import widgets/dialog
-import widgets/toasts
 import ./art/easel { Easel }
 import ./art/pen { layer }
 import ./files
+import ./notices
 import ./rules/cycle { frame_count, frames_per_second }
 import ./rules/length { Length, shortest_length }
 import ./rules/painting { Painting }
@@ -49,7 +49,7 @@ task watch_for_a_stall {
 }
 
 fn give_up() {
-  toasts.show("This browser couldn't make the video.", kind: :error)
+  notices.give("This browser couldn't make the video.", kind: :error)
   stop()
 }
 

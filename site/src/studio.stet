@@ -2,7 +2,7 @@
 import storage
 import tab
 import extra/undo
-import widgets/toasts
+import ./notices
 import ./rules/arranging { Change, Choice, Grip, arrange, choice_at }
 import ./rules/blend { Strength }
 import ./rules/painting { Brush, Light, Painting, Refusal, Tool, max_arrows, max_rock_strokes }
@@ -89,7 +89,7 @@ fn draw_on(edit stroke: Stroke, tool: Tool, to: Point) {
   if tool.is_at_limit(stroke) { return }
   extend(edit stroke, to)
   if tool.is_at_limit(stroke) {
-    toasts.show(
+    notices.give(
       "This stroke has reached its limit. Lift the brush, and start another.",
       kind: :warning,
     )
@@ -101,7 +101,7 @@ pub fn release(pointer: Int) {
   if held.pointer != pointer { return }
   @gesture = none
   var next = @painting
-  carry_out(edit next, held.work) catch refusal { toasts.show(explain(refusal)) }
+  carry_out(edit next, held.work) catch refusal { notices.give(explain(refusal)) }
   change_to(next)
 }
 
@@ -116,9 +116,9 @@ pub fn abandon_stroke() -> ignorable Bool {
   was_under_way
 }
 
-pub fn interrupt_stroke(notice_time: Duration = 5s) {
+pub fn interrupt_stroke() {
   if @slid_to is not none or (@gesture is some(held) and held.work.has_begun()) {
-    toasts.show("That stroke was interrupted, so it painted nothing.", duration: notice_time)
+    notices.give("That stroke was interrupted, so it painted nothing.")
   }
 
   @gesture = none
@@ -194,7 +194,7 @@ fn adopt_saved() {
 task report_unreadable {
   run while @saved.is_unreadable
 
-  toasts.show("This page couldn't read the kept painting.", kind: :error, duration: 0s)
+  notices.give("This page couldn't read the kept painting.", kind: :error, stays: true)
 }
 
 // In the middle of a stroke or a drag, this takes back just that.

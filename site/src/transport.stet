@@ -1,7 +1,7 @@
 // The row under the picture: the loop's controls, the light, and ways of viewing.
 import browser
 import icons { Icon }
-import widgets/toasts
+import ./notices
 import ./playback
 import ./rules/cycle { frame_count }
 import ./rules/painting { Light }
@@ -20,10 +20,11 @@ table name_of(light: Light) -> Str {
 pub action fill_screen() {
   skip if running
 
-  // The full screen covers notices, so this one stays until it's dismissed.
-  studio.interrupt_stroke(notice_time: 0s)
+  studio.interrupt_stroke()
   stage = document.get_element_by_id("stage") else return
-  await stage.request_fullscreen() catch _ { toasts.show("This browser wouldn't fill the screen.") }
+  await stage.request_fullscreen() catch _ {
+    notices.give("This browser wouldn't fill the screen.")
+  }
 }
 
 pub view Transport() {
