@@ -138,7 +138,8 @@ main {
 
 .help { width: 44rem; max-width: calc(100vw - 2rem); --column-width: 15rem }
 .length { width: 22rem }
-.length .outcome { min-height: 2lh }
+.length .outcome { min-height: 3lh }
+.length .outcome p { margin: 0 }
 .recording { width: 20rem }
 .recording progress { width: 100% }
 

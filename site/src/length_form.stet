@@ -61,14 +61,16 @@ view Form(resolution: Size) {
         "From {shortest_length} to {longest_length}. It's rounded up to a multiple of {lap_length}."
       </small>
     </label>
-    <p class="outcome" role="status">
-      if @asked is some(asked) { {outcome_of(asked)} }
-    </p>
-    if @is_refused {
-      <p class="danger" role="alert">
-        "The length takes whole seconds from {shortest_length} to {longest_length}."
+    <div class="outcome">
+      <p role="status">
+        if @asked is some(asked) { {outcome_of(asked)} }
       </p>
-    }
+      if @is_refused {
+        <p class="danger" role="alert">
+          "The length takes whole seconds from {shortest_length} to {longest_length}."
+        </p>
+      }
+    </div>
     <footer>
       <button type="button" on.click={close()}>"Cancel"</button>
       <button class="primary">"Make the video"</button>

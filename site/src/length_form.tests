@@ -174,6 +174,19 @@ test "the question fits a phone, and can be answered by touch" {
   expect tab.is_visible("It will be 120 seconds long.")
 }
 
+test "the question keeps still as a length is typed" {
+  set_time_limit(120s)
+  tab = open_studio()
+  tab.resize(each(320, 1280), 700)
+  choose(tab, small)
+  wait(1s)
+  box = tab.bounding_box("Make the video")
+  for typed in ["1", "113"] {
+    tab.type("Length", typed)
+    expect tab.bounding_box("Make the video") == box
+  }
+}
+
 test "the help gives the length" {
   set_time_limit(120s)
   tab = open_studio()
