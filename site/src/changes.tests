@@ -1,7 +1,9 @@
 import json
-import test_tabs { BrowserTab, css, open_blank_tab }
-import ./helpers { choose_scene, color, hold, kept_painting, open_file, open_studio, paint, settle }
-import ./helpers { strengths }
+import test_tabs { BrowserTab, css }
+import ./helpers {
+  color, download_painting, hold, interrupted, kept_painting, open_empty_sky, open_file,
+  open_on_screen, open_studio, paint, strengths,
+}
 import ./rules/arrow { Arrow }
 import ./rules/painting { Brush, Painting }
 import ./rules/shift { Shift }
@@ -9,24 +11,15 @@ import ./rules/stroke { stroke_through }
 
 with test_tabs
 
-const interrupted = "That stroke was interrupted, so it painted nothing."
-
 fn open_with_an_arrow() -> BrowserTab {
-  tab = open_studio()
-  tab.click("Pause")
-  choose_scene(tab, "Empty sky")
+  tab = open_empty_sky()
   paint(tab, "Wind", [(100, 360), (400, 360)])
   tab
 }
 
 // The first scene, with its arrow of strength 2 chosen.
 fn open_on_a_phone() -> BrowserTab {
-  tab = open_blank_tab()
-  tab.add_touch_screen()
-  tab.set_frame_rate(5)
-  tab.resize(390, 800)
-  tab.visit("/")
-  settle()
+  tab = open_on_screen(390, 800)
   for button in ["Pause", "Arrange"] { tab.tap(button) }
   tab.finger_down(css(".surface"), 240.0, 450.0)
   tab.finger_up()
@@ -54,9 +47,7 @@ fn slide(tab: BrowserTab, through: [Int], pointer: Pointer = :mouse) {
 // The first arrow has this strength on the picture, on the slider and in the painting's file.
 fn expect_strength(tab: BrowserTab, strength: Int) {
   expect strengths(tab)[0] == "{strength}" and tab.value("Strength") == "{strength}"
-  for button in ["Save", "Painting, to open again"] { tab.click(button) }
-  file = tab.downloads().last() else panic("nothing was saved")
-  expect json.decode<Painting>(file.body).arrows[0].strength == strength
+  expect json.decode<Painting>(download_painting(tab)).arrows[0].strength == strength
 }
 
 test "an arrow is moved, made stronger and reversed in three steps" {
@@ -134,9 +125,7 @@ test "however the slider is let go, it and the arrow show the strength that's ke
 
 test "rock is sent back and brought forward, and no step is taken if it's there already" {
   set_time_limit(120s)
-  tab = open_studio()
-  tab.click("Pause")
-  choose_scene(tab, "Empty sky")
+  tab = open_empty_sky()
   sky = color(tab, 400, 480)
   tab.type("Size", "60")
   paint(tab, "Mountain", [(300, 400), (450, 200), (600, 400)])
@@ -207,12 +196,7 @@ test "a piece can be removed while it's held, and the drag then ends" {
 test "the controls fit every screen, and choosing doesn't shift the picture" {
   set_time_limit(120s)
   (across, down, is_touched) = each((320, 640, true), (800, 1100, true), (700, 1000, false))
-  tab = open_blank_tab()
-  if is_touched { tab.add_touch_screen() }
-  tab.set_frame_rate(5)
-  tab.resize(across, down)
-  tab.visit("/")
-  settle()
+  tab = open_on_screen(across, down, is_touched: is_touched)
   for button in ["Pause", "Arrange"] { tab.tap(button) }
   for (x, y) in [(890.0, 250.0), (470.0, 130.0)] {
     stage = tab.bounding_box(css(".stage"))

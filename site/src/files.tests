@@ -1,5 +1,7 @@
 import test_tabs { becomes_true, wait }
-import ./helpers { choose_scene, kept_painting, open_file, open_studio, paint, strengths }
+import ./helpers {
+  choose_scene, download_painting, kept_painting, open_file, open_studio, paint, strengths,
+}
 
 with test_tabs
 
@@ -34,10 +36,9 @@ test "a saved file opens as the same painting" {
   tab = open_studio()
   choose_scene(tab, "Whirlwind")
   kept = tab.stored(:local, "painting")
-  tab.click("Save")
-  tab.click("Painting, to open again")
+  file = download_painting(tab)
   choose_scene(tab, "Empty sky")
-  open_file(tab, tab.downloads()[0].body)
+  open_file(tab, file)
   expect strengths(tab) == ["5", "4", "2"] and tab.stored(:local, "painting") == kept
 }
 

@@ -2,12 +2,30 @@ import json
 import test_tabs { BrowserTab, TestColor, css, open_blank_tab, wait }
 import ./rules/painting { Painting }
 
-// Drawing is slow without a GPU, so the tests' screen shows five frames a second.
-pub fn open_studio() -> BrowserTab {
+pub const interrupted = "That stroke was interrupted, so it painted nothing."
+
+pub fn open_studio() -> BrowserTab { load_studio(open_blank_tab()) }
+
+pub fn open_on_screen(across: Int, down: Int, is_touched: Bool = true) -> BrowserTab {
   tab = open_blank_tab()
+  if is_touched { tab.add_touch_screen() }
+  tab.resize(across, down)
+  load_studio(tab)
+}
+
+// Drawing is slow without a GPU, so the tests' screen shows five frames a second.
+fn load_studio(tab: BrowserTab) -> BrowserTab {
   tab.set_frame_rate(5)
   tab.visit("/")
   settle()
+  tab
+}
+
+// The loop is paused, and choosing the sky is the one step of Undo.
+pub fn open_empty_sky() -> BrowserTab {
+  tab = open_studio()
+  tab.click("Pause")
+  choose_scene(tab, "Empty sky")
   tab
 }
 
@@ -47,10 +65,20 @@ pub fn is_moving(tab: BrowserTab, x: Int, y: Int) -> Bool {
 
 pub fn strengths(tab: BrowserTab) -> List<Text> { tab.texts(css(".arrow text")) }
 
+// The newest comes first.
+pub fn notices(tab: BrowserTab) -> List<Text> { tab.texts(css(".toast span")) }
+
 pub fn choose_scene(tab: BrowserTab, scene: Str) {
   tab.click("New")
   tab.click(scene)
   settle()
+}
+
+// Gives what's in the painting's file.
+pub fn download_painting(tab: BrowserTab) -> ignorable List<u8> {
+  for button in ["Save", "Painting, to open again"] { tab.click(button) }
+  file = tab.downloads().last() else panic("nothing was saved")
+  file.body
 }
 
 pub fn open_file(tab: BrowserTab, contents: [u8]) {

@@ -1,5 +1,5 @@
 import test_tabs { BrowserTab, becomes_true, css, role, wait }
-import ./helpers { open_studio, paint }
+import ./helpers { download_painting, open_studio, paint }
 
 with test_tabs
 
@@ -89,7 +89,7 @@ test "the length is the true one of the last video that was saved, at either siz
 test "typing a length sets off no shortcut, and the length is no part of the painting" {
   set_time_limit(5m)
   tab = open_studio()
-  for button in ["Save", "Painting, to open again"] { tab.click(button) }
+  before = download_painting(tab)
   tab.reload()
   kept = tab.stored(:local, "painting")
   paint(tab, "Arrange", [(890, 250)])
@@ -105,9 +105,8 @@ test "typing a length sets off no shortcut, and the length is no part of the pai
   expect tab.is_disabled("Undo") and tab.stored(:local, "painting") == kept
   for button in ["New", "The pass"] { tab.click(button) }
   expect not tab.is_visible("Save it first") and tab.is_disabled("Undo")
-  for button in ["Save", "Painting, to open again"] { tab.click(button) }
-  [before, _, after] = tab.downloads() else panic("there should be three downloads")
-  expect after.body == before.body
+  expect download_painting(tab) == before
+  expect tab.downloads().size == 3
 }
 
 fn press_shortcuts(tab: BrowserTab) {

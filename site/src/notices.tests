@@ -1,9 +1,7 @@
 import test_tabs { BrowserTab, css, wait }
-import ./helpers { open_file, open_studio, paint }
+import ./helpers { interrupted, notices, open_file, open_studio, paint }
 
 with test_tabs
-
-const interrupted = "That stroke was interrupted, so it painted nothing."
 
 test "a stroke that's interrupted by leaving the page is explained on coming back" {
   set_time_limit(120s)
@@ -41,9 +39,6 @@ fn open_with_notices(causes: [Cause]) -> BrowserTab {
   tab
 }
 
-// The newest comes first.
-fn said(tab: BrowserTab) -> List<Text> { tab.texts(css(".toast span")) }
-
 // A call takes the touch away some time before it hides the page.
 test "any notice that's showing as the page is left is there once on coming back" {
   set_time_limit(120s)
@@ -58,7 +53,7 @@ test "any notice that's showing as the page is left is there once on coming back
 
   for time in [0s, 4900ms] {
     wait(time)
-    expect said(tab) == Cause.all.reversed().map(it => copy it.words)
+    expect notices(tab) == Cause.all.reversed().map(it => copy it.words)
   }
 
   expect Cause.all.all(it => tab.has_text(css(".toast[data-kind={it.kind}]"), it.words))
@@ -74,11 +69,11 @@ test "a notice in view goes after five seconds, and one that has gone doesn't co
     tab.show()
   }
 
-  expect said(tab) == [interrupted]
+  expect notices(tab) == [interrupted]
   if ending == "time" { wait(1500ms) } else { tab.click("Dismiss") }
-  expect said(tab).is_empty()
+  expect notices(tab).is_empty()
   tab.hide()
   wait(10s)
   tab.show()
-  expect said(tab).is_empty()
+  expect notices(tab).is_empty()
 }

@@ -1,6 +1,8 @@
 import json
 import test_tabs { BrowserTab, becomes_true }
-import ./helpers { choose_scene, kept_painting, open_file, open_studio, paint, settle, strengths }
+import ./helpers {
+  choose_scene, download_painting, kept_painting, open_file, open_studio, paint, settle, strengths,
+}
 import ./rules/painting { Painting }
 import ./rules/scenes { Scene }
 
@@ -9,10 +11,6 @@ with test_tabs
 fn is_asking(tab: BrowserTab) -> Bool { tab.is_visible("Save it first") }
 
 fn draw_arrow(tab: BrowserTab) { paint(tab, "Wind", [(100, 60), (300, 60)]) }
-
-fn save_painting(tab: BrowserTab) {
-  for button in ["Save", "Painting, to open again"] { tab.click(button) }
-}
 
 fn save_still(tab: BrowserTab) {
   for button in ["Save", "This frame, 2560 × 1440"] { tab.click(button) }
@@ -85,7 +83,7 @@ table Past                 | is_at_risk: Bool {
 fn live_through(tab: BrowserTab, past: Past) {
   draw_arrow(tab)
   other = json.encode(Painting { ..kept_painting(tab), rock: [] })
-  if past.name.starts_with("saved") { save_painting(tab) }
+  if past.name.starts_with("saved") { download_painting(tab) }
   match past {
     :nothing | :saved => {}
     :undone_and_relit => for button in ["Undo", "Ink"] { tab.click(button) }

@@ -1,8 +1,8 @@
 import json
 import test_tabs { BrowserTab, TestColor, css }
 import ./helpers {
-  choose_scene, color, hold, is_moving, kept_painting, open_file, open_studio, paint, patch, settle,
-  strengths,
+  choose_scene, color, download_painting, hold, interrupted, is_moving, kept_painting, open_file,
+  open_studio, paint, patch, settle, strengths,
 }
 
 with test_tabs
@@ -101,9 +101,9 @@ test "a mountain over the edge comes back whole from a file, and is then the sce
   set_time_limit(120s)
   tab = open_studio()
   paint(tab, "Arrange", [(890, 250), (1270, 250)])
-  for button in ["Save", "Painting, to open again"] { tab.click(button) }
+  file = download_painting(tab)
   choose_scene(tab, "Empty sky")
-  open_file(tab, tab.downloads()[0].body)
+  open_file(tab, file)
   tab.reload()
   expect kept_painting(tab) != Scene.pass.painting()
   paint(tab, "Arrange", [(1270, 250), (890, 250)])
@@ -131,5 +131,5 @@ test "another tool, another tab or a canceled touch puts a piece back, and says 
 
   if cause != "touch" { tab.finger_up() }
   expect kept_painting(tab) == expected
-  expect tab.is_visible("That stroke was interrupted, so it painted nothing.")
+  expect tab.is_visible(interrupted)
 }

@@ -1,6 +1,9 @@
 import json
 import test_tabs { BrowserTab, css, wait }
-import ./helpers { choose_scene, hold, kept_painting, open_file, open_studio, paint, strengths }
+import ./helpers {
+  choose_scene, hold, interrupted, kept_painting, notices, open_empty_sky, open_file, open_studio,
+  paint, strengths,
+}
 import ./rules/painting { Tool }
 import ./rules/point { Point }
 import ./rules/scenes { Scene }
@@ -10,21 +13,11 @@ import ./toolbox { label_of }
 with test_tabs
 
 const at_limit = "This stroke has reached its limit. Lift the brush, and start another."
-const interrupted = "That stroke was interrupted, so it painted nothing."
 
 // Back and forth across the sky, in level rows that are 40 apart. Eighteen of them fill it.
 fn scribble(rows: Int) -> List<(Int, Int)> {
   List.filled_by(rows * 2, at => (if at % 4 is 0 | 3 { 20 } else { 1260 }, 20 + at / 2 * 40))
 }
-
-fn open_empty_sky() -> BrowserTab {
-  tab = open_studio()
-  tab.click("Pause")
-  choose_scene(tab, "Empty sky")
-  tab
-}
-
-fn notices(tab: BrowserTab) -> Int { tab.screen().split_text(at_limit).list().size - 1 }
 
 // How thick the cloud is down the line x = 650.
 fn cloud_between(tab: BrowserTab, top: Int, bottom: Int) -> List<Int> {
@@ -40,7 +33,7 @@ test "a scribble over the whole sky is one even coat of cloud, and one step of U
     expect cloud_between(tab, top, top + 200).all(it => 55 <= it <= 58)
   }
 
-  expect notices(tab) == 0
+  expect notices(tab).is_empty()
   tab.click("Undo")
   expect kept_painting(tab).cover.is_clear()
 }
@@ -61,13 +54,13 @@ test "a scribble erases a whole sky of cloud" {
 
 test "a scribble of crags stops at its limit, and the page says so once" {
   set_time_limit(5m)
-  (rows, end, said) = each((10, Point(20, 380), 0), (18, Point(260, 460), 1))
+  (rows, end, is_stopped) = each((10, Point(20, 380), false), (18, Point(260, 460), true))
   tab = open_empty_sky()
   tab.type("Size", "15")
   paint(tab, "Crags", scribble(rows))
   [crags] = kept_painting(tab).rock else panic("there should be one stroke of rock")
   expect crags.points[crags.points.size - 1].distance_to(end) < 12.0
-  expect notices(tab) == said
+  expect notices(tab) == if is_stopped { [at_limit] } else { [] }
 }
 
 // The stroke goes on to the first scene's highest arrow, and then to a thin cloud.
@@ -77,7 +70,7 @@ test "with any tool, the end of a long stroke is painted, or the page has said t
   tab = open_studio()
   for button in ["Pause", label_of(tool)] { tab.click(button) }
   hold(tab, List.filled_by(15, lap => (20 + lap % 2 * 1240, 20)) + [(470, 135), (620, 260)])
-  expect notices(tab) == if tool is :cloud | :erase_cloud | :erase_wind { 0 } else { 1 }
+  expect notices(tab) == if tool is :cloud | :erase_cloud | :erase_wind { [] } else { [at_limit] }
   tab.pointer_up()
 
   (before, after) = (Scene.pass.painting(), kept_painting(tab))
