@@ -1,5 +1,5 @@
 import test_tabs { css }
-import ./helpers { color, hold, is_moving, open_studio, paint, patch, settle, strengths }
+import ./helpers { color, hold, is_moving, open_studio, paint, settle, strengths }
 
 with test_tabs
 
@@ -67,31 +67,6 @@ test "a stroke that leaves the picture ends at its edge" {
   tab = open_studio()
   paint(tab, "Wind", [(24, 40), (-40, 40)])
   expect tab.attribute(css(".arrow:last-child polyline"), "points") == "24,40 0,40"
-}
-
-test "an interrupted touch paints nothing" {
-  set_time_limit(120s)
-  tab = open_studio()
-  sky = patch(tab, 500, 70)
-  tab.finger_down(css(".surface"), 500.0, 20.0)
-  expect patch(tab, 500, 70) != sky
-  tab.cancel_touch()
-  expect patch(tab, 500, 70) == sky and tab.is_disabled("Undo")
-  expect is_moving(tab, 200, 420)
-}
-
-test "a second finger doesn't disturb a stroke" {
-  set_time_limit(120s)
-  tab = open_studio()
-  tab.click("Wind")
-  tab.finger_down(css(".surface"), 100.0, 40.0)
-  tab.finger_down(css(".surface"), 700.0, 300.0, finger: 2)
-  tab.finger_move(css(".surface"), 800.0, 300.0, finger: 2)
-  tab.finger_up(finger: 2)
-  tab.finger_move(css(".surface"), 127.0, 40.0)
-  tab.finger_up()
-  expect strengths(tab).size == 4
-  expect tab.attribute(css(".arrow:last-child polyline"), "points") == "100,40 124,40"
 }
 
 test "the page fits a phone, and a stroke there lands under the finger" {

@@ -57,6 +57,12 @@ pub fn patch(tab: BrowserTab, x: Int, y: Int) -> List<TestColor> {
   [(0, 0), (-14, -9), (14, -9), (-14, 9), (14, 9)].map(((dx, dy)) => color(tab, x + dx, y + dy))
 }
 
+pub fn difference(a: [TestColor], b: [TestColor]) -> Int {
+  var total = 0
+  for index, it in a { total += (it.g - b[index].g).abs() }
+  total
+}
+
 pub fn is_moving(tab: BrowserTab, x: Int, y: Int) -> Bool {
   before = patch(tab, x, y)
   wait(1s)

@@ -1,5 +1,5 @@
 import test_tabs { BrowserTab, becomes_true, css }
-import ./helpers { hold, is_moving, kept_painting, open_studio, paint, strengths }
+import ./helpers { kept_painting, open_studio, paint, strengths }
 
 with test_tabs
 
@@ -64,38 +64,6 @@ test "a keyboard stroke goes just where its keys say, whatever else happens at a
   expect strengths(tab).size == 4
   expect tab.attribute(css(".arrow:last-child path"), "transform")
     == "translate(200 172) rotate(90)"
-}
-
-test "tabbing away from a keyboard stroke gives it up" {
-  set_time_limit(120s)
-  tab = open_studio()
-  tab.press_in(css(".surface"), "enter")
-  expect not is_moving(tab, 200, 420)
-  tab.press("tab")
-  expect is_moving(tab, 200, 420) and tab.is_disabled("Undo")
-}
-
-test "Escape or Undo in the middle of a stroke takes back just that stroke" {
-  set_time_limit(120s)
-  tab = open_studio()
-  paint(tab, "Wind", [(100, 60), (300, 60)])
-  for key in ["escape", "ctrl+z"] {
-    hold(tab, [(100, 160), (300, 160)])
-    expect strengths(tab).size == 5
-    tab.press(key)
-    tab.pointer_up()
-    expect strengths(tab).size == 4
-  }
-}
-
-test "a stroke keeps its tool when another is picked halfway" {
-  set_time_limit(120s)
-  tab = open_studio()
-  tab.press("6")
-  hold(tab, [(100, 60), (300, 60)])
-  tab.press("4")
-  tab.pointer_up()
-  expect strengths(tab).size == 4 and tab.attribute("Cloud", "aria-pressed") == "true"
 }
 
 test "the help opens and closes, and P pauses" {

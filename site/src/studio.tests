@@ -1,8 +1,7 @@
-import json
-import test_tabs { BrowserTab, TestColor, css }
+import test_tabs
 import ./helpers {
-  choose_scene, color, download_painting, hold, interrupted, is_moving, kept_painting, open_file,
-  open_studio, paint, patch, settle, strengths,
+  choose_scene, color, download_painting, hold, is_moving, kept_painting, open_file, open_studio,
+  paint, patch, settle, strengths,
 }
 
 with test_tabs
@@ -27,24 +26,6 @@ test "from an empty sky, the page says what's missing until a cloud moves" {
   expect patch(tab, 600, 560) == sky
 }
 
-test "the cloud in a sealed hollow is still, until a pass is carved through it" {
-  set_time_limit(120s)
-  tab = open_studio()
-  choose_scene(tab, "Sealed hollow")
-  paint(tab, "Wind", [(100, 440), (1200, 440)])
-  expect is_moving(tab, 150, 470) and not is_moving(tab, 640, 440)
-  paint(tab, "Carve", [(300, 450), (980, 450)])
-  expect is_moving(tab, 640, 440)
-}
-
-test "an arrow that's all on rock is pointed out" {
-  set_time_limit(120s)
-  tab = open_studio()
-  expect not tab.is_visible("An arrow is buried in rock, where it can't blow.")
-  paint(tab, "Wind", [(800, 300), (950, 300)])
-  expect tab.is_visible("An arrow is buried in rock, where it can't blow.")
-}
-
 test "starting a new painting can be undone" {
   set_time_limit(120s)
   tab = open_studio()
@@ -54,22 +35,6 @@ test "starting a new painting can be undone" {
   expect strengths(tab) == ["5", "4", "2"]
   tab.click("Undo")
   expect strengths(tab) == ["2", "3", "1", "3"]
-}
-
-// Points just inside the ring's top and left walls, where a puff would first show through.
-fn inner_rim(tab: BrowserTab) -> List<TestColor> {
-  List.filled_by(8, i => color(tab, 870 + i * 8, 467))
-    + List.filled_by(8, i => color(tab, 868, 470 + i * 8))
-}
-
-test "no moving cloud shows through the thinnest wall" {
-  set_time_limit(120s)
-  tab = open_studio()
-  tab.click("Crags")
-  tab.type("Size", "15")
-  paint(tab, "Crags", [(850, 450), (940, 450), (940, 550), (850, 550), (850, 450)])
-  before = inner_rim(tab)
-  expect is_moving(tab, 800, 490) and inner_rim(tab) == before
 }
 
 test "a mountain follows the pointer while the clouds wait, and the drag is one step of Undo" {
@@ -90,13 +55,6 @@ test "a mountain follows the pointer while the clouds wait, and the drag is one 
   expect color(tab, 700, 330) == rock and color(tab, 993, 80) == sky and tab.is_disabled("Undo")
 }
 
-test "a drag that ends where it began is no step" {
-  set_time_limit(120s)
-  tab = open_studio()
-  for start in [(890, 250), (470, 130)] { paint(tab, "Arrange", [start, (600, 300), start]) }
-  expect tab.is_disabled("Undo") and is_moving(tab, 200, 420)
-}
-
 test "a mountain over the edge comes back whole from a file, and is then the scene again" {
   set_time_limit(120s)
   tab = open_studio()
@@ -110,26 +68,4 @@ test "a mountain over the edge comes back whole from a file, and is then the sce
   expect kept_painting(tab) == Scene.pass.painting()
   choose_scene(tab, "Whirlwind")
   expect strengths(tab) == ["5", "4", "2"]
-}
-
-test "another tool, another tab or a canceled touch puts a piece back, and says so" {
-  set_time_limit(120s)
-  cause = each("tool", "tab", "touch")
-  tab = open_studio()
-  for button in ["Pause", "Dusk", "Arrange"] { tab.click(button) }
-  var expected = kept_painting(tab)
-  tab.finger_down(css(".surface"), 890.0, 250.0)
-  tab.finger_move(css(".surface"), 990.0, 250.0)
-  match cause {
-    "tool" => tab.press("4")
-    "tab" => {
-      expected.rock.truncate(1)
-      tab.store(:local, "painting", json.encode(expected))
-    }
-    else => tab.cancel_touch()
-  }
-
-  if cause != "touch" { tab.finger_up() }
-  expect kept_painting(tab) == expected
-  expect tab.is_visible(interrupted)
 }

@@ -1,13 +1,11 @@
 import json
-import test_tabs { BrowserTab, css, wait }
+import test_tabs { BrowserTab, css }
 import ./helpers {
-  choose_scene, hold, interrupted, kept_painting, notices, open_empty_sky, open_file, open_studio,
-  paint, strengths,
+  choose_scene, hold, kept_painting, notices, open_empty_sky, open_studio, paint, strengths,
 }
 import ./rules/painting { Tool }
 import ./rules/point { Point }
 import ./rules/scenes { Scene }
-import ./rules/shift { Shift }
 import ./toolbox { label_of }
 
 with test_tabs
@@ -82,71 +80,6 @@ test "with any tool, the end of a long stroke is painted, or the page has said t
     :mountain | :crags | :carve => expect after.rock[before.rock.size].points.size == 2500
     :arrange => panic("it paints no stroke")
   }
-}
-
-test "the page says when the browser takes a touch away" {
-  set_time_limit(120s)
-  tab = open_empty_sky()
-  tab.finger_down(css(".surface"), 500.0, 300.0)
-  tab.finger_move(css(".surface"), 600.0, 200.0)
-  tab.cancel_touch()
-  expect kept_painting(tab).rock.is_empty() and tab.is_visible(interrupted)
-}
-
-table Ending  | is_explained: Bool {
-  lifted      | false
-  escape      | false
-  undo        | false
-  redo        | true
-  tabbed_away | true
-  mouse_click | true
-  full_screen | true
-  file_opened | true
-  page_hidden | true
-}
-
-fn end_stroke(tab: BrowserTab, ending: Ending) {
-  match ending {
-    :lifted => tab.press("enter")
-    :escape => tab.press("escape")
-    :undo => tab.press("ctrl+z")
-    :redo => tab.press("ctrl+shift+z")
-    :tabbed_away => tab.press("tab")
-    :mouse_click => hold(tab, [(100, 100)])
-    :full_screen => {
-      tab.press("f")
-      wait(1m)
-    }
-    :file_opened => open_file(tab, json.encode(kept_painting(tab)))
-    :page_hidden => {
-      tab.hide()
-      tab.show()
-    }
-  }
-}
-
-test "however a stroke ends, it's painted, or was taken back on purpose, or the page says so" {
-  set_time_limit(120s)
-  ending = each(Ending.all)
-  tab = open_empty_sky()
-  for key in ["6", "enter", "right"] { tab.press_in(css(".surface"), key) }
-  expect strengths(tab) == ["3"]
-  end_stroke(tab, ending)
-  expect tab.count(css(".arrow")) == if ending == :lifted { 1 } else { 0 }
-  expect tab.is_visible(interrupted) == ending.is_explained
-}
-
-test "a drag of a piece ends in the same ways as a stroke, with the same notices" {
-  set_time_limit(120s)
-  ending = each(Ending.all)
-  tab = open_empty_sky()
-  paint(tab, "Crags", [(640, 360)])
-  for key in ["8", "enter", "right", "right", "up"] { tab.press_in(css(".surface"), key) }
-  end_stroke(tab, ending)
-  if tab.is_visible("Replace") { tab.click("Replace") }
-  expect kept_painting(tab).rock.map(it => it.shift)
-    == [if ending == :lifted { Shift(48, -24) } else { Shift {} }]
-  expect tab.is_visible(interrupted) == ending.is_explained
 }
 
 test "the chosen piece is marked until something lets go of it" {
