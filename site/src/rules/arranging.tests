@@ -1,14 +1,8 @@
 import json
-import ./helpers { arrow }
-import ./painting { Brush, Tool }
+import ./helpers { arrow, paint }
 import ./coats { pixels_of }
 import ./scenes { Scene }
 import ./sky { Sky }
-import ./stroke { BrushSize, stroke_through }
-
-fn paint(edit painting: Painting, tool: Tool, size: BrushSize, corners: [(Int, Int)]) {
-  painting.apply(Brush { tool, size }, stroke_through(corners))
-}
 
 fn drag(edit painting: Painting, from: (Int, Int), to: (Int, Int)) {
   choice = choice_at(painting, Point(from.0, from.1)) else panic("there should be a piece here")
@@ -25,18 +19,18 @@ fn with_arrows(arrows: [Arrow]) -> Painting { Painting { ..Painting.blank(:noon)
 
 fn two_peaks(has_right: Bool = true) -> Painting {
   var painting = Painting.blank(:noon)
-  paint(edit painting, :mountain, 60, [(300, 400), (450, 200), (600, 400)])
+  paint(edit painting, :mountain, [(300, 400), (450, 200), (600, 400)], size: 60)
   if has_right {
-    paint(edit painting, :mountain, 60, [(850, 400), (1000, 200), (1150, 400)])
+    paint(edit painting, :mountain, [(850, 400), (1000, 200), (1150, 400)], size: 60)
   }
 
-  paint(edit painting, :carve, 20, [(450, 420), (1000, 420)])
+  paint(edit painting, :carve, [(450, 420), (1000, 420)], size: 20)
   painting
 }
 
 test "a press chooses the nearest arrow within 12 pixels, and the latest on a tie" {
   var painting = with_arrows([arrow((100, 100), (400, 100)), arrow((100, 120), (400, 120))])
-  paint(edit painting, :crags, 60, [(200, 130)])
+  paint(edit painting, :crags, [(200, 130)], size: 60)
   expect [87, 88, 109, 110, 132, 133].map(y => choice_at(painting, Point(211, y)))
     == [:rock(0), :arrow(0), :arrow(0), :arrow(1), :arrow(1), :rock(0)]
   expect [412, 413].map(x => choice_at(painting, Point(x, 100))) == [:arrow(0), none]
@@ -116,10 +110,10 @@ test "a peak takes its tunnel along, and the other shows through it" {
 test "a crag that's moved onto an old cut is whole, and takes a new hole away with it" {
   var painting = two_peaks(has_right: false)
   mountain = pixels_of(painting.rock)
-  paint(edit painting, :crags, 40, [(950, 150)])
+  paint(edit painting, :crags, [(950, 150)], size: 40)
   drag(edit painting, (950, 150), (950, 420))
   expect has_rock(painting, 950, 420) and has_rock(painting, 950, 410)
-  paint(edit painting, :carve, 15, [(950, 410)])
+  paint(edit painting, :carve, [(950, 410)], size: 15)
   drag(edit painting, (950, 436), (650, 136))
   expect has_rock(painting, 650, 136) and not has_rock(painting, 650, 110)
   arrange(edit painting, :rock(2), :remove)

@@ -2,10 +2,30 @@ import ./arrow { Arrow, Gust, gusts_of }
 import ./blend { Strength }
 import ./flow { Flow }
 import ./grid { Cell, Cells, cell_size, columns, rows }
+import ./painting { Brush, Painting, Tool }
 import ./point { Point }
-import ./rock { Pixels, Shape }
+import ./rock { Pixels, Rib, RockKind, Shape, rib_spacing }
 import ./shift { Shift }
 import ./solver { solve }
+import ./stroke { BrushSize, stroke_through }
+
+// Paints one stroke, straight from each of these pixels to the next.
+pub fn paint(
+  edit painting: Painting,
+  tool: Tool,
+  corners: [(Int, Int)],
+  size: BrushSize = 40,
+  strength: Strength = 3,
+) {
+  painting.apply(Brush { tool, size, strength }, stroke_through(corners))
+}
+
+// A rectangle. Its width has to be a whole number of ribs.
+pub fn slab(left: Int, right: Int, top: F64, bottom: F64, kind: RockKind = :crag) -> Shape {
+  require (right - left) % rib_spacing == 0
+
+  Shape { left, ribs: List.filled((right - left) / rib_spacing + 1, Rib { top, bottom }), kind }
+}
 
 pub fn cells_where(is_in: fn(Int, Int) -> Bool) -> Cells {
   var cells = Cells()

@@ -1,9 +1,5 @@
-import ./helpers { painted_in_order }
-import ./rock { Rib, RockKind, Shape }
-
-fn slab(left: Int, right: Int, top: F64, bottom: F64, kind: RockKind = :crag) -> Shape {
-  Shape { left, ribs: List.filled((right - left) / 4 + 1, Rib { top, bottom }), kind }
-}
+import ./helpers { painted_in_order, slab }
+import ./rock { Shape }
 
 fn nooks_at(cell: Cell, shapes: [Shape]) -> List<Nook> {
   rock = painted_in_order(shapes)

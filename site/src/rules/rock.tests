@@ -1,9 +1,5 @@
 import ./grid { columns, rows }
-import ./helpers { solid_cells }
-
-fn slab(left: Int, ribs: Size, top: F64, bottom: F64, kind: RockKind = :crag) -> Shape {
-  Shape { left, ribs: List.filled(ribs, Rib { top, bottom }), kind }
-}
+import ./helpers { slab, solid_cells }
 
 fn listed(cells: Cells) -> List<(Int, Int)> {
   var found = List<(Int, Int)>()
@@ -17,23 +13,23 @@ fn listed(cells: Cells) -> List<(Int, Int)> {
 }
 
 test "a cell is solid if any of it is painted" {
-  expect listed(solid_cells([slab(14, 2, 7.0, 9.0)])) == [(1, 0), (2, 0), (1, 1), (2, 1)]
-  expect listed(solid_cells([slab(16, 3, 8.0, 16.0)])) == [(2, 1)]
+  expect listed(solid_cells([slab(14, 18, 7.0, 9.0)])) == [(1, 0), (2, 0), (1, 1), (2, 1)]
+  expect listed(solid_cells([slab(16, 24, 8.0, 16.0)])) == [(2, 1)]
 }
 
 test "a cut clears only the rock that was there before it" {
-  (block, cut) = (slab(16, 3, 8.0, 16.0), slab(0, 20, 0.0, 40.0, kind: :cut))
+  (block, cut) = (slab(16, 24, 8.0, 16.0), slab(0, 76, 0.0, 40.0, kind: :cut))
   expect listed(solid_cells([block, cut])).is_empty()
   expect listed(solid_cells([cut, block])) == [(2, 1)]
 }
 
 test "a sliver between two cuts is still solid, until they meet" {
-  (block, upper) = (slab(16, 3, 8.0, 16.0), slab(16, 3, 0.0, 11.0, kind: :cut))
-  expect listed(solid_cells([block, upper, slab(16, 3, 12.0, 20.0, kind: :cut)])) == [(2, 1)]
-  expect listed(solid_cells([block, upper, slab(16, 3, 11.0, 20.0, kind: :cut)])).is_empty()
+  (block, upper) = (slab(16, 24, 8.0, 16.0), slab(16, 24, 0.0, 11.0, kind: :cut))
+  expect listed(solid_cells([block, upper, slab(16, 24, 12.0, 20.0, kind: :cut)])) == [(2, 1)]
+  expect listed(solid_cells([block, upper, slab(16, 24, 11.0, 20.0, kind: :cut)])).is_empty()
 }
 
 test "a shape may hang over the picture's edges" {
-  expect listed(solid_cells([slab(-40, 12, -50.0, 3.0), slab(1276, 9, 715.0, 900.0)]))
+  expect listed(solid_cells([slab(-40, 4, -50.0, 3.0), slab(1276, 1308, 715.0, 900.0)]))
     == [(0, 0), (159, 89)]
 }

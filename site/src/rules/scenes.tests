@@ -1,5 +1,5 @@
 import ./grid { Cell, cell_count, columns }
-import ./helpers { flow_over }
+import ./helpers { flow_over, paint }
 import ./coats { pixels_of }
 import ./spot { parts_per_pixel }
 import ./vector { Vector }
@@ -44,6 +44,6 @@ test "a scene is known in any light, but not once any tool has changed it" {
   var painting = Painting { ..scene.painting(), light: :dusk }
   expect is_scene(painting)
   before = copy painting
-  painting.apply(Brush { tool }, stroke_through([(0, 400), (400, 460)]))
+  paint(edit painting, tool, [(0, 400), (400, 460)])
   expect is_scene(painting) == (painting == before)
 }

@@ -1,7 +1,6 @@
 import json
-import ./blend { Strength }
 import ./cycle { frame_count }
-import ./helpers { arrow, cells_where, gusts_over, is_box_wall }
+import ./helpers { arrow, cells_where, gusts_over, is_box_wall, paint }
 import ./painting { Brush, Painting }
 import ./rock { Shape }
 import ./terrain { shapes_of }
@@ -13,6 +12,8 @@ fn gale_round_a_box() -> Sky {
   solid = cells_where(is_box_wall)
   Sky(solid, Nooks.empty(), gusts_over(solid, [arrow((50, 300), (1250, 300), strength: 9)]))
 }
+
+fn sky_of(painting: Painting) -> Sky { Sky.over(painting.rock, painting.arrows) }
 
 fn is_in_box(spot: Spot) -> Bool { 60 < spot.cell().column < 100 and 30 < spot.cell().row < 60 }
 
@@ -65,7 +66,7 @@ test "no mark is ever inside a painted outline" (drags: [(Brush, Point, Point); 
   }
 
   shapes = shapes_of(painting.rock)
-  for mark in Sky.over(painting.rock, painting.arrows).marks {
+  for mark in sky_of(painting).marks {
     expect not mark.track.spots.any(
       spot => is_painted(Point.nearest(spot.vector() - 0.499), shapes)
     )
@@ -78,32 +79,11 @@ fn is_painted(pixel: Point, shapes: [Shape]) -> Bool {
   topmost is some(shape) and shape.kind != :cut
 }
 
-data Drag { brush: Brush, from: (Int, Int), to: (Int, Int) }
-
-fn wind(strength: Strength, from: (Int, Int), to: (Int, Int)) -> Drag {
-  Drag { brush: Brush { tool: :wind, strength }, from, to }
-}
-
-fn long_wind(strength: Strength) -> Drag { wind(strength, (1100, 360), (200, 360)) }
-
-fn crag(from: (Int, Int), to: (Int, Int)) -> Drag {
-  Drag { brush: Brush { tool: :crags, size: 30 }, from, to }
-}
-
-fn sky_after(drags: [Drag], scene: Scene = :blank) -> Sky {
-  var painting = scene.painting()
-  for drag in drags {
-    painting.apply(drag.brush, stroke_through([drag.from, drag.to]))
-  }
-
-  Sky.over(painting.rock, painting.arrows)
-}
-
 test "an arrow that starts in the sky just outside a hollow blows there, and not inside" {
   var painting = Painting { ..Scene.hollow.painting(), arrows: [] }
-  painting.apply(Brush { tool: :wind }, stroke_through([(337, 442), (1200, 442)]))
+  paint(edit painting, :wind, [(337, 442), (1200, 442)])
   expect not pixels_of(painting.rock).has(Point(337, 442))
-  sky = Sky.over(painting.rock, painting.arrows)
+  sky = sky_of(painting)
   expect speeds_at(sky, 640.0, 442.0) == Speeds { least: 0.0, most: 0.0 }
   expect speeds_at(sky, 1100.0, 442.0).least > 0.0
 }
@@ -124,55 +104,73 @@ fn speeds_at(sky: Sky, x: F64, y: F64) -> Speeds {
   Speeds { least: steps[0], most: steps[steps.size - 1] }
 }
 
+const long_way_west: List<(Int, Int)> = [(1100, 360), (200, 360)]
+
 test "a short strong arrow turns part of a long weak one round, whichever was drawn first" {
-  drags = [long_wind(5), wind(10, (560, 360), (720, 360))]
-  sky = sky_after(if each(false, true) { drags.reversed() } else { drags })
+  var painting = Painting.blank(:noon)
+  paint(edit painting, :wind, long_way_west, strength: 5)
+  paint(edit painting, :wind, [(560, 360), (720, 360)], strength: 10)
+  if each(false, true) { painting.arrows.reverse() }
+  sky = sky_of(painting)
   expect speeds_at(sky, 640.0, 360.0).least >= 0.25
   expect speeds_at(sky, 300.0, 360.0).most < 0.0
 }
 
 test "a short strong arrow has its way beside a long weak one" {
-  sky = sky_after([long_wind(5), wind(10, (560, 320), (720, 320))])
-  expect speeds_at(sky, 640.0, 320.0).least >= 0.25
+  var painting = Painting.blank(:noon)
+  paint(edit painting, :wind, long_way_west, strength: 5)
+  paint(edit painting, :wind, [(560, 320), (720, 320)], strength: 10)
+  expect speeds_at(sky_of(painting), 640.0, 320.0).least >= 0.25
 }
 
 test "a short arrow of strength 5 has its way on a long one of strength 3" {
-  sky = sky_after([long_wind(3), wind(5, (540, 360), (740, 360))])
-  expect speeds_at(sky, 640.0, 360.0).least >= 0.1
+  var painting = Painting.blank(:noon)
+  paint(edit painting, :wind, long_way_west, strength: 3)
+  paint(edit painting, :wind, [(540, 360), (740, 360)], strength: 5)
+  expect speeds_at(sky_of(painting), 640.0, 360.0).least >= 0.1
 }
 
 test "a stronger arrow turns part of the wind in the pass round" {
-  sky = sky_after([wind(5, (1020, 515), (860, 515))], scene: :pass)
-  expect speeds_at(sky, 940.0, 515.0).most < 0.0
+  var painting = Scene.pass.painting()
+  paint(edit painting, :wind, [(1020, 515), (860, 515)], strength: 5)
+  expect speeds_at(sky_of(painting), 940.0, 515.0).most < 0.0
 }
 
 test "a short strong arrow has its way against a long weak one in a narrow pass" {
-  sky = sky_after([
-    crag((150, 310), (1150, 310)),
-    crag((150, 410), (1150, 410)),
-    long_wind(5),
-    wind(10, (560, 355), (720, 355)),
-  ])
-  expect speeds_at(sky, 640.0, 355.0).most >= 0.25
-  expect speeds_at(sky, 640.0, 355.0).least > 0.0
+  var painting = Painting.blank(:noon)
+  for y in [310, 410] {
+    paint(edit painting, :crags, [(150, y), (1150, y)], size: 30)
+  }
+
+  paint(edit painting, :wind, long_way_west, strength: 5)
+  paint(edit painting, :wind, [(560, 355), (720, 355)], strength: 10)
+  speeds = speeds_at(sky_of(painting), 640.0, 355.0)
+  expect speeds.most >= 0.25
+  expect speeds.least > 0.0
 }
 
 test "arrows of one length that meet head on move the cloud by half their difference" {
   (east, west, speed) = each((8, 2, 1.17), (5, 5, 0.0))
-  sky = sky_after([wind(east, (300, 360), (900, 360)), wind(west, (900, 360), (300, 360))])
-  speeds = speeds_at(sky, 600.0, 360.0)
+  var painting = Painting.blank(:noon)
+  paint(edit painting, :wind, [(300, 360), (900, 360)], strength: east)
+  paint(edit painting, :wind, [(900, 360), (300, 360)], strength: west)
+  speeds = speeds_at(sky_of(painting), 600.0, 360.0)
   expect speed - 0.01 < speeds.least and speeds.most < speed + 0.01
 }
 
 test "a short arrow by itself moves the cloud at its full speed" {
-  speeds = speeds_at(sky_after([wind(10, (560, 360), (720, 360))]), 640.0, 360.0)
+  var painting = Painting.blank(:noon)
+  paint(edit painting, :wind, [(560, 360), (720, 360)], strength: 10)
+  speeds = speeds_at(sky_of(painting), 640.0, 360.0)
   expect 3.85 < speeds.least and speeds.most < 3.95
 }
 
 test "the cloud goes three times as fast between two crags as it does before them" {
-  sky = sky_after([
-    crag((640, 0), (640, 290)), crag((640, 430), (640, 719)), wind(3, (100, 360), (400, 360)),
-  ])
+  var painting = Painting.blank(:noon)
+  paint(edit painting, :crags, [(640, 0), (640, 290)], size: 30)
+  paint(edit painting, :crags, [(640, 430), (640, 719)], size: 30)
+  paint(edit painting, :wind, [(100, 360), (400, 360)], strength: 3)
+  sky = sky_of(painting)
   expect speeds_at(sky, 640.0, 355.0).least >= 3.0 * speeds_at(sky, 250.0, 360.0).most > 0.0
 }
 
