@@ -1,8 +1,8 @@
 #!/usr/bin/env node
 // The saved video plays each of the page's frames once, in order, and so has no seam either.
 import assert from "node:assert/strict";
-import { withPage } from "./page.mjs";
-import { bandOfCloud, gale, line } from "./paintings.mjs";
+import { withPage } from "./helpers/page.mjs";
+import { bandOfCloud, gale, line } from "./helpers/paintings.mjs";
 
 await withPage(async page => {
   // In a gale, one frame differs from the next by more than compression changes it.

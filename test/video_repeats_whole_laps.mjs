@@ -1,8 +1,8 @@
 #!/usr/bin/env node
 // A longer video is whole laps at the page's pace, and a player can jump about in it.
 import assert from "node:assert/strict";
-import { smallVideo } from "./encoder.mjs";
-import { withPage } from "./page.mjs";
+import { smallVideo } from "./helpers/encoder.mjs";
+import { withPage } from "./helpers/page.mjs";
 
 // Each jump is a time in seconds, and the page's frame that belongs there.
 const videos = [

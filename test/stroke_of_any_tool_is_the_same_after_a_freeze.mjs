@@ -3,7 +3,7 @@
 import assert from "node:assert/strict";
 import { setTimeout as sleep } from "node:timers/promises";
 import { isDeepStrictEqual } from "node:util";
-import { withPage } from "./page.mjs";
+import { withPage } from "./helpers/page.mjs";
 
 const tools = ["Mountain", "Crags", "Carve", "Cloud", "Erase cloud", "Wind", "Erase wind", "Arrange"];
 

@@ -2,7 +2,7 @@
 // At 1920 by 1080, two minutes take at most twice as long to make as eight seconds, and look as good.
 import assert from "node:assert/strict";
 import { statSync } from "node:fs";
-import { withPage } from "./page.mjs";
+import { withPage } from "./helpers/page.mjs";
 
 await withPage(async page => {
   await page.open(1920);

@@ -1,8 +1,8 @@
 #!/usr/bin/env node
 // A video whose encoder stops answering is given up, by the real clock, and the next is saved whole.
 import assert from "node:assert/strict";
-import { rationFrames, smallVideo, videoError } from "./encoder.mjs";
-import { withPage } from "./page.mjs";
+import { rationFrames, smallVideo, videoError } from "./helpers/encoder.mjs";
+import { withPage } from "./helpers/page.mjs";
 
 await withPage(async page => {
   await page.prepare(rationFrames);

@@ -2,8 +2,8 @@
 // A curve keeps its shape when it's drawn faster than the page can follow.
 import assert from "node:assert/strict";
 import { setTimeout as sleep } from "node:timers/promises";
-import { withPage } from "./page.mjs";
-import { circle, gale, line } from "./paintings.mjs";
+import { withPage } from "./helpers/page.mjs";
+import { circle, gale, line } from "./helpers/paintings.mjs";
 
 const walls = Array.from({ length: 290 }, (_, at) =>
   ({ kind: "crag", size: 40, points: line(20 + 2 * at, 680, 620 + 2 * at, 680) }));

@@ -1,8 +1,8 @@
 #!/usr/bin/env node
 // However thin its wall, not one pixel of a sealed hollow changes in the gale outside it.
 import assert from "node:assert/strict";
-import { withPage } from "./page.mjs";
-import { circle, gale, line } from "./paintings.mjs";
+import { withPage } from "./helpers/page.mjs";
+import { circle, gale, line } from "./helpers/paintings.mjs";
 
 // Each case has some rock, and discs of the picture that hold only that rock and its hollows.
 function rings(...discs) {

@@ -1,7 +1,7 @@
 #!/usr/bin/env node
 // The full screen shows at least two thirds of the picture, drawn as finely as it's shown.
 import assert from "node:assert/strict";
-import { withPage } from "./page.mjs";
+import { withPage } from "./helpers/page.mjs";
 
 // A screen's width, height and device pixels to a pixel, and how wide the picture should be on it.
 const cases = [

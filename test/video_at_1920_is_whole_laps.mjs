@@ -1,8 +1,8 @@
 #!/usr/bin/env node
 // The larger video is the size that the menu says, and is whole laps of the page's picture.
 import assert from "node:assert/strict";
-import { withPage } from "./page.mjs";
-import { bandOfCloud, gale } from "./paintings.mjs";
+import { withPage } from "./helpers/page.mjs";
+import { bandOfCloud, gale } from "./helpers/paintings.mjs";
 
 await withPage(async page => {
   await page.open(1920, { ...gale(), cover: bandOfCloud(320, 400) });

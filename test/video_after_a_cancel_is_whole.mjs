@@ -1,8 +1,8 @@
 #!/usr/bin/env node
 // A canceled video leaves nothing in the next, and a length goes up to a whole number of laps.
 import assert from "node:assert/strict";
-import { rationFrames, smallVideo } from "./encoder.mjs";
-import { withPage } from "./page.mjs";
+import { rationFrames, smallVideo } from "./helpers/encoder.mjs";
+import { withPage } from "./helpers/page.mjs";
 
 await withPage(async page => {
   await page.prepare(rationFrames);

@@ -1,7 +1,7 @@
 #!/usr/bin/env node
 // Every pixel of an arranged painting depends on how it now stands, and not on how it got there.
 import assert from "node:assert/strict";
-import { withPage } from "./page.mjs";
+import { withPage } from "./helpers/page.mjs";
 
 await withPage(async page => {
   async function drag(tool, from, to = from) {

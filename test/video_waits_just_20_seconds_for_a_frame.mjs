@@ -2,8 +2,8 @@
 // A video is given up just when it has gained no frame for 20 seconds, in view and with the wind
 // solved. The page's clock is put forward, so that many waits can be tried.
 import assert from "node:assert/strict";
-import { rationFrames, smallVideo, videoError } from "./encoder.mjs";
-import { withPage } from "./page.mjs";
+import { rationFrames, smallVideo, videoError } from "./helpers/encoder.mjs";
+import { withPage } from "./helpers/page.mjs";
 
 await withPage(async page => {
   await page.prepare(rationFrames);

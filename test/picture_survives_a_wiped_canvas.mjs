@@ -1,7 +1,7 @@
 #!/usr/bin/env node
 // A browser wipes its canvases when the graphics card is reset, as it may be after a sleep.
 import assert from "node:assert/strict";
-import { withPage } from "./page.mjs";
+import { withPage } from "./helpers/page.mjs";
 
 await withPage(async page => {
   await page.open(640);

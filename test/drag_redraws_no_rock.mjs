@@ -1,8 +1,8 @@
 #!/usr/bin/env node
 // In a full painting, a dragged piece is shown where it will land, and no rock is drawn again for it.
 import assert from "node:assert/strict";
-import { withPage } from "./page.mjs";
-import { bandOfCloud, gale, line } from "./paintings.mjs";
+import { withPage } from "./helpers/page.mjs";
+import { bandOfCloud, gale, line } from "./helpers/paintings.mjs";
 
 // The large piece has rock behind it, rock in front of it, and holes. The cloud keeps above them all.
 const rock = Array.from({ length: 300 }, (_, at) => {

@@ -2,8 +2,8 @@
 // Whatever keeps a notice from being seen, it's still there a while after it can be.
 import assert from "node:assert/strict";
 import { setTimeout as sleep } from "node:timers/promises";
-import { videoError } from "./encoder.mjs";
-import { withPage } from "./page.mjs";
+import { videoError } from "./helpers/encoder.mjs";
+import { withPage } from "./helpers/page.mjs";
 
 const interrupted = "That stroke was interrupted, so it painted nothing.";
 

@@ -1,7 +1,7 @@
 #!/usr/bin/env node
 // The loop returns exactly to its first frame, in every pixel, and has no seam.
 import assert from "node:assert/strict";
-import { withPage } from "./page.mjs";
+import { withPage } from "./helpers/page.mjs";
 
 await withPage(async page => {
   await page.open(640);
