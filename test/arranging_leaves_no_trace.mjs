@@ -1,32 +1,27 @@
 #!/usr/bin/env node
 // Every pixel of an arranged painting depends on how it now stands, and not on how it got there.
 import assert from "node:assert/strict";
+import { drag } from "./helpers/input.mjs";
 import { withPage } from "./helpers/page.mjs";
+import { pixel } from "./helpers/paintings.mjs";
 
 await withPage(async page => {
-  async function drag(tool, from, to = from) {
-    await page.run(tool => click(tool), tool);
-    await page.mouse("mousePressed", ...from);
-    await page.mouse("mouseMoved", ...to);
-    await page.mouse("mouseReleased", ...to);
-  }
-
   await page.open(640);
   const pass = await page.run(printsOnceSolved);
-  await drag("Arrange", [890, 250], [1270, 250]);
+  await drag(page, "Arrange", [pixel(890, 250), pixel(1270, 250)]);
   assert.notDeepEqual(await page.run(printsOnceSolved), pass);
-  await drag("Arrange", [1270, 250], [890, 250]);
+  await drag(page, "Arrange", [pixel(1270, 250), pixel(890, 250)]);
   assert.deepEqual(await page.run(printsOnceSolved), pass, "a mountain that's moved back is as it was");
 
-  await drag("Carve", [800, 300], [540, 560]);
-  await drag("Arrange", [890, 250], [601, 433]);
-  await drag("Crags", [500, 400], [700, 480]);
-  await drag("Carve", [600, 350], [600, 520]);
-  await drag("Arrange", [700, 480], [723, 501]);
-  await page.run(() => click("Send to back"));
-  await drag("Carve", [450, 500], [800, 500]);
-  await drag("Mountain", [300, 500], [400, 420]);
-  await drag("Arrange", [601, 300]);
+  await drag(page, "Carve", [pixel(800, 300), pixel(540, 560)]);
+  await drag(page, "Arrange", [pixel(890, 250), pixel(601, 433)]);
+  await drag(page, "Crags", [pixel(500, 400), pixel(700, 480)]);
+  await drag(page, "Carve", [pixel(600, 350), pixel(600, 520)]);
+  await drag(page, "Arrange", [pixel(700, 480), pixel(723, 501)]);
+  await page.click("Send to back");
+  await drag(page, "Carve", [pixel(450, 500), pixel(800, 500)]);
+  await drag(page, "Mountain", [pixel(300, 500), pixel(400, 420)]);
+  await drag(page, "Arrange", [pixel(601, 300)]);
   const arranged = await page.run(printsOnceSolved);
 
   const isMarked = () => document.querySelector(".chosen.rock")?.checkVisibility() ?? false;
@@ -36,7 +31,7 @@ await withPage(async page => {
   assert.ok(!await page.run(isMarked), "the full screen has no mark");
   await page.run(() => document.exitFullscreen());
 
-  await page.open(640, await page.run(() => JSON.parse(localStorage.getItem("painting"))));
+  await page.open(640, await page.keptPainting());
   assert.deepEqual(await page.run(printsOnceSolved), arranged, "it's the same when it's drawn afresh");
   assert.equal(await page.run(printOfStill), marked, "a still has no mark");
 });

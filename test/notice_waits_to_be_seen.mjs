@@ -3,25 +3,28 @@
 import assert from "node:assert/strict";
 import { setTimeout as sleep } from "node:timers/promises";
 import { videoError } from "./helpers/encoder.mjs";
+import { pressKey } from "./helpers/input.mjs";
+import { addMishaps } from "./helpers/mishaps.mjs";
 import { withPage } from "./helpers/page.mjs";
+import { beginVideo } from "./helpers/video.mjs";
 
 const interrupted = "That stroke was interrupted, so it painted nothing.";
 
 await withPage(async page => {
+  await page.prepare(addMishaps);
   const unsaid = [];
   async function expectNotice(notice, name, steps, delay = 4000) {
     await page.open(640);
     await steps();
     await sleep(delay);
-    const said = await page.run(() => [...document.querySelectorAll(".toast span")].map(it => it.innerText));
-    if (said.join() !== notice) unsaid.push(name);
-    assert.equal(await page.run(() => keptPainting()), null, `the painting is untouched by ${name}`);
+    if ((await page.notices()).join() !== notice) unsaid.push(name);
+    assert.equal(await page.keptPainting(), null, `the painting is untouched by ${name}`);
     assert.deepEqual(page.downloads(), []);
   }
 
   async function beginStroke() {
     await page.run(() => document.querySelector(".surface").focus());
-    for (const key of ["Enter", ...Array(10).fill("ArrowLeft")]) await page.press(key);
+    for (const key of ["Enter", ...Array(10).fill("ArrowLeft")]) await pressKey(page, key);
   }
 
   await expectNotice(interrupted, "another tab", async () => {
@@ -30,7 +33,7 @@ await withPage(async page => {
   });
 
   await expectNotice(videoError, "a video in a hidden tab", async () => {
-    await page.run(() => beginVideo("Looping video, 1920 × 1080"));
+    await beginVideo(page, "Looping video, 1920 × 1080");
     await page.run(() => until(() => document.querySelector("progress")?.value > 0));
     await page.whileAway(async () => {
       await page.run(() => pens.forEach(wipe));
@@ -51,7 +54,7 @@ await withPage(async page => {
   await expectNotice(interrupted, "the Full screen button", async () => {
     await beginStroke();
     await page.run(() => document.querySelector("[aria-label='Full screen']").focus());
-    await page.run(() => click("Full screen"));
+    await page.click("Full screen");
     await sleep(2000);
     await page.run(() => document.exitFullscreen());
   });

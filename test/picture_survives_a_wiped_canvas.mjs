@@ -1,9 +1,12 @@
 #!/usr/bin/env node
 // A browser wipes its canvases when the graphics card is reset, as it may be after a sleep.
 import assert from "node:assert/strict";
+import { addMishaps } from "./helpers/mishaps.mjs";
 import { withPage } from "./helpers/page.mjs";
+import { beginVideo } from "./helpers/video.mjs";
 
 await withPage(async page => {
+  await page.prepare(addMishaps);
   await page.open(640);
   const whole = await page.run(async () => fingerprint(await showFrame(1)));
   await page.run(() => pens.forEach(wipe));
@@ -17,7 +20,7 @@ await withPage(async page => {
     assert.equal(await page.run(printAfterStep), whole, `with canvas ${back} of ${count} wiped`);
   }
 
-  await page.run(() => beginVideo("Looping video, 640 × 360"));
+  await beginVideo(page, "Looping video, 640 × 360");
   const notices = await page.run(wipeWhileRecording);
   assert.match(notices, /couldn't make the video/, "a video with blank frames isn't saved");
 });

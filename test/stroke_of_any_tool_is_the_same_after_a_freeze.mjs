@@ -3,6 +3,8 @@
 import assert from "node:assert/strict";
 import { setTimeout as sleep } from "node:timers/promises";
 import { isDeepStrictEqual } from "node:util";
+import { drag } from "./helpers/input.mjs";
+import { addMishaps } from "./helpers/mishaps.mjs";
 import { withPage } from "./helpers/page.mjs";
 
 const tools = ["Mountain", "Crags", "Carve", "Cloud", "Erase cloud", "Wind", "Erase wind", "Arrange"];
@@ -22,22 +24,22 @@ await withPage(async page => {
 
   // Gives the painting that a stroke leaves, and undoes it.
   async function paint(tool, path, manner) {
-    await page.run(tool => click(tool), tool);
-    await page.sweep(path, manner);
+    await drag(page, tool, path, manner);
     await page.run(() => nextDraw());
-    const painting = await page.run(() => keptPainting());
-    await page.run(() => click("Undo"));
+    const painting = await page.keptPainting();
+    await page.click("Undo");
     return painting;
   }
 
+  await page.prepare(addMishaps);
   await page.open(640);
   const faults = [];
   for (const tool of tools) {
     for (const pointer of ["mouse", "finger"]) {
       const path = scribble();
-      const idle = await paint(tool, path, { pointer, isPatient: true });
-      assert.notDeepEqual(idle, await page.run(() => keptPainting()), `${tool} by ${pointer} does something`);
-      const busy = await paint(tool, path, { pointer, first: holdUp });
+      const idle = await paint(tool, path, { pointer });
+      assert.notDeepEqual(idle, await page.keptPainting(), `${tool} by ${pointer} does something`);
+      const busy = await paint(tool, path, { pointer, first: holdUp, isHasty: true });
       if (!isDeepStrictEqual(busy, idle)) faults.push(`${tool} by ${pointer}`);
     }
   }
@@ -46,9 +48,9 @@ await withPage(async page => {
 
   // A browser that doesn't keep the positions gives an empty list of them, or has no such call.
   const path = scribble();
-  const usual = await paint("Crags", path, { isPatient: true });
+  const usual = await paint("Crags", path);
   await page.run(() => { PointerEvent.prototype.getCoalescedEvents = () => []; });
-  assert.deepEqual(await paint("Crags", path, { isPatient: true }), usual);
+  assert.deepEqual(await paint("Crags", path), usual);
   await page.run(() => delete PointerEvent.prototype.getCoalescedEvents);
-  assert.deepEqual(await paint("Crags", path, { isPatient: true }), usual);
+  assert.deepEqual(await paint("Crags", path), usual);
 });

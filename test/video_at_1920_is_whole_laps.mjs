@@ -3,12 +3,14 @@
 import assert from "node:assert/strict";
 import { withPage } from "./helpers/page.mjs";
 import { bandOfCloud, gale } from "./helpers/paintings.mjs";
+import { loadVideo } from "./helpers/player.mjs";
+import { beginVideo, savedVideo } from "./helpers/video.mjs";
 
 await withPage(async page => {
   await page.open(1920, { ...gale(), cover: bandOfCloud(320, 400) });
   for (const [typed, seconds] of [[8, 8], [9, 16]]) {
-    await page.run(typed => beginVideo("Looping video, 1920 × 1080", typed), typed);
-    assert.deepEqual(await page.loadVideo(await page.savedVideo()), { seconds, width: 1920, height: 1080 });
+    await beginVideo(page, "Looping video, 1920 × 1080", typed);
+    assert.deepEqual(await loadVideo(page, await savedVideo(page)), { seconds, width: 1920, height: 1080 });
     assert.equal(await page.run(() => playToEnd()), seconds * 30, "the player decodes every frame");
     const { own, other } = await page.run(compareLastFrame);
     assert.ok(own * 1.25 < other, `its last frame is ${own} from the page's, and ${other} from an earlier one`);

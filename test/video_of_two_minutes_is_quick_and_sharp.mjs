@@ -3,6 +3,8 @@
 import assert from "node:assert/strict";
 import { statSync } from "node:fs";
 import { withPage } from "./helpers/page.mjs";
+import { loadVideo } from "./helpers/player.mjs";
+import { beginVideo, savedVideo } from "./helpers/video.mjs";
 
 await withPage(async page => {
   await page.open(1920);
@@ -10,10 +12,10 @@ await withPage(async page => {
   // `time` is a moment of the video at which the page's frame 121 belongs.
   async function make(seconds, time) {
     const start = performance.now();
-    await page.run(seconds => beginVideo("Looping video, 1920 × 1080", seconds), seconds);
-    const file = await page.savedVideo();
+    await beginVideo(page, "Looping video, 1920 × 1080", seconds);
+    const file = await savedVideo(page);
     const took = (performance.now() - start) / 1000;
-    assert.deepEqual(await page.loadVideo(file), { seconds, width: 1920, height: 1080 });
+    assert.deepEqual(await loadVideo(page, file), { seconds, width: 1920, height: 1080 });
     const error = await page.run(async time => distance(await jumpTo(time), await showFrame(121)), time);
     console.log(`${seconds} seconds: made in ${took.toFixed(1)} s, ${statSync(file).size} bytes, error ${error}`);
     return { took, error };

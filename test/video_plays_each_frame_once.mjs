@@ -3,15 +3,17 @@
 import assert from "node:assert/strict";
 import { withPage } from "./helpers/page.mjs";
 import { bandOfCloud, gale, line } from "./helpers/paintings.mjs";
+import { loadVideo } from "./helpers/player.mjs";
+import { beginVideo, savedVideo } from "./helpers/video.mjs";
 
 await withPage(async page => {
   // In a gale, one frame differs from the next by more than compression changes it.
   const mountain = { kind: "mountain", size: 60, points: line(600, 400, 700, 330) };
   await page.open(640, { ...gale([mountain]), cover: bandOfCloud(240, 480) });
-  await page.run(() => beginVideo("Looping video, 640 × 360"));
-  const file = await page.savedVideo();
+  await beginVideo(page, "Looping video, 640 × 360");
+  const file = await savedVideo(page);
 
-  const about = await page.loadVideo(file);
+  const about = await loadVideo(page, file);
   assert.deepEqual(about, { seconds: 8, width: 640, height: 360 });
   assert.equal(await page.run(watchVideo), 240, "the player decodes 240 frames");
   for (const { number, own, before, after } of await page.run(compareWithPage)) {

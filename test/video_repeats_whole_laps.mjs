@@ -3,6 +3,8 @@
 import assert from "node:assert/strict";
 import { smallVideo } from "./helpers/encoder.mjs";
 import { withPage } from "./helpers/page.mjs";
+import { loadVideo } from "./helpers/player.mjs";
+import { beginVideo, savedVideo } from "./helpers/video.mjs";
 
 // Each jump is a time in seconds, and the page's frame that belongs there.
 const videos = [
@@ -14,11 +16,11 @@ const videos = [
 await withPage(async page => {
   for (const { typed, seconds, jumps } of videos) {
     await page.open(640);
-    await page.run((label, typed) => beginVideo(label, typed), smallVideo, typed);
+    await beginVideo(page, smallVideo, typed);
     await page.run(() => until(() => document.querySelector("progress")));
     const said = await page.run(() => document.body.innerText);
-    const file = await page.savedVideo();
-    assert.deepEqual(await page.loadVideo(file), { seconds, width: 640, height: 360 });
+    const file = await savedVideo(page);
+    assert.deepEqual(await loadVideo(page, file), { seconds, width: 640, height: 360 });
     assert.ok(said.includes(`It will be ${seconds} seconds long.`));
     for (const [time, frame] of jumps) {
       const shown = await page.run(async (time, frame) => nearestFrame(await jumpTo(time), frame), time, frame);
@@ -26,7 +28,7 @@ await withPage(async page => {
     }
 
     // A new player's count leaves out the frames that were decoded for the jumps.
-    await page.loadVideo(file);
+    await loadVideo(page, file);
     assert.equal(await page.run(() => playToEnd(16)), seconds * 30, "the player decodes every frame");
   }
 });

@@ -2,7 +2,7 @@
 // A video is given up just when it has gained no frame for 20 seconds, in view and with the wind
 // solved. The page's clock is put forward, so that many waits can be tried.
 import assert from "node:assert/strict";
-import { rationFrames, smallVideo, videoError } from "./helpers/encoder.mjs";
+import { rationFrames, smallVideo, startVideo, videoError } from "./helpers/encoder.mjs";
 import { withPage } from "./helpers/page.mjs";
 
 await withPage(async page => {
@@ -11,7 +11,7 @@ await withPage(async page => {
 
   // Starts a video, and lets it get as far as `frames`.
   async function start(frames, seconds = 8) {
-    await page.run((...order) => startVideo(...order), smallVideo, frames, seconds);
+    await startVideo(page, smallVideo, frames, seconds);
     await page.run(frames => until(() => allowance.hasBegun && framesDone() === frames), frames);
   }
 
@@ -51,7 +51,7 @@ await withPage(async page => {
   await expectPatience(19, "until it's canceled");
   await page.run(() => { click("Cancel"); return until(() => framesDone() === undefined); });
   await page.run(() => holdWorkers());
-  await page.run(label => startVideo(label, 1), smallVideo);
+  await startVideo(page, smallVideo, 1);
   await expectPatience(600, "while the wind is being solved");
   await page.run(() => { releaseWorkers(); return until(() => framesDone() === 1); });
   await expectGivingUp("after the wind is solved");

@@ -1,4 +1,5 @@
 // Helpers for a video whose encoder stops answering.
+import { beginVideo } from "./video.mjs";
 
 export const smallVideo = "Looping video, 640 × 360";
 export const videoError = "This browser couldn't make the video.";
@@ -25,9 +26,10 @@ export function rationFrames() {
   };
 
   window.framesDone = () => document.querySelector("progress")?.value;
-  window.startVideo = async (label, frames, seconds) => {
-    window.allowance = { frames };
-    await beginVideo(label, seconds);
-    await until(() => framesDone() !== undefined);
-  };
+}
+
+export async function startVideo(page, label, frames, typed) {
+  await page.run(frames => { window.allowance = { frames }; }, frames);
+  await beginVideo(page, label, typed);
+  await page.run(() => until(() => framesDone() !== undefined));
 }

@@ -1,7 +1,8 @@
 // Parts of paintings, in the form in which the page saves them.
 
 const spacing = 6;
-const pixel = (x, y) => ({ x: Math.round(x), y: Math.round(y) });
+
+export const pixel = (x, y) => ({ x: Math.round(x), y: Math.round(y) });
 
 export function line(fromX, fromY, toX, toY) {
   const steps = Math.ceil(Math.hypot(toX - fromX, toY - fromY) / spacing);
