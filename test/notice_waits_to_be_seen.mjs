@@ -2,11 +2,10 @@
 // Whatever keeps a notice from being seen, it's still there a while after it can be.
 import assert from "node:assert/strict";
 import { setTimeout as sleep } from "node:timers/promises";
-import { videoError } from "./helpers/encoder.mjs";
 import { pressKey } from "./helpers/input.mjs";
 import { addMishaps } from "./helpers/mishaps.mjs";
 import { withPage } from "./helpers/page.mjs";
-import { beginVideo } from "./helpers/video.mjs";
+import { beginVideo, largeVideo, videoError, waitForFrames } from "./helpers/video.mjs";
 
 const interrupted = "That stroke was interrupted, so it painted nothing.";
 
@@ -33,8 +32,8 @@ await withPage(async page => {
   });
 
   await expectNotice(videoError, "a video in a hidden tab", async () => {
-    await beginVideo(page, "Looping video, 1920 × 1080");
-    await page.run(() => until(() => document.querySelector("progress")?.value > 0));
+    await beginVideo(page, largeVideo);
+    await waitForFrames(page, 1);
     await page.whileAway(async () => {
       await page.run(() => pens.forEach(wipe));
       await sleep(15_000);

@@ -3,7 +3,7 @@
 import assert from "node:assert/strict";
 import { addMishaps } from "./helpers/mishaps.mjs";
 import { withPage } from "./helpers/page.mjs";
-import { beginVideo } from "./helpers/video.mjs";
+import { beginVideo, smallVideo, videoError } from "./helpers/video.mjs";
 
 await withPage(async page => {
   await page.prepare(addMishaps);
@@ -20,9 +20,9 @@ await withPage(async page => {
     assert.equal(await page.run(printAfterStep), whole, `with canvas ${back} of ${count} wiped`);
   }
 
-  await beginVideo(page, "Looping video, 640 × 360");
-  const notices = await page.run(wipeWhileRecording);
-  assert.match(notices, /couldn't make the video/, "a video with blank frames isn't saved");
+  await beginVideo(page, smallVideo);
+  await page.run(wipeWhileRecording);
+  assert.deepEqual(await page.notices(), [videoError], "a video with blank frames isn't saved");
 });
 
 async function printOnScreen() {
@@ -36,8 +36,7 @@ async function printAfterStep() {
 }
 
 async function wipeWhileRecording() {
-  await until(() => document.querySelector("progress")?.value > 0);
+  await until(() => framesDone() > 0);
   pens.forEach(wipe);
-  await until(() => !document.querySelector("progress"));
-  return document.body.innerText;
+  await until(() => framesDone() === undefined);
 }

@@ -3,15 +3,14 @@
 import assert from "node:assert/strict";
 import { withPage } from "./helpers/page.mjs";
 import { bandOfCloud, gale } from "./helpers/paintings.mjs";
-import { loadVideo } from "./helpers/player.mjs";
-import { beginVideo, savedVideo } from "./helpers/video.mjs";
+import { expectEveryFrame } from "./helpers/player.mjs";
+import { largeVideo, makeVideo } from "./helpers/video.mjs";
 
 await withPage(async page => {
   await page.open(1920, { ...gale(), cover: bandOfCloud(320, 400) });
   for (const [typed, seconds] of [[8, 8], [9, 16]]) {
-    await beginVideo(page, "Looping video, 1920 × 1080", typed);
-    assert.deepEqual(await loadVideo(page, await savedVideo(page)), { seconds, width: 1920, height: 1080 });
-    assert.equal(await page.run(() => playToEnd()), seconds * 30, "the player decodes every frame");
+    await makeVideo(page, largeVideo, { typed, seconds });
+    await expectEveryFrame(page, seconds);
     const { own, other } = await page.run(compareLastFrame);
     assert.ok(own * 1.25 < other, `its last frame is ${own} from the page's, and ${other} from an earlier one`);
   }

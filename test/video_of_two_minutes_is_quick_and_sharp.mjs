@@ -3,19 +3,14 @@
 import assert from "node:assert/strict";
 import { statSync } from "node:fs";
 import { withPage } from "./helpers/page.mjs";
-import { loadVideo } from "./helpers/player.mjs";
-import { beginVideo, savedVideo } from "./helpers/video.mjs";
+import { largeVideo, makeVideo } from "./helpers/video.mjs";
 
 await withPage(async page => {
   await page.open(1920);
 
   // `time` is a moment of the video at which the page's frame 121 belongs.
   async function make(seconds, time) {
-    const start = performance.now();
-    await beginVideo(page, "Looping video, 1920 × 1080", seconds);
-    const file = await savedVideo(page);
-    const took = (performance.now() - start) / 1000;
-    assert.deepEqual(await loadVideo(page, file), { seconds, width: 1920, height: 1080 });
+    const { file, took } = await makeVideo(page, largeVideo, { typed: seconds, seconds });
     const error = await page.run(async time => distance(await jumpTo(time), await showFrame(121)), time);
     console.log(`${seconds} seconds: made in ${took.toFixed(1)} s, ${statSync(file).size} bytes, error ${error}`);
     return { took, error };

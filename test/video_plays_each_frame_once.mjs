@@ -3,18 +3,13 @@
 import assert from "node:assert/strict";
 import { withPage } from "./helpers/page.mjs";
 import { bandOfCloud, gale, line } from "./helpers/paintings.mjs";
-import { loadVideo } from "./helpers/player.mjs";
-import { beginVideo, savedVideo } from "./helpers/video.mjs";
+import { makeVideo, smallVideo } from "./helpers/video.mjs";
 
 await withPage(async page => {
   // In a gale, one frame differs from the next by more than compression changes it.
   const mountain = { kind: "mountain", size: 60, points: line(600, 400, 700, 330) };
   await page.open(640, { ...gale([mountain]), cover: bandOfCloud(240, 480) });
-  await beginVideo(page, "Looping video, 640 × 360");
-  const file = await savedVideo(page);
-
-  const about = await loadVideo(page, file);
-  assert.deepEqual(about, { seconds: 8, width: 640, height: 360 });
+  await makeVideo(page, smallVideo, { seconds: 8 });
   assert.equal(await page.run(watchVideo), 240, "the player decodes 240 frames");
   for (const { number, own, before, after } of await page.run(compareWithPage)) {
     assert.ok(

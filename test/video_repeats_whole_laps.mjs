@@ -1,10 +1,8 @@
 #!/usr/bin/env node
 // A longer video is whole laps at the page's pace, and a player can jump about in it.
-import assert from "node:assert/strict";
-import { smallVideo } from "./helpers/encoder.mjs";
 import { withPage } from "./helpers/page.mjs";
-import { loadVideo } from "./helpers/player.mjs";
-import { beginVideo, savedVideo } from "./helpers/video.mjs";
+import { expectEveryFrame, expectFrameAt, loadVideo } from "./helpers/player.mjs";
+import { makeVideo, smallVideo } from "./helpers/video.mjs";
 
 // Each jump is a time in seconds, and the page's frame that belongs there.
 const videos = [
@@ -16,19 +14,11 @@ const videos = [
 await withPage(async page => {
   for (const { typed, seconds, jumps } of videos) {
     await page.open(640);
-    await beginVideo(page, smallVideo, typed);
-    await page.run(() => until(() => document.querySelector("progress")));
-    const said = await page.run(() => document.body.innerText);
-    const file = await savedVideo(page);
-    assert.deepEqual(await loadVideo(page, file), { seconds, width: 640, height: 360 });
-    assert.ok(said.includes(`It will be ${seconds} seconds long.`));
-    for (const [time, frame] of jumps) {
-      const shown = await page.run(async (time, frame) => nearestFrame(await jumpTo(time), frame), time, frame);
-      assert.equal(shown, frame, `at ${time} of ${seconds} seconds`);
-    }
+    const { file } = await makeVideo(page, smallVideo, { typed, seconds });
+    for (const [time, frame] of jumps) await expectFrameAt(page, time, frame, `at ${time} of ${seconds} seconds`);
 
     // A new player's count leaves out the frames that were decoded for the jumps.
     await loadVideo(page, file);
-    assert.equal(await page.run(() => playToEnd(16)), seconds * 30, "the player decodes every frame");
+    await expectEveryFrame(page, seconds, { speed: 16 });
   }
 });

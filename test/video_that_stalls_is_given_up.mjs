@@ -1,24 +1,24 @@
 #!/usr/bin/env node
 // A video whose encoder stops answering is given up, by the real clock, and the next is saved whole.
 import assert from "node:assert/strict";
-import { rationFrames, smallVideo, startVideo, videoError } from "./helpers/encoder.mjs";
+import { addRationedEncoder, rationFrames } from "./helpers/encoder.mjs";
 import { withPage } from "./helpers/page.mjs";
-import { loadVideo } from "./helpers/player.mjs";
-import { savedVideo } from "./helpers/video.mjs";
+import { expectEveryFrame } from "./helpers/player.mjs";
+import { beginVideo, makeVideo, smallVideo, videoError } from "./helpers/video.mjs";
 
 await withPage(async page => {
-  await page.prepare(rationFrames);
+  await page.prepare(addRationedEncoder);
   await page.open(640);
-  await startVideo(page, smallVideo, 40);
+  await rationFrames(page, 40);
+  await beginVideo(page, smallVideo);
   const seconds = await page.run(timeTheStall);
   assert.ok(19 < seconds && seconds < 30, `the dialog closes 20 seconds after frame 40, not ${seconds}`);
-  assert.equal((await page.run(() => document.body.innerText)).split(videoError).length - 1, 1);
+  assert.deepEqual(await page.notices(), [videoError]);
   assert.deepEqual(page.downloads(), []);
 
-  await startVideo(page, smallVideo, 240);
-  const file = await savedVideo(page);
-  assert.deepEqual(await loadVideo(page, file), { seconds: 8, width: 640, height: 360 });
-  assert.equal(await page.run(() => playToEnd()), 240, "the player decodes 240 frames");
+  await rationFrames(page, 240);
+  await makeVideo(page, smallVideo, { seconds: 8 });
+  await expectEveryFrame(page, 8);
 });
 
 async function timeTheStall() {

@@ -2,17 +2,18 @@
 // A video is given up just when it has gained no frame for 20 seconds, in view and with the wind
 // solved. The page's clock is put forward, so that many waits can be tried.
 import assert from "node:assert/strict";
-import { rationFrames, smallVideo, startVideo, videoError } from "./helpers/encoder.mjs";
+import { addRationedEncoder, raiseRation, rationFrames, waitForStall } from "./helpers/encoder.mjs";
 import { withPage } from "./helpers/page.mjs";
+import { beginVideo, cancelVideo, smallVideo, videoError, waitForFrames } from "./helpers/video.mjs";
 
 await withPage(async page => {
-  await page.prepare(rationFrames);
-  await page.prepare(addControls);
+  await page.prepare(addRationedEncoder);
+  await page.prepare(addClockAndHolds);
 
-  // Starts a video, and lets it get as far as `frames`.
-  async function start(frames, seconds = 8) {
-    await startVideo(page, smallVideo, frames, seconds);
-    await page.run(frames => until(() => allowance.hasBegun && framesDone() === frames), frames);
+  async function stallAfter(frames, seconds = 8) {
+    await rationFrames(page, frames);
+    await beginVideo(page, smallVideo, seconds);
+    await waitForStall(page);
   }
 
   async function expectPatience(seconds, why) {
@@ -24,21 +25,22 @@ await withPage(async page => {
     await expectPatience(19, `for 19 seconds ${why}`);
     await page.run(() => skip(1));
     assert.equal(await page.run(() => framesDone()), undefined, `it's given up 20 seconds ${why}`);
-    assert.ok((await page.run(() => document.body.innerText)).includes(videoError));
+    assert.deepEqual(await page.notices(), [videoError]);
     assert.deepEqual(page.downloads(), []);
   }
 
   for (const [frames, seconds] of [[0, 8], [1, 8], [239, 8], [1, 120]]) {
     await page.open(640);
-    await start(frames, seconds);
+    await stallAfter(frames, seconds);
     await expectGivingUp(`after frame ${frames} of a video of ${seconds} seconds`);
   }
 
   await page.open(640);
-  await start(0);
+  await stallAfter(0);
   for (let frame = 1; frame <= 10; frame++) {
     await expectPatience(19, "while it's slowly advancing");
-    await page.run(() => { allowance.frames++; return until(() => framesDone() === allowance.frames); });
+    await raiseRation(page, frame);
+    await waitForStall(page);
   }
 
   await page.run(() => setVisibility("hidden"));
@@ -47,18 +49,21 @@ await withPage(async page => {
   await expectGivingUp("after the page is shown again");
 
   await page.open(640);
-  await start(0);
+  await stallAfter(0);
   await expectPatience(19, "until it's canceled");
-  await page.run(() => { click("Cancel"); return until(() => framesDone() === undefined); });
+  await cancelVideo(page);
   await page.run(() => holdWorkers());
-  await startVideo(page, smallVideo, 1);
+  await rationFrames(page, 1);
+  await beginVideo(page, smallVideo);
+  await waitForFrames(page, 0);
   await expectPatience(600, "while the wind is being solved");
-  await page.run(() => { releaseWorkers(); return until(() => framesDone() === 1); });
+  await page.run(() => releaseWorkers());
+  await waitForStall(page);
   await expectGivingUp("after the wind is solved");
 });
 
 // This runs in the page.
-function addControls() {
+function addClockAndHolds() {
   const [realNow, realSet, realClear] = [performance.now.bind(performance), setTimeout, clearTimeout];
   const timers = new Map();
   let skipped = 0;

@@ -8,12 +8,17 @@ export function addControls() {
     .find(it => (it.ariaLabel ?? it.textContent.trim()) === label)
     .click();
 
+  window.field = label => document.querySelector(`input[aria-label=${label}]`);
+
   // Types into a box, or moves a slider.
   window.setField = (label, value) => {
-    const field = document.querySelector(`input[aria-label=${label}]`);
-    field.value = value;
-    for (const kind of ["input", "change"]) field.dispatchEvent(new Event(kind, { bubbles: true }));
+    const input = field(label);
+    input.value = value;
+    for (const kind of ["input", "change"]) input.dispatchEvent(new Event(kind, { bubbles: true }));
   };
+
+  // How far a video has got. It's undefined unless one is being made.
+  window.framesDone = () => document.querySelector("progress")?.value;
 }
 
 export function addPictures() {

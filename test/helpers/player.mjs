@@ -1,4 +1,5 @@
 // Plays a saved video in the page.
+import assert from "node:assert/strict";
 
 // Leaves a new player in the page's `video`, and says what it finds. The file goes by its path, since
 // it may be very large.
@@ -9,6 +10,17 @@ export async function loadVideo(page, path) {
   await page.call("DOM.setFileInputFiles", { files: [path], objectId: result.objectId });
   await page.run(addPlayerControls);
   return page.run(loadChosenVideo);
+}
+
+// Plays the video through. The player mustn't have jumped, since it would count those frames too.
+export async function expectEveryFrame(page, seconds, { speed = 1 } = {}) {
+  assert.equal(await page.run(speed => playToEnd(speed), speed), seconds * 30, "the player decodes every frame");
+}
+
+// Has the player jump to a time, where it should show this frame of the page's.
+export async function expectFrameAt(page, time, frame, why) {
+  const shown = await page.run(async (time, frame) => nearestFrame(await jumpTo(time), frame), time, frame);
+  assert.equal(shown, frame, why);
 }
 
 // This runs in the page.
@@ -34,10 +46,22 @@ function addPlayerControls() {
     return video.getVideoPlaybackQuality().totalVideoFrames;
   };
 
-  // Has the player jump to a time, and gives what it then shows.
+  // Which thirtieth of a second the player is showing.
+  function showing() {
+    const frame = new VideoFrame(video);
+    const index = Math.round(frame.timestamp * 30 / 1e6);
+    frame.close();
+    return index;
+  }
+
+  // Has the player jump to a time, and gives what it then shows. It may say that it has arrived
+  // while it still shows the frame that it left.
   window.jumpTo = async seconds => {
     video.currentTime = seconds;
     await new Promise(resolve => { video.onseeked = resolve; });
+    const [wanted, deadline] = [Math.floor(seconds * 30), performance.now() + 10_000];
+    await until(() => showing() === wanted || performance.now() > deadline);
+    if (showing() !== wanted) throw new Error(`at ${seconds} seconds, the player shows frame ${showing()}`);
     return pixelsOf(video, video.videoWidth, video.videoHeight);
   };
 
