@@ -1,7 +1,7 @@
 import json
 import test_tabs { BrowserTab, css }
 import ./helpers {
-  color, download_painting, hold, interrupted, kept_painting, open_empty_sky, open_file,
+  color, download_painting, hold, interrupted, kept_painting, notices, open_empty_sky, open_file,
   open_on_screen, open_studio, paint, strengths,
 }
 import ./rules/arrow { Arrow }
@@ -81,6 +81,33 @@ test "a drag of the slider that's given up, or ends where it began, is no step" 
   expect strengths(tab).is_empty()
 }
 
+test "each press of a key on the slider is a step of Undo" {
+  set_time_limit(120s)
+  tab = open_studio()
+  paint(tab, "Arrange", [(240, 450)])
+  tab.focus("Strength")
+  for _ in 0..3 { tab.press("right") }
+  expect strengths(tab) == ["5", "3", "1"]
+  for strength in ["4", "3", "2"] {
+    tab.click("Undo")
+    expect strengths(tab)[0] == strength
+  }
+
+  expect tab.is_disabled("Undo")
+}
+
+test "Redo interrupts a drag of the slider, lets go of the arrow and says so once" {
+  set_time_limit(120s)
+  tab = open_studio()
+  paint(tab, "Arrange", [(240, 450)])
+  slide(tab, [2, 9])
+  expect strengths(tab)[0] == "9"
+  tab.press("ctrl+shift+z")
+  tab.pointer_up()
+  expect strengths(tab) == ["2", "3", "1"] and tab.is_visible("Nothing is chosen.")
+  expect tab.is_disabled("Undo") and notices(tab) == [interrupted]
+}
+
 test "a touch that's taken away from the slider puts the strength back, and the page says so" {
   set_time_limit(120s)
   tab = open_on_a_phone()
@@ -121,6 +148,42 @@ test "however the slider is let go, it and the arrow show the strength that's ke
   expect strengths(tab)[0] == "{expected}" and tab.value("Strength") == "{expected}"
   expect kept_painting(tab).arrows[0].strength == expected
   expect tab.is_visible(interrupted) == (expected != reached)
+}
+
+// The mouse has the slider at 9, and a finger has dragged the same arrow up by 100 pixels.
+fn open_with_both_hands_busy() -> BrowserTab {
+  tab = open_with_an_arrow()
+  tab.click("Arrange")
+  tab.finger_down(css(".surface"), 250.0, 360.0)
+  tab.finger_move(css(".surface"), 250.0, 260.0)
+  slide(tab, [3, 9])
+  expect strengths(tab) == ["9"] and tab.attribute(css(".arrow circle"), "cy") == "260"
+  tab
+}
+
+fn kept_level_and_strength(tab: BrowserTab) -> (Int, Int) {
+  arrow = kept_painting(tab).arrows[0]
+  (arrow.points[0].y, arrow.strength)
+}
+
+test "an arrow and its slider can be dragged at once, and each is kept as it's let go" {
+  set_time_limit(120s)
+  is_slider_first = each(true, false)
+  tab = open_with_both_hands_busy()
+  if is_slider_first { tab.pointer_up() } else { tab.finger_up() }
+  expect kept_level_and_strength(tab) == if is_slider_first { (360, 9) } else { (260, 3) }
+  expect strengths(tab) == ["9"] and tab.attribute(css(".arrow circle"), "cy") == "260"
+  if is_slider_first { tab.finger_up() } else { tab.pointer_up() }
+  expect kept_level_and_strength(tab) == (260, 9) and notices(tab).is_empty()
+}
+
+test "if one of two drags at once is interrupted, both go back, with one notice" {
+  set_time_limit(120s)
+  tab = open_with_both_hands_busy()
+  tab.cancel_touch()
+  tab.pointer_up()
+  expect_strength(tab, 3)
+  expect kept_level_and_strength(tab) == (360, 3) and notices(tab) == [interrupted]
 }
 
 test "rock is sent back and brought forward, and no step is taken if it's there already" {

@@ -2,10 +2,14 @@
 import json
 import test_tabs { BrowserTab, css, wait }
 import ./helpers {
-  hold, interrupted, is_moving, kept_painting, open_empty_sky, open_file, open_studio, paint, patch,
-  strengths,
+  download_painting, hold, interrupted, is_moving, kept_painting, notices, open_empty_sky,
+  open_file, open_studio, paint, patch, strengths,
 }
+import ./rules/arrow { Arrow }
+import ./rules/painting { Painting }
+import ./rules/scenes { Scene }
 import ./rules/shift { Shift }
+import ./rules/stroke { stroke_through }
 
 with test_tabs
 
@@ -118,6 +122,23 @@ test "a stroke keeps its tool when another is picked halfway" {
   expect strengths(tab).size == 4 and tab.attribute("Cloud", "aria-pressed") == "true"
 }
 
+test "a stroke goes on over another tab's change, and is then the one step of Undo" {
+  set_time_limit(120s)
+  tab = open_studio()
+  tab.click("Wind")
+  hold(tab, [(100, 60), (200, 60)])
+  theirs = Painting { ..Scene.pass.painting(), light: :ink, arrows: [] }
+  tab.store(:local, "painting", json.encode(theirs))
+  tab.point_at(css(".surface"), 300.0, 60.0)
+  tab.pointer_up()
+  drawn = Arrow { strength: 3, points: stroke_through([(100, 60), (298, 60)]) }
+  expect kept_painting(tab) == Painting { ..theirs, arrows: [drawn] }
+  expect strengths(tab) == ["3"] and notices(tab).is_empty()
+  tab.click("Undo")
+  expect kept_painting(tab) == theirs and tab.attribute("Ink", "aria-pressed") == "true"
+  expect tab.is_disabled("Undo")
+}
+
 test "a drag of a piece ends in the same ways as a stroke, with the same notices" {
   set_time_limit(120s)
   ending = each(Ending.all)
@@ -158,4 +179,17 @@ test "another tool, another tab or a canceled touch puts a piece back, and says 
   if cause != "touch" { tab.finger_up() }
   expect kept_painting(tab) == expected
   expect tab.is_visible(interrupted)
+}
+
+test "another tool ends a press that hasn't moved its piece, with no notice" {
+  set_time_limit(120s)
+  tab = open_studio()
+  tab.click("Arrange")
+  hold(tab, [(890, 250), (892, 250)])
+  expect tab.count(css(".chosen")) == 1
+  tab.press("4")
+  tab.point_at(css(".surface"), 990.0, 250.0)
+  tab.pointer_up()
+  expect tab.count(css(".chosen")) == 0 and tab.is_disabled("Undo") and notices(tab).is_empty()
+  expect json.decode<Painting>(download_painting(tab)) == Scene.pass.painting()
 }

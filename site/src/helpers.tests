@@ -6,6 +6,12 @@ pub const interrupted = "That stroke was interrupted, so it painted nothing."
 
 pub fn open_studio() -> BrowserTab { load_studio(open_blank_tab()) }
 
+pub fn open_with_kept(painting: Painting) -> BrowserTab {
+  tab = open_blank_tab()
+  tab.store(:local, "painting", json.encode(painting))
+  load_studio(tab)
+}
+
 pub fn open_on_screen(across: Int, down: Int, is_touched: Bool = true) -> BrowserTab {
   tab = open_blank_tab()
   if is_touched { tab.add_touch_screen() }

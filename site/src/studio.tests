@@ -1,8 +1,10 @@
+import json
 import test_tabs
 import ./helpers {
-  choose_scene, color, download_painting, hold, is_moving, kept_painting, open_file, open_studio,
-  paint, patch, settle, strengths,
+  choose_scene, color, download_painting, hold, is_moving, kept_painting, notices, open_file,
+  open_studio, open_with_kept, paint, patch, settle, strengths,
 }
+import ./rules/stroke { stroke_through }
 
 with test_tabs
 
@@ -35,6 +37,35 @@ test "starting a new painting can be undone" {
   expect strengths(tab) == ["5", "4", "2"]
   tab.click("Undo")
   expect strengths(tab) == ["2", "3", "1", "3"]
+}
+
+test "Undo goes back just 100 steps" {
+  set_time_limit(5m)
+  tab = open_with_kept(Scene.blank.painting())
+  for click in 0..101 {
+    tab.click(if click % 2 == 0 { "Dusk" } else { "Ink" })
+  }
+
+  for _ in 0..100 {
+    expect tab.is_enabled("Undo")
+    tab.click("Undo")
+  }
+
+  expect tab.is_disabled("Undo") and tab.attribute("Dusk", "aria-pressed") == "true"
+}
+
+test "a 41st arrow is refused, and the page says why" {
+  set_time_limit(120s)
+  var full = Scene.pass.painting()
+  for x in 0..37 {
+    full.apply(Brush { tool: :wind }, stroke_through([(x * 30, 10), (x * 30, 40)]))
+  }
+
+  tab = open_studio()
+  open_file(tab, json.encode(full))
+  paint(tab, "Wind", [(100, 400), (400, 400)])
+  expect kept_painting(tab) == full and strengths(tab).size == 40
+  expect notices(tab) == ["A painting holds 40 arrows. Erase one to draw another."]
 }
 
 test "a mountain follows the pointer while the clouds wait, and the drag is one step of Undo" {

@@ -7,16 +7,16 @@ const placesOf = (page, pixels) => page.run(pixels => {
   return pixels.map(({ x, y }) => ({ x: box.x + x * box.width / 1280, y: box.y + y * box.height / 720 }));
 }, pixels);
 
-const sendMouse = (page, type, place) =>
-  page.call("Input.dispatchMouseEvent", { type, ...place, button: "left", clickCount: 1 });
+function mouseWith(button) {
+  const step = type => (page, place) => page.call("Input.dispatchMouseEvent", { type, ...place, button, clickCount: 1 });
+  return { press: step("mousePressed"), move: step("mouseMoved"), lift: step("mouseReleased") };
+}
+
 const sendTouch = (page, type, ...touchPoints) => page.call("Input.dispatchTouchEvent", { type, touchPoints });
 
 const pointers = {
-  mouse: {
-    press: (page, place) => sendMouse(page, "mousePressed", place),
-    move: (page, place) => sendMouse(page, "mouseMoved", place),
-    lift: (page, place) => sendMouse(page, "mouseReleased", place),
-  },
+  mouse: mouseWith("left"),
+  rightButton: mouseWith("right"),
   finger: {
     press: (page, place) => sendTouch(page, "touchStart", place),
     move: (page, place) => sendTouch(page, "touchMove", place),

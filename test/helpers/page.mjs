@@ -39,18 +39,20 @@ async function openTab({ send, address, folder }) {
     return `data:image/png;base64,${data}`;
   }
 
-  // Shows a painting, or else the first scene, on a canvas that's `resolution` pixels wide. It's
-  // left paused, once its clouds have been seen to move.
-  async function open(resolution, painting) {
+  // Shows a painting, or else the first scene, on a canvas that's `resolution` pixels wide.
+  async function load(resolution, painting) {
     await setScreen(640, 900, resolution / 640);
     await call("Page.navigate", { url: `${address}icon.svg` });
     await run(text => text ? localStorage.setItem("painting", text) : localStorage.clear(),
       JSON.stringify(painting));
     await call("Page.navigate", { url: address });
-    await run(async resolution => {
-      await until(() => document.querySelector("canvas")?.width === resolution);
-      await until(async () => distance(await showFrame(1), await showFrame(20)) > 0);
-    }, resolution);
+    await run(resolution => until(() => document.querySelector("canvas")?.width === resolution), resolution);
+  }
+
+  // The same, but it's left paused, once its clouds have been seen to move.
+  async function open(resolution, painting) {
+    await load(resolution, painting);
+    await run(() => until(async () => distance(await showFrame(1), await showFrame(20)) > 0));
   }
 
   // Goes to another tab while `errand` runs.
@@ -63,7 +65,7 @@ async function openTab({ send, address, folder }) {
   }
 
   return {
-    call, folder, prepare, run, setScreen, screenshot, open, whileAway,
+    call, folder, prepare, run, setScreen, screenshot, load, open, whileAway,
     click: label => run(label => click(label), label),
     keptPainting: () => run(() => JSON.parse(localStorage.getItem("painting"))),
     notices: () => run(() => [...document.querySelectorAll(".toast span")].map(it => it.innerText)),
