@@ -18,7 +18,7 @@ pub fn offer(contents: Blob, extension: Str) {
 
 pub fn save_painting() {
   offer(Blob([json.encode(studio.painting)]), "json")
-  studio.note_filed()
+  replacing.note_filed()
 }
 
 pub action save_still(frame: Frame) {

@@ -2,23 +2,32 @@
 import widgets/dialog
 import ./files
 import ./rules/painting { Painting }
+import ./rules/scenes { is_scene }
 import ./studio
 
 type Answer = save_first | replace | cancel
 
 var answer: Answer? = none
 
+// What this tab last opened or saved as a painting file.
+var filed: Painting? = none
+
+pub fn note_filed() { @filed = studio.painting }
+
+// Whether replacing the painting would lose work that neither New nor a file could bring back.
+fn is_only_copy() -> Bool { @filed != studio.painting and not is_scene(studio.painting) }
+
 pub action replace_with(take other: Painting, is_from_file: Bool = false) {
   restart if running
 
   // The only copy of a painting is never replaced against its painter's word.
   claim before studio.start_from(_) {
-    last studio.is_only_copy returned false
+    last is_only_copy returned false
       or last ask returned :replace
       or (last ask returned :save_first and files.save_painting returned _)
   }
 
-  if studio.is_only_copy() {
+  if is_only_copy() {
     match await ask() {
       :save_first => files.save_painting()
       :replace => {}
@@ -27,7 +36,7 @@ pub action replace_with(take other: Painting, is_from_file: Bool = false) {
   }
 
   studio.start_from(other)
-  if is_from_file { studio.note_filed() }
+  if is_from_file { note_filed() }
 }
 
 fn ask() -> Answer {

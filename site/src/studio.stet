@@ -7,7 +7,7 @@ import ./rules/arranging { Change, Choice, Grip, arrange, choice_at }
 import ./rules/blend { Strength }
 import ./rules/painting { Brush, Light, Painting, Refusal, Tool, max_arrows, max_rock_strokes }
 import ./rules/point { Point }
-import ./rules/scenes { Scene, is_scene }
+import ./rules/scenes { Scene }
 import ./rules/stroke { Stroke, extend }
 import ./rules/vector { Vector }
 
@@ -29,9 +29,6 @@ pub var chosen: Choice? = none
 // Where the chosen arrow's slider is, while a drag has it away from that arrow's strength.
 var slid_to: Strength? = none
 pub var interrupted_slides = 0
-
-// What this tab last opened or saved as a painting file.
-var filed: Painting? = none
 
 // The painting as it would be if the stroke or the drag ended now.
 pub live shown = preview(@painting, @gesture, @chosen, @slid_to)
@@ -164,11 +161,6 @@ pub fn cancel_sliding() {
 }
 
 pub fn set_light(light: Light) { change_to(Painting { ..@painting, light }) }
-
-pub fn note_filed() { @filed = @painting }
-
-// Whether replacing the painting would lose work that neither New nor a file could bring back.
-pub fn is_only_copy() -> Bool { @filed != @painting and not is_scene(@painting) }
 
 pub fn start_from(take other: Painting) {
   let_go()
