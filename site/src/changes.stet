@@ -1,9 +1,16 @@
 // The controls for the chosen piece.
+import ./choice
+import ./gestures
 import ./studio
+
+var times_slider_replaced = 0
+
+// A slider that's still held takes no new value, so the only way to put one back is to replace it.
+pub fn replace_slider() { @times_slider_replaced += 1 }
 
 pub view Changes() {
   <div class="changes" role="group" aria-label="The chosen piece">
-    match studio.chosen {
+    match choice.piece {
       none => <p>"Nothing is chosen."</p>
       some(:rock(index)) => {
         kind = studio.painting.rock[index].kind
@@ -11,20 +18,16 @@ pub view Changes() {
           if kind == :mountain { "A mountain is chosen." } else { "Some crags are chosen." }
         </p>
         <div class="row">
-          <button class="small" on.click={studio.change_chosen(:send(:front))}>
+          <button class="small" on.click={choice.change_piece(:send(:front))}>
             "Bring to front"
           </button>
-          <button class="small" on.click={studio.change_chosen(:send(:back))}>
-            "Send to back"
-          </button>
-          <button class="small" on.click={studio.change_chosen(:remove)}>"Remove"</button>
+          <button class="small" on.click={choice.change_piece(:send(:back))}>"Send to back"</button>
+          <button class="small" on.click={choice.change_piece(:remove)}>"Remove"</button>
         </div>
       }
       some(:arrow(index)) => {
-        strength = studio.shown.arrows[index].strength
-
-        // A slider that's still held takes no new value, so one that's interrupted is replaced.
-        <label key={(index, studio.interrupted_slides)}>
+        strength = gestures.shown.arrows[index].strength
+        <label key={(index, @times_slider_replaced)}>
           "Strength"
           <input
             type="range"
@@ -32,15 +35,15 @@ pub view Changes() {
             min="1"
             max="10"
             value={strength}
-            on.input={studio.slide_to(value)}
-            on.change={studio.finish_sliding()}
-            on.pointercancel={studio.cancel_sliding()}
+            on.input={gestures.slide_to(value)}
+            on.change={gestures.finish(:slider)}
+            on.pointercancel={gestures.stop_all_with_notice_if_busy(:slider)}
           />
           <span class="number">{strength}</span>
         </label>
         <div class="row">
-          <button class="small" on.click={studio.change_chosen(:reverse)}>"Reverse"</button>
-          <button class="small" on.click={studio.change_chosen(:remove)}>"Remove"</button>
+          <button class="small" on.click={choice.change_piece(:reverse)}>"Reverse"</button>
+          <button class="small" on.click={choice.change_piece(:remove)}>"Remove"</button>
         </div>
       }
     }

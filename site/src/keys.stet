@@ -2,6 +2,8 @@
 import browser
 import widgets/dialog
 import widgets/shortcuts { Command, Keys }
+import ./choice
+import ./gestures
 import ./playback
 import ./rules/length { longest_length, shortest_length }
 import ./rules/painting { Tool }
@@ -45,8 +47,11 @@ pub fn press(event: KeyEvent) {
     :pick(tool) => toolbox.pick(tool)
     :undo => studio.step_back()
     :redo => studio.step_forward()
-    :abandon => studio.abandon_stroke()
-    :remove => if not is_doing_something_else() { studio.change_chosen(:remove) }
+    :abandon => {
+      gestures.stop_all_quietly()
+      choice.clear()
+    }
+    :remove => if not is_doing_something_else() { choice.change_piece(:remove) }
     :play => if not event.repeat { playback.toggle() }
     :fill_screen => transport.fill_screen()
     :help => show_help()

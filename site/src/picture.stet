@@ -2,6 +2,7 @@
 import browser
 import ./art/easel { Easel }
 import ./art/pen { resize }
+import ./gestures
 import ./playback
 import ./rules/grid { height, width }
 import ./studio
@@ -34,24 +35,24 @@ pub view Picture() {
     pen = @canvas?.get_context("2d") else return
     is_ready = @easel is some(it)
       and it.resolution == @resolution
-      and it.light == studio.shown.light
+      and it.light == gestures.shown.light
       and not it.is_spoiled(pen)
     if not is_ready {
       resize(pen, @resolution)
-      @easel = Easel(@resolution, studio.shown.light)
+      @easel = Easel(@resolution, gestures.shown.light)
     }
 
     if edit @easel is some(easel) {
-      if studio.dragged_rock is some((index, by)) {
+      if gestures.dragged_rock is some((index, by)) {
         easel.draw_dragging(pen, studio.painting, weather.sky, playback.frame, index, by)
       } else {
-        easel.draw(pen, studio.shown, weather.sky, playback.frame)
+        easel.draw(pen, gestures.shown, weather.sky, playback.frame)
       }
     }
   }
 
   task draw_each_change {
-    restart on @resolution, studio.shown, studio.dragged_rock, weather.times_solved
+    restart on @resolution, gestures.shown, gestures.dragged_rock, weather.times_solved
 
     draw()
   }

@@ -4,6 +4,7 @@ import ./helpers {
   choose_scene, color, download_painting, hold, is_moving, kept_painting, notices, open_file,
   open_studio, open_with_kept, paint, patch, settle, strengths,
 }
+import ./rules/painting { Brush }
 import ./rules/stroke { stroke_through }
 
 with test_tabs

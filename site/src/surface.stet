@@ -2,6 +2,8 @@
 // chosen piece. None of that is on the canvas.
 import browser
 import math { pi }
+import ./choice
+import ./gestures
 import ./rules/arrow { Arrow }
 import ./rules/edge { edge_of }
 import ./rules/grid { height, width }
@@ -14,8 +16,6 @@ import ./studio
 import ./toolbox
 import ./transport
 
-// The keyboard paints as one more pointer, with an id that no browser gives out.
-const keyboard = -2
 const key_step = 24.0
 
 var cursor: Point? = none
@@ -30,25 +30,27 @@ pub view Surface() {
     role="application"
     aria-label="Paint here. The arrow keys move the brush, and Enter puts it down and lifts it."
     on.keydown={steer(event)}
-    on.blur={studio.cancel(keyboard)}
+    on.blur={gestures.stop_all_with_notice_if_busy(:keyboard)}
     on.pointerdown={
-      studio.cancel(keyboard)
-      if event.button == 0 { studio.press(event.id, toolbox.brush, point_of(event)) }
+      gestures.stop_all_with_notice_if_busy(:keyboard)
+      if event.button == 0 {
+        gestures.press(:pointer(event.id), toolbox.brush, point_of(event))
+      }
     }
     on.pointermove={
       follow_pointer(point_of(event))
-      for place in places_of(event) { studio.drag(event.id, place) }
+      for place in places_of(event) { gestures.move(:pointer(event.id), place) }
     }
-    on.pointerup={studio.release(event.id)}
-    on.pointercancel={studio.cancel(event.id)}
-    on.lostpointercapture={studio.cancel(event.id)}
+    on.pointerup={gestures.finish(:pointer(event.id))}
+    on.pointercancel={gestures.stop_all_with_notice_if_busy(:pointer(event.id))}
+    on.lostpointercapture={gestures.stop_all_with_notice_if_busy(:pointer(event.id))}
     on.pointerleave={follow_pointer(none)}
   >
-    if studio.chosen is some(:rock(index)) { <ChosenRock index={index}/> }
+    if choice.piece is some(:rock(index)) { <ChosenRock index={index}/> }
     if transport.shows_arrows or @works_on_arrows {
       <g class="arrows" class.faint={not @works_on_arrows}>
-        for index, arrow in studio.shown.arrows key index {
-          <WindArrow arrow={arrow} is_chosen={studio.chosen == :arrow(index)}/>
+        for index, arrow in gestures.shown.arrows key index {
+          <WindArrow arrow={arrow} is_chosen={choice.piece == :arrow(index)}/>
         }
       </g>
     }
@@ -66,7 +68,7 @@ pub view Surface() {
 
 // While the keyboard has the brush down, a stray move of the mouse mustn't take it elsewhere.
 fn follow_pointer(to: Point?) {
-  if not studio.is_pressing(keyboard) { @cursor = to }
+  if not gestures.is_busy(:keyboard) { @cursor = to }
 }
 
 fn steer(event: KeyEvent) {
@@ -77,8 +79,8 @@ fn steer(event: KeyEvent) {
     "ArrowUp" => nudge(here, 0.0, -1.0)
     "ArrowDown" => nudge(here, 0.0, 1.0)
     "Enter" if event.repeat => {}
-    "Enter" if studio.is_pressing(keyboard) => studio.release(keyboard)
-    "Enter" => studio.press(keyboard, toolbox.brush, here)
+    "Enter" if gestures.is_busy(:keyboard) => gestures.finish(:keyboard)
+    "Enter" => gestures.press(:keyboard, toolbox.brush, here)
     else => return
   }
 
@@ -88,7 +90,7 @@ fn steer(event: KeyEvent) {
 fn nudge(from: Point, across: F64, down: F64) {
   to = Point.nearest(from.vector() + Vector(across, down) * key_step)
   @cursor = to
-  studio.drag(keyboard, to.vector())
+  gestures.move(:keyboard, to.vector())
 }
 
 fn place_of(event: PointerEvent) -> Vector { Vector(event.x, event.y) * F64(width) / event.width }
@@ -110,7 +112,7 @@ fn places_of(event: PointerEvent) -> List<Vector> {
 // The edge is traced once, and only slid along while the piece is dragged.
 view ChosenRock(index: Size) {
   live edge = edge_path(studio.painting.rock, index)
-  live shift = studio.shown.rock[index].shift
+  live shift = gestures.shown.rock[index].shift
 
   <g class="chosen rock" transform="translate({@shift.x} {@shift.y})">
     <path class="shadow" d={@edge}/>

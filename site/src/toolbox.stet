@@ -1,13 +1,19 @@
 // The tools, and the brush that's in hand.
 import icons { Icon }
 import ./changes { Changes }
+import ./choice
+import ./gestures
 import ./rules/painting { Brush, Tool }
-import ./studio
 
 pub var brush = Brush { tool: :mountain }
 
 pub fn pick(tool: Tool) {
-  if tool != :arrange { studio.let_go() }
+  // A stroke goes on with the brush that it began with.
+  if tool != :arrange {
+    if gestures.is_arranging() { gestures.stop_all_with_notice() }
+    choice.clear()
+  }
+
   @brush.tool = tool
 }
 
@@ -67,7 +73,7 @@ pub view Toolbox() {
           <span class="number">{@brush.size}</span>
         </label>
       }
-      if studio.chosen is none {
+      if choice.piece is none {
         <p class="hint muted" aria-live="polite">{hint_for(@brush.tool)}</p>
       }
     </div>

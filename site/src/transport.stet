@@ -1,6 +1,7 @@
 // The row under the picture: the loop's controls, the light, and ways of viewing.
 import browser
 import icons { Icon }
+import ./gestures
 import ./notices
 import ./playback
 import ./rules/cycle { frame_count }
@@ -20,7 +21,7 @@ table name_of(light: Light) -> Str {
 pub action fill_screen() {
   skip if running
 
-  studio.interrupt_stroke()
+  gestures.stop_all_with_notice()
   stage = document.get_element_by_id("stage") else return
   await stage.request_fullscreen() catch _ {
     notices.give("This browser wouldn't fill the screen.")

@@ -1,5 +1,6 @@
 // Keeps the sky in step with the painting's rock and arrows.
 import worker
+import ./gestures
 import ./rules/arrow { Arrow }
 import ./rules/sky { Sky }
 import ./rules/terrain { RockStroke }
@@ -13,7 +14,7 @@ pub var times_solved = 0
 var solved_rock: List<RockStroke> = []
 
 // Until this is true, the marks' tracks may run through rock that has just been painted.
-pub live fits_the_rock = @solved_rock == studio.shown.rock
+pub live fits_the_rock = @solved_rock == gestures.shown.rock
 
 live causes = (studio.painting.rock, studio.painting.arrows)
 
