@@ -2,7 +2,7 @@
 import browser
 import json
 import ./art/easel { Easel }
-import ./art/pen { layer }
+import ./art/pen { picture_sheet }
 import ./notices
 import ./replacing
 import ./rules/cycle { Frame }
@@ -26,7 +26,7 @@ pub action save_still(frame: Frame) {
 
   painting = studio.painting
   sky = await weather.solved(painting.rock, painting.arrows)
-  pen = layer(still_resolution)
+  pen = picture_sheet(still_resolution)
   var easel = Easel(still_resolution, painting.light)
   easel.draw(pen, painting, sky, frame)
   picture = await png_of(pen.canvas) catch _ {

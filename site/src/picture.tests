@@ -4,7 +4,7 @@ import ./helpers { choose_scene, color, kept_painting, open_file, open_studio, p
 import ./rules/point { Point }
 import ./rules/rock { Pixels }
 import ./rules/painting { Brush, Painting, Tool }
-import ./rules/coats { pixels_of }
+import ./rules/layers { pixels_of }
 import ./rules/piece { move_piece }
 import ./rules/shift { Shift }
 import ./rules/stack { send_to }

@@ -3,7 +3,7 @@ import browser
 import tab
 import widgets/dialog
 import ./art/easel { Easel }
-import ./art/pen { layer }
+import ./art/pen { picture_sheet }
 import ./files
 import ./notices
 import ./rules/cycle { frame_count, frames_per_second }
@@ -65,7 +65,7 @@ type Spoiled {}
 fn save_video(take painting: Painting, resolution: Size, length: Length) {
   if not window.supports("VideoEncoder") { fail Unsupported {} }
   sky = await weather.solved(painting.rock, painting.arrows)
-  pen = layer(resolution)
+  pen = picture_sheet(resolution)
   (across, down) = (pen.canvas.width, pen.canvas.height)
   var easel = Easel(resolution, painting.light)
   encoder = start_encoder(across, down)

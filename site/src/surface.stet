@@ -1,4 +1,4 @@
-// A clear sheet over the picture, which takes the strokes and shows the arrows, the brush and the
+// A clear pane over the picture, which takes the strokes and shows the arrows, the brush and the
 // chosen piece. None of that is on the canvas.
 import browser
 import math { pi }

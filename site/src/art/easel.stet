@@ -1,4 +1,4 @@
-// Puts a frame together, at one resolution. The still layers are kept until the painting changes.
+// Puts a frame together, at one resolution. The still sheets are kept until the painting changes.
 import browser
 import ../rules/cover { Cover }
 import ../rules/cycle { Frame }
@@ -12,10 +12,10 @@ import ../rules/terrain { RockStroke, shapes_of }
 import ./backdrop { draw_backdrop }
 import ./clouds { draw_puffs, draw_streaks }
 import ./colors { colors_of }
-import ./layers { draw_pieces }
 import ./lifted { Lifted }
 import ./mountains { draw_shape }
-import ./pen { Pen, is_wiped, layer }
+import ./pen { Pen, is_wiped, picture_sheet }
+import ./pieces { draw_pieces }
 import ./puffs { Puffs }
 
 // Clouds are soft, so they're drawn small and then enlarged, which is much quicker.
@@ -37,9 +37,10 @@ pub type Easel {
 
 pub fn Easel.new(resolution: Int, light: Light) -> Easel {
   colors = colors_of(light)
-  backdrop = layer(resolution)
+  backdrop = picture_sheet(resolution)
   draw_backdrop(backdrop, colors)
-  (clouds, rock, older_rock) = (layer(cloud_resolution), layer(resolution), layer(resolution))
+  (clouds, rock, older_rock) =
+    (picture_sheet(cloud_resolution), picture_sheet(resolution), picture_sheet(resolution))
   Easel { resolution, light, backdrop, clouds, rock, older_rock, puffs: Puffs(colors.cloud) }
 }
 
@@ -77,7 +78,7 @@ fn Easel.draw_sky(self, pen: Pen, cover: Cover, sky: Sky, frame: Frame) {
   draw_streaks(pen, sky, cover, frame, colors_of(@light).cloud.lit)
 }
 
-// Whether the browser has wiped `pen` or any of the layers, so that it takes a new easel to draw.
+// Whether the browser has wiped `pen` or any of the sheets, so that it takes a new easel to draw.
 pub fn Easel.is_spoiled(self, pen: Pen) -> Bool {
   [pen, @backdrop, @clouds, @rock, @older_rock, @puffs.pictures].any(it => is_wiped(it))
     or (@lifted is some(lifted) and lifted.is_spoiled())

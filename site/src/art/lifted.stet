@@ -3,14 +3,14 @@
 // down.
 import browser
 import ../rules/grid { height, width }
-import ../rules/coats { layers_of }
+import ../rules/layers { layers_of }
 import ../rules/piece { grow }
 import ../rules/shift { Shift }
 import ../rules/stack { stacked_pieces }
 import ../rules/terrain { RockStroke }
 import ./colors { Colors }
-import ./layers { Cutout, draw_pieces, reach_of }
-import ./pen { Pen, is_wiped, layer }
+import ./pen { Pen, is_wiped, picture_sheet }
+import ./pieces { Cutout, draw_pieces, reach_of }
 
 pub type Lifted {
   strokes: List<RockStroke>,
@@ -23,7 +23,7 @@ pub type Lifted {
 pub fn Lifted.new(strokes: [RockStroke], index: Size, resolution: Int, colors: Colors) -> Lifted {
   (stack, grown) = (stacked_pieces(strokes), grow(strokes))
   at = stack.find_where(it => it.body.index == index) else panic("only a piece can be chosen")
-  (behind, in_front) = (layer(resolution), layer(resolution))
+  (behind, in_front) = (picture_sheet(resolution), picture_sheet(resolution))
   draw_pieces(behind, stack[..at], grown, colors)
   draw_pieces(in_front, stack[at + 1..], grown, colors)
   alone = layers_of(stack[at..at + 1])[0]

@@ -24,7 +24,7 @@ fn prepare(pen: Pen, across: Int, down: Int) {
 pub fn is_wiped(pen: Pen) -> Bool { pen.line_join != :round }
 
 // A sheet for the whole picture, which is this many pixels wide.
-pub fn layer(resolution: Int) -> Pen {
+pub fn picture_sheet(resolution: Int) -> Pen {
   pen = sheet(1, 1)
   resize(pen, resolution)
   pen

@@ -1,6 +1,6 @@
 import json
 import ./helpers { arrow, paint }
-import ./coats { pixels_of }
+import ./layers { pixels_of }
 import ./scenes { Scene }
 import ./sky { Sky }
 

@@ -1,7 +1,7 @@
 import ./air { air_around }
 import ./helpers { arrow, cells_where, gusts_over, is_box_wall }
 import ./stroke { stroke_through }
-import ./coats { pixels_of }
+import ./layers { pixels_of }
 import ./terrain { RockStroke }
 
 fn wish(arrows: [Arrow], x: F64, y: F64) -> Vector {

@@ -69,7 +69,7 @@ fn holds(posts: [Post], levels: [F64]) -> List<Link> {
     for column in 0..columns {
       wish = posts[corner(column, row)].wish
       if wish.opposition == 0.0 or wish.insistence <= hold_rim { continue }
-      links.extend(hold(posts, Cell(column, row), levels, hold_emphasis * grip(wish)))
+      links.extend(hold(posts, Cell(column, row), levels, hold_emphasis * tightness(wish)))
     }
   }
 
@@ -88,7 +88,7 @@ fn hold(posts: [Post], cell: Cell, levels: [F64], firmness: F64) -> List<Link> {
 fn wish_in(cell: Cell, posts: [Post]) -> Wish { posts[corner(cell.column, cell.row)].wish }
 
 // This is 1 on an arrow, and 0 at the rim of its hold.
-fn grip(wish: Wish) -> F64 { (wish.insistence - hold_rim) / (1.0 - hold_rim) }
+fn tightness(wish: Wish) -> F64 { (wish.insistence - hold_rim) / (1.0 - hold_rim) }
 
 // A narrow pass has no room for an eddy, so all its air goes one way, and a fit gives that to the
 // longer arrow. So arrows that are overrun get another fit, strongest first, in which they're held
@@ -131,7 +131,7 @@ fn firm_holds(courses: [Course], posts: [Post], levels: [F64]) -> List<Link> {
       post = posts[corner(column, row)]
       own = wish_at(post.place, courses)
       if own.insistence <= hold_rim or own.wind.dot(post.wish.wind) <= 0.0 { continue }
-      links.extend(hold(posts, Cell(column, row), levels, rescue_emphasis * grip(own)))
+      links.extend(hold(posts, Cell(column, row), levels, rescue_emphasis * tightness(own)))
     }
   }
 

@@ -4,7 +4,7 @@ import ./bounds { Bounds, bounds_around }
 import ./point { Point }
 import ./rock { RockKind, Shape }
 import ./shift { Shift }
-import ./terrain { Place, RockStroke }
+import ./terrain { Displacement, RockStroke }
 
 // The shapes of each of a painting's strokes, where they were painted.
 pub type Grown = List<List<Shape>>
@@ -105,7 +105,7 @@ fn moved(stroke: RockStroke, by: Shift, cut_count: Size) -> RockStroke {
   claim result.shift.x == stroke.shift.x + by.x and result.shift.y == stroke.shift.y + by.y
   claim every number in 0..cut_count { result.stood_at(number) == stroke.stood_at(number) }
 
-  shift: Place = stroke.shift.plus(by)
+  shift: Displacement = stroke.shift.plus(by)
   var stood = List.filled_by(cut_count, number => stroke.stood_at(number))
   while stood.last() == shift { _ = stood.pop() }
   RockStroke { ..stroke, shift, stood }

@@ -1,4 +1,4 @@
-import ./coats { layers_of, pixels_of }
+import ./layers { layers_of, pixels_of }
 import ./grid { height, width }
 import ./helpers { painted_in_order }
 import ./rock { Pixels }

@@ -2,7 +2,7 @@ import ./helpers { cells_where }
 import ./point { Point }
 import ./rock { Pixels }
 import ./stroke { stroke_through }
-import ./coats { pixels_of }
+import ./layers { pixels_of }
 import ./terrain { RockStroke }
 
 fn room(column: Int, row: Int, solid: Cells) -> Int {

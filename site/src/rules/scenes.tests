@@ -1,6 +1,6 @@
 import ./grid { Cell, cell_count, columns }
 import ./helpers { flow_over, paint }
-import ./coats { pixels_of }
+import ./layers { pixels_of }
 import ./spot { parts_per_pixel }
 import ./vector { Vector }
 

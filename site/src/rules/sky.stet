@@ -9,7 +9,7 @@ import ./flow { Flow }
 import ./grain { scatter }
 import ./grid { Cell, Cells, cell_count, columns }
 import ./nook { Nooks }
-import ./coats { pixels_of }
+import ./layers { pixels_of }
 import ./piece { is_rock }
 import ./point { Point }
 import ./room { most_room, room_at }

@@ -1,4 +1,4 @@
-import ./coats { pixels_of }
+import ./layers { pixels_of }
 import ./rock { RockKind }
 
 fn dab(kind: RockKind, x: Int = 100) -> RockStroke {

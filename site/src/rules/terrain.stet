@@ -12,23 +12,26 @@ const flank_slope = 1.15
 
 // How far rock is from where it was painted. The spot that it's held by stays in the picture, and
 // no rock is painted as much as a picture's width outside, so no drag can take it this far.
-pub type Place = Shift where -2 * width <= it.x <= 2 * width and -2 * width <= it.y <= 2 * width
+pub type Displacement = Shift
+  where -2 * width <= it.x <= 2 * width and -2 * width <= it.y <= 2 * width
 
 // A stroke keeps the points that it was painted with, since they seed its outline.
 pub data RockStroke {
   kind: RockKind,
   size: BrushSize,
   points: KeptStroke,
-  shift: Place = Shift {},
+  shift: Displacement = Shift {},
   // Where it stood for each later cut, in order. It has stood at `shift` for any beyond these.
-  stood: List<Place> = [],
+  stood: List<Displacement> = [],
   // Deeper rock is farther back. At the same depth, the later is in front.
   depth: Size = 0,
 }
 
 pub RockStroke is Json
 
-pub fn RockStroke.stood_at(self, cut_number: Size) -> Place { @stood.get(cut_number) else @shift }
+pub fn RockStroke.stood_at(self, cut_number: Size) -> Displacement {
+  @stood.get(cut_number) else @shift
+}
 
 // These are where they were painted.
 pub fn shapes_of(strokes: [RockStroke]) -> List<Shape> {

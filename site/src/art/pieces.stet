@@ -2,7 +2,7 @@
 import browser
 import ../rules/bounds { Bounds, bounds_around, whole_picture }
 import ../rules/grid { width }
-import ../rules/coats { Coat, layers_of }
+import ../rules/layers { LayerStroke, layers_of }
 import ../rules/piece { Grown, Piece }
 import ../rules/shift { Shift }
 import ./colors { Colors }
@@ -17,7 +17,7 @@ const tile = 16
 pub fn draw_pieces(pen: Pen, pieces: [Piece], grown: Grown, colors: Colors) {
   for number, layer in layers_of(pieces) {
     seen = reach_of(layer, grown).overlap(whole_picture) else continue
-    if number == 0 or layer.all(coat => not coat.is_cut) {
+    if number == 0 or layer.all(stroke => not stroke.is_cut) {
       draw_layer(pen, layer, grown, seen, colors)
     } else {
       Cutout(layer, grown, seen, pen.canvas.width, colors).draw(pen, Shift {})
@@ -26,18 +26,18 @@ pub fn draw_pieces(pen: Pen, pieces: [Piece], grown: Grown, colors: Colors) {
 }
 
 // All that a layer's rock and haze may color.
-pub fn reach_of(layer: [Coat], grown: Grown) -> Bounds {
-  bodies = layer.filter(coat => not coat.is_cut)
+pub fn reach_of(layer: [LayerStroke], grown: Grown) -> Bounds {
+  bodies = layer.filter(stroke => not stroke.is_cut)
   bounds_around(
     bodies.flat_map(it => grown[it.laid.index].map(shape => reach(shape, it.laid.shift)))
   )
 }
 
-fn draw_layer(pen: Pen, layer: [Coat], grown: Grown, within: Bounds, colors: Colors) {
-  for coat in layer {
-    for shape in grown[coat.laid.index] {
-      if reach(shape, coat.laid.shift).overlap(within) is none { continue }
-      draw_shape(pen, shape, coat.laid.shift, colors)
+fn draw_layer(pen: Pen, layer: [LayerStroke], grown: Grown, within: Bounds, colors: Colors) {
+  for stroke in layer {
+    for shape in grown[stroke.laid.index] {
+      if reach(shape, stroke.laid.shift).overlap(within) is none { continue }
+      draw_shape(pen, shape, stroke.laid.shift, colors)
     }
   }
 }
@@ -46,7 +46,7 @@ fn draw_layer(pen: Pen, layer: [Coat], grown: Grown, within: Bounds, colors: Col
 pub type Cutout { pub readonly pen: Pen, bounds: Bounds }
 
 pub fn Cutout.new(
-  layer: [Coat],
+  layer: [LayerStroke],
   grown: Grown,
   within: Bounds,
   resolution: Int,

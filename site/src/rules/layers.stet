@@ -5,10 +5,10 @@ import ./rock { Pixels }
 import ./terrain { RockStroke }
 
 // One of a layer's strokes, which either adds rock or cuts all that the layer has so far.
-pub data Coat { laid: Laid, is_cut: Bool }
+pub data LayerStroke { laid: Laid, is_cut: Bool }
 
-// A layer has rock at a pixel if the last coat to cover it isn't a cut.
-spec fn leaves_rock(layer: [Coat], grown: Grown, pixel: Point) -> Bool {
+// A layer has rock at a pixel if the last stroke to cover it isn't a cut.
+spec fn leaves_rock(layer: [LayerStroke], grown: Grown, pixel: Point) -> Bool {
   last = layer.last() else return false
   if last.laid.covers(grown, pixel.x, pixel.y) {
     not last.is_cut
@@ -20,7 +20,7 @@ spec fn leaves_rock(layer: [Coat], grown: Grown, pixel: Point) -> Bool {
 // Puts pieces on layers that are each painted by themselves, so that a hole cuts nothing else.
 // Pieces share a layer where they can share their holes, which saves cutting those again for each.
 // A painting that hasn't been arranged takes just one.
-pub fn layers_of(pieces: [Piece]) -> List<List<Coat>> {
+pub fn layers_of(pieces: [Piece]) -> List<List<LayerStroke>> {
   claim every grown: Grown {
     every pixel: Point {
       (any layer in result { leaves_rock(layer, grown, pixel) })
@@ -28,7 +28,7 @@ pub fn layers_of(pieces: [Piece]) -> List<List<Coat>> {
     }
   }
 
-  var layers = List<List<Coat>>(), layer = List<Coat>()
+  var layers = List<List<LayerStroke>>(), layer = List<LayerStroke>()
   for at, piece in pieces {
     // The layer has yet to be cut by the next piece's holes.
     invariant at < pieces.size or layer.is_empty()
@@ -53,7 +53,7 @@ pub fn layers_of(pieces: [Piece]) -> List<List<Coat>> {
   layers
 }
 
-fn lay(edit layer: List<Coat>, body: Laid, holes: [Laid]) {
+fn lay(edit layer: List<LayerStroke>, body: Laid, holes: [Laid]) {
   claim every grown: Grown {
     every pixel: Point {
       leaves_rock(layer, grown, pixel)
@@ -62,8 +62,8 @@ fn lay(edit layer: List<Coat>, body: Laid, holes: [Laid]) {
     }
   }
 
-  layer.push(Coat { laid: body, is_cut: false })
-  for hole in holes { layer.push(Coat { laid: hole, is_cut: true }) }
+  layer.push(LayerStroke { laid: body, is_cut: false })
+  for hole in holes { layer.push(LayerStroke { laid: hole, is_cut: true }) }
 }
 
 pub fn pixels_of(strokes: [RockStroke]) -> Pixels {
@@ -83,23 +83,23 @@ pub fn pixels_of(strokes: [RockStroke]) -> Pixels {
   rock
 }
 
-fn pixels_on(layer: [Coat], grown: Grown) -> Pixels {
+fn pixels_on(layer: [LayerStroke], grown: Grown) -> Pixels {
   claim every pixel: Point { result.has(pixel) == leaves_rock(layer, grown, pixel) }
 
-  var sheet = Pixels()
-  for coat in layer { paint(edit sheet, coat, grown) }
-  sheet
+  var rock = Pixels()
+  for stroke in layer { paint(edit rock, stroke, grown) }
+  rock
 }
 
-fn paint(edit sheet: Pixels, coat: Coat, grown: Grown) {
+fn paint(edit rock: Pixels, stroke: LayerStroke, grown: Grown) {
   claim every pixel: Point {
-    sheet.has(pixel)
-      == if coat.laid.covers(grown, pixel.x, pixel.y) {
-        not coat.is_cut
+    rock.has(pixel)
+      == if stroke.laid.covers(grown, pixel.x, pixel.y) {
+        not stroke.is_cut
       } else {
-        (old sheet).has(pixel)
+        (old rock).has(pixel)
       }
   }
 
-  for shape in grown[coat.laid.index] { sheet.paint(shape, coat.laid.shift, not coat.is_cut) }
+  for shape in grown[stroke.laid.index] { rock.paint(shape, stroke.laid.shift, not stroke.is_cut) }
 }
