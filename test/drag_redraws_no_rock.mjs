@@ -5,6 +5,7 @@ import { mouse } from "./helpers/input.mjs";
 import { addMishaps } from "./helpers/mishaps.mjs";
 import { withPage } from "./helpers/page.mjs";
 import { bandOfCloud, gale, line, pixel } from "./helpers/paintings.mjs";
+import { countRocksDrawn } from "./helpers/rock_count.mjs";
 
 // The large piece has rock behind it, rock in front of it, and holes. The cloud keeps above them all.
 const rock = Array.from({ length: 300 }, (_, at) => {
@@ -37,14 +38,3 @@ await withPage(async page => {
   const [moved, settled] = await page.run(async () => [distance(before, held), distance(held, await belowTheCloud())]);
   assert.ok(settled < moved / 1000, `it lands as it was shown, to within ${settled} of ${moved}`);
 });
-
-// Each crag and mountain is drawn through a clip, and nothing else is.
-async function countRocksDrawn() {
-  await nextDraw();
-  window.rocksDrawn = 0;
-  const clip = CanvasRenderingContext2D.prototype.clip;
-  CanvasRenderingContext2D.prototype.clip = function () {
-    rocksDrawn++;
-    clip.call(this);
-  };
-}
