@@ -37,7 +37,7 @@ pub fn draw_shape(pen: Pen, shape: Shape, shift: Shift, colors: Colors) {
 
 fn draw_mountain(pen: Pen, shape: Shape, shift: Shift, colors: Colors) {
   ridge = skyline(shape)
-  (top, foot) = extent(shape)
+  (top, foot) = shape.extent()
   relief = faces(ridge, foot)
   pen.save()
   draw_faces(pen, shape.outline(), relief, colors.rock)
@@ -52,7 +52,7 @@ fn draw_mountain(pen: Pen, shape: Shape, shift: Shift, colors: Colors) {
 }
 
 fn draw_haze_over(pen: Pen, shape: Shape, haze: Color) {
-  (top, foot) = extent(shape)
+  (top, foot) = shape.extent()
   thickening = [0.0, 0.02, 0.07, 0.16, 0.3, 0.52, 0.8, 1.0]
   veil = wash(pen, top, foot, thickening.map(it => css(haze, opacity: it)))
   pen.fill_style = veil
@@ -82,7 +82,7 @@ fn snowcap(ridge: [Vector], top: F64, depth: F64) -> List<Vector> {
 }
 
 fn draw_crag(pen: Pen, shape: Shape, colors: Colors) {
-  (top, foot) = extent(shape)
+  (top, foot) = shape.extent()
   draw_faces(pen, shape.outline(), faces(skyline(shape), foot), colors.rock)
   pen.fill_style = wash(pen, top, foot, [
     css(colors.snow.lit, opacity: 0.22),
@@ -113,15 +113,4 @@ fn draw_faces(pen: Pen, outline: [Vector], relief: [Face], tones: Tones) {
     pen.fill_style = css(if face.is_lit { tones.lit } else { tones.shaded }, opacity: face.opacity)
     fill_outline(pen, face.outline)
   }
-}
-
-// The levels of the shape's highest and lowest points.
-fn extent(shape: Shape) -> (F64, F64) {
-  var top = shape.ribs[0].top, bottom = shape.ribs[0].bottom
-  for rib in shape.ribs {
-    top = min(top, rib.top)
-    bottom = max(bottom, rib.bottom)
-  }
-
-  (top, bottom)
 }

@@ -16,6 +16,14 @@ pub data Cell { column: Column, row: Row }
 
 pub fn Cell.new(column: Column, row: Row) -> Cell { Cell { column, row } }
 
+// Cells are numbered a row at a time, from the top left.
+pub fn Cell.number(self) -> Size { @row * columns + @column }
+
+fn Cell.numbered(number: Size) -> Cell { Cell(number % columns, number / columns) }
+
+// In the order of their numbers.
+pub fn every_cell() -> List<Cell> { List.filled_by(cell_count, number => Cell.numbered(number)) }
+
 // A number for the top left corner of a cell. There's one more column and row of these.
 pub fn corner(column: Int, row: Int) -> Size {
   require 0 <= column <= columns, 0 <= row <= rows
@@ -29,12 +37,12 @@ pub type Cells { flags: List<Bool> }
 
 pub fn Cells.new() -> Cells { Cells { flags: List.filled(cell_count, false) } }
 
-pub fn Cells.has(self, cell: Cell) -> Bool { @flags[cell.row * columns + cell.column] }
+pub fn Cells.has(self, cell: Cell) -> Bool { @flags[cell.number()] }
 
 pub fn Cells.add(edit self, cell: Cell) {
   claim every other: Cell { @has(other) == ((old self).has(other) or other == cell) }
 
-  @flags[cell.row * columns + cell.column] = true
+  @flags[cell.number()] = true
 }
 
 pub proof fn same_cells(a: Cells, b: Cells) {
@@ -43,8 +51,8 @@ pub proof fn same_cells(a: Cells, b: Cells) {
   claim identical(a, b)
 
   prove every at in 0..cell_count { a.flags[at] == b.flags[at] } by {
-    spec cell = Cell(at % columns, at / columns)
-    prove cell.row * columns + cell.column == at
+    spec cell = Cell.numbered(at)
+    prove cell.number() == at
     prove a.has(cell) == b.has(cell)
     prove a.has(cell) == a.flags[at] and b.has(cell) == b.flags[at]
   }

@@ -2,7 +2,7 @@
 // cells. No mark goes into these nooks, but a puff's edge can reach them.
 import ./air { neighbors }
 import ./bare { beside }
-import ./grid { Cell, Cells, cell_count, cell_size, columns }
+import ./grid { Cell, Cells, cell_count, cell_size, every_cell }
 import ./point { Point }
 import ./rock { Pixels }
 
@@ -44,10 +44,10 @@ pub fn Nooks.new(rock: Pixels, solid: Cells) -> Nooks {
   nooks
 }
 
-pub fn Nooks.at(self, cell: Cell) -> [Nook] { @by_cell[cell.row * columns + cell.column] }
+pub fn Nooks.at(self, cell: Cell) -> [Nook] { @by_cell[cell.number()] }
 
 fn Nooks.add(edit self, pixel: Point, air: Cell?) {
-  edit here = @by_cell[pixel.cell().row * columns + pixel.cell().column]
+  edit here = @by_cell[pixel.cell().number()]
   for edit nook in here {
     if nook.air != air { continue }
     nook.top_left = Point(min(nook.top_left.x, pixel.x), min(nook.top_left.y, pixel.y))
@@ -56,10 +56,6 @@ fn Nooks.add(edit self, pixel: Point, air: Cell?) {
   }
 
   here.push(Nook { top_left: pixel, bottom_right: pixel, air })
-}
-
-fn every_cell() -> List<Cell> {
-  List.filled_by(cell_count, at => Cell(at % columns, at / columns))
 }
 
 // One of the pixels along the side of `cell` that faces `wall`.

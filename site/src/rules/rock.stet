@@ -93,13 +93,19 @@ pub fn Shape.rows_at(self, x: Int) -> (Int, Int)? {
   (pixel_row(rib.top), pixel_row(rib.bottom))
 }
 
-pub fn Shape.bounds(self) -> Bounds {
+// The levels of its highest and lowest points.
+pub fn Shape.extent(self) -> (F64, F64) {
   var top = @ribs[0].top, bottom = @ribs[0].bottom
   for rib in @ribs {
     top = min(top, rib.top)
     bottom = max(bottom, rib.bottom)
   }
 
+  (top, bottom)
+}
+
+pub fn Shape.bounds(self) -> Bounds {
+  (top, bottom) = @extent()
   Bounds { left: @left, top: pixel_row(top), right: @right(), bottom: pixel_row(bottom) }
 }
 

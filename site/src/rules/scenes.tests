@@ -1,4 +1,4 @@
-import ./grid { Cell, cell_count, columns }
+import ./grid { cell_count, every_cell }
 import ./helpers { flow_over, paint }
 import ./layers { pixels_of }
 import ./spot { parts_per_pixel }
@@ -29,8 +29,8 @@ test "each scene keeps its calm pace, in pixels a frame" {
   )
   painting = scene.painting()
   flow = flow_over(pixels_of(painting.rock).cells(), painting.arrows)
-  speeds = List.filled_by(cell_count, at => {
-    sides = flow.crossings(Cell(at % columns, at / columns))
+  speeds = every_cell().map(cell => {
+    sides = flow.crossings(cell)
     Vector(F64(sides.left + sides.right), F64(sides.top + sides.bottom)).length()
       / F64(2 * parts_per_pixel)
   })

@@ -7,9 +7,9 @@ import ./cover { Cover, Thickness, patch_columns, patch_rows, patch_size }
 import ./cycle { Cycle, Frame, advance, neighbors_are_out_of_step, phase_at, there_is_no_seam }
 import ./flow { Flow }
 import ./grain { scatter }
-import ./grid { Cell, Cells, cell_count, columns }
-import ./nook { Nooks }
+import ./grid { Cell, Cells, every_cell }
 import ./layers { pixels_of }
+import ./nook { Nooks }
 import ./piece { is_rock }
 import ./point { Point }
 import ./room { most_room, room_at }
@@ -90,7 +90,7 @@ pub fn Sky.new(solid: Cells, nooks: Nooks, gusts: [Gust]) -> Sky {
   claim result.is_blown_by(gusts) and result.has_every_mark()
 
   flow = solve(solid, gusts)
-  rooms = List.filled_by(cell_count, at => room_at(Cell(at % columns, at / columns), solid, nooks))
+  rooms = every_cell().map(cell => room_at(cell, solid, nooks))
   var marks = List<Mark>()
   for id in 0..lattice_size {
     invariant every mark in marks { rides(mark, flow) }
@@ -153,11 +153,7 @@ fn home_of(id: MarkId) -> Spot {
 
 fn least_room(track: Track, rooms: [Int]) -> Int {
   var least = most_room
-  for spot in track.spots {
-    cell = spot.cell()
-    least = min(least, rooms[cell.row * columns + cell.column])
-  }
-
+  for spot in track.spots { least = min(least, rooms[spot.cell().number()]) }
   least
 }
 
