@@ -40,6 +40,22 @@ data Post { group: Size, place: Vector, wish: Wish }
 
 // Gives a level for each group of corners, where `groups` says which one each corner is in.
 export fn levels_for(groups: [Size], courses: [Course]) -> List<i32> {
+  posts = posts_for(groups, courses)
+
+  // First, fit the wind to the wish everywhere.
+  var links = first_links(posts, courses)
+  first_fit = best_levels(links, List.filled(corner_count, 0.0))
+
+  // Then fit it again, with a hold along every arrow that's opposed.
+  links.extend(holds(posts, first_fit, post => firmness_if_opposed(post.wish)))
+  held_fit = best_levels(links, first_fit)
+
+  // Last, rescue any arrows that are still overrun.
+  rescued(courses, posts, links, held_fit)
+    .map(level => i32(level.round().to_int() else panic("the fit diverged")))
+}
+
+fn posts_for(groups: [Size], courses: [Course]) -> List<Post> {
   var posts = List<Post>()
   for row in 0..=rows {
     for column in 0..=columns {
@@ -48,6 +64,11 @@ export fn levels_for(groups: [Size], courses: [Course]) -> List<i32> {
     }
   }
 
+  posts
+}
+
+// A link for each side of a cell that air can cross, and a heavier one along each leg of an arrow.
+fn first_links(posts: [Post], courses: [Course]) -> List<Link> {
   var links = grid_links(posts)
   for leg in courses.flat_map(course => course.legs) {
     links.push(
@@ -56,24 +77,38 @@ export fn levels_for(groups: [Size], courses: [Course]) -> List<i32> {
   }
 
   links.retain(it => it.from != it.to)
-  first_fit = best_levels(links, List.filled(corner_count, 0.0))
-  links.extend(holds(posts, first_fit))
-  rescued(courses, posts, links, best_levels(links, first_fit))
-    .map(level => i32(level.round().to_int() else panic("the fit diverged")))
+  links
 }
 
-// Heavy links for the cells along every opposed arrow.
-fn holds(posts: [Post], levels: [F64]) -> List<Link> {
+// Heavy links for each cell whose top left post is given a firmness.
+fn holds(posts: [Post], levels: [F64], firmness_at: fn(Post) -> F64?) -> List<Link> {
   var links = List<Link>()
   for row in 0..rows {
     for column in 0..columns {
-      wish = posts[corner(column, row)].wish
-      if wish.opposition == 0.0 or wish.insistence <= hold_rim { continue }
-      links.extend(hold(posts, Cell(column, row), levels, hold_emphasis * tightness(wish)))
+      firmness = firmness_at(posts[corner(column, row)]) else continue
+      links.extend(hold(posts, Cell(column, row), levels, firmness))
     }
   }
 
   links
+}
+
+fn firmness_if_opposed(wish: Wish) -> F64? {
+  if wish.opposition == 0.0 { return none }
+  hold_emphasis * try tightness(wish)
+}
+
+// A rescue holds the wind along the overrun arrows, wherever the wish goes their way.
+fn firmness_to_rescue(overrun: [Course], post: Post) -> F64? {
+  own = wish_at(post.place, overrun)
+  if own.wind.dot(post.wish.wind) <= 0.0 { return none }
+  rescue_emphasis * try tightness(own)
+}
+
+// This is 1 on an arrow, falls to 0 at the rim of its hold, and is none from there on.
+fn tightness(wish: Wish) -> F64? {
+  if wish.insistence <= hold_rim { return none }
+  (wish.insistence - hold_rim) / (1.0 - hold_rim)
 }
 
 // Asks for the wished-for direction, at the speed that `levels` give or at the cell's share of the
@@ -86,9 +121,6 @@ fn hold(posts: [Post], cell: Cell, levels: [F64], firmness: F64) -> List<Link> {
 }
 
 fn wish_in(cell: Cell, posts: [Post]) -> Wish { posts[corner(cell.column, cell.row)].wish }
-
-// This is 1 on an arrow, and 0 at the rim of its hold.
-fn tightness(wish: Wish) -> F64 { (wish.insistence - hold_rim) / (1.0 - hold_rim) }
 
 // A narrow pass has no room for an eddy, so all its air goes one way, and a fit gives that to the
 // longer arrow. So arrows that are overrun get another fit, strongest first, in which they're held
@@ -105,7 +137,7 @@ fn rescued(
     strength = strengths[rank]
     overrun = courses.filter(it => it.strength == strength and is_overrun(it, posts, levels))
     if overrun.is_empty() { continue }
-    firmer = links + firm_holds(overrun, posts, levels)
+    firmer = links + holds(posts, levels, post => firmness_to_rescue(overrun, post))
     trial = best_levels(firmer, levels)
     spared = courses.filter(it => it.strength >= strength and not is_overrun(it, posts, levels))
     if not spared.any(it => is_overrun(it, posts, trial)) { (links, levels) = (firmer, trial) }
@@ -121,21 +153,6 @@ fn is_overrun(course: Course, posts: [Post], levels: [F64]) -> Bool {
   share_granted(cells.flat_map(cell => open_sides(posts, cell)), levels) < 0.0
     or (wish_in(middle, posts).opposition > 0.0
       and share_granted(open_sides(posts, middle), levels) < overrun_share)
-}
-
-// Very heavy links for the cells along these arrows, wherever the wish goes their way.
-fn firm_holds(courses: [Course], posts: [Post], levels: [F64]) -> List<Link> {
-  var links = List<Link>()
-  for row in 0..rows {
-    for column in 0..columns {
-      post = posts[corner(column, row)]
-      own = wish_at(post.place, courses)
-      if own.insistence <= hold_rim or own.wind.dot(post.wish.wind) <= 0.0 { continue }
-      links.extend(hold(posts, Cell(column, row), levels, rescue_emphasis * tightness(own)))
-    }
-  }
-
-  links
 }
 
 // How much of what these links ask for they get. It's negative if the wind blows the other way.
