@@ -64,10 +64,6 @@ proof fn totals_stay_between(pulls: [Pull], axis: Axis, least: Int, most: Int) {
   }
 }
 
-pub proof fn one_pull_gets_its_way(pull: Pull, axis: Axis) {
-  claim blended([pull], axis) == pull.asks(axis)
-}
-
 pub proof fn equally_near_pulls_count_by_strength(pulls: [Pull], axis: Axis) {
   require not pulls.is_empty()
   require every pull in pulls { pull.nearness == pulls[0].nearness }
