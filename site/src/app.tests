@@ -1,7 +1,22 @@
-import test_tabs { css }
-import ./helpers { color, hold, is_moving, open_studio, paint, settle, strengths }
+import test_tabs { becomes_true, css }
+import ./helpers { choose_scene, color, hold, is_moving, open_studio, paint, settle, strengths }
 
 with test_tabs
+
+test "README.md's example makes a video of cloud going round a mountain" {
+  set_time_limit(5m)
+  tab = open_studio()
+  choose_scene(tab, "Empty sky")
+  paint(tab, "Mountain", [(580, 380), (640, 280), (700, 380)])
+  tab.click("Cloud")
+  tab.type("Size", "90")
+  for y in [280, 460] { paint(tab, "Cloud", [(10, y), (1270, y)]) }
+  paint(tab, "Wind", [(60, 370), (380, 370)])
+  expect is_moving(tab, 640, 240) and is_moving(tab, 640, 515) and not is_moving(tab, 640, 400)
+  for button in ["Save", "Looping video, 640 × 360", "Make the video"] { tab.click(button) }
+  expect becomes_true(2m, () => not tab.is_visible("Making the video"))
+  expect tab.downloads().map(file => copy file.name) == ["wind-through-the-pass.webm"]
+}
 
 test "the clouds move, and the mountains don't" {
   set_time_limit(120s)
