@@ -30,9 +30,9 @@ Then make a video of cloud going round a mountain:
 ## What's proved, in short
 
 It's proved that the center of a puff of cloud never passes through painted rock, and that no cloud
-moves in a sealed hollow unless an arrow starts there. It's proved that arrows are blended by strength
-and nearness, that the loop comes round after 240 frames, and that a video is planned as whole loops.
-It's also proved that moving or reordering a piece never changes its shape, and that New and Open
+moves in a sealed hollow unless an arrow starts there. It's proved that what the arrows ask for is
+blended by their strength, that the loop comes round after 240 frames, and that a video is planned as
+whole loops. It's also proved that moving rock or an arrow never changes its shape, and that New and Open
 replace your work only if the page has found a copy or you've agreed.
 
 It's only tested that the wind really blows and follows the arrows. What the canvas shows, what's in a
@@ -46,7 +46,7 @@ if it has any rock in it. A cloud is drawn as many soft *marks*. Each fades in, 
 through its *home*, where it was painted, fades out and is renewed. Some trail a fine *streak*. A *piece*
 is an arrow, or the rock of one stroke of Mountain or Crags.
 
-Under each rule is what's proved of it. Whatever isn't called proved is at most tested.
+Under each rule is what's proved of it. Nothing else is proved.
 
 ### Painting
 
